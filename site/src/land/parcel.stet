@@ -1,0 +1,26 @@
+// What's known about one parcel once it has been measured.
+
+// Areas are kept as they're shown, so the figures on the page add up to what the search used.
+pub type Acres = Decimal(2)
+
+// A parcel's place in the town's list.
+pub type ParcelId = Size
+
+pub table Zone | label: Str {
+  residential  | "Residential"
+  commercial   | "Commercial"
+  industrial   | "Industrial"
+  civic        | "Civic"
+  farm         | "Farm"
+}
+
+// What the assessor has on file. `value` is in dollars.
+pub data Deed { address: Text, owner: Text, zone: Zone, value: Int }
+
+// Land that's both flooded and in a protected strip counts as flood land only.
+pub data Land { usable: Acres = 0, flood: Acres = 0, protected: Acres = 0 }
+
+pub fn Land.total(self) -> Acres { @usable + @flood + @protected }
+
+// `frontage` is in feet, and `neighbors` are the parcels that share an edge with this one.
+pub data Parcel { deed: Deed, land: Land, frontage: Int, buildings: Int, neighbors: List<ParcelId> }

@@ -1,0 +1,31 @@
+// Small towns of square parcels, for the tests to share.
+import ../land/parcel { Acres, Deed, Land, Parcel, ParcelId, Zone }
+import ./groups { Needs }
+
+pub fn lot(
+  usable: Acres,
+  owner: Str = "Ames",
+  frontage: Int = 0,
+  zone: Zone = :residential,
+  buildings: Int = 0,
+  value: Int = 0,
+) -> Parcel {
+  deed = Deed { address: "1 Test St", owner, zone, value }
+  Parcel { deed, land: Land { usable }, frontage, buildings, neighbors: [] }
+}
+
+// Lays the lots out in rows of `width`, in reading order.
+pub fn grid(width: Int, lots: [Parcel]) -> List<Parcel> {
+  ids = List.filled_by(lots.size, id => ParcelId(id))
+  ids.map(id => Parcel { ..lots[id], neighbors: ids.filter(other => steps(width, id, other) == 1) })
+}
+
+fn steps(width: Int, a: Int, b: Int) -> Int {
+  (a % width - b % width).abs() + (a / width - b / width).abs()
+}
+
+pub fn row(lots: [Parcel]) -> List<Parcel> { grid(lots.size, lots) }
+
+pub fn needing(area: Acres, frontage: Int = 0, max_owners: Int = 4) -> Needs {
+  Needs { area, frontage, zones: [:residential], max_owners }
+}

@@ -1,0 +1,91 @@
+// When a group of parcels qualifies as a site.
+import ../land/parcel { Acres, Parcel, ParcelId, Zone }
+
+pub const max_parcels = 4
+
+// `frontage` is in feet. `ruled_out` has the parcels that the planner won't consider.
+pub data Needs {
+  area: Acres,
+  frontage: Int,
+  zones: List<Zone>,
+  max_owners: Int,
+  ruled_out: List<ParcelId> = [],
+}
+
+// Parcels in the order in which they were joined.
+pub type Group = List<ParcelId>
+
+pub fn adjoins(parcels: [Parcel], a: ParcelId, b: ParcelId) -> Bool {
+  a < parcels.size and parcels[a].neighbors.has(b)
+}
+
+// Each parcel is a new one, and shares an edge with one before it. So the group is all of a piece,
+// and any set of parcels that's all of a piece can be put in such an order.
+pub spec fn is_joined(parcels: [Parcel], group: [ParcelId]) -> Bool {
+  every i in 0..group.size {
+    group[i] < parcels.size
+      and (every earlier in 0..i { group[earlier] != group[i] })
+      and (i == 0 or any earlier in 0..i { adjoins(parcels, group[earlier], group[i]) })
+  }
+}
+
+// Nobody is offered a site in two pieces: however a joined group is divided in two, a shared edge
+// crosses the division.
+pub proof fn is_never_in_pieces(parcels: [Parcel], group: [ParcelId], side: Set<ParcelId>) {
+  require 1 <= group.size <= max_parcels and is_joined(parcels, group)
+  require side.has(group[0]) and any id in group { not side.has(id) }
+  claim any a in group {
+    any b in group { side.has(a) and not side.has(b) and adjoins(parcels, a, b) }
+  }
+}
+
+pub fn usable_area(parcels: [Parcel], group: [ParcelId]) -> Acres {
+  group.sum(id => parcels[id].land.usable)
+}
+
+pub fn frontage(parcels: [Parcel], group: [ParcelId]) -> Int {
+  group.sum(id => parcels[id].frontage)
+}
+
+// Everyone who owns a parcel of the group, once each.
+pub fn owners(parcels: [Parcel], group: [ParcelId]) -> List<Text> {
+  claim every id in group { result.has(parcels[id].deed.owner) }
+  claim every name in result {
+    any id in group { parcels[id].deed.owner == name }
+  }
+
+  claim every i in 0..result.size {
+    every earlier in 0..i { result[earlier] != result[i] }
+  }
+
+  var names = List<Text>()
+  for id in group {
+    if not names.has(parcels[id].deed.owner) { names.push(parcels[id].deed.owner) }
+  }
+
+  names
+}
+
+pub fn Needs.allows(self, parcels: [Parcel], id: ParcelId) -> Bool {
+  id < parcels.size and @zones.has(parcels[id].deed.zone) and not @ruled_out.has(id)
+}
+
+pub fn Needs.are_met_by(self, parcels: [Parcel], group: [ParcelId]) -> Bool {
+  group.all(id => @allows(parcels, id))
+    and usable_area(parcels, group) >= @area
+    and frontage(parcels, group) >= @frontage
+    and owners(parcels, group).size <= @max_owners
+}
+
+pub spec fn qualifies(parcels: [Parcel], needs: Needs, group: [ParcelId]) -> Bool {
+  1 <= group.size <= max_parcels and is_joined(parcels, group) and needs.are_met_by(parcels, group)
+}
+
+pub fn is_within(part: [ParcelId], whole: [ParcelId]) -> Bool { part.all(id => whole.has(id)) }
+
+// It qualifies, and no smaller part of it does.
+pub spec fn is_minimal(parcels: [Parcel], needs: Needs, group: [ParcelId]) -> Bool {
+  qualifies(parcels, needs, group) and every part: Group {
+    if part.size < group.size and is_within(part, group) { not qualifies(parcels, needs, part) }
+  }
+}

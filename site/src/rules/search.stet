@@ -1,0 +1,161 @@
+// Finds every group that qualifies and has no smaller part that does.
+import ../land/parcel { Parcel, ParcelId }
+import ./groups { Group, Needs, adjoins, is_joined, is_minimal, is_within, max_parcels, qualifies }
+
+pub fn find_sites(parcels: [Parcel], needs: Needs) -> List<Group> {
+  claim every site in result { is_minimal(parcels, needs, site) }
+
+  // None is missed, and none is listed twice.
+  claim every group: Group {
+    if is_minimal(parcels, needs, group) {
+      any site in result { site.sorted() == group.sorted() }
+    }
+  }
+
+  claim every i in 0..result.size {
+    every earlier in 0..i { result[earlier].sorted() != result[i].sorted() }
+  }
+
+  allowed = allowed_parcels(parcels, needs)
+  found = grow_until_met(parcels, needs, allowed, max_parcels)
+  prove every group: Group {
+    if is_minimal(parcels, needs, group) {
+      is_joined_from(parcels, allowed, group) and found.has(group)
+    }
+  }
+
+  without_repeats(found.filter(group => not has_qualifying_part(parcels, needs, group)))
+}
+
+fn allowed_parcels(parcels: [Parcel], needs: Needs) -> Set<ParcelId> {
+  claim every id: ParcelId { result.has(id) == needs.allows(parcels, id) }
+
+  var allowed = Set<ParcelId>()
+  for next in 0..parcels.size {
+    invariant every id: ParcelId { allowed.has(id) == (id < next and needs.allows(parcels, id)) }
+
+    if needs.allows(parcels, next) { allowed.add(next) }
+  }
+
+  allowed
+}
+
+fn has_qualifying_part(parcels: [Parcel], needs: Needs, group: [ParcelId]) -> Bool {
+  require 1 <= group.size <= max_parcels
+  claim result == any part: Group {
+    part.size < group.size and is_within(part, group) and qualifies(parcels, needs, part)
+  }
+
+  not grow_until_met(parcels, needs, Set.of(group), group.size - 1).is_empty()
+}
+
+spec fn is_joined_from(parcels: [Parcel], pool: Set<ParcelId>, group: [ParcelId]) -> Bool {
+  is_joined(parcels, group) and every id in group { pool.has(id) }
+}
+
+// Builds groups from the pool a parcel at a time, and stops adding to one as soon as it qualifies.
+fn grow_until_met(
+  parcels: [Parcel],
+  needs: Needs,
+  pool: Set<ParcelId>,
+  max_size: Size,
+) -> List<Group> {
+  require max_size <= max_parcels
+  claim every group in result {
+    group.size <= max_size
+      and is_joined_from(parcels, pool, group)
+      and qualifies(parcels, needs, group)
+  }
+
+  claim every group: Group {
+    if group.size <= max_size
+        and is_joined_from(parcels, pool, group)
+        and qualifies(parcels, needs, group) {
+      any start in result { start.size <= group.size and start == group[..start.size] }
+    }
+  }
+
+  var found = List<Group>(), growing: List<Group> = [[]]
+  for size in 0..max_size {
+    invariant every group in found {
+      group.size <= size
+        and is_joined_from(parcels, pool, group)
+        and qualifies(parcels, needs, group)
+    }
+
+    invariant every group in growing { group.size == size and is_joined_from(parcels, pool, group) }
+    invariant every group: Group {
+      if is_joined_from(parcels, pool, group) and qualifies(parcels, needs, group) {
+        (any start in found { start.size <= group.size and start == group[..start.size] })
+          or (size < group.size and growing.has(group[..size]))
+      }
+    }
+
+    grown = growing.flat_map(group => extensions(parcels, pool, group))
+    prove every group: Group {
+      if size < group.size and is_joined_from(parcels, pool, group) and growing.has(group[..size]) {
+        is_joined_from(parcels, pool, group[..size + 1])
+          and group[..size + 1][..size] == group[..size]
+          and extensions(parcels, pool, group[..size]).has(group[..size + 1])
+          and grown.has(group[..size + 1])
+      }
+    }
+
+    found.append(grown.filter(group => needs.are_met_by(parcels, group)))
+    growing = grown.filter(group => not needs.are_met_by(parcels, group))
+  }
+
+  found
+}
+
+// Each way of joining one more parcel of the pool to a group.
+fn extensions(parcels: [Parcel], pool: Set<ParcelId>, group: [ParcelId]) -> List<Group> {
+  proved require is_joined_from(parcels, pool, group)
+  claim every longer in result {
+    longer.size == group.size + 1 and is_joined_from(parcels, pool, longer)
+  }
+
+  claim every longer: Group {
+    if longer.size == group.size + 1
+        and longer[..group.size] == group
+        and is_joined_from(parcels, pool, longer) {
+      result.has(longer)
+    }
+  }
+
+  nearby = if group.is_empty() { pool.keys() } else { group.flat_map(id => parcels[id].neighbors) }
+  prove every longer: Group {
+    if longer.size == group.size + 1
+        and longer[..group.size] == group
+        and is_joined_from(parcels, pool, longer) {
+      nearby.has(longer[group.size])
+        and not group.has(longer[group.size])
+        and longer == group + [longer[group.size]]
+    }
+  }
+
+  nearby
+    .filter(id => id < parcels.size and pool.has(id) and not group.has(id))
+    .map(id => group + [id])
+}
+
+// The same parcels can be joined in several orders. This keeps the first.
+fn without_repeats(groups: [Group]) -> List<Group> {
+  claim every kept in result { groups.has(kept) }
+  claim every group in groups {
+    any kept in result { kept.sorted() == group.sorted() }
+  }
+
+  claim every i in 0..result.size {
+    every earlier in 0..i { result[earlier].sorted() != result[i].sorted() }
+  }
+
+  var firsts = Map<Group, Group>()
+  for group in groups {
+    invariant every members, kept in firsts { members == kept.sorted() }
+
+    _ = firsts.get_or_insert(group.sorted(), group)
+  }
+
+  firsts.values()
+}

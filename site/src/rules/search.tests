@@ -1,0 +1,66 @@
+import random
+import ../land/parcel { Acres }
+import ./grid { grid, lot, needing, row }
+import ./slow_search
+
+fn sites(parcels: [Parcel], needs: Needs) -> List<Group> {
+  find_sites(parcels, needs).map(site => site.sorted()).sorted()
+}
+
+test "a parcel that's just big enough is a site, and isn't also listed with its neighbor" {
+  expect sites(row([lot(5), lot(1)]), needing(5)) == [[0]]
+  expect sites(row([lot(4.99), lot(1)]), needing(5)) == [[0, 1]]
+}
+
+test "parcels across a corner need a third to join them" {
+  town = grid(2, [lot(3), lot(0), lot(0), lot(3)])
+  expect sites(town, needing(6)) == [[0, 1, 3], [0, 2, 3]]
+}
+
+test "a group has at most four parcels" {
+  town = row(List.filled(5, lot(1)))
+  expect sites(town, needing(4)) == [[0, 1, 2, 3], [1, 2, 3, 4]]
+  expect sites(town, needing(5)).is_empty()
+}
+
+test "an owner of several parcels counts once" {
+  town =
+    row([lot(1, owner: "Ames"), lot(1, owner: "Bell"), lot(1, owner: "Ames"), lot(1, owner: "Cho")])
+  expect sites(town, needing(3, max_owners: 2)) == [[0, 1, 2]]
+  expect sites(town, needing(3, max_owners: 1)).is_empty()
+}
+
+test "a large parcel with no street joins a small one that has one" {
+  expect sites(row([lot(9), lot(0.2, frontage: 100)]), needing(5, frontage: 100)) == [[0, 1]]
+}
+
+test "a parcel that's in the wrong zone or ruled out can't join two others" {
+  expect sites(row([lot(3), lot(3, zone: :industrial), lot(3)]), needing(6)).is_empty()
+  expect sites(row([lot(3), lot(3), lot(3)]), Needs { ..needing(6), ruled_out: [1] }).is_empty()
+}
+
+test "with nothing asked for, each parcel is a site by itself" {
+  expect sites(row([lot(0), lot(1)]), needing(0)) == [[0], [1]]
+  expect sites([], needing(0)).is_empty()
+}
+
+test "the search agrees with trying every subset" (seed: u32) {
+  var rng = random.new(seed)
+  lots = List.filled_by(
+    9,
+    _ => lot(
+      Acres.units(rng.below(5) * 50),
+      owner: "Owner {rng.below(4)}",
+      frontage: rng.below(3) * 100,
+      zone: if rng.chance(0.1) { :industrial } else { :residential },
+    ),
+  )
+  town = grid(3, lots)
+  needs = needing(
+    Acres.units(rng.below(12) * 50),
+    frontage: rng.below(5) * 100,
+    max_owners: rng.between(1, 4),
+  )
+  expect sites(town, needs)
+    == slow_search.sites_among(town, needs, [0, 1, 2, 3, 4, 5, 6, 7, 8]).sorted()
+}

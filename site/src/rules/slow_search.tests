@@ -1,0 +1,44 @@
+// The spec's rules, tried on every subset of some parcels. It shares no code with the real search.
+import ../land/parcel { Parcel, ParcelId }
+import ./groups { Group, Needs }
+
+// `ids` has to be in rising order, as each site that's returned then is.
+pub fn sites_among(parcels: [Parcel], needs: Needs, ids: [ParcelId]) -> List<Group> {
+  subsets(ids).filter(group => {
+    suits(parcels, needs, group) and subsets(group).count(part => suits(parcels, needs, part)) == 1
+  })
+}
+
+// Those with up to four members.
+fn subsets(ids: [ParcelId]) -> List<Group> {
+  var all: List<Group> = [[]]
+  for id in ids {
+    with_id = all.filter(subset => subset.size < 4).map(subset => subset + [id])
+    all.append(with_id)
+  }
+
+  all
+}
+
+fn suits(parcels: [Parcel], needs: Needs, group: [ParcelId]) -> Bool {
+  not group.is_empty()
+    and group.sum(id => parcels[id].land.usable) >= needs.area
+    and group.sum(id => parcels[id].frontage) >= needs.frontage
+    and group.all(id => needs.zones.has(parcels[id].deed.zone) and not needs.ruled_out.has(id))
+    and Set.of(group.map(id => parcels[id].deed.owner)).size <= needs.max_owners
+    and reachable(parcels, group[0], group).size == group.size
+}
+
+// The parcels that can be walked to from `start` without leaving `within`, in rising order.
+pub fn reachable(parcels: [Parcel], start: ParcelId, within: [ParcelId]) -> Group {
+  var reached: Group = [start], next = 0
+  while next < reached.size {
+    for id in parcels[reached[next]].neighbors {
+      if within.has(id) and not reached.has(id) { reached.push(id) }
+    }
+
+    next += 1
+  }
+
+  reached.sorted()
+}
