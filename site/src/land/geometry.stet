@@ -74,3 +74,12 @@ pub fn Bounds.around(points: [Point]) -> Bounds {
 pub fn Bounds.meets(self, other: Bounds) -> Bool {
   @left <= other.right and other.left <= @right and @top <= other.bottom and other.top <= @bottom
 }
+
+pub fn Segment.bounds(self) -> Bounds {
+  Bounds {
+    left: min(@from.x, @to.x),
+    top: min(@from.y, @to.y),
+    right: max(@from.x, @to.x),
+    bottom: max(@from.y, @to.y),
+  }
+}

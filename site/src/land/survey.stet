@@ -1,0 +1,92 @@
+// Measures parcels from a drawing: their usable land, their frontage and their neighbors.
+import ./clipping { Remainder, Triangle }
+import ./geometry { Bounds, Outline, Point, Segment, runs_along, shared_edges, sides }
+import ./parcel { Acres, Deed, Land, Parcel, ParcelId }
+import ./ribbon { Ribbon }
+
+const square_feet_per_acre = 43_560
+
+// A parcel as it's drawn.
+pub data Plot { deed: Deed, outline: Outline, buildings: List<Outline> }
+
+// A drawing of a town. Plots and streets don't overlap, but floods and strips may lie anywhere.
+pub data Plat {
+  plots: List<Plot>,
+  streets: List<Outline> = [],
+  floods: List<Ribbon> = [],
+  strips: List<Ribbon> = [],
+}
+
+pub fn measure(plat: Plat) -> List<Parcel> {
+  claim result.size == plat.plots.size
+
+  // Touching at a corner never makes two parcels neighbors.
+  claim every id in 0..result.size {
+    every other in result[id].neighbors { share_an_edge(plat.plots, id, other) }
+  }
+
+  bounds = plat.plots.map(plot => Bounds.around(plot.outline))
+  curbs = plat.streets.flat_map(street => sides(street))
+  floods = plat.floods.flat_map(flood => flood.triangles())
+  strips = plat.strips.flat_map(strip => strip.triangles())
+  List.filled_by(plat.plots.size, id => {
+    plot = plat.plots[id]
+    Parcel {
+      deed: plot.deed,
+      land: divide_land(plot.outline, floods, strips),
+      frontage: frontage(plot.outline, curbs),
+      buildings: plot.buildings.size,
+      neighbors: neighbors(plat.plots, bounds, id),
+    }
+  })
+}
+
+spec fn share_an_edge(plots: [Plot], a: ParcelId, b: ParcelId) -> Bool {
+  a < plots.size and b < plots.size and any edge: Segment {
+    runs_along(edge, sides(plots[a].outline)) and runs_along(edge, sides(plots[b].outline))
+  }
+}
+
+fn neighbors(plots: [Plot], bounds: [Bounds], id: ParcelId) -> List<ParcelId> {
+  claim every other in result { share_an_edge(plots, id, other) }
+
+  boundary = sides(plots[id].outline)
+  var found = List<ParcelId>()
+  for other, plot in plots {
+    if other == id or not bounds[other].meets(bounds[id]) { continue }
+    if not shared_edges(boundary, sides(plot.outline)).is_empty() { found.push(other) }
+  }
+
+  found
+}
+
+// Rounded down to whole feet. A corner lot gets both of its streets.
+fn frontage(outline: [Point], curbs: [Segment]) -> Int {
+  bounds = Bounds.around(outline)
+  nearby = curbs.filter(curb => bounds.meets(curb.bounds()))
+  whole(shared_edges(sides(outline), nearby).sum(edge => edge.length()).floor())
+}
+
+fn divide_land(outline: [Point], floods: [Triangle], strips: [Triangle]) -> Land {
+  bounds = Bounds.around(outline)
+  var rest = Remainder(outline)
+  total = acres(rest)
+  cut_out(edit rest, bounds, floods)
+  dry = acres(rest)
+  cut_out(edit rest, bounds, strips)
+  usable = acres(rest)
+  Land { usable, flood: total - dry, protected: dry - usable }
+}
+
+fn cut_out(edit rest: Remainder, bounds: Bounds, triangles: [Triangle]) {
+  for triangle in triangles {
+    if bounds.meets(Bounds.around(triangle)) { rest.cut_out(triangle) }
+  }
+}
+
+// To the nearest square foot, and then rounded down, so that rounding doesn't make a site qualify.
+fn acres(land: Remainder) -> Acres {
+  Acres.units(whole(land.square_feet().round()) * 100 / square_feet_per_acre)
+}
+
+fn whole(number: F64) -> Int { number.to_int() else panic("a measurement is finite") }

@@ -1,0 +1,66 @@
+import ./shapes { rectangle }
+
+fn plot(outline: Outline) -> Plot {
+  Plot { deed: Deed { address: "", owner: "", zone: :farm, value: 0 }, outline, buildings: [] }
+}
+
+// A furlong square, which is ten acres. A band 66 feet wide across it is one acre.
+fn field() -> Plot { plot(rectangle(0, 0, 660, 660)) }
+
+fn band(left: Int, top: Int, right: Int, bottom: Int) -> Ribbon {
+  Ribbon { rungs: [left, right].map(x => Segment { from: Point(x, top), to: Point(x, bottom) }) }
+}
+
+test "land that's both flooded and protected is subtracted once" {
+  plat = Plat {
+    plots: [field()],
+    floods: [band(-50, -50, 700, 132)],
+    strips: [band(66, -50, 132, 700)],
+  }
+
+  expect measure(plat)[0].land == Land { usable: 7.2, flood: 2, protected: 0.8 }
+}
+
+test "where two strips cross, that land is subtracted once" {
+  plat = Plat { plots: [field()], strips: [band(66, 0, 132, 660), band(0, 66, 660, 132)] }
+  expect measure(plat)[0].land == Land { usable: 8.1, protected: 1.9 }
+}
+
+test "a flood can take all of a parcel, its middle, or none of it" {
+  expect measure(Plat { plots: [field()], floods: [band(0, 0, 660, 660)] })[0].land
+    == Land { flood: 10 }
+  expect measure(Plat { plots: [field()], floods: [band(66, 66, 396, 396)] })[0].land.usable == 7.5
+  expect measure(Plat { plots: [field()], floods: [band(660, 0, 900, 660)] })[0].land.usable == 10
+}
+
+test "a strip across both arms of a U takes nothing from the gap" {
+  corners = [(0, 0), (0, 660), (660, 660), (660, 0), (528, 0), (528, 330), (132, 330), (132, 0)]
+  plat = Plat {
+    plots: [plot(corners.map(((x, y)) => Point(x, y)))],
+    strips: [band(-9, 66, 700, 132)],
+  }
+
+  expect measure(plat)[0].land == Land { usable: 6.6, protected: 0.4 }
+}
+
+test "an area is rounded down" {
+  expect measure(Plat { plots: [plot(rectangle(0, 0, 43_559, 1))] })[0].land.usable == 0.99
+}
+
+test "frontage is the boundary along any street" {
+  plots = [rectangle(0, 0, 100, 200), rectangle(100, 0, 250, 200), rectangle(100, 200, 250, 300)]
+  streets = [rectangle(-50, -50, 900, 0), rectangle(-50, 0, 0, 900), rectangle(250, 300, 300, 900)]
+  parcels = measure(Plat { plots: plots.map(plot), streets })
+  expect parcels.map(parcel => parcel.frontage) == [300, 150, 0]
+}
+
+test "of four parcels that meet at a point, the diagonal ones aren't neighbors" {
+  plots = [(0, 0), (9, 0), (0, 9), (9, 9)].map(((x, y)) => plot(rectangle(x, y, x + 9, y + 9)))
+  expect measure(Plat { plots }).map(parcel => parcel.neighbors) == [[1, 2], [0, 3], [0, 3], [1, 2]]
+}
+
+test "parcels that face each other across a street aren't neighbors" {
+  plots = [plot(rectangle(0, 0, 100, 100)), plot(rectangle(150, 0, 250, 100))]
+  parcels = measure(Plat { plots, streets: [rectangle(100, 0, 150, 100)] })
+  expect parcels.all(parcel => parcel.neighbors.is_empty() and parcel.frontage == 100)
+}
