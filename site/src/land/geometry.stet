@@ -59,6 +59,19 @@ pub fn shared_edges(ours: [Segment], theirs: [Segment]) -> List<Segment> {
   edges
 }
 
+pub fn Bounds.new(left: Int, top: Int, right: Int, bottom: Int) -> Bounds {
+  Bounds { left, top, right, bottom }
+}
+
+pub fn Bounds.width(self) -> Int { @right - @left }
+pub fn Bounds.height(self) -> Int { @bottom - @top }
+pub fn Bounds.area(self) -> Int { @width() * @height() }
+pub fn Bounds.middle(self) -> Point { Point((@left + @right) / 2, (@top + @bottom) / 2) }
+
+pub fn Bounds.corners(self) -> Outline {
+  [Point(@left, @top), Point(@right, @top), Point(@right, @bottom), Point(@left, @bottom)]
+}
+
 pub fn Bounds.around(points: [Point]) -> Bounds {
   require not points.is_empty()
 
