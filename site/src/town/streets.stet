@@ -3,7 +3,7 @@ import ../land/geometry { Bounds }
 import ../land/parcel { Zone }
 import ./terrain { north_bank, south_bank }
 
-pub data Street { name: Text, cells: Bounds }
+pub data Street { name: Text, cells: Bounds, runs_east: Bool = false }
 pub data Block { zone: Zone, cells: Bounds }
 
 // Each street runs east along a row, and each avenue runs south along a column.
@@ -59,7 +59,12 @@ pub fn blocks() -> List<Block> {
 // An avenue has a piece for each row of blocks, so that no two streets overlap.
 pub fn streets() -> List<Street> {
   east_edge = avenues[avenues.size - 1].1 + 1
-  var all = street_rows.map(((name, y)) => Street { name, cells: Bounds(0, y, east_edge, y + 1) })
+  var all = street_rows.map(((name, y)) => Street {
+    name,
+    cells: Bounds(0, y, east_edge, y + 1),
+    runs_east: true,
+  })
+
   for i, (name, x) in avenues {
     for row in rows {
       if row.plan.bytes.get(i) != '-' {

@@ -1,0 +1,87 @@
+// Tansy Ford, the made-up town. It's invented and measured when the page is built.
+import random { Rng }
+import ../land/geometry { Bounds }
+import ../land/parcel { Deed, Zone }
+import ../land/survey { Plat, Plot }
+import ./buildings
+import ./character { Character, character_of }
+import ./lots { Lot }
+import ./streets { Block, Street }
+import ./terrain
+
+pub const name = "Tansy Ford"
+pub const plat = invent(7)
+pub const parcels = survey.measure(plat)
+
+const surnames = """
+  Abbott Adeyemi Baptiste Becker Castillo Chen Dalton Dubois Eriksen Farouk Fitch Garza Haddad Holt
+  Ibarra Ito Jensen Kaur Kowalski Lindqvist Mbeki Moreno Nakamura Novak Okafor Olsen Patel Pruitt
+  Quinn Reyes Rossi Sandoval Silva Tanaka Thorne Ueda Vance Walsh Whitlock Yoon Zamora Ziegler
+  """.words()
+  .list()
+
+fn invent(seed: Int) -> Plat {
+  var rng = random.new(seed)
+  roads = streets.streets()
+  Plat {
+    plots: streets.blocks().flat_map(block => settle(block, roads, edit rng)),
+    streets: roads.map(road => terrain.trace_outline(road.cells.corners())),
+    floods: [terrain.flood_plain()],
+    strips: [terrain.creek(1.9), terrain.pipeline(), terrain.rail_trail()],
+  }
+}
+
+fn settle(block: Block, roads: [Street], edit rng: Rng) -> List<Plot> {
+  usual = character_of(block.zone)
+  var plots = List<Plot>(), owner = new_owner(block.zone, edit rng)
+  for lot in lots.subdivide(block.cells, usual.lot_size, edit rng) {
+    // Lots that follow one another are often neighbors, so some owners get several side by side.
+    if rng.chance(0.68) { owner = new_owner(block.zone, edit rng) }
+    street = nearest_street(lot.yard, roads)
+    built = buildings.build(lot.yard, street, usual, edit rng)
+    value = assess(lot, built.size, usual, edit rng)
+    deed = Deed { address: address(lot.yard, street), owner, zone: block.zone, value }
+    plots.push(Plot { deed, outline: terrain.trace_outline(lot.corners), buildings: built })
+  }
+
+  plots
+}
+
+fn nearest_street(yard: Bounds, roads: [Street]) -> Street {
+  roads.min_by(road => gap(yard, road.cells)) else panic("the town has streets")
+}
+
+fn gap(a: Bounds, b: Bounds) -> Int {
+  max(0, max(a.left - b.right, b.left - a.right)) + max(0, max(a.top - b.bottom, b.top - a.bottom))
+}
+
+// Numbers rise to the east and south, and are odd on one side. A lot that's behind others gets a
+// letter for how far back it is.
+fn address(yard: Bounds, street: Street) -> Text {
+  (along, is_odd) = if street.runs_east {
+    (yard.left, yard.top < street.cells.top)
+  } else {
+    (yard.top, yard.left < street.cells.left)
+  }
+
+  number = 100 + 6 * along + if is_odd { 1 } else { 0 }
+  letter = ["", "A", "B", "C", "D"][gap(yard, street.cells).ceil_div(3)]
+  "{number}{letter} {street.name}"
+}
+
+fn new_owner(zone: Zone, edit rng: Rng) -> Text {
+  family = surnames[rng.below(surnames.size)]
+  match zone {
+    :residential => "{Char("ABCDEFGHJKLMNPRSTW"[rng.below(18)])}. {family}"
+    :commercial => "{family} {["Holdings", "& Sons", "Properties"][rng.below(3)]}"
+    :industrial => "{family} {["Milling", "Freight", "Lumber"][rng.below(3)]}"
+    :civic => ["Town of {name}", "Parks District", "Tansy County"][rng.below(3)]
+    :farm => "{family} {["Farms", "Orchards", "Dairy"][rng.below(3)]}"
+  }
+}
+
+// In whole thousands of dollars.
+fn assess(lot: Lot, building_count: Int, usual: Character, edit rng: Rng) -> Int {
+  dollars = lot.cells * usual.land_value + building_count * usual.building_value
+  dollars * rng.between(80, 125) / 100_000 * 1000
+}

@@ -1,0 +1,89 @@
+import ../land/clipping { Remainder }
+import ../land/geometry { Point, sides }
+import ../land/parcel { ParcelId }
+import ../rules/groups { Needs }
+import ../rules/search
+import ../rules/slow_search
+
+// Counts the sides that a ray to the east crosses.
+fn encloses(outline: [Point], x: F64, y: F64) -> Bool {
+  var is_inside = false
+  for i, a in outline {
+    b = outline[(i + 1) % outline.size]
+    if (F64(a.y) > y) == (F64(b.y) > y) { continue }
+    if x < F64(a.x) + F64(b.x - a.x) * (y - F64(a.y)) / F64(b.y - a.y) { is_inside = not is_inside }
+  }
+
+  is_inside
+}
+
+test "no two parcels have the same address" {
+  expect Set.of(parcels.map(parcel => parcel.deed.address)).size == parcels.size
+}
+
+test "every building stands inside its own parcel" {
+  for plot in plat.plots {
+    for building in plot.buildings {
+      expect building.all(corner => encloses(plot.outline, F64(corner.x), F64(corner.y)))
+    }
+  }
+}
+
+// Every outline here has a point at each cell, so a shared edge means at least two shared points.
+test "parcels are neighbors just when they have more than a corner in common" {
+  var owners_of = Map<Point, List<Int>>(), corner_touches = 0
+  for id, plot in plat.plots {
+    for point in plot.outline { owners_of.get_or_insert(point, []).push(id) }
+  }
+
+  for id, plot in plat.plots {
+    touching =
+      plot.outline.flat_map(point => owners_of.get(point) else []).filter(other => other != id)
+    others = Set.of(touching).keys().sorted()
+    along_edge = others.filter(other => touching.count(it => it == other) > 1)
+    expect parcels[id].neighbors.map(other => Int(other)) == along_edge
+    corner_touches += others.size - along_edge.size
+  }
+
+  expect corner_touches > 0
+}
+
+test "frontage is the length of the sides that are also a street's" {
+  curbs = Set.of(plat.streets.flat_map(street => sides(street)).map(side => (side.from, side.to)))
+  for id, plot in plat.plots {
+    fronts = sides(plot.outline)
+      .filter(side => curbs.has((side.from, side.to)) or curbs.has((side.to, side.from)))
+    expect F64(parcels[id].frontage) == fronts.sum(side => side.length()).floor()
+  }
+}
+
+test "usable land agrees with a count of points ten feet apart" {
+  set_time_limit(120s)
+  barred = (plat.floods + plat.strips).map(ribbon => ribbon.outline())
+  for id in 0..parcels.size by 3 {
+    outline = plat.plots[id].outline
+    bounds = Bounds.around(outline)
+    var points = 0
+    for left in bounds.left..bounds.right by 10 {
+      for top in bounds.top..bounds.bottom by 10 {
+        (x, y) = (F64(left) + 4.5, F64(top) + 4.5)
+        if encloses(outline, x, y) and not barred.any(area => encloses(area, x, y)) { points += 1 }
+      }
+    }
+
+    expect (F64(points) / 435.6 - F64(parcels[id].land.usable.units) / 100.0).abs() < 0.06
+  }
+}
+
+test "a search of the town agrees with trying every subset of each block" {
+  set_time_limit(120s)
+  needs = each(
+    Needs { area: 5, frontage: 400, zones: [:residential, :civic], max_owners: 3 },
+    Needs { area: 3, frontage: 1100, zones: Zone.all, max_owners: 2 },
+  )
+  ids = List.filled_by(parcels.size, id => ParcelId(id))
+  blocks = Set.of(ids.map(id => slow_search.reachable(parcels, id, ids))).keys()
+  expected = blocks.flat_map(block => slow_search.sites_among(parcels, needs, block))
+  expect expected.size > 20
+  expect search.find_sites(parcels, needs).map(site => site.sorted()).sorted() == expected.sorted()
+}
