@@ -68,6 +68,10 @@ pub fn Bounds.height(self) -> Int { @bottom - @top }
 pub fn Bounds.area(self) -> Int { @width() * @height() }
 pub fn Bounds.middle(self) -> Point { Point((@left + @right) / 2, (@top + @bottom) / 2) }
 
+pub fn Bounds.grown_by(self, margin: Int) -> Bounds {
+  Bounds(@left - margin, @top - margin, @right + margin, @bottom + margin)
+}
+
 pub fn Bounds.corners(self) -> Outline {
   [Point(@left, @top), Point(@right, @top), Point(@right, @bottom), Point(@left, @bottom)]
 }

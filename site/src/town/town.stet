@@ -1,7 +1,7 @@
 // Tansy Ford, the made-up town. It's invented and measured when the page is built.
 import random { Rng }
 import ../land/geometry { Bounds }
-import ../land/parcel { Deed, Zone }
+import ../land/parcel { Deed, ParcelId, Zone }
 import ../land/survey { Plat, Plot }
 import ./buildings
 import ./character { Character, character_of }
@@ -12,6 +12,11 @@ import ./terrain
 pub const name = "Tansy Ford"
 pub const plat = invent(7)
 pub const parcels = survey.measure(plat)
+pub const ids = List.filled_by(parcels.size, id => ParcelId(id))
+
+pub fn bounds_of(group: [ParcelId]) -> Bounds {
+  Bounds.around(group.flat_map(id => plat.plots[id].outline))
+}
 
 const surnames = """
   Abbott Adeyemi Baptiste Becker Castillo Chen Dalton Dubois Eriksen Farouk Fitch Garza Haddad Holt

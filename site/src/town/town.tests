@@ -1,6 +1,4 @@
-import ../land/clipping { Remainder }
 import ../land/geometry { Point, sides }
-import ../land/parcel { ParcelId }
 import ../rules/groups { Needs }
 import ../rules/search
 import ../rules/slow_search
@@ -81,7 +79,6 @@ test "a search of the town agrees with trying every subset of each block" {
     Needs { area: 5, frontage: 400, zones: [:residential, :civic], max_owners: 3 },
     Needs { area: 3, frontage: 1100, zones: Zone.all, max_owners: 2 },
   )
-  ids = List.filled_by(parcels.size, id => ParcelId(id))
   blocks = Set.of(ids.map(id => slow_search.reachable(parcels, id, ids))).keys()
   expected = blocks.flat_map(block => slow_search.sites_among(parcels, needs, block))
   expect expected.size > 20

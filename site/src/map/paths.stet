@@ -1,0 +1,21 @@
+// Turns the town's shapes into SVG's notation.
+import ../land/geometry { Bounds, Outline, Point }
+import ../land/parcel { ParcelId }
+import ../town/town
+
+pub fn polygon(outline: [Point]) -> Text {
+  "M{outline.map(point => "{point.x} {point.y}").join(" ")}Z"
+}
+
+pub fn polygons(outlines: [Outline]) -> Text { outlines.map(outline => polygon(outline)).join("") }
+
+pub fn lots(ids: [ParcelId]) -> Text { polygons(ids.map(id => town.plat.plots[id].outline)) }
+
+pub fn buildings(ids: [ParcelId]) -> Text {
+  polygons(ids.flat_map(id => town.plat.plots[id].buildings))
+}
+
+pub fn view_box(area: Bounds) -> Text { "{area.left} {area.top} {area.width()} {area.height()}" }
+
+expect polygon([Point(0, 1), Point(20, 1), Point(5, -9)]) == "M0 1 20 1 5 -9Z"
+expect view_box(Bounds(-10, 20, 90, 70)) == "-10 20 100 50"
