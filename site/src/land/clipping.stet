@@ -1,5 +1,5 @@
 // Cuts triangles out of a polygon, and measures what's left.
-import ./geometry { Point }
+import ./geometry { Bounds, Point }
 
 // Cuts fall between whole feet, so these corners are floats.
 data Vertex { x: F64, y: F64 }
@@ -10,18 +10,23 @@ type Piece = List<Vertex>
 pub type Triangle = [Point; 3]
 
 // What's left of a polygon, as pieces that don't overlap.
-pub type Remainder { pieces: List<Piece> }
+pub type Remainder { pieces: List<Piece>, bounds: Bounds }
 
 // Anything under this many square feet is rounding error.
 const sliver = 1e-6
 
-pub fn Remainder.new(outline: [Point]) -> Remainder { Remainder { pieces: [clockwise(outline)] } }
+pub fn Remainder.new(outline: [Point]) -> Remainder {
+  Remainder { pieces: [clockwise(outline)], bounds: Bounds.around(outline) }
+}
 
 pub fn Remainder.square_feet(self) -> F64 { @pieces.sum(piece => signed_area(piece)) }
 
-pub fn Remainder.cut_out(edit self, triangle: Triangle) {
-  hole = clockwise(triangle)
-  if signed_area(hole) > 0.0 { @pieces = @pieces.flat_map(piece => outside_of(hole, piece)) }
+pub fn Remainder.cut_out(edit self, triangles: [Triangle]) {
+  for triangle in triangles {
+    if not @bounds.meets(Bounds.around(triangle)) { continue }
+    hole = clockwise(triangle)
+    if signed_area(hole) > 0.0 { @pieces = @pieces.flat_map(piece => outside_of(hole, piece)) }
+  }
 }
 
 // Slices off what's beyond each side of a convex hole in turn. What remains was inside it.

@@ -68,20 +68,13 @@ fn frontage(outline: [Point], curbs: [Segment]) -> Int {
 }
 
 fn divide_land(outline: [Point], floods: [Triangle], strips: [Triangle]) -> Land {
-  bounds = Bounds.around(outline)
   var rest = Remainder(outline)
   total = acres(rest)
-  cut_out(edit rest, bounds, floods)
+  rest.cut_out(floods)
   dry = acres(rest)
-  cut_out(edit rest, bounds, strips)
+  rest.cut_out(strips)
   usable = acres(rest)
   Land { usable, flood: total - dry, protected: dry - usable }
-}
-
-fn cut_out(edit rest: Remainder, bounds: Bounds, triangles: [Triangle]) {
-  for triangle in triangles {
-    if bounds.meets(Bounds.around(triangle)) { rest.cut_out(triangle) }
-  }
 }
 
 // To the nearest square foot, and then rounded down, so that rounding doesn't make a site qualify.

@@ -1,6 +1,7 @@
 // Tansy Ford, the made-up town. It's invented and measured when the page is built.
 import random { Rng }
-import ../land/geometry { Bounds }
+import ../land/clipping { Remainder, Triangle }
+import ../land/geometry { Bounds, Point }
 import ../land/parcel { Deed, ParcelId, Zone }
 import ../land/survey { Plat, Plot }
 import ./buildings
@@ -28,28 +29,36 @@ const surnames = """
 fn invent(seed: Int) -> Plat {
   var rng = random.new(seed)
   roads = streets.streets()
+  strips = [terrain.creek(1.9), terrain.pipeline(), terrain.rail_trail()]
+  protected = strips.flat_map(strip => strip.triangles())
   Plat {
-    plots: streets.blocks().flat_map(block => settle(block, roads, edit rng)),
+    plots: streets.blocks().flat_map(block => settle(block, roads, protected, edit rng)),
     streets: roads.map(road => terrain.trace_outline(road.cells.corners())),
     floods: [terrain.flood_plain()],
-    strips: [terrain.creek(1.9), terrain.pipeline(), terrain.rail_trail()],
+    strips,
   }
 }
 
-fn settle(block: Block, roads: [Street], edit rng: Rng) -> List<Plot> {
+fn settle(block: Block, roads: [Street], protected: [Triangle], edit rng: Rng) -> List<Plot> {
   usual = character_of(block.zone)
   var plots = List<Plot>(), owner = new_owner(block.zone, edit rng)
   for lot in lots.subdivide(block.cells, usual.lot_size, edit rng) {
     // Lots that follow one another are often neighbors, so some owners get several side by side.
     if rng.chance(0.68) { owner = new_owner(block.zone, edit rng) }
     street = nearest_street(lot.yard, roads)
-    built = buildings.build(lot.yard, street, usual, edit rng)
+    built = buildings.build(lot.yard, street, usual, edit rng).filter(it => is_clear(it, protected))
     value = assess(lot, built.size, usual, edit rng)
     deed = Deed { address: address(lot.yard, street), owner, zone: block.zone, value }
     plots.push(Plot { deed, outline: terrain.trace_outline(lot.corners), buildings: built })
   }
 
   plots
+}
+
+fn is_clear(building: [Point], protected: [Triangle]) -> Bool {
+  var rest = Remainder(building)
+  rest.cut_out(protected)
+  rest == Remainder(building)
 }
 
 fn nearest_street(yard: Bounds, roads: [Street]) -> Street {

@@ -27,6 +27,14 @@ test "every building stands inside its own parcel" {
   }
 }
 
+test "nothing has been built in a protected strip" {
+  corners = plat.plots.flat_map(plot => plot.buildings).flat_map(building => building)
+  for strip in plat.strips.map(ribbon => ribbon.outline()) {
+    inside = corners.filter(corner => encloses(strip, F64(corner.x), F64(corner.y)))
+    expect inside.all(corner => sides(strip).any(edge => edge.has(corner)))
+  }
+}
+
 // Every outline here has a point at each cell, so a shared edge means at least two shared points.
 test "parcels are neighbors just when they have more than a corner in common" {
   var owners_of = Map<Point, List<Int>>(), corner_touches = 0
