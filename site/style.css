@@ -16,6 +16,8 @@
   --strip-hatch: light-dark(#83b37c, #4d8156);
   --map-text: light-dark(#5d584c, #bdb9ad);
   --landmark-text: light-dark(#1f4d5e, #cfe6ee);
+  --candidate: light-dark(#fbd277, #7d5c19);
+  --chosen: light-dark(#f79a3e, #c06a1b);
   --ink: light-dark(#35240f, #fff1d6);
 }
 
@@ -24,3 +26,16 @@
 .zone-industrial { --zone: light-dark(#e2dcec, #383248) }
 .zone-civic { --zone: light-dark(#d0e6e0, #26403c) }
 .zone-farm { --zone: light-dark(#e5e9c6, #363b23) }
+
+/* It matches a location's pin on the map. */
+.place-number {
+  display: grid;
+  flex: none;
+  place-items: center;
+  width: 1.7rem;
+  height: 1.7rem;
+  border-radius: 50%;
+  background: var(--ink);
+  color: var(--street);
+  font: 700 0.8rem var(--font-sans);
+}

@@ -5,4 +5,4 @@ header > :global(svg) { width: 1.5rem; height: 1.5rem; color: var(--primary-text
 header p { margin: 0; font-size: 0.85rem }
 h1 { margin: 0; font-size: 1.2rem }
 
-main { display: grid; flex: 1; min-height: 0 }
+main { display: grid; grid-template-columns: 24rem 1fr; flex: 1; min-height: 0 }

@@ -2,6 +2,8 @@ import icons { Icon }
 import ./map/layers { Patterns }
 import ./map/town_map { TownMap }
 import ./town/town
+import ./views/needs_bar { NeedsBar }
+import ./views/place_list { Results }
 
 view Page() {
   <div class="app">
@@ -10,7 +12,8 @@ view Page() {
       <h1>"Sites From Neighboring Parcels"</h1>
       <p class="muted">"{town.name}, a made-up town of {town.parcels.size} parcels"</p>
     </header>
-    <main><TownMap/></main>
+    <NeedsBar/>
+    <main><Results/><TownMap/></main>
     <Patterns/>
   </div>
 }

@@ -1,5 +1,6 @@
 // The large map, which can be dragged and zoomed.
 import extra/zoomable { Zoom, Zoomable }
+import ../state/results
 import ../town/town
 import ./labels { Labels }
 import ./layers { Layers }
@@ -15,11 +16,27 @@ pub view TownMap() {
       <svg
         viewBox={paths.view_box(extent)}
         aria-hidden="true"
-        style.--line="{8.5 / @zoom.scale.pow(0.7)}px"
+        style.--unit="{8.5 / @zoom.scale.pow(0.8)}"
       >
-        <Layers ids={town.ids}/>
+        <Layers ids={town.ids}>
+          for place in results.places key place.parcels[0] {
+            <path class="candidate" d={paths.lots(place.parcels)}/>
+          }
+        </Layers>
         <Labels/>
+        <Pins/>
       </svg>
     </Zoomable>
   </section>
+}
+
+view Pins() {
+  for index, place in results.places key place.parcels[0] {
+    middle = town.bounds_of(place.parcels).middle()
+    <path class="border" d={paths.border(place.parcels)}/>
+    <g class="pin" transform="translate({middle.x} {middle.y})">
+      <circle r="10.5"/>
+      <text>"{index + 1}"</text>
+    </g>
+  }
 }

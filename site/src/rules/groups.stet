@@ -1,16 +1,22 @@
 // When a group of parcels qualifies as a site.
+import json { Json }
 import ../land/parcel { Acres, Parcel, ParcelId, Zone }
 
 pub const max_parcels = 4
 
-// `frontage` is in feet. `ruled_out` has the parcels that the planner won't consider.
+pub type NeededArea = Acres where it >= 0, "An area can't be negative."
+pub type NeededFeet = Int where it >= 0, "Frontage can't be negative."
+
+// `ruled_out` has the parcels that the planner won't consider.
 pub data Needs {
-  area: Acres,
-  frontage: Int,
+  area: NeededArea,
+  frontage: NeededFeet,
   zones: List<Zone>,
   max_owners: Int,
   ruled_out: List<ParcelId> = [],
 }
+
+pub Needs is Json
 
 // Parcels in the order in which they were joined.
 pub type Group = List<ParcelId>

@@ -1,0 +1,40 @@
+// What the planner is asking for. It's saved in the browser.
+import storage
+import ../land/parcel { Acres, Zone }
+import ../rules/groups { NeededArea, NeededFeet, Needs }
+
+// Starting points, with made-up sizes that suit the made-up town.
+pub table School | label: Str {
+  elementary     | "Elementary"
+  middle         | "Middle"
+  high           | "High"
+}
+
+pub fn School.needs(self) -> Needs {
+  match self {
+    :elementary => Needs { area: 5, frontage: 400, zones: [:residential, :civic], max_owners: 2 }
+    :middle => Needs { area: 8, frontage: 700, zones: [:residential, :civic, :farm], max_owners: 3 }
+    :high => Needs { area: 14, frontage: 1200, zones: Zone.all, max_owners: 4 }
+  }
+}
+
+live saved = storage.slot("needs", School.elementary.needs())
+
+pub live needs = @saved.value
+
+pub fn set_area(area: NeededArea) { @saved.change(it => it.area = area) }
+pub fn set_frontage(feet: NeededFeet) { @saved.change(it => it.frontage = feet) }
+pub fn set_max_owners(count: Int) { @saved.change(it => it.max_owners = count) }
+
+pub fn start_from(school: School) {
+  @saved.change(it => it = Needs { ..school.needs(), ruled_out: it.ruled_out })
+}
+
+pub fn is_set_for(school: School) -> Bool { Needs { ..@needs, ruled_out: [] } == school.needs() }
+
+pub fn set_zone(zone: Zone, is_allowed: Bool) {
+  @saved.change(it => {
+    it.zones =
+      Zone.all.filter(other => if other == zone { is_allowed } else { it.zones.has(other) })
+  })
+}

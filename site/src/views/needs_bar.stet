@@ -1,0 +1,106 @@
+// The controls for what a site needs.
+import ../land/parcel { Zone }
+import ../rules/groups { max_parcels }
+import ../state/criteria { School }
+
+pub view NeedsBar() {
+  <section class="needs" aria-label="What the site needs">
+    <Schools/>
+    <Area/>
+    <Frontage/>
+    <Owners/>
+    <Zoning/>
+  </section>
+}
+
+view Schools() {
+  <fieldset>
+    <legend>"School"</legend>
+    <div class="segmented">
+      for school in School.all {
+        <button aria-pressed={criteria.is_set_for(school)} on.click={criteria.start_from(school)}>
+          {school.label}
+        </button>
+      }
+    </div>
+  </fieldset>
+}
+
+view Area() {
+  live area = criteria.needs.area
+
+  <fieldset class="amount">
+    <legend>"Usable acres, at least"</legend>
+    <input
+      type="range"
+      aria-label="Acres slider"
+      min="0"
+      max="20"
+      step="0.25"
+      value={@area}
+      on.input={criteria.set_area(value)}
+    />
+    <input
+      inputmode="decimal"
+      aria-label="Usable acres"
+      value={@area}
+      on.change={criteria.set_area(value)}
+    />
+  </fieldset>
+}
+
+view Frontage() {
+  live feet = criteria.needs.frontage
+
+  <fieldset class="amount">
+    <legend>"Feet of street frontage, at least"</legend>
+    <input
+      type="range"
+      aria-label="Frontage slider"
+      min="0"
+      max="3000"
+      step="50"
+      value={@feet}
+      on.input={criteria.set_frontage(value)}
+    />
+    <input
+      inputmode="numeric"
+      aria-label="Feet of frontage"
+      value={@feet}
+      on.change={criteria.set_frontage(value)}
+    />
+  </fieldset>
+}
+
+view Owners() {
+  <fieldset>
+    <legend>"Owners, at most"</legend>
+    <div class="segmented">
+      for count in 1..=max_parcels {
+        <button
+          aria-label="At most {count.with_noun("owner", "owners")}"
+          aria-pressed={count == criteria.needs.max_owners}
+          on.click={criteria.set_max_owners(count)}
+        >
+          "{count}"
+        </button>
+      }
+    </div>
+  </fieldset>
+}
+
+view Zoning() {
+  <fieldset class="zoning">
+    <legend>"Zoning"</legend>
+    for zone in Zone.all {
+      <label class="zone-{zone.name}">
+        <input
+          type="checkbox"
+          checked={criteria.needs.zones.has(zone)}
+          on.change={criteria.set_zone(zone, checked)}
+        />
+        {zone.label}
+      </label>
+    }
+  </fieldset>
+}

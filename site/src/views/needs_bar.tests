@@ -1,0 +1,70 @@
+// The expected figures were worked out from the parcels' records, without the page's search.
+import test_tabs { BrowserTab, css, open_tab }
+import ../map/paths
+
+with test_tabs
+
+fn headline(tab: BrowserTab) -> Text { tab.texts(css(".results h2")).join("") }
+
+test "the first screen lists and draws the sites for an elementary school" {
+  tab = open_tab("/")
+  expect headline(tab) == "33 sites in 9 locations"
+  expect tab.is_visible("0 single parcels and 33 groups of neighbors")
+  expect tab.texts(css(".place strong"))[0] == "Orchard St & Dogwood Ave, SE"
+  expect tab.texts(css(".place .count"))[..3] == ["best of 3", "best of 4", "best of 10"]
+  expect tab.texts(css(".place .figures"))[..3] == [
+    "5.52 ac · 0 buildings · $506,000",
+    "5.57 ac · 0 buildings · $533,000",
+    "5.62 ac · 1 building · $654,000",
+  ]
+  expect tab.count(css(".pin")) == 9
+  expect tab.attribute(css(".zone + .candidate"), "d") == paths.lots([88, 89, 90])
+}
+
+test "each need changes what's found" {
+  (control, typed, expected) = each(
+    ("Usable acres", "6", "11 sites in 4 locations"),
+    ("Acres slider", "6", "11 sites in 4 locations"),
+    ("Feet of frontage", "1500", "14 sites in 5 locations"),
+    ("Frontage slider", "1500", "14 sites in 5 locations"),
+    ("At most 1 owner", "", "7 sites in 4 locations"),
+    ("Civic", "", "21 sites in 6 locations"),
+    ("Farm", "", "63 sites in 23 locations"),
+    ("Middle", "", "32 sites in 6 locations"),
+    ("High", "", "35 sites in 5 locations"),
+  )
+  tab = open_tab("/")
+  if typed.is_empty() {
+    tab.click(control)
+  } else {
+    tab.type(control, typed)
+    tab.press("enter")
+  }
+
+  expect headline(tab) == expected
+  tab.reload()
+  expect headline(tab) == expected
+}
+
+test "an area that makes no sense isn't searched for" {
+  tab = open_tab("/")
+  tab.type("Usable acres", each("", "-3", "lots", "5.001"))
+  tab.press("tab")
+  expect headline(tab) == "33 sites in 9 locations"
+  expect tab.value("Usable acres") == "5.00"
+}
+
+test "a school is only marked while its needs are the ones that are set" {
+  tab = open_tab("/")
+  tab.click("Residential")
+  expect tab.attribute("Elementary", "aria-pressed") == "false"
+  tab.click("Residential")
+  expect tab.attribute("Elementary", "aria-pressed") == "true"
+}
+
+test "the order picks each location's best site, and ranks the locations by it" {
+  tab = open_tab("/")
+  tab.type("Order", "Most usable land first")
+  expect tab.texts(css(".place .figures"))[..2]
+    == ["6.38 ac · 1 building · $1,304,000", "6.17 ac · 2 buildings · $1,861,000"]
+}

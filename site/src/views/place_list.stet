@@ -1,0 +1,47 @@
+// The list of locations beside the map.
+import ../rules/sites { Measure }
+import ../state/results { Place }
+import ./wording
+
+pub view Results() {
+  <section class="results" aria-label="Results">
+    <Summary/>
+    <ol>
+      for index, place in results.places key place.parcels[0] {
+        <li><PlaceRow number={index + 1} place={place}/></li>
+      }
+    </ol>
+  </section>
+}
+
+view Summary() {
+  live singles = results.groups.count(group => group.size == 1)
+  live joined = results.groups.size - @singles
+
+  <header>
+    <div role="status">
+      <h2>
+        "{wording.site_count(results.groups.size)} in {results.places.size.with_noun("location", "locations")}"
+      </h2>
+      <p class="muted">
+        "{@singles.with_noun("single parcel", "single parcels")} and {@joined.with_noun("group", "groups")} of neighbors"
+      </p>
+    </div>
+    <select aria-label="Order" value={results.order} on.change={results.set_order(value)}>
+      for measure in Measure.all {
+        <option value={measure.name}>"{measure.best} first"</option>
+      }
+    </select>
+  </header>
+}
+
+view PlaceRow(number: Int, place: Place) {
+  <div class="place">
+    <span class="place-number">"{number}"</span>
+    <strong>{place.name}</strong>
+    <small class="count muted">
+      if place.sites.size == 1 { "1 site" } else { "best of {place.sites.size}" }
+    </small>
+    <span class="figures">{wording.figures(place.best())}</span>
+  </div>
+}
