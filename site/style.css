@@ -18,6 +18,8 @@
   --landmark-text: light-dark(#1f4d5e, #cfe6ee);
   --candidate: light-dark(#fbd277, #7d5c19);
   --chosen: light-dark(#f79a3e, #c06a1b);
+  --displaced: light-dark(#9c1620, #ffd0c8);
+  --pointed: light-dark(#1c56c4, #8db8ff);
   --ink: light-dark(#35240f, #fff1d6);
 }
 
@@ -38,4 +40,23 @@
   background: var(--ink);
   color: var(--street);
   font: 700 0.8rem var(--font-sans);
+}
+
+/* A swatch before some words, to tie them to a color on the map. */
+.key-candidate { --key: var(--candidate) }
+.key-chosen { --key: var(--chosen) }
+.key-displaced { --key: var(--displaced) }
+.key-flood { --key: var(--flood) }
+.key-strip { --key: repeating-linear-gradient(-45deg, var(--strip) 0 3px, var(--strip-hatch) 0 4px) }
+
+:is(.key-candidate, .key-chosen, .key-displaced, .key-flood, .key-strip)::before {
+  content: "";
+  display: inline-block;
+  width: 0.9em;
+  height: 0.9em;
+  margin-right: 0.45em;
+  border-radius: 2px;
+  background: var(--key);
+  box-shadow: inset 0 0 0 1px #8885;
+  vertical-align: -0.1em;
 }

@@ -11,7 +11,9 @@ pub type Outline = List<Point>
 
 pub fn Point.new(x: Int, y: Int) -> Point { Point { x, y } }
 
-pub fn Segment.length(self) -> F64 { F64(@to.x - @from.x).hypot(F64(@to.y - @from.y)) }
+pub fn Point.distance_to(self, other: Point) -> F64 { F64(other.x - @x).hypot(F64(other.y - @y)) }
+
+pub fn Segment.length(self) -> F64 { @from.distance_to(@to) }
 
 pub fn Segment.has(self, point: Point) -> Bool {
   min(@from.x, @to.x) <= point.x <= max(@from.x, @to.x)

@@ -6,6 +6,9 @@ pub type Acres = Decimal(2)
 // A parcel's place in the town's list.
 pub type ParcelId = Size
 
+// People count parcels from 1.
+pub fn number(id: ParcelId) -> Int { id + 1 }
+
 pub table Zone | label: Str {
   residential  | "Residential"
   commercial   | "Commercial"

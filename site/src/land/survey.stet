@@ -7,7 +7,7 @@ import ./ribbon { Ribbon }
 const square_feet_per_acre = 43_560
 
 // A parcel as it's drawn.
-pub data Plot { deed: Deed, outline: Outline, buildings: List<Outline> }
+pub data Plot { deed: Deed, outline: Outline, buildings: List<Outline>, label_at: Point }
 
 // A drawing of a town. Plots and streets don't overlap, but floods and strips may lie anywhere.
 pub data Plat {

@@ -1,7 +1,12 @@
 import ./shapes { rectangle }
 
 fn plot(outline: Outline) -> Plot {
-  Plot { deed: Deed { address: "", owner: "", zone: :farm, value: 0 }, outline, buildings: [] }
+  Plot {
+    deed: Deed { address: "", owner: "", zone: :farm, value: 0 },
+    outline,
+    buildings: [],
+    label_at: outline[0],
+  }
 }
 
 // A furlong square, which is ten acres. A band 66 feet wide across it is one acre.

@@ -1,14 +1,30 @@
-.map { position: relative; min-width: 0; min-height: 0; background: var(--country) }
+.map { display: grid; grid-template: minmax(0, 1fr) auto / minmax(0, 1fr); min-height: 0; background: var(--country) }
 .map :global(.zoomable-frame) { background: none; border: 0; border-radius: 0 }
 
 /* The river runs on past the town, to the edges of the frame. */
-svg { --line: calc(var(--unit) * 1px); overflow: visible; user-select: none }
-
-text { text-anchor: middle; dominant-baseline: central }
+svg { --line: calc(var(--unit) * 1px); overflow: visible; user-select: none; pointer-events: none }
 
 .candidate { fill: var(--candidate) }
-.border { stroke: var(--primary-text); stroke-width: calc(1.3 * var(--line)); stroke-linecap: round }
+.candidate.aside { opacity: 0.4 }
+.border { stroke: var(--primary-text); stroke-width: calc(1.2 * var(--line)); stroke-linecap: round }
+.pointed { stroke: var(--pointed); stroke-width: calc(3 * var(--line)); stroke-linecap: round }
 
+.pin { cursor: pointer; pointer-events: auto }
 .pin > * { scale: var(--unit) }
 .pin circle { fill: var(--ink); stroke: var(--street); stroke-width: 1.5 }
-.pin text { fill: var(--street); font-size: 11px; font-weight: 700 }
+.pin:hover circle { fill: var(--pointed) }
+.pin text { fill: var(--street); font-size: 11px; font-weight: 700; text-anchor: middle; dominant-baseline: central }
+
+.legend {
+  display: flex;
+  flex-wrap: wrap;
+  gap: 0.1rem 1.1rem;
+  margin: 0;
+  padding: 0.4rem 1rem;
+  border-top: 1px solid var(--border);
+  background: var(--background);
+  font-size: 0.78rem;
+  list-style: none;
+}
+
+.legend li { margin: 0 }

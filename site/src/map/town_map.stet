@@ -1,42 +1,98 @@
 // The large map, which can be dragged and zoomed.
 import extra/zoomable { Zoom, Zoomable }
+import ../state/exploring
 import ../state/results
 import ../town/town
+import ./camera
 import ./labels { Labels }
 import ./layers { Layers }
+import ./marks { ParcelNumbers, SiteFill, SiteOutline }
 import ./paths
 
-const extent = town.bounds_of(town.ids).grown_by(200)
+const flight_ms = 550.0
+
+var zoom = Zoom.new()
+
+live destination =
+  exploring.place.map(it => camera.framing(town.bounds_of(it.parcels))) else Zoom.new()
+
+task fly {
+  restart on @destination
+
+  from = @zoom
+  var progress = if from == @destination or Window.matches_media("(prefers-reduced-motion)") {
+    1.0
+  } else {
+    0.0
+  }
+
+  began = await Window.next_frame()
+  while progress < 1.0 {
+    @zoom = camera.between(from, @destination, progress)
+    progress = (await Window.next_frame() - began) / flight_ms
+  }
+
+  @zoom = @destination
+}
 
 pub view TownMap() {
-  var zoom = Zoom.new()
-
   <section class="map">
     <Zoomable label="Map of {town.name}" zoom={edit @zoom} fills={true} wheel_zooms={true}>
+      // Lines and words are sized in units of this many feet, so they grow only a little with the
+      // zoom.
       <svg
-        viewBox={paths.view_box(extent)}
+        viewBox={paths.view_box(camera.extent)}
         aria-hidden="true"
         style.--unit="{8.5 / @zoom.scale.pow(0.8)}"
       >
-        <Layers ids={town.ids}>
-          for place in results.places key place.parcels[0] {
-            <path class="candidate" d={paths.lots(place.parcels)}/>
-          }
-        </Layers>
+        <Layers ids={town.ids}><Fills/></Layers>
+        <Outlines/>
         <Labels/>
         <Pins/>
       </svg>
     </Zoomable>
+    <Legend/>
   </section>
+}
+
+view Fills() {
+  for index, place in results.places key place.parcels[0] {
+    is_aside = exploring.place_index is some(open) and open != index
+    <path class="candidate" class.aside={is_aside} d={paths.lots(place.parcels)}/>
+  }
+  if exploring.site is some(site) { <SiteFill ids={site.parcels}/> }
+}
+
+view Outlines() {
+  for place in results.places key place.parcels[0] {
+    <path class="border" d={paths.border(place.parcels)}/>
+  }
+  if exploring.site is some(site) { <SiteOutline ids={site.parcels}/> }
+  <path class="pointed" d={paths.border(exploring.pointed)}/>
+  if exploring.place is some(place) { <ParcelNumbers ids={place.parcels}/> }
 }
 
 view Pins() {
   for index, place in results.places key place.parcels[0] {
-    middle = town.bounds_of(place.parcels).middle()
-    <path class="border" d={paths.border(place.parcels)}/>
-    <g class="pin" transform="translate({middle.x} {middle.y})">
+    if exploring.place_index == index { continue }
+    at = town.heart_of(place.parcels)
+    <g
+      class="pin"
+      transform="translate({at.x} {at.y})"
+      on.click={exploring.open(place.best().parcels)}
+    >
       <circle r="10.5"/>
       <text>"{index + 1}"</text>
     </g>
   }
+}
+
+view Legend() {
+  <ul class="legend" aria-label="Legend">
+    <li class="key-candidate">"Part of a site"</li>
+    <li class="key-flood">"Flood land"</li>
+    <li class="key-strip">"Protected strip"</li>
+    <li class="key-chosen">"Chosen site's usable land"</li>
+    <li class="key-displaced">"Displaced building"</li>
+  </ul>
 }

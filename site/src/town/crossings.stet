@@ -1,5 +1,5 @@
 // Names a place after the nearest street corner.
-import ../land/geometry { Point, Segment }
+import ../land/geometry { Point }
 import ../land/parcel { ParcelId }
 import ./streets { Street }
 import ./terrain
@@ -24,7 +24,7 @@ fn crossings_of(roads: [Street]) -> List<Crossing> {
 pub fn name_of(group: [ParcelId]) -> Text { name_at(town.bounds_of(group).middle()) }
 
 fn name_at(point: Point) -> Text {
-  nearest = crossings.min_by(crossing => Segment { from: point, to: crossing.at }.length())
+  nearest = crossings.min_by(crossing => point.distance_to(crossing.at))
     else panic("the town's streets cross")
   north_south = if point.y < nearest.at.y { "N" } else { "S" }
   east_west = if point.x < nearest.at.x { "W" } else { "E" }

@@ -20,6 +20,10 @@ pub fn place(x: F64, y: F64) -> Point {
   Point(nearest_foot(east), nearest_foot(south))
 }
 
+pub fn middle_of(cells: Bounds) -> Point {
+  place(F64(cells.left + cells.right) / 2.0, F64(cells.top + cells.bottom) / 2.0)
+}
+
 fn nearest_foot(feet: F64) -> Int { feet.round().to_int() else panic("the town is finite") }
 
 // Walks round a shape on the grid a cell at a time, so that its sides bend with the land.

@@ -19,6 +19,13 @@ pub fn bounds_of(group: [ParcelId]) -> Bounds {
   Bounds.around(group.flat_map(id => plat.plots[id].outline))
 }
 
+// A point for a group's pin. The middle of its bounds may be on someone else's land.
+pub fn heart_of(group: [ParcelId]) -> Point {
+  middle = bounds_of(group).middle()
+  group.map(id => plat.plots[id].label_at).min_by(point => point.distance_to(middle))
+    else panic("a group has a parcel")
+}
+
 const surnames = """
   Abbott Adeyemi Baptiste Becker Castillo Chen Dalton Dubois Eriksen Farouk Fitch Garza Haddad Holt
   Ibarra Ito Jensen Kaur Kowalski Lindqvist Mbeki Moreno Nakamura Novak Okafor Olsen Patel Pruitt
@@ -49,7 +56,12 @@ fn settle(block: Block, roads: [Street], protected: [Triangle], edit rng: Rng) -
     built = buildings.build(lot.yard, street, usual, edit rng).filter(it => is_clear(it, protected))
     value = assess(lot, built.size, usual, edit rng)
     deed = Deed { address: address(lot.yard, street), owner, zone: block.zone, value }
-    plots.push(Plot { deed, outline: terrain.trace_outline(lot.corners), buildings: built })
+    plots.push(Plot {
+      deed,
+      outline: terrain.trace_outline(lot.corners),
+      buildings: built,
+      label_at: terrain.middle_of(lot.yard),
+    })
   }
 
   plots

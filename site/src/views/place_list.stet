@@ -1,16 +1,29 @@
 // The list of locations beside the map.
 import ../rules/sites { Measure }
+import ../state/exploring
 import ../state/results { Place }
+import ./open_place { OpenPlace }
 import ./wording
 
 pub view Results() {
-  <section class="results" aria-label="Results">
-    <Summary/>
-    <ol>
-      for index, place in results.places key place.parcels[0] {
-        <li><PlaceRow number={index + 1} place={place}/></li>
-      }
-    </ol>
+  // The key starts each list scrolled to its top.
+  <section
+    class="results"
+    id="results"
+    aria-label="Results"
+    tabindex="-1"
+    key={exploring.place is none}
+  >
+    if exploring.place_index is some(index) {
+      <OpenPlace number={index + 1} place={results.places[index]}/>
+    } else {
+      <Summary/>
+      <ol>
+        for index, place in results.places key place.parcels[0] {
+          <li><PlaceRow number={index + 1} place={place}/></li>
+        }
+      </ol>
+    }
   </section>
 }
 
@@ -36,12 +49,20 @@ view Summary() {
 }
 
 view PlaceRow(number: Int, place: Place) {
-  <div class="place">
+  <button
+    class="place plain"
+    on.click={
+      exploring.open(place.best().parcels)
+      Window.focus("back")
+    }
+    on.pointerenter={exploring.point_at(place.parcels)}
+    on.pointerleave={exploring.point_at([])}
+  >
     <span class="place-number">"{number}"</span>
     <strong>{place.name}</strong>
     <small class="count muted">
       if place.sites.size == 1 { "1 site" } else { "best of {place.sites.size}" }
     </small>
     <span class="figures">{wording.figures(place.best())}</span>
-  </div>
+  </button>
 }

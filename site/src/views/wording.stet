@@ -1,9 +1,16 @@
 // How figures are written.
+import ../land/parcel { ParcelId }
 import ../rules/sites { Site }
 
 pub fn dollars(amount: Int) -> Text { "${amount.with_commas()}" }
 pub fn feet(length: Int) -> Text { "{length.with_commas()} ft" }
 pub fn site_count(count: Int) -> Text { count.with_noun("site", "sites") }
+pub fn owner_count(count: Int) -> Text { count.with_noun("owner", "owners") }
+
+pub fn parcel_numbers(ids: [ParcelId]) -> Text {
+  noun = if ids.size == 1 { "Parcel" } else { "Parcels" }
+  "{noun} {ids.map(id => "{parcel.number(id)}").join(" + ")}"
+}
 
 // The three things that sites are compared by.
 pub fn figures(site: Site) -> Text {
@@ -11,3 +18,4 @@ pub fn figures(site: Site) -> Text {
 }
 
 expect dollars(1_250_000) == "$1,250,000"
+expect parcel_numbers([0]) == "Parcel 1" and parcel_numbers([6, 8]) == "Parcels 7 + 9"

@@ -1,0 +1,11 @@
+// The subtraction that leads to a usable area.
+import ../land/parcel { Land }
+
+pub view Ledger(land: Land) {
+  <dl class="ledger">
+    <div><dt>"All land"</dt><dd>"{land.total()} ac"</dd></div>
+    <div><dt class="key-flood">"Flood land"</dt><dd>"− {land.flood} ac"</dd></div>
+    <div><dt class="key-strip">"Protected strips"</dt><dd>"− {land.protected} ac"</dd></div>
+    <div class="usable"><dt>"Usable"</dt><dd>"{land.usable} ac"</dd></div>
+  </dl>
+}

@@ -1,0 +1,80 @@
+// One location, with each of the overlapping sites in it.
+import icons { Icon }
+import ../land/parcel
+import ../rules/sites { Site }
+import ../state/exploring
+import ../state/results { Place }
+import ../town/town
+import ./ledger { Ledger }
+import ./wording
+
+pub view OpenPlace(number: Int, place: Place) {
+  <header>
+    <button
+      id="back"
+      class="ghost small"
+      on.click={
+        exploring.close()
+        Window.focus("results")
+      }
+    >
+      <Icon name={icons.arrow_left}/>"All locations"
+    </button>
+    <h2><span class="place-number">"{number}"</span>{place.name}</h2>
+    <p class="muted" role="status">
+      if place.sites.size == 1 {
+        "There's one way to make a site here."
+      } else {
+        "{place.sites.size} overlapping sites. {results.order.best} first."
+      }
+    </p>
+  </header>
+  <ol>
+    for site in place.sites key wording.parcel_numbers(site.parcels) {
+      <Choice site={site} is_chosen={exploring.site == site}/>
+    }
+  </ol>
+}
+
+view Choice(site: Site, is_chosen: Bool) {
+  task come_into_view {
+    run while is_chosen
+
+    Window.scroll_into_view("chosen")
+  }
+
+  <li class="choice" id={if is_chosen { "chosen" }}>
+    <button
+      class="plain"
+      aria-expanded={is_chosen}
+      on.click={exploring.open(site.parcels)}
+      on.pointerenter={exploring.point_at(if is_chosen { [] } else { site.parcels })}
+      on.pointerleave={exploring.point_at([])}
+    >
+      <strong>{wording.parcel_numbers(site.parcels)}</strong>
+      <span class="figures muted">{wording.figures(site)}</span>
+    </button>
+    if is_chosen {
+      <div class="details">
+        <Members site={site}/>
+        <Ledger land={site.land}/>
+        <p class="facts">
+          "{wording.owner_count(site.owners.size)} · {wording.feet(site.frontage)} of street frontage"
+        </p>
+      </div>
+    }
+  </li>
+}
+
+view Members(site: Site) {
+  <ul class="members">
+    for id in site.parcels {
+      member = town.parcels[id]
+      <li>
+        <b>"{parcel.number(id)}"</b>
+        <span>"{member.deed.address} " <span class="muted">"· {member.deed.owner}"</span></span>
+        <span>"{member.land.total()} ac"</span>
+      </li>
+    }
+  </ul>
+}
