@@ -9,3 +9,14 @@ test "the map draws every parcel and every building" {
   expect lots.bytes.count(letter => letter == 'M') == 487
   expect buildings.bytes.count(letter => letter == 'M') == town.parcels.sum(it => it.buildings)
 }
+
+test "the widest searches still answer" {
+  tab = open_tab("/")
+  tab.click("High")
+  expect tab.is_visible("35 sites in 5 locations")
+  tab.type("Frontage slider", "0")
+  tab.type("Acres slider", "4")
+  expect tab.is_visible("778 sites in 62 locations")
+  tab.type("Acres slider", "3")
+  expect tab.is_visible("970 sites in 76 locations")
+}

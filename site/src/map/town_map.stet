@@ -78,6 +78,7 @@ view Pins() {
     at = town.heart_of(place.parcels)
     <g
       class="pin"
+      role="presentation"
       transform="translate({at.x} {at.y})"
       on.click={exploring.open(place.best().parcels)}
     >

@@ -77,9 +77,9 @@ pub fn Needs.allows(self, parcels: [Parcel], id: ParcelId) -> Bool {
 }
 
 pub fn Needs.are_met_by(self, parcels: [Parcel], group: [ParcelId]) -> Bool {
-  group.all(id => @allows(parcels, id))
-    and usable_area(parcels, group) >= @area
+  usable_area(parcels, group) >= @area
     and frontage(parcels, group) >= @frontage
+    and group.all(id => @allows(parcels, id))
     and owners(parcels, group).size <= @max_owners
 }
 

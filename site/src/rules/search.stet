@@ -12,9 +12,7 @@ pub fn find_sites(parcels: [Parcel], needs: Needs) -> List<Group> {
     }
   }
 
-  claim every i in 0..result.size {
-    every earlier in 0..i { result[earlier].sorted() != result[i].sorted() }
-  }
+  claim are_distinct(result)
 
   allowed = allowed_parcels(parcels, needs)
   found = grow_until_met(parcels, needs, allowed, max_parcels)
@@ -24,7 +22,59 @@ pub fn find_sites(parcels: [Parcel], needs: Needs) -> List<Group> {
     }
   }
 
-  without_repeats(found.filter(group => not has_qualifying_part(parcels, needs, group)))
+  distinct = without_repeats(found)
+  prove every site in distinct { qualifies(parcels, needs, site) }
+  prove every site in distinct {
+    every group: Group {
+      if is_minimal(parcels, needs, group) and site.sorted() == group.sorted() {
+        is_minimal(parcels, needs, site)
+      }
+    }
+  } by {
+    order_does_not_matter(parcels, needs, site)
+  }
+
+  sites = only_minimal(parcels, needs, distinct)
+  prove every group: Group {
+    if is_minimal(parcels, needs, group) {
+      found.has(group)
+        and (any site in distinct { site.sorted() == group.sorted() })
+        and every site in distinct {
+          if site.sorted() == group.sorted() { sites.has(site) }
+        }
+    }
+  }
+
+  sites
+}
+
+// Whichever order of a minimal group is the one that's kept, it's minimal too.
+proof fn order_does_not_matter(parcels: [Parcel], needs: Needs, site: Group) {
+  require qualifies(parcels, needs, site)
+  claim every group: Group {
+    if is_minimal(parcels, needs, group) and site.sorted() == group.sorted() {
+      is_minimal(parcels, needs, site)
+    }
+  }
+
+  prove every group: Group {
+    if site.sorted() == group.sorted() { site.size == group.size and is_within(site, group) }
+  } by {
+    same_when_sorted(site, group)
+  }
+}
+
+proof fn same_when_sorted(a: Group, b: Group) {
+  claim if a.sorted() == b.sorted() { a.size == b.size and is_within(a, b) }
+
+  prove every id in a { a.sorted().has(id) }
+  prove every id in b.sorted() { b.has(id) }
+}
+
+spec fn are_distinct(groups: [Group]) -> Bool {
+  every i in 0..groups.size {
+    every earlier in 0..i { groups[earlier].sorted() != groups[i].sorted() }
+  }
 }
 
 fn allowed_parcels(parcels: [Parcel], needs: Needs) -> Set<ParcelId> {
@@ -38,6 +88,23 @@ fn allowed_parcels(parcels: [Parcel], needs: Needs) -> Set<ParcelId> {
   }
 
   allowed
+}
+
+fn only_minimal(parcels: [Parcel], needs: Needs, groups: [Group]) -> List<Group> {
+  proved require are_distinct(groups) and every group in groups { qualifies(parcels, needs, group) }
+  claim are_distinct(result) and every site in result { is_minimal(parcels, needs, site) }
+  claim every group in groups {
+    if is_minimal(parcels, needs, group) { result.has(group) }
+  }
+
+  var sites = List<Group>()
+  for at, group in groups {
+    invariant every site in sites { groups[..at].has(site) }
+
+    if not has_qualifying_part(parcels, needs, group) { sites.push(group) }
+  }
+
+  sites
 }
 
 fn has_qualifying_part(parcels: [Parcel], needs: Needs, group: [ParcelId]) -> Bool {
@@ -146,9 +213,7 @@ fn without_repeats(groups: [Group]) -> List<Group> {
     any kept in result { kept.sorted() == group.sorted() }
   }
 
-  claim every i in 0..result.size {
-    every earlier in 0..i { result[earlier].sorted() != result[i].sorted() }
-  }
+  claim are_distinct(result)
 
   var firsts = Map<Group, Group>()
   for group in groups {
