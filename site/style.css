@@ -47,9 +47,10 @@
 .key-chosen { --key: var(--chosen) }
 .key-displaced { --key: var(--displaced) }
 .key-flood { --key: var(--flood) }
+.key-ruled-out { --key: color-mix(in srgb, var(--ink) 55%, transparent) }
 .key-strip { --key: repeating-linear-gradient(-45deg, var(--strip) 0 3px, var(--strip-hatch) 0 4px) }
 
-:is(.key-candidate, .key-chosen, .key-displaced, .key-flood, .key-strip)::before {
+:is(.key-candidate, .key-chosen, .key-displaced, .key-flood, .key-ruled-out, .key-strip)::before {
   content: "";
   display: inline-block;
   width: 0.9em;

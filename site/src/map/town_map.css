@@ -1,11 +1,10 @@
-.map { display: grid; grid-template: minmax(0, 1fr) auto / minmax(0, 1fr); min-height: 0; background: var(--country) }
+.map { position: relative; display: grid; grid-template: minmax(0, 1fr) auto / minmax(0, 1fr); min-height: 0; background: var(--country) }
 .map :global(.zoomable-frame) { background: none; border: 0; border-radius: 0 }
 
 /* The river runs on past the town, to the edges of the frame. */
 svg { --line: calc(var(--unit) * 1px); overflow: visible; user-select: none; pointer-events: none }
 
 .candidate { fill: var(--candidate) }
-.candidate.aside { opacity: 0.4 }
 .border { stroke: var(--primary-text); stroke-width: calc(1.2 * var(--line)); stroke-linecap: round }
 .pointed { stroke: var(--pointed); stroke-width: calc(3 * var(--line)); stroke-linecap: round }
 
@@ -28,3 +27,8 @@ svg { --line: calc(var(--unit) * 1px); overflow: visible; user-select: none; poi
 }
 
 .legend li { margin: 0 }
+
+.ruled-out { fill: var(--ink); fill-opacity: 0.55 }
+.inspected { fill: none; stroke: var(--pointed); stroke-width: calc(2.5 * var(--line)); stroke-linejoin: round }
+.parcel-target { fill: transparent; cursor: pointer; pointer-events: auto }
+.parcel-target:hover { fill: color-mix(in srgb, var(--pointed) 18%, transparent) }

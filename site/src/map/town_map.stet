@@ -1,8 +1,10 @@
 // The large map, which can be dragged and zoomed.
 import extra/zoomable { Zoom, Zoomable }
+import ../state/criteria
 import ../state/exploring
 import ../state/results
 import ../town/town
+import ../views/parcel_card { ParcelCard }
 import ./camera
 import ./labels { Labels }
 import ./layers { Layers }
@@ -46,29 +48,46 @@ pub view TownMap() {
         style.--unit="{8.5 / @zoom.scale.pow(0.8)}"
       >
         <Layers ids={town.ids}><Fills/></Layers>
+        <ParcelTargets/>
         <Outlines/>
         <Labels/>
         <Pins/>
       </svg>
     </Zoomable>
     <Legend/>
+    if exploring.inspected is some(id) { <ParcelCard id={id}/> }
   </section>
 }
 
 view Fills() {
-  for index, place in results.places key place.parcels[0] {
-    is_aside = exploring.place_index is some(open) and open != index
-    <path class="candidate" class.aside={is_aside} d={paths.lots(place.parcels)}/>
+  for place in results.places key place.parcels[0] {
+    <path class="candidate" d={paths.lots(place.parcels)}/>
   }
   if exploring.site is some(site) { <SiteFill ids={site.parcels}/> }
 }
 
+// These are for the pointer. The lists reach the same parcels by the keyboard.
+view ParcelTargets() {
+  <g>
+    for id in town.ids {
+      <path
+        class="parcel-target"
+        role="presentation"
+        d={paths.lots([id])}
+        on.click={exploring.click_parcel(id)}
+      />
+    }
+  </g>
+}
+
 view Outlines() {
+  <path class="ruled-out" d={paths.lots(criteria.ruled_out)}/>
   for place in results.places key place.parcels[0] {
     <path class="border" d={paths.border(place.parcels)}/>
   }
   if exploring.site is some(site) { <SiteOutline ids={site.parcels}/> }
   <path class="pointed" d={paths.border(exploring.pointed)}/>
+  if exploring.inspected is some(id) { <path class="inspected" d={paths.lots([id])}/> }
   if exploring.place is some(place) { <ParcelNumbers ids={place.parcels}/> }
 }
 
@@ -95,5 +114,6 @@ view Legend() {
     <li class="key-strip">"Protected strip"</li>
     <li class="key-chosen">"Chosen site's usable land"</li>
     <li class="key-displaced">"Displaced building"</li>
+    if not criteria.ruled_out.is_empty() { <li class="key-ruled-out">"Ruled out"</li> }
   </ul>
 }

@@ -1,7 +1,8 @@
 // What the planner is asking for. It's saved in the browser.
 import storage
-import ../land/parcel { Acres, Zone }
+import ../land/parcel { Acres, ParcelId, Zone }
 import ../rules/groups { NeededArea, NeededFeet, Needs }
+import ../town/town
 
 // Starting points, with made-up sizes that suit the made-up town.
 pub table School | label: Str {
@@ -22,6 +23,9 @@ live saved = storage.slot("needs", School.elementary.needs())
 
 pub live needs = @saved.value
 
+// What's saved may have been written by hand, and name a parcel that isn't there.
+pub live ruled_out = @needs.ruled_out.filter(id => id < town.parcels.size)
+
 pub fn set_area(area: NeededArea) { @saved.change(it => it.area = area) }
 pub fn set_frontage(feet: NeededFeet) { @saved.change(it => it.frontage = feet) }
 pub fn set_max_owners(count: Int) { @saved.change(it => it.max_owners = count) }
@@ -38,3 +42,12 @@ pub fn set_zone(zone: Zone, is_allowed: Bool) {
       Zone.all.filter(other => if other == zone { is_allowed } else { it.zones.has(other) })
   })
 }
+
+pub fn set_ruled_out(id: ParcelId, is_out: Bool) {
+  @saved.change(it => {
+    it.ruled_out.retain(other => other != id)
+    if is_out { it.ruled_out.push(id) }
+  })
+}
+
+pub fn allow_all_parcels() { @saved.change(it => it.ruled_out.clear()) }

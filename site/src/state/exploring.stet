@@ -1,4 +1,5 @@
 // What the planner is looking at.
+import ../land/parcel { ParcelId }
 import ../rules/groups { Group }
 import ../rules/locations { overlaps }
 import ../rules/sites { Site }
@@ -10,19 +11,38 @@ var picked: Group = []
 // The parcels of the row that the pointer is on.
 pub var pointed: Group = []
 
+// The parcel whose card is open.
+pub var inspected: ParcelId? = none
+
 pub live place_index = results.places.find_where(it => overlaps(@picked, it.parcels))
 pub live place: Place? = @place_index.map(index => results.places[index])
 
 pub live site: Site? =
   @place.map(it => it.sites.first_where(one => one.parcels == @picked) else it.best())
 
-pub fn open(group: Group) { (@picked, @pointed) = (group, []) }
+pub fn open(group: Group) { (@picked, @pointed, @inspected) = (group, [], none) }
 pub fn close() { open([]) }
 pub fn point_at(group: Group) { @pointed = group }
+
+pub fn inspect(id: ParcelId?) { @inspected = id }
+
+pub fn go_back() {
+  if @inspected is none { close() } else { inspect(none) }
+}
+
+// A parcel of another location opens the best site that uses it. Any other opens its card.
+pub fn click_parcel(id: ParcelId) {
+  is_here = @place?.parcels.has(id) else false
+  match results.best_site_with(id) {
+    some(best) if not is_here => open(best.parcels)
+    else => inspect(id)
+  }
+}
 
 // Without this, a location that had dropped out would spring open whenever it came back.
 task forget_what_has_gone {
   restart on results.groups
 
-  open(@site?.parcels else [])
+  @picked = @site?.parcels else []
+  @pointed = []
 }

@@ -22,6 +22,11 @@ pub fn set_order(measure: Measure) { @order = measure }
 
 pub fn Place.best(self) -> Site { @sites[0] }
 
+pub fn best_site_with(id: ParcelId) -> Site? {
+  place = try @places.first_where(it => it.parcels.has(id))
+  place.sites.first_where(site => site.parcels.has(id))
+}
+
 fn place_of(location: Location, measure: Measure) -> Place {
   Place {
     name: crossings.name_of(location.parcels),
@@ -30,5 +35,28 @@ fn place_of(location: Location, measure: Measure) -> Place {
       location.sites.map(group => sites.describe(town.parcels, group)),
       measure,
     ),
+  }
+}
+
+// What the search made of one parcel.
+pub type Standing = alone | in_groups(Int) | in_no_site | wrong_zone | ruled_out
+
+pub fn standing_of(id: ParcelId) -> Standing {
+  if criteria.needs.ruled_out.has(id) { return :ruled_out }
+  if not criteria.needs.allows(town.parcels, id) { return :wrong_zone }
+  match @groups.filter(group => group.has(id)) {
+    [] => :in_no_site
+    [[_]] => :alone
+    found => :in_groups(found.size)
+  }
+}
+
+pub fn Standing.label(self) -> Text {
+  match self {
+    :alone => "A site by itself"
+    :in_groups(count) => "Part of {count.with_noun("site", "sites")}"
+    :in_no_site => "Not part of any site"
+    :wrong_zone => "Its zoning isn't ticked"
+    :ruled_out => "Ruled out"
   }
 }

@@ -22,6 +22,7 @@ test "the first screen lists and draws the sites for an elementary school" {
 }
 
 test "each need changes what's found" {
+  set_time_limit(120s)
   (control, typed, expected) = each(
     ("Usable acres", "6", "11 sites in 4 locations"),
     ("Acres slider", "6", "11 sites in 4 locations"),

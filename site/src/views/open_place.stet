@@ -71,9 +71,11 @@ view Members(site: Site) {
     for id in site.parcels {
       member = town.parcels[id]
       <li>
-        <b>"{parcel.number(id)}"</b>
-        <span>"{member.deed.address} " <span class="muted">"· {member.deed.owner}"</span></span>
-        <span>"{member.land.total()} ac"</span>
+        <button class="plain" on.click={exploring.inspect(id)}>
+          <b>"{parcel.number(id)}"</b>
+          <span>"{member.deed.address} " <span class="muted">"· {member.deed.owner}"</span></span>
+          <span>"{member.land.total()} ac"</span>
+        </button>
       </li>
     }
   </ul>

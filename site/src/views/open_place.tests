@@ -13,7 +13,8 @@ test "a location lists its sites, and shows the best one's arithmetic" {
     "Parcels 260 + 261 + 263",
     "Parcels 260 + 262 + 263 + 264",
   ]
-  expect tab.texts(css(".members li > :last-child")) == ["2.09 ac", "2.10 ac", "1.18 ac", "1.90 ac"]
+  expect tab.texts(css(".members button > :last-child"))
+    == ["2.09 ac", "2.10 ac", "1.18 ac", "1.90 ac"]
   expect tab.texts(css(".ledger dd")) == ["7.27 ac", "− 1.85 ac", "− 0.00 ac", "5.42 ac"]
   expect tab.texts(css(".facts")) == ["2 owners · 1,277 ft of street frontage"]
 }

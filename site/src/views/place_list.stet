@@ -1,5 +1,6 @@
 // The list of locations beside the map.
 import ../rules/sites { Measure }
+import ../state/criteria
 import ../state/exploring
 import ../state/results { Place }
 import ./open_place { OpenPlace }
@@ -45,6 +46,12 @@ view Summary() {
         <option value={measure.name}>"{measure.best} first"</option>
       }
     </select>
+    if not criteria.ruled_out.is_empty() {
+      <p class="muted">
+        "{criteria.ruled_out.size.with_noun("parcel is", "parcels are")} ruled out. "
+        <button class="link" on.click={criteria.allow_all_parcels()}>"Allow all"</button>
+      </p>
+    }
   </header>
 }
 

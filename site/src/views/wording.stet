@@ -5,6 +5,7 @@ import ../rules/sites { Site }
 pub fn dollars(amount: Int) -> Text { "${amount.with_commas()}" }
 pub fn feet(length: Int) -> Text { "{length.with_commas()} ft" }
 pub fn site_count(count: Int) -> Text { count.with_noun("site", "sites") }
+pub fn building_count(count: Int) -> Text { count.with_noun("building", "buildings") }
 pub fn owner_count(count: Int) -> Text { count.with_noun("owner", "owners") }
 
 pub fn parcel_numbers(ids: [ParcelId]) -> Text {
@@ -14,7 +15,7 @@ pub fn parcel_numbers(ids: [ParcelId]) -> Text {
 
 // The three things that sites are compared by.
 pub fn figures(site: Site) -> Text {
-  "{site.land.usable} ac · {site.buildings.with_noun("building", "buildings")} · {dollars(site.value)}"
+  "{site.land.usable} ac · {building_count(site.buildings)} · {dollars(site.value)}"
 }
 
 expect dollars(1_250_000) == "$1,250,000"

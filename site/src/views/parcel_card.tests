@@ -1,0 +1,61 @@
+import test_tabs { css, open_tab }
+import ../map/paths
+
+with test_tabs
+
+fn on_map(number: Int) -> Text { css(".parcel-target:nth-of-type({number})") }
+
+test "a parcel's card has its record, and says what the search made of it" {
+  tab = open_tab("/")
+  tab.click(on_map(7))
+  expect tab.texts(css(".parcel-card :is(h2, p)")) == [
+    "Parcel 7, 239 Orchard St",
+    "Yoon Dairy · Farm · $135,000",
+    "0 buildings · 969 ft of frontage",
+  ]
+  expect tab.texts(css(".parcel-card dd")) == ["5.54 ac", "− 0.00 ac", "− 1.94 ac", "3.60 ac"]
+  expect tab.is_visible("Its zoning isn't ticked")
+  tab.click("Farm")
+  expect tab.is_visible("Part of 1 site")
+  tab.type("Acres slider", "3.5")
+  expect tab.is_visible("A site by itself")
+  tab.type("Acres slider", "20")
+  expect tab.is_visible("Not part of any site")
+}
+
+test "a click on a gold parcel opens the best site that uses it, and Escape goes back a step" {
+  tab = open_tab("/")
+  tab.click(on_map(91))
+  expect tab.texts(css("#chosen strong")) == ["Parcels 89 + 91"]
+  tab.click(on_map(91))
+  expect tab.is_visible("Part of 2 sites")
+  tab.press("escape")
+  expect tab.count(css(".parcel-card")) == 0 and tab.is_visible("All locations")
+  tab.press("escape")
+  expect tab.is_visible("33 sites in 9 locations")
+}
+
+test "a parcel that's ruled out leaves every site, until it's allowed again" {
+  tab = open_tab("/")
+  tab.click(on_map(89))
+  tab.click(css(".members button", showing: "406 Orchard St"))
+  tab.click("Rule out")
+  expect tab.texts(css(".choice strong")) == ["Parcels 90 + 91"]
+  expect tab.attribute(css(".ruled-out"), "d") == paths.lots([88])
+
+  tab.reload()
+  tab.click("Elementary")
+  expect tab.is_visible("31 sites in 9 locations")
+  tab.click("Allow all")
+  expect tab.is_visible("33 sites in 9 locations")
+}
+
+test "a saved parcel that the town doesn't have is passed over" {
+  tab = open_tab("/")
+  tab.store(
+    :local,
+    "needs",
+    `{"area":5,"frontage":400,"zones":["civic"],"max_owners":2,"ruled_out":[88,9999]}`,
+  )
+  expect tab.attribute(css(".ruled-out"), "d") == paths.lots([88])
+}
