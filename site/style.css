@@ -29,8 +29,8 @@
 .zone-civic { --zone: light-dark(#d0e6e0, #26403c) }
 .zone-farm { --zone: light-dark(#e5e9c6, #363b23) }
 
-/* It matches a location's pin on the map. */
-.place-number {
+/* A location's number matches its pin on the map. */
+.place-number, .finalist-letter {
   display: grid;
   flex: none;
   place-items: center;
@@ -41,6 +41,8 @@
   color: var(--street);
   font: 700 0.8rem var(--font-sans);
 }
+
+.finalist-letter { border-radius: 5px; background: var(--chosen); color: var(--ink) }
 
 /* A swatch before some words, to tie them to a color on the map. */
 .key-candidate { --key: var(--candidate) }
@@ -61,3 +63,7 @@
   box-shadow: inset 0 0 0 1px #8885;
   vertical-align: -0.1em;
 }
+
+/* A screen that scrolls, as every one but the map does. */
+.screen { display: flex; flex-direction: column; gap: 1.5rem; padding: 1rem 1rem 2rem; overflow-y: auto; outline: none }
+.screen h2 { margin: 0; font: 700 1.35rem var(--font-heading) }

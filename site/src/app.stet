@@ -1,20 +1,60 @@
 import icons { Icon }
+import widgets/tabs
+import widgets/toasts
+import widgets/tooltips
 import ./map/layers { Patterns }
 import ./map/town_map { TownMap }
-import ./state/exploring
+import ./state/exploring { Screen }
+import ./state/shortlist
 import ./town/town
+import ./views/finalists { Finalists }
 import ./views/needs_bar { NeedsBar }
 import ./views/place_list { Results }
 
 view Page() {
-  <div class="app" on.keydown.escape={if not event.in_text_field { exploring.go_back() }}>
-    <header>
-      <Icon name={icons.land_plot}/>
-      <h1>"Sites From Neighboring Parcels"</h1>
-      <p class="muted">"{town.name}, a made-up town of {town.parcels.size} parcels"</p>
-    </header>
+  <div
+    class="app"
+    on.keydown.escape={
+      if exploring.screen == :map and not event.in_text_field { exploring.go_back() }
+    }
+  >
+    <Masthead/>
     <NeedsBar/>
-    <main><Results/><TownMap/></main>
+    <main>
+      <tabs.Panel id="screens" class="panel">
+        match exploring.screen {
+          :map => <div class="explorer"><Results/><TownMap/></div>
+          :finalists => <Finalists/>
+        }
+      </tabs.Panel>
+    </main>
     <Patterns/>
+    <toasts.ToastList/>
+    <tooltips.Tooltips/>
   </div>
+}
+
+view Masthead() {
+  <header>
+    <Icon name={icons.land_plot}/>
+    <h1>"Sites From Neighboring Parcels"</h1>
+    <p class="muted">
+      "Find room for a school in {town.name}, a made-up town of {town.parcels.size} parcels."
+    </p>
+    <tabs.Tabs
+      id="screens"
+      class="screens"
+      aria-label="Screens"
+      items={Screen.all}
+      selected={exploring.screen}
+      on.select={exploring.show(value)}
+    >
+      view label(screen) {
+        match screen {
+          :map => "Map"
+          :finalists => "Finalists ({shortlist.finalists.size})"
+        }
+      }
+    </tabs.Tabs>
+  </header>
 }

@@ -5,6 +5,10 @@ import ../rules/locations { overlaps }
 import ../rules/sites { Site }
 import ./results { Place }
 
+pub type Screen = map | finalists
+
+pub var screen = Screen.map
+
 // Only the parcels are kept, so a location stays open while a change of needs reshapes it.
 var picked: Group = []
 
@@ -20,6 +24,7 @@ pub live place: Place? = @place_index.map(index => results.places[index])
 pub live site: Site? =
   @place.map(it => it.sites.first_where(one => one.parcels == @picked) else it.best())
 
+pub fn show(wanted: Screen) { @screen = wanted }
 pub fn open(group: Group) { (@picked, @pointed, @inspected) = (group, [], none) }
 pub fn close() { open([]) }
 pub fn point_at(group: Group) { @pointed = group }

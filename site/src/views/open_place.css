@@ -4,8 +4,8 @@ h2 { display: flex; align-items: center; gap: 0.55rem; margin: 0; font: 700 1.2r
 p, li { margin: 0 }
 ol, ul { margin: 0; padding: 0; list-style: none }
 
-.choice { border-top: 1px solid var(--border) }
-.choice > button { display: grid; grid-template-columns: 1fr; gap: 0; width: 100%; padding: 0.6rem 1rem; border-radius: 0; outline-offset: -2px }
+.choice { position: relative; border-top: 1px solid var(--border) }
+.choice > .plain { display: grid; grid-template-columns: 1fr; gap: 0; width: 100%; padding: 0.6rem 1rem; border-radius: 0; outline-offset: -2px }
 .choice:hover { background: var(--muted) }
 #chosen { background: color-mix(in srgb, var(--candidate) 16%, var(--card)) }
 
@@ -13,3 +13,6 @@ ol, ul { margin: 0; padding: 0; list-style: none }
 .members { padding-block: 0.4rem; border-block: 1px solid var(--border) }
 .members button:hover { color: var(--pointed) }
 .members button { display: grid; width: 100%; min-height: 1.5rem; font-size: inherit; grid-template-columns: 1.8rem 1fr auto; gap: 0.4rem; font-variant-numeric: tabular-nums }
+
+.choice > .star { position: absolute; top: 0.8rem; right: 0.7rem }
+.star[aria-pressed="true"] :global(svg) { fill: var(--chosen); color: var(--primary-text) }

@@ -4,6 +4,7 @@ import ../land/parcel
 import ../rules/sites { Site }
 import ../state/exploring
 import ../state/results { Place }
+import ../state/shortlist
 import ../town/town
 import ./ledger { Ledger }
 import ./wording
@@ -54,6 +55,7 @@ view Choice(site: Site, is_chosen: Bool) {
       <strong>{wording.parcel_numbers(site.parcels)}</strong>
       <span class="figures muted">{wording.figures(site)}</span>
     </button>
+    <Star site={site}/>
     if is_chosen {
       <div class="details">
         <Members site={site}/>
@@ -79,4 +81,18 @@ view Members(site: Site) {
       </li>
     }
   </ul>
+}
+
+view Star(site: Site) {
+  live is_starred = shortlist.has(site.parcels)
+
+  <button
+    class="star ghost icon"
+    aria-label="Star {wording.parcel_numbers(site.parcels)}"
+    aria-pressed={@is_starred}
+    data-tip={if @is_starred { "Remove from the finalists" } else { "Add to the finalists" }}
+    on.click={shortlist.toggle(site.parcels)}
+  >
+    <Icon name={icons.star}/>
+  </button>
 }

@@ -23,9 +23,9 @@ test "the map draws the site that's chosen, and outlines the one that's pointed 
   tab = open_tab("/")
   tab.click(css(".pin", text: "1"))
   expect tab.attribute(css(".displaced"), "d") == ""
-  tab.hover(css(".choice > button", showing: "Parcels 89 + 91"))
+  tab.hover(css(".choice > .plain", showing: "Parcels 89 + 91"))
   expect tab.attribute(css(".pointed"), "d") == paths.border([88, 90])
-  tab.click(css(".choice > button", showing: "Parcels 89 + 91"))
+  tab.click(css(".choice > .plain", showing: "Parcels 89 + 91"))
   expect tab.attribute(css(".site-fill"), "d") == paths.lots([88, 90])
   expect tab.attribute(css(".displaced"), "d") == paths.polygons(town.plat.plots[90].buildings)
   expect tab.texts(css(".parcel-number")) == ["89", "90", "91"]

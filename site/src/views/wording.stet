@@ -1,5 +1,6 @@
 // How figures are written.
 import ../land/parcel { ParcelId }
+import ../rules/shortfalls { Shortfall }
 import ../rules/sites { Site }
 
 pub fn dollars(amount: Int) -> Text { "${amount.with_commas()}" }
@@ -16,6 +17,16 @@ pub fn parcel_numbers(ids: [ParcelId]) -> Text {
 // The three things that sites are compared by.
 pub fn figures(site: Site) -> Text {
   "{site.land.usable} ac · {building_count(site.buildings)} · {dollars(site.value)}"
+}
+
+pub fn shortfall(missing: Shortfall) -> Text {
+  match missing {
+    :area(acres) => "It's {acres} ac too small."
+    :frontage(length) => "It lacks {feet(length)} of frontage."
+    :owners => "It has too many owners."
+    :zoning => "Its zoning isn't ticked."
+    :ruled_out => "It has a parcel that's ruled out."
+  }
 }
 
 expect dollars(1_250_000) == "$1,250,000"

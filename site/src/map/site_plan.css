@@ -1,0 +1,1 @@
+.plan { display: block; width: 100%; background: var(--country) }

@@ -1,0 +1,62 @@
+// The sites that the planner has starred. They're saved in the browser.
+import storage
+import widgets/toasts
+import ../rules/groups { Group }
+import ../rules/sites { Site }
+import ../town/crossings
+import ../town/town
+import ./results
+
+// One that isn't `is_found` was starred under other needs, and is left out of the comparison.
+pub data Finalist { key letter: Text, name: Text, site: Site, is_found: Bool }
+
+live saved = storage.slot("finalists", List<Group>())
+
+// What's saved may have been written by hand, and name a parcel that isn't there.
+live starred = @saved.value.filter(
+  group => not group.is_empty()
+    and group == group.sorted()
+    and group.all(id => id < town.parcels.size)
+)
+
+pub live finalists = List.filled_by(@starred.size, index => finalist(index, @starred[index]))
+pub live compared = @finalists.filter(it => it.is_found)
+pub live set_aside = @finalists.filter(it => not it.is_found)
+
+fn finalist(index: Int, group: Group) -> Finalist {
+  Finalist {
+    letter: letter(index),
+    name: crossings.name_of(group),
+    site: sites.describe(town.parcels, group),
+    is_found: results.groups.any(found => found.sorted() == group),
+  }
+}
+
+// A to Z, and then AA, as a spreadsheet's columns go.
+fn letter(index: Int) -> Text {
+  before = if index < 26 { "" } else { letter(index / 26 - 1) }
+  "{before}{Char(u8(index % 26) + 'A')}"
+}
+
+expect [0, 25, 26, 52].map(index => letter(index)) == ["A", "Z", "AA", "BA"]
+
+pub fn has(group: Group) -> Bool { @starred.has(group) }
+
+pub fn toggle(group: Group) {
+  if has(group) { remove(group) } else { insert(group, @saved.value.size) }
+}
+
+pub action remove_with_undo(group: Group) {
+  overlap if running
+
+  position = @saved.value.find(group) else return
+  remove(group)
+  if await toasts.show_with_button("Removed from the finalists", "Undo") { insert(group, position) }
+}
+
+fn remove(group: Group) { @saved.change(all => all.retain(other => other != group)) }
+
+// The list may have changed since `position` was read, in this tab or another.
+fn insert(group: Group, position: Size) {
+  @saved.change(all => if not all.has(group) { all.insert(min(position, all.size), group) })
+}

@@ -1,0 +1,108 @@
+// The screen of finalists.
+import icons { Icon }
+import ../map/site_plan { SitePlan }
+import ../rules/shortfalls
+import ../state/criteria
+import ../state/exploring
+import ../state/shortlist { Finalist }
+import ../town/town
+import ./ledger { Ledger }
+import ./wording
+
+pub view Finalists() {
+  <div class="screen" tabindex="-1">
+    if shortlist.finalists.is_empty() {
+      <div class="empty">
+        <Icon name={icons.star}/>
+        <h2>"No finalists yet"</h2>
+        <p>"Open a location on the map, and star the sites that you'd like to compare."</p>
+        <button class="primary" on.click={exploring.show(:map)}>"Go to the map"</button>
+      </div>
+    }
+    if not shortlist.compared.is_empty() {
+      <Plans/>
+    }
+    if not shortlist.set_aside.is_empty() { <SetAside/> }
+  </div>
+}
+
+view Plans() {
+  live width = site_plan.width_for(shortlist.compared.map(finalist => finalist.site.parcels))
+
+  <section>
+    <h2>"Plans"</h2>
+    <p class="muted">
+      "All at one scale. "
+      <span class="key-chosen">"Usable land"</span> <span class="key-displaced">
+        "Displaced building"
+      </span>
+    </p>
+    <div class="plans">
+      for finalist in shortlist.compared { <PlanCard finalist={finalist} width={@width}/> }
+    </div>
+  </section>
+}
+
+view PlanCard(finalist: Finalist, width: Int) {
+  live site = finalist.site
+
+  <article>
+    <SitePlan ids={@site.parcels} width={width} label="Plan of finalist {finalist.letter}"/>
+    <div class="about">
+      <h3><span class="finalist-letter">{finalist.letter}</span>{finalist.name}</h3>
+      <Ledger land={@site.land}/>
+      <p class="owners muted">"Owned by {@site.owners.join(", ")}"</p>
+      <footer>
+        <button
+          class="small"
+          aria-label="Show {finalist.letter} on the map"
+          on.click={
+            exploring.open(@site.parcels)
+            exploring.show(:map)
+          }
+        >
+          "Show on the map"
+        </button>
+        <Remove finalist={finalist}/>
+      </footer>
+    </div>
+  </article>
+}
+
+view SetAside() {
+  <section>
+    <h2>"Set aside"</h2>
+    <p class="muted">
+      "These aren't sites under the needs that are set now. They'll return if that changes."
+    </p>
+    <ul class="list">
+      for finalist in shortlist.set_aside {
+        <li>
+          <span class="finalist-letter">{finalist.letter}</span>
+          <div>
+            "{finalist.name} · {wording.parcel_numbers(finalist.site.parcels)}"
+            <small class="reason">{why_set_aside(finalist)}</small>
+          </div>
+          <Remove finalist={finalist}/>
+        </li>
+      }
+    </ul>
+  </section>
+}
+
+fn why_set_aside(finalist: Finalist) -> Text {
+  found = shortfalls.of(town.parcels, criteria.needs, finalist.site.parcels)
+  if found.is_empty() { return "A smaller part of it is enough." }
+  found.map(shortfall => wording.shortfall(shortfall)).join(" ")
+}
+
+view Remove(finalist: Finalist) {
+  // The next finalist slides under the pointer, so a double click mustn't count twice.
+  <button
+    class="ghost small"
+    aria-label="Remove {finalist.letter}"
+    on.click={if event.click_count < 2 { shortlist.remove_with_undo(finalist.site.parcels) }}
+  >
+    "Remove"
+  </button>
+}

@@ -1,0 +1,66 @@
+import test_tabs { css, open_tab }
+import ../map/paths
+import ./steps { open_with_three_finalists, star }
+
+with test_tabs
+
+test "starring a site twice leaves no finalists" {
+  tab = open_tab("/")
+  for _ in 0..2 { star(tab, "Orchard St & Dogwood Ave", "89 + 90") }
+  tab.click("Finalists (0)")
+  expect tab.is_visible("No finalists yet")
+}
+
+test "each finalist has its plan and its arithmetic, even after a reload" {
+  tab = open_with_three_finalists()
+  tab.reload()
+  tab.click("Finalists (3)")
+  expect tab.attribute(css("article:nth-child(2) .site-fill"), "d") == paths.lots([462, 465, 466])
+  expect tab.texts(css("article:nth-child(2) dd"))
+    == ["7.30 ac", "− 0.00 ac", "− 0.92 ac", "6.38 ac"]
+  expect tab.texts(css(".owners"))[1..]
+    == ["Owned by Tansy County", "Owned by Tansy County, Parks District"]
+  tab.click("Show B on the map")
+  expect tab.texts(css("#chosen strong")) == ["Parcels 463 + 466 + 467"]
+}
+
+test "a finalist is set aside while it isn't a site, and says why" {
+  tab = open_with_three_finalists()
+  tab.type("Acres slider", "5.5")
+  expect tab.count(css(".plan")) == 2 and tab.texts(css(".reason")) == ["It's 0.08 ac too small."]
+  tab.click("At most 1 owner")
+  tab.type("Frontage slider", "1300")
+  expect tab.texts(css(".reason")) == [
+    "It has too many owners.",
+    "It's 0.08 ac too small. It lacks 23 ft of frontage. It has too many owners.",
+  ]
+  tab.click("Elementary")
+  tab.type("Acres slider", "3")
+  expect tab.texts(css(".reason")) == List.filled(3, "A smaller part of it is enough.")
+  tab.click("Elementary")
+  expect tab.count(css(".plan")) == 3 and tab.count(css(".reason")) == 0
+}
+
+test "a double click removes one finalist, and Undo puts it back in its place" {
+  tab = open_with_three_finalists()
+  before = tab.texts(css("article h3"))
+  tab.double_click("Remove A")
+  expect tab.count(css(".plan")) == 2
+  tab.click("Undo")
+  expect tab.texts(css("article h3")) == before
+}
+
+test "Undo doesn't repeat a finalist that another tab has starred meanwhile" {
+  tab = open_with_three_finalists()
+  tab.click("Remove A")
+  star(open_tab("/"), "Orchard St & Dogwood Ave", "89 + 90")
+  tab.click("Undo")
+  expect tab.count(css(".plan")) == 3
+}
+
+test "saved finalists that the town doesn't have are passed over" {
+  tab = open_tab("/")
+  tab.store(:local, "finalists", "[[], [9999], [88, 89]]")
+  tab.click("Finalists (1)")
+  expect tab.count(css(".plan")) == 1
+}
