@@ -34,13 +34,17 @@ pub table Measure | best: Str {
   value           | "Lowest value"
 }
 
-// Less is better.
-fn Site.cost(self, measure: Measure) -> Int {
+pub fn Site.amount(self, measure: Measure) -> Int {
   match measure {
-    :usable => -@land.usable.units
+    :usable => @land.usable.units
     :buildings => @buildings
     :value => @value
   }
+}
+
+// Less is better.
+fn Site.cost(self, measure: Measure) -> Int {
+  if measure == :usable { -@amount(measure) } else { @amount(measure) }
 }
 
 // Sites that tie are both the best.

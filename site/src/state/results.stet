@@ -56,7 +56,7 @@ pub fn Standing.label(self) -> Text {
     :alone => "A site by itself"
     :in_groups(count) => "Part of {count.with_noun("site", "sites")}"
     :in_no_site => "Not part of any site"
-    :wrong_zone => "Its zoning isn't ticked"
+    :wrong_zone => "Its zoning isn't allowed"
     :ruled_out => "Ruled out"
   }
 }

@@ -1,4 +1,5 @@
 // The sites that the planner has starred. They're saved in the browser.
+import json { Json }
 import storage
 import widgets/toasts
 import ../rules/groups { Group }
@@ -10,10 +11,13 @@ import ./results
 // One that isn't `is_found` was starred under other needs, and is left out of the comparison.
 pub data Finalist { key letter: Text, name: Text, site: Site, is_found: Bool }
 
-live saved = storage.slot("finalists", List<Group>())
+data Saved { groups: List<Group> = [] }
+Saved is Json
+
+live saved = storage.slot("finalists", Saved {})
 
 // What's saved may have been written by hand, and name a parcel that isn't there.
-live starred = @saved.value.filter(
+live starred = @saved.value.groups.filter(
   group => not group.is_empty()
     and group == group.sorted()
     and group.all(id => id < town.parcels.size)
@@ -43,20 +47,24 @@ expect [0, 25, 26, 52].map(index => letter(index)) == ["A", "Z", "AA", "BA"]
 pub fn has(group: Group) -> Bool { @starred.has(group) }
 
 pub fn toggle(group: Group) {
-  if has(group) { remove(group) } else { insert(group, @saved.value.size) }
+  if has(group) { remove(group) } else { insert(group, @saved.value.groups.size) }
 }
 
 pub action remove_with_undo(group: Group) {
   overlap if running
 
-  position = @saved.value.find(group) else return
+  position = @saved.value.groups.find(group) else return
   remove(group)
   if await toasts.show_with_button("Removed from the finalists", "Undo") { insert(group, position) }
 }
 
-fn remove(group: Group) { @saved.change(all => all.retain(other => other != group)) }
+fn remove(group: Group) {
+  @saved.change(it => it.groups.retain(other => other != group))
+}
 
 // The list may have changed since `position` was read, in this tab or another.
 fn insert(group: Group, position: Size) {
-  @saved.change(all => if not all.has(group) { all.insert(min(position, all.size), group) })
+  @saved.change(it => {
+    if not it.groups.has(group) { it.groups.insert(min(position, it.groups.size), group) }
+  })
 }

@@ -6,6 +6,7 @@ import ../state/criteria
 import ../state/exploring
 import ../state/shortlist { Finalist }
 import ../town/town
+import ./comparison { Comparison }
 import ./ledger { Ledger }
 import ./wording
 
@@ -20,6 +21,7 @@ pub view Finalists() {
       </div>
     }
     if not shortlist.compared.is_empty() {
+      <Comparison/>
       <Plans/>
     }
     if not shortlist.set_aside.is_empty() { <SetAside/> }

@@ -60,7 +60,7 @@ test "Undo doesn't repeat a finalist that another tab has starred meanwhile" {
 
 test "saved finalists that the town doesn't have are passed over" {
   tab = open_tab("/")
-  tab.store(:local, "finalists", "[[], [9999], [88, 89]]")
+  tab.store(:local, "finalists", `{"groups": [[], [9999], [88, 89]]}`)
   tab.click("Finalists (1)")
   expect tab.count(css(".plan")) == 1
 }

@@ -14,7 +14,7 @@ test "a parcel's card has its record, and says what the search made of it" {
     "0 buildings · 969 ft of frontage",
   ]
   expect tab.texts(css(".parcel-card dd")) == ["5.54 ac", "− 0.00 ac", "− 1.94 ac", "3.60 ac"]
-  expect tab.is_visible("Its zoning isn't ticked")
+  expect tab.is_visible("Its zoning isn't allowed")
   tab.click("Farm")
   expect tab.is_visible("Part of 1 site")
   tab.type("Acres slider", "3.5")

@@ -24,7 +24,7 @@ pub fn shortfall(missing: Shortfall) -> Text {
     :area(acres) => "It's {acres} ac too small."
     :frontage(length) => "It lacks {feet(length)} of frontage."
     :owners => "It has too many owners."
-    :zoning => "Its zoning isn't ticked."
+    :zoning => "Its zoning isn't allowed."
     :ruled_out => "It has a parcel that's ruled out."
   }
 }

@@ -1,0 +1,54 @@
+import csv
+import test_tabs { css, open_tab }
+import ./steps { open_with_three_finalists, star }
+
+with test_tabs
+
+test "the table has each finalist's figures, and marks the best and the beaten" {
+  tab = open_with_three_finalists()
+  expect tab.texts(css(".comparison td:not(:first-child)")).join("|")
+    == "5.52 ac|0|$506,000|2|1,704 ft|6.38 ac|1|$1,304,000|1|1,968 ft|5.42 ac|1|$1,058,000|2|1,277 ft"
+  expect tab.texts(css(".best")) == ["0", "$506,000", "6.38 ac"]
+  expect tab.texts(css(".beaten")) == ["A is as good or better on all three"]
+  expect tab.texts(css(".name:has(.beaten) .finalist-letter")) == ["C"]
+}
+
+test "a bar is as long as its share of the column's largest" {
+  tab = open_with_three_finalists()
+  tracks = tab.bounding_boxes(css(".track"))
+  expected = [86, 0, 38, 100, 100, 100, 84, 100, 81]
+  expect tracks.size == 9
+  shown = expected.filter(percent => percent > 0)
+  bars = tab.bounding_boxes(css(".bar")).filter(bar => bar.width > 0.0)
+  expect shown == bars.map(bar => {
+    track = tracks.first_where(it => it.overlaps(bar)) else panic("a bar is in its track")
+    (100.0 * bar.width / track.width).round().to_int_clamped(0, 999)
+  })
+}
+
+test "a header sorts by number, and a finalist that's set aside can't be the best" {
+  tab = open_with_three_finalists()
+  tab.click("Assessed value")
+  expect tab.texts(css(".comparison .finalist-letter")) == ["A", "C", "B"]
+  tab.click("At most 1 owner")
+  expect tab.texts(css(".comparison .finalist-letter")) == ["B"] and tab.count(css(".best")) == 0
+}
+
+test "the file has the same figures" {
+  tab = open_tab("/")
+  star(tab, "Main St & Fir Ave", "261 + 262 + 263 + 264")
+  tab.click("Finalists (1)")
+  tab.click("Download as CSV")
+  expect csv.rows(tab.downloads()[0].text(), ',')[1] == [
+    "A",
+    "Main St & Fir Ave, SW",
+    "Parcels 261 + 262 + 263 + 264",
+    "5.42",
+    "1.85",
+    "0.00",
+    "1",
+    "1058000",
+    "1277",
+    "Tansy County; Parks District",
+  ]
+}
