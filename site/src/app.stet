@@ -9,6 +9,7 @@ import ./state/shortlist
 import ./town/town
 import ./views/finalists { Finalists }
 import ./views/needs_bar { NeedsBar }
+import ./views/parcel_table { ParcelTable }
 import ./views/place_list { Results }
 
 view Page() {
@@ -24,6 +25,7 @@ view Page() {
       <tabs.Panel id="screens" class="panel">
         match exploring.screen {
           :map => <div class="explorer"><Results/><TownMap/></div>
+          :parcels => <ParcelTable/>
           :finalists => <Finalists/>
         }
       </tabs.Panel>
@@ -52,6 +54,7 @@ view Masthead() {
       view label(screen) {
         match screen {
           :map => "Map"
+          :parcels => "Parcels"
           :finalists => "Finalists ({shortlist.finalists.size})"
         }
       }

@@ -1,16 +1,20 @@
 // Which part of the town is in the frame.
 import extra/zoomable { Zoom }
-import ../land/geometry { Bounds }
+import ../land/parcel { ParcelId }
 import ../town/town
 
 pub const extent = town.bounds_of(town.ids).grown_by(200)
 
 const margin_feet = 380
+const closest_scale = 3.6
 
-pub fn framing(area: Bounds) -> Zoom {
+pub fn framing(ids: [ParcelId]) -> Zoom {
+  if ids.is_empty() { return Zoom.new() }
+  area = town.bounds_of(ids)
   (roomy, middle) = (area.grown_by(margin_feet), area.middle())
+  fit = min(ratio(extent.width(), roomy.width()), ratio(extent.height(), roomy.height()))
   Zoom.new(
-    scale: min(ratio(extent.width(), roomy.width()), ratio(extent.height(), roomy.height())),
+    scale: min(fit, closest_scale),
     x: ratio(middle.x - extent.left, extent.width()),
     y: ratio(middle.y - extent.top, extent.height()),
   )

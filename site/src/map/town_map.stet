@@ -15,10 +15,10 @@ const flight_ms = 550.0
 
 var zoom = Zoom.new()
 
-live destination =
-  exploring.place.map(it => camera.framing(town.bounds_of(it.parcels))) else Zoom.new()
+live destination = camera.framing(exploring.subject)
 
 task fly {
+  run while exploring.screen == :map
   restart on @destination
 
   from = @zoom

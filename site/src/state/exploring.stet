@@ -5,7 +5,7 @@ import ../rules/locations { overlaps }
 import ../rules/sites { Site }
 import ./results { Place }
 
-pub type Screen = map | finalists
+pub type Screen = map | parcels | finalists
 
 pub var screen = Screen.map
 
@@ -18,18 +18,31 @@ pub var pointed: Group = []
 // The parcel whose card is open.
 pub var inspected: ParcelId? = none
 
+// A parcel that was picked from the table, which the map goes to even if it's in no site.
+var visited: Group = []
+
 pub live place_index = results.places.find_where(it => overlaps(@picked, it.parcels))
 pub live place: Place? = @place_index.map(index => results.places[index])
 
 pub live site: Site? =
   @place.map(it => it.sites.first_where(one => one.parcels == @picked) else it.best())
 
+// The parcels that the map should frame. With none, it shows the whole town.
+pub live subject = @place?.parcels else @visited
+
 pub fn show(wanted: Screen) { @screen = wanted }
-pub fn open(group: Group) { (@picked, @pointed, @inspected) = (group, [], none) }
+
+pub fn open(group: Group) {
+  (@picked, @pointed, @visited, @inspected) = (group, [], [], none)
+}
+
 pub fn close() { open([]) }
 pub fn point_at(group: Group) { @pointed = group }
 
-pub fn inspect(id: ParcelId?) { @inspected = id }
+pub fn inspect(id: ParcelId?) {
+  @inspected = id
+  if id is none { @visited = [] }
+}
 
 pub fn go_back() {
   if @inspected is none { close() } else { inspect(none) }
@@ -42,6 +55,11 @@ pub fn click_parcel(id: ParcelId) {
     some(best) if not is_here => open(best.parcels)
     else => inspect(id)
   }
+}
+
+pub fn visit_parcel(id: ParcelId) {
+  open(results.best_site_with(id)?.parcels else [])
+  (@screen, @visited, @inspected) = (:map, [id], id)
 }
 
 // Without this, a location that had dropped out would spring open whenever it came back.

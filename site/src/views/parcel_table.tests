@@ -1,0 +1,32 @@
+import test_tabs { css, open_tab, wait }
+import ../map/paths
+
+with test_tabs
+
+test "a parcel's row follows the needs, and leads to the map and back" {
+  tab = open_tab("/")
+  tab.click(css("[role=tab]", text: "Parcels"))
+  tab.type("Search", "394 Elm Ave")
+  wait(1s)
+  expect tab.texts(css("tbody td")).join("|")
+    == "262|394 Elm Ave|Tansy County|Civic|2.10|1.01|193 ft|0|$134,000|Part of a group"
+  tab.click(css(".zoning .zone-civic input"))
+  expect tab.texts(css("tbody td:last-child")) == ["Its zoning isn't allowed"]
+
+  tab.click("394 Elm Ave")
+  expect tab.is_visible("Parcel 262, 394 Elm Ave")
+  expect tab.attribute(css(".inspected"), "d") == paths.lots([261])
+  tab.click(css("[role=tab]", text: "Parcels"))
+  expect tab.value("Search") == "394 Elm Ave"
+}
+
+test "a parcel is brought into view, wherever the map was left" {
+  tab = open_tab("/")
+  for _ in 0..2 { tab.click("Zoom in") }
+  tab.click(css("[role=tab]", text: "Parcels"))
+  tab.click("106 Ridge Rd")
+  wait(1s)
+  outline = tab.bounding_box(css(".inspected"))
+  expect outline.overlaps(tab.bounding_box(css(".map")))
+  expect not outline.overlaps(tab.bounding_box(css(".parcel-card")))
+}
