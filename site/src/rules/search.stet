@@ -175,6 +175,20 @@ fn grow_until_met(
   found
 }
 
+// Every joined group of up to four parcels, whether or not it qualifies.
+pub fn all_groups(parcels: [Parcel]) -> List<Group> {
+  pool = Set.of(List.filled_by(parcels.size, id => ParcelId(id)))
+  var all = List<Group>(), growing: List<Group> = [[]]
+  for _ in 0..max_parcels {
+    invariant every group in growing { is_joined_from(parcels, pool, group) }
+
+    growing = without_repeats(growing.flat_map(group => extensions(parcels, pool, group)))
+    all.extend(growing)
+  }
+
+  all
+}
+
 // Each way of joining one more parcel of the pool to a group.
 fn extensions(parcels: [Parcel], pool: Set<ParcelId>, group: [ParcelId]) -> List<Group> {
   proved require is_joined_from(parcels, pool, group)

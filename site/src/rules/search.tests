@@ -1,6 +1,6 @@
 import random
 import ../land/parcel { Acres }
-import ./grid { grid, lot, needing, row }
+import ./grid { grid, lot, needing, random_needs, random_town, row }
 import ./slow_search
 
 fn sites(parcels: [Parcel], needs: Needs) -> List<Group> {
@@ -46,21 +46,7 @@ test "with nothing asked for, each parcel is a site by itself" {
 
 test "the search agrees with trying every subset" (seed: u32) {
   var rng = random.new(seed)
-  lots = List.filled_by(
-    9,
-    _ => lot(
-      Acres.units(rng.below(5) * 50),
-      owner: "Owner {rng.below(4)}",
-      frontage: rng.below(3) * 100,
-      zone: if rng.chance(0.1) { :industrial } else { :residential },
-    ),
-  )
-  town = grid(3, lots)
-  needs = needing(
-    Acres.units(rng.below(12) * 50),
-    frontage: rng.below(5) * 100,
-    max_owners: rng.between(1, 4),
-  )
+  (town, needs) = (random_town(edit rng), random_needs(edit rng))
   expect sites(town, needs)
     == slow_search.sites_among(town, needs, [0, 1, 2, 3, 4, 5, 6, 7, 8]).sorted()
 }

@@ -1,6 +1,7 @@
 // What the planner is asking for. It's saved in the browser.
 import storage
 import ../land/parcel { Acres, ParcelId, Zone }
+import ../rules/concessions { Concession }
 import ../rules/groups { NeededArea, NeededFeet, Needs }
 import ../town/town
 
@@ -50,4 +51,4 @@ pub fn set_ruled_out(id: ParcelId, is_out: Bool) {
   })
 }
 
-pub fn allow_all_parcels() { @saved.change(it => it.ruled_out.clear()) }
+pub fn concede(concession: Concession) { @saved.change(it => concession.apply(edit it)) }

@@ -3,6 +3,7 @@ import ../rules/sites { Measure }
 import ../state/criteria
 import ../state/exploring
 import ../state/results { Place }
+import ./no_sites { NoSites }
 import ./open_place { OpenPlace }
 import ./wording
 
@@ -17,6 +18,8 @@ pub view Results() {
   >
     if exploring.place_index is some(index) {
       <OpenPlace number={index + 1} place={results.places[index]}/>
+    } else if results.places.is_empty() {
+      <NoSites/>
     } else {
       <Summary/>
       <ol>
@@ -49,7 +52,7 @@ view Summary() {
     if not criteria.ruled_out.is_empty() {
       <p class="muted">
         "{criteria.ruled_out.size.with_noun("parcel is", "parcels are")} ruled out. "
-        <button class="link" on.click={criteria.allow_all_parcels()}>"Allow all"</button>
+        <button class="link" on.click={criteria.concede(:allow_all)}>"Allow all"</button>
       </p>
     }
   </header>

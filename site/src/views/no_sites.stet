@@ -1,0 +1,46 @@
+// What the list shows when nothing qualifies.
+import icons { Icon }
+import ../rules/concessions { Concession }
+import ../rules/search
+import ../state/criteria
+import ../town/town
+import ./wording
+
+live candidates = search.all_groups(town.parcels)
+
+pub view NoSites() {
+  live offers = concessions.suggest(town.parcels, criteria.needs, @candidates)
+
+  <div class="empty">
+    <Icon name={icons.search_x}/>
+    <div role="status"><h2>"No site meets these needs"</h2></div>
+    if @offers.is_empty() {
+      <p>"More than one of them would have to give."</p>
+      <button on.click={criteria.start_from(:elementary)}>"Start from an elementary school"</button>
+    } else {
+      <p>"Any one of these would find one."</p>
+      <div class="stack offers" style.--gap="0.5rem">
+        for i, offer in @offers key i {
+          <button
+            on.click={
+              criteria.concede(offer)
+              Window.focus("results")
+            }
+          >
+            {label(offer)}
+          </button>
+        }
+      </div>
+    }
+  </div>
+}
+
+fn label(offer: Concession) -> Text {
+  match offer {
+    :area(acres) => "Settle for {acres} acres"
+    :frontage(length) => "Settle for {wording.feet(length)} of frontage"
+    :owners(count) => "Deal with {wording.owner_count(count)}"
+    :zones(zones) => "Allow {zones.map(zone => zone.name).join(" and ")} land"
+    :allow_all => "Allow the parcels that are ruled out"
+  }
+}
