@@ -6,6 +6,14 @@ header p { margin: 0; font-size: 0.85rem }
 h1 { margin: 0; font-size: 1.2rem }
 .screens { margin: 0 0 0 auto; border: 0; box-shadow: none }
 
-main { flex: 1; min-height: 0 }
+main { flex: 1 0 26rem; min-height: 0 }
 .panel { display: grid; grid-template: minmax(0, 1fr) / minmax(0, 1fr); height: 100%; margin: 0; padding: 0 }
 .explorer { display: grid; grid-template: minmax(0, 1fr) / 24rem minmax(0, 1fr) }
+
+/* On a phone the map stays above the list, which scrolls by itself. */
+@media (width < 52rem) {
+  header p { display: none }
+  h1 { font-size: 1.1rem }
+  .screens { flex-basis: 100% }
+  .explorer { grid-template: min(20rem, 50%) minmax(0, 1fr) / minmax(0, 1fr) }
+}

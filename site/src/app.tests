@@ -1,4 +1,5 @@
-import test_tabs { css, open_tab }
+import test_tabs { css, open_tab, wait }
+import ./views/steps { open_with_three_finalists }
 
 with test_tabs
 
@@ -19,4 +20,26 @@ test "the widest searches still answer" {
   expect tab.is_visible("778 sites in 62 locations")
   tab.type("Acres slider", "3")
   expect tab.is_visible("970 sites in 76 locations")
+}
+
+test "every screen fits a phone, where the needs are behind a button" {
+  set_time_limit(120s)
+  tab = open_with_three_finalists()
+  tab.resize(390, 800)
+  expect not tab.is_visible("Usable acres")
+  tab.click("Needs: 5.00 ac, 400 ft, up to 2 owners")
+  expect tab.is_visible("Usable acres")
+  for screen in ["Map", "Parcels", "Finalists (3)"] {
+    tab.click(css("[role=tab]", text: screen))
+    expect not tab.overflows_horizontally(css("html"))
+  }
+}
+
+test "on a phone, a location that's opened from far down the list isn't hidden by the map" {
+  tab = open_tab("/")
+  tab.resize(390, 700)
+  tab.click(css(".place", showing: "Main St & Hazel Ave"))
+  wait(1s)
+  map = tab.bounding_box(css(".map"))
+  expect tab.bounding_box("All locations").y >= map.y + map.height
 }

@@ -32,3 +32,10 @@ svg { --line: calc(var(--unit) * 1px); overflow: visible; user-select: none; poi
 .inspected { fill: none; stroke: var(--pointed); stroke-width: calc(2.5 * var(--line)); stroke-linejoin: round }
 .parcel-target { fill: transparent; cursor: pointer; pointer-events: auto }
 .parcel-target:hover { fill: color-mix(in srgb, var(--pointed) 18%, transparent) }
+
+@media (width < 52rem) {
+  .map { order: -1; z-index: 2; border-bottom: 1px solid var(--border) }
+  .pin > * { scale: calc(var(--unit) * 1.9) }
+  svg { --line: calc(var(--unit) * 1.9px) }
+  .legend { gap: 0 0.7rem; font-size: 0.7rem }
+}

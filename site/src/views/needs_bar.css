@@ -16,3 +16,10 @@ legend { margin-bottom: 0.2rem; padding: 0; font-size: 0.78rem; font-weight: 600
 
 .zoning { flex-wrap: wrap; gap: 0.25rem }
 .zoning label { gap: 0.35rem; padding: 0.4rem 0.5rem; border-radius: var(--radius); background: var(--zone); font-size: 0.82rem }
+
+.toggle { display: none }
+
+@media (width < 52rem) {
+  .toggle { display: flex; justify-content: space-between; padding: 0.6rem 1rem; border-radius: 0 }
+  .toggle[aria-expanded="false"] + .needs { display: none }
+}

@@ -1,9 +1,19 @@
 // The controls for what a site needs.
+import icons { Icon }
 import ../land/parcel { Zone }
 import ../rules/groups { max_parcels }
 import ../state/criteria { School }
+import ./wording
 
 pub view NeedsBar() {
+  // Only a phone folds the controls away.
+  var is_open = false
+  live needs = criteria.needs
+
+  <button class="toggle" aria-expanded={@is_open} on.click={@is_open = not @is_open}>
+    "Needs: {@needs.area} ac, {wording.feet(@needs.frontage)}, up to {wording.owner_count(@needs.max_owners)}"
+    <Icon name={icons.sliders_horizontal}/>
+  </button>
   <section class="needs" aria-label="What the site needs">
     <Schools/>
     <Area/>
@@ -53,7 +63,7 @@ view Frontage() {
   live feet = criteria.needs.frontage
 
   <fieldset class="amount">
-    <legend>"Feet of street frontage, at least"</legend>
+    <legend>"Feet of frontage, at least"</legend>
     <input
       type="range"
       aria-label="Frontage slider"

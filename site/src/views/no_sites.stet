@@ -18,7 +18,7 @@ pub view NoSites() {
       <p>"More than one of them would have to give."</p>
       <button on.click={criteria.start_from(:elementary)}>"Start from an elementary school"</button>
     } else {
-      <p>"Any one of these would find one."</p>
+      <p>"Any of these changes would be enough."</p>
       <div class="stack offers" style.--gap="0.5rem">
         for i, offer in @offers key i {
           <button

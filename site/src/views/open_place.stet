@@ -10,7 +10,7 @@ import ./ledger { Ledger }
 import ./wording
 
 pub view OpenPlace(number: Int, place: Place) {
-  <header>
+  <nav>
     <button
       id="back"
       class="ghost small"
@@ -21,12 +21,14 @@ pub view OpenPlace(number: Int, place: Place) {
     >
       <Icon name={icons.arrow_left}/>"All locations"
     </button>
+  </nav>
+  <header>
     <h2><span class="place-number">"{number}"</span>{place.name}</h2>
     <p class="muted" role="status">
       if place.sites.size == 1 {
-        "There's one way to make a site here."
+        "There's one site here. Star it to compare it with others."
       } else {
-        "{place.sites.size} overlapping sites. {results.order.best} first."
+        "{place.sites.size} overlapping sites. Star any that you'd compare."
       }
     </p>
   </header>

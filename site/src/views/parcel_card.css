@@ -17,3 +17,8 @@ header, footer { display: flex; align-items: center; justify-content: space-betw
 header button { margin-right: -0.4rem }
 h2 { margin: 0; font: 700 1rem var(--font-heading) }
 p { margin: 0 }
+
+/* A phone's map is too small to cover. */
+@media (width < 52rem) {
+  .parcel-card { position: fixed; inset: auto 0.5rem 0.5rem; width: auto }
+}
