@@ -1,4 +1,4 @@
-import test_tabs { css, open_tab, wait }
+import test_tabs { BrowserTab, css, open_tab, wait }
 import ./views/steps { open_with_three_finalists }
 
 with test_tabs
@@ -42,4 +42,40 @@ test "on a phone, a location that's opened from far down the list isn't hidden b
   wait(1s)
   map = tab.bounding_box(css(".map"))
   expect tab.bounding_box("All locations").y >= map.y + map.height
+}
+
+fn pixels_off_center(tab: BrowserTab, target: Str) -> F64 {
+  (frame, shown) = (tab.bounding_box(css(".map")), tab.bounding_box(target))
+  (shown.x + shown.width / 2.0 - frame.x - frame.width / 2.0).abs()
+}
+
+test "the town, and then a location, is in the middle of a tall map or a wide one" {
+  tab = open_tab("/")
+  for height in [1000, 600] {
+    tab.resize(1600, height)
+    wait(1s)
+    expect pixels_off_center(tab, css(".town")) < 1.0
+    tab.click(css(".pin", text: "1"))
+    wait(1s)
+    expect pixels_off_center(tab, css(".zone + .candidate")) < 1.0
+    tab.click("All locations")
+  }
+}
+
+test "dragging the map doesn't open the parcel under the pointer, but a click does" {
+  tab = open_tab("/")
+  tab.click("Zoom in")
+  for (end, opened) in [(380.0, 0), (300.0, 1)] {
+    wait(1s)
+    tab.point_at(css(".map"), 300.0, 200.0)
+    tab.pointer_down()
+    tab.point_at(css(".map"), end, 200.0)
+    tab.pointer_up()
+    expect tab.count(css(".parcel-card, #chosen")) == opened
+  }
+}
+
+test "random steps never break the page" {
+  set_time_limit(180s)
+  open_with_three_finalists().run_random_steps(60)
 }

@@ -4,6 +4,7 @@ import ../land/parcel { ParcelId }
 import ../town/town
 
 pub const extent = town.bounds_of(town.ids).grown_by(200)
+pub const shape = ratio(extent.width(), extent.height())
 
 const margin_feet = 380
 const closest_scale = 3.6

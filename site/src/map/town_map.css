@@ -1,5 +1,8 @@
 .map { position: relative; display: grid; grid-template: minmax(0, 1fr) auto / minmax(0, 1fr); min-height: 0; background: var(--country) }
-.map :global(.zoomable-frame) { background: none; border: 0; border-radius: 0 }
+.map :global(.zoomable-frame) { container-type: size; background: none; border: 0; border-radius: 0 }
+
+/* The zoom is measured on the box round the drawing, so that box has to have the town's shape. */
+.map :global(:has(> .town)) { width: min(100cqw, 100cqh * var(--shape)); margin: auto }
 
 /* The river runs on past the town, to the edges of the frame. */
 svg { --line: calc(var(--unit) * 1px); overflow: visible; user-select: none; pointer-events: none }

@@ -38,11 +38,12 @@ task fly {
 }
 
 pub view TownMap() {
-  <section class="map">
+  <section class="map" style.--shape="{camera.shape}">
     <Zoomable label="Map of {town.name}" zoom={edit @zoom} fills={true} wheel_zooms={true}>
       // Lines and words are sized in units of this many feet, so they grow only a little with the
       // zoom.
       <svg
+        class="town"
         viewBox={paths.view_box(camera.extent)}
         aria-hidden="true"
         style.--unit="{8.5 / @zoom.scale.pow(0.8)}"
