@@ -15,11 +15,20 @@ pub fn buildings(ids: [ParcelId]) -> Text {
   polygons(ids.flat_map(id => town.plat.plots[id].buildings))
 }
 
-// The outside of a group. Each side that two of its parcels share is walked once in each direction.
+// The outside of a group, which is every side that only one of its parcels has.
 pub fn border(ids: [ParcelId]) -> Text {
-  all = Set.of(ids.flat_map(id => sides(town.plat.plots[id].outline)))
-  outer = all.keys().filter(side => not all.has(Segment { from: side.to, to: side.from }))
-  outer.map(side => "M{side.from.x} {side.from.y} {side.to.x} {side.to.y}").join("")
+  var outer = Set<Segment>()
+  for side in ids.flat_map(id => sides(town.plat.plots[id].outline)).map(eastward) {
+    if outer.has(side) { outer.swap_remove(side) } else { outer.add(side) }
+  }
+
+  outer.keys().map(side => "M{side.from.x} {side.from.y} {side.to.x} {side.to.y}").join("")
+}
+
+// An outline may run either way round, so sides are turned one way before they're compared.
+fn eastward(side: Segment) -> Segment {
+  Segment { from, to } = side
+  if (from.x, from.y) < (to.x, to.y) { side } else { Segment { from: to, to: from } }
 }
 
 pub fn view_box(area: Bounds) -> Text { "{area.left} {area.top} {area.width()} {area.height()}" }
