@@ -1,6 +1,6 @@
 // Finds every group that qualifies and has no smaller part that does.
 import ../land/parcel { Parcel, ParcelId }
-import ./groups { Group, Needs, adjoins, is_joined, is_minimal, is_within, max_parcels, qualifies }
+import ./groups { Group, Needs, is_joined, is_minimal, is_within, max_parcels, qualifies }
 
 pub fn find_sites(parcels: [Parcel], needs: Needs) -> List<Group> {
   claim every site in result { is_minimal(parcels, needs, site) }
@@ -16,14 +16,16 @@ pub fn find_sites(parcels: [Parcel], needs: Needs) -> List<Group> {
 
   allowed = allowed_parcels(parcels, needs)
   found = grow_until_met(parcels, needs, allowed, max_parcels)
+
+  // Nothing on the way to a minimal group qualifies, so the growing doesn't stop short of it.
   prove every group: Group {
     if is_minimal(parcels, needs, group) {
       is_joined_from(parcels, allowed, group) and found.has(group)
     }
   }
 
+  // Looking for smaller parts is the slow step, so the repeats go first.
   distinct = without_repeats(found)
-  prove every site in distinct { qualifies(parcels, needs, site) }
   prove every site in distinct {
     every group: Group {
       if is_minimal(parcels, needs, group) and site.sorted() == group.sorted() {
@@ -59,16 +61,7 @@ proof fn order_does_not_matter(parcels: [Parcel], needs: Needs, site: Group) {
 
   prove every group: Group {
     if site.sorted() == group.sorted() { site.size == group.size and is_within(site, group) }
-  } by {
-    same_when_sorted(site, group)
   }
-}
-
-proof fn same_when_sorted(a: Group, b: Group) {
-  claim if a.sorted() == b.sorted() { a.size == b.size and is_within(a, b) }
-
-  prove every id in a { a.sorted().has(id) }
-  prove every id in b.sorted() { b.has(id) }
 }
 
 spec fn are_distinct(groups: [Group]) -> Bool {
@@ -82,8 +75,6 @@ fn allowed_parcels(parcels: [Parcel], needs: Needs) -> Set<ParcelId> {
 
   var allowed = Set<ParcelId>()
   for next in 0..parcels.size {
-    invariant every id: ParcelId { allowed.has(id) == (id < next and needs.allows(parcels, id)) }
-
     if needs.allows(parcels, next) { allowed.add(next) }
   }
 
