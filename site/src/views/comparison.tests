@@ -28,6 +28,8 @@ test "a bar is as long as its share of the column's largest" {
 
 test "a header sorts by number, and a finalist that's set aside can't be the best" {
   tab = open_with_three_finalists()
+  tab.click("Usable area")
+  expect tab.texts(css(".comparison .finalist-letter")) == ["C", "A", "B"]
   tab.click("Assessed value")
   expect tab.texts(css(".comparison .finalist-letter")) == ["A", "C", "B"]
   tab.click("At most 1 owner")

@@ -64,3 +64,28 @@ test "saved finalists that the town doesn't have are passed over" {
   tab.click("Finalists (1)")
   expect tab.count(css(".plan")) == 1
 }
+
+test "a finalist says when its zoning or a ruled-out parcel has set it aside" {
+  tab = open_with_three_finalists()
+  tab.click("Show A on the map")
+  tab.click(css(".members button", showing: "406 Orchard St"))
+  tab.click("Rule out")
+  tab.click("Finalists (3)")
+  expect tab.texts(css(".reason")) == ["It has a parcel that's ruled out."]
+  tab.click("Civic")
+  expect tab.texts(css(".reason"))[1] == "Its zoning isn't allowed."
+}
+
+test "every plan has the scale that the largest site needs" {
+  tab = open_tab("/")
+  tab.click("Middle")
+  tab.store(:local, "finalists", `{"groups": [[88, 89, 90], [3, 6]]}`)
+  tab.click("Finalists (2)")
+  frames = [1, 2].map(n => tab.attribute(css("article:nth-child({n}) .plan"), "viewBox") else "")
+  widest = max(site_plan.width_for([[88, 89, 90]]), site_plan.width_for([[3, 6]]))
+  expect frames.all(frame => frame.words().list()[2] == "{widest / 2 * 2}")
+  (plans, sites) = (tab.bounding_boxes(css(".plan")), tab.bounding_boxes(css(".site-fill")))
+  for i, plan in plans {
+    expect sites[i].width < plan.width and sites[i].height < plan.height
+  }
+}

@@ -69,3 +69,12 @@ test "the order picks each location's best site, and ranks the locations by it" 
   expect tab.texts(css(".place .figures"))[..2]
     == ["6.38 ac · 1 building · $1,304,000", "6.17 ac · 2 buildings · $1,861,000"]
 }
+
+test "single parcels are counted apart from groups, and each pin is on its own location" {
+  tab = open_tab("/")
+  tab.click("Farm")
+  expect tab.is_visible("7 single parcels and 56 groups of neighbors")
+  (pins, locations) = (tab.bounding_boxes(css(".pin")), tab.bounding_boxes(css(".candidate")))
+  expect pins.size == 23
+  for i, pin in pins { expect pin.overlaps(locations[i]) }
+}
