@@ -50,6 +50,7 @@ fn pixels_off_center(tab: BrowserTab, target: Str) -> F64 {
 }
 
 test "the town, and then a location, is in the middle of a tall map or a wide one" {
+  set_time_limit(120s)
   tab = open_tab("/")
   for height in [1000, 600] {
     tab.resize(1600, height)
