@@ -53,9 +53,14 @@ pub fn frontage(parcels: [Parcel], group: [ParcelId]) -> Int {
   group.sum(id => parcels[id].frontage)
 }
 
+// These people own the whole group between them. One name covers all that its owner has.
+spec fn is_owned_by(parcels: [Parcel], group: [ParcelId], names: [Text]) -> Bool {
+  every id in group { id < parcels.size and names.has(parcels[id].deed.owner) }
+}
+
 // Everyone who owns a parcel of the group, once each.
 pub fn owners(parcels: [Parcel], group: [ParcelId]) -> List<Text> {
-  claim every id in group { result.has(parcels[id].deed.owner) }
+  claim is_owned_by(parcels, group, result)
   claim every name in result {
     any id in group { parcels[id].deed.owner == name }
   }
@@ -64,9 +69,20 @@ pub fn owners(parcels: [Parcel], group: [ParcelId]) -> List<Text> {
     every earlier in 0..i { result[earlier] != result[i] }
   }
 
+  // So the list's size is the number of owners: no fewer people own it all.
+  claim every others: List<Text> {
+    if is_owned_by(parcels, group, others) { result.size <= others.size }
+  }
+
   var names = List<Text>()
   for id in group {
     if not names.has(parcels[id].deed.owner) { names.push(parcels[id].deed.owner) }
+  }
+
+  prove every others: List<Text> {
+    if is_owned_by(parcels, group, others) { names.size <= others.size }
+  } by {
+    pigeonhole(names, name => name, others)
   }
 
   names
@@ -77,14 +93,30 @@ pub fn Needs.allows(self, parcels: [Parcel], id: ParcelId) -> Bool {
 }
 
 pub fn Needs.are_met_by(self, parcels: [Parcel], group: [ParcelId]) -> Bool {
+  // The search and its claims both call this, so it's spelled out here without any of its helpers.
+  spec is_allowed = every id in group {
+    id < parcels.size and @zones.has(parcels[id].deed.zone) and not @ruled_out.has(id)
+  }
+
+  spec has_few_owners = any names: List<Text> {
+    names.size <= @max_owners and is_owned_by(parcels, group, names)
+  }
+
+  claim result
+    == (is_allowed
+      and has_few_owners
+      and group.sum(id => parcels[id].land.usable) >= @area
+      and group.sum(id => parcels[id].frontage) >= @frontage)
+
   usable_area(parcels, group) >= @area
     and frontage(parcels, group) >= @frontage
     and group.all(id => @allows(parcels, id))
     and owners(parcels, group).size <= @max_owners
 }
 
+// The 4 is the spec's, so that a change to `max_parcels` can't change the rule along with the code.
 pub spec fn qualifies(parcels: [Parcel], needs: Needs, group: [ParcelId]) -> Bool {
-  1 <= group.size <= max_parcels and is_joined(parcels, group) and needs.are_met_by(parcels, group)
+  1 <= group.size <= 4 and is_joined(parcels, group) and needs.are_met_by(parcels, group)
 }
 
 pub fn is_within(part: [ParcelId], whole: [ParcelId]) -> Bool { part.all(id => whole.has(id)) }
