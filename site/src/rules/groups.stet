@@ -115,8 +115,12 @@ pub fn Needs.are_met_by(self, parcels: [Parcel], group: [ParcelId]) -> Bool {
 }
 
 // The 4 is the spec's, so that a change to `max_parcels` can't change the rule along with the code.
+pub spec fn is_candidate(parcels: [Parcel], group: [ParcelId]) -> Bool {
+  1 <= group.size <= 4 and is_joined(parcels, group)
+}
+
 pub spec fn qualifies(parcels: [Parcel], needs: Needs, group: [ParcelId]) -> Bool {
-  1 <= group.size <= 4 and is_joined(parcels, group) and needs.are_met_by(parcels, group)
+  is_candidate(parcels, group) and needs.are_met_by(parcels, group)
 }
 
 pub fn is_within(part: [ParcelId], whole: [ParcelId]) -> Bool { part.all(id => whole.has(id)) }
@@ -126,4 +130,9 @@ pub spec fn is_minimal(parcels: [Parcel], needs: Needs, group: [ParcelId]) -> Bo
   qualifies(parcels, needs, group) and every part: Group {
     if part.size < group.size and is_within(part, group) { not qualifies(parcels, needs, part) }
   }
+}
+
+// The same parcels are in the list, in some order.
+pub spec fn is_listed(group: [ParcelId], among: [Group]) -> Bool {
+  any listed in among { listed.sorted() == group.sorted() }
 }

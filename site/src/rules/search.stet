@@ -1,6 +1,10 @@
 // Finds every group that qualifies and has no smaller part that does.
 import ../land/parcel { Parcel, ParcelId }
-import ./groups { Group, Needs, is_joined, is_minimal, is_within, max_parcels, qualifies }
+import ./groups {
+  Group, Needs, is_candidate, is_joined, is_listed, is_minimal, is_within, max_parcels, qualifies,
+}
+
+part proofs/search
 
 pub fn find_sites(parcels: [Parcel], needs: Needs) -> List<Group> {
   claim every site in result { is_minimal(parcels, needs, site) }
@@ -48,20 +52,6 @@ pub fn find_sites(parcels: [Parcel], needs: Needs) -> List<Group> {
   }
 
   sites
-}
-
-// Whichever order of a minimal group is the one that's kept, it's minimal too.
-proof fn order_does_not_matter(parcels: [Parcel], needs: Needs, site: Group) {
-  require qualifies(parcels, needs, site)
-  claim every group: Group {
-    if is_minimal(parcels, needs, group) and site.sorted() == group.sorted() {
-      is_minimal(parcels, needs, site)
-    }
-  }
-
-  prove every group: Group {
-    if site.sorted() == group.sorted() { site.size == group.size and is_within(site, group) }
-  }
 }
 
 spec fn are_distinct(groups: [Group]) -> Bool {
@@ -168,16 +158,65 @@ fn grow_until_met(
 
 // Every joined group of up to four parcels, whether or not it qualifies.
 pub fn all_groups(parcels: [Parcel]) -> List<Group> {
-  pool = Set.of(List.filled_by(parcels.size, id => ParcelId(id)))
-  var all = List<Group>(), growing: List<Group> = [[]]
-  for _ in 0..max_parcels {
-    invariant every group in growing { is_joined_from(parcels, pool, group) }
+  claim every group in result { is_candidate(parcels, group) }
+  claim every group: Group {
+    if is_candidate(parcels, group) { is_listed(group, result) }
+  }
 
-    growing = without_repeats(growing.flat_map(group => extensions(parcels, pool, group)))
+  pool = Set.of(List.filled_by(parcels.size, id => ParcelId(id)))
+  prove every id in 0..parcels.size { pool.has(id) }
+  var all = List<Group>(), growing: List<Group> = [[]]
+  for size in 0..max_parcels {
+    invariant are_all_of_size(parcels, size, growing)
+    invariant every group in all { is_candidate(parcels, group) }
+    invariant every group: Group {
+      if 1 <= group.size <= size and is_joined(parcels, group) { is_listed(group, all) }
+    }
+
+    growing = one_larger(parcels, pool, size, growing)
     all.extend(growing)
   }
 
   all
+}
+
+// They're the joined groups of that size, each in one of its orders.
+spec fn are_all_of_size(parcels: [Parcel], size: Int, groups: [Group]) -> Bool {
+  (every group in groups { group.size == size and is_joined(parcels, group) })
+    and every group: Group {
+      if group.size == size and is_joined(parcels, group) { is_listed(group, groups) }
+    }
+}
+
+fn one_larger(parcels: [Parcel], pool: Set<ParcelId>, size: Size, groups: [Group]) -> List<Group> {
+  proved require every id: ParcelId { pool.has(id) == (id < parcels.size) }
+  proved require size < max_parcels and are_all_of_size(parcels, size, groups)
+  claim are_all_of_size(parcels, size + 1, result)
+
+  grown = groups.flat_map(group => extensions(parcels, pool, group))
+  prove has_all_extensions(parcels, size, groups, grown) by {
+    prove every longer: Group {
+      if longer.size == size + 1 and is_joined(parcels, longer) and groups.has(longer[..size]) {
+        is_joined_from(parcels, pool, longer)
+          and extensions(parcels, pool, longer[..size]).has(longer)
+          and grown.has(longer)
+      }
+    }
+  }
+
+  prove every longer: Group {
+    if longer.size == size + 1 and is_joined(parcels, longer) { is_listed(longer, grown) }
+  } by {
+    prove is_joined(parcels, longer[..size])
+    prove is_listed(longer[..size], groups)
+    prove every start in groups {
+      if start.sorted() == longer[..size].sorted() { is_listed(longer, grown) }
+    } by {
+      any_order_extends(parcels, groups, grown, start, longer)
+    }
+  }
+
+  without_repeats(grown)
 }
 
 // Each way of joining one more parcel of the pool to a group.

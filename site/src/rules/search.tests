@@ -50,3 +50,10 @@ test "the search agrees with trying every subset" (seed: u32) {
   expect sites(town, needs)
     == slow_search.sites_among(town, needs, [0, 1, 2, 3, 4, 5, 6, 7, 8]).sorted()
 }
+
+test "a square of nine has each of its 79 connected groups once" {
+  town = grid(3, List.filled(9, lot(1)))
+  found = all_groups(town).map(group => group.sorted()).sorted()
+  expect [1, 2, 3, 4].map(size => found.count(group => group.size == size)) == [9, 12, 22, 36]
+  expect found == slow_search.groups_among(town, [0, 1, 2, 3, 4, 5, 6, 7, 8]).sorted()
+}

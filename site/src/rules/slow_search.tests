@@ -9,6 +9,11 @@ pub fn sites_among(parcels: [Parcel], needs: Needs, ids: [ParcelId]) -> List<Gro
   })
 }
 
+// The subsets that are all of a piece, whatever their figures.
+pub fn groups_among(parcels: [Parcel], ids: [ParcelId]) -> List<Group> {
+  subsets(ids).filter(group => is_connected(parcels, group))
+}
+
 // Those with up to four members.
 fn subsets(ids: [ParcelId]) -> List<Group> {
   var all: List<Group> = [[]]
@@ -21,12 +26,15 @@ fn subsets(ids: [ParcelId]) -> List<Group> {
 }
 
 fn suits(parcels: [Parcel], needs: Needs, group: [ParcelId]) -> Bool {
-  not group.is_empty()
-    and group.sum(id => parcels[id].land.usable) >= needs.area
+  group.sum(id => parcels[id].land.usable) >= needs.area
     and group.sum(id => parcels[id].frontage) >= needs.frontage
     and group.all(id => needs.zones.has(parcels[id].deed.zone) and not needs.ruled_out.has(id))
     and Set.of(group.map(id => parcels[id].deed.owner)).size <= needs.max_owners
-    and reachable(parcels, group[0], group).size == group.size
+    and is_connected(parcels, group)
+}
+
+fn is_connected(parcels: [Parcel], group: [ParcelId]) -> Bool {
+  not group.is_empty() and reachable(parcels, group[0], group).size == group.size
 }
 
 // The parcels that can be walked to from `start` without leaving `within`, in rising order.
