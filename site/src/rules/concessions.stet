@@ -1,30 +1,168 @@
 // When nothing qualifies, finds the least that each need would have to give for something to.
-import ../land/parcel { Acres, Parcel, Zone }
-import ./groups { Group, Needs }
-import ./shortfalls
+import ../land/parcel { Parcel, ParcelId, Zone }
+import ./groups { Group, NeededArea, NeededFeet, Needs, is_candidate, meets }
+import ./search
+import ./shortfalls { Shortfall }
 
-pub type Concession = area(Acres) | frontage(Int) | owners(Int) | zones(List<Zone>) | allow_all
+pub type Concession =
+  | area(NeededArea)
+  | frontage(NeededFeet)
+  | owners(Int)
+  | zones(List<Zone>)
+  | allow_all
 
-// `candidates` are all the joined groups. One that misses on just one need suggests a concession.
+// The needs after a concession, in which just one has changed.
+pub spec fn Concession.applied_to(self, needs: Needs) -> Needs {
+  match self {
+    :area(area) => Needs { ..needs, area }
+    :frontage(frontage) => Needs { ..needs, frontage }
+    :owners(max_owners) => Needs { ..needs, max_owners }
+    :zones(added) => Needs {
+      ..needs,
+      zones: Zone.all.filter(zone => needs.zones.has(zone) or added.has(zone)),
+    }
+    :allow_all => Needs { ..needs, ruled_out: [] }
+  }
+}
+
+pub spec fn Concession.lets_in(self, parcels: [Parcel], needs: Needs, group: [ParcelId]) -> Bool {
+  opaque
+  not meets(parcels, needs, group) and meets(parcels, @applied_to(needs), group)
+}
+
+pub spec fn Concession.gives_no_more_than(self, other: Concession) -> Bool {
+  match (self, other) {
+    (:area(ours), :area(theirs)) => ours >= theirs
+    (:frontage(ours), :frontage(theirs)) => ours >= theirs
+    (:owners(ours), :owners(theirs)) => ours <= theirs
+    (:zones(ours), :zones(theirs)) => every zone in ours { theirs.has(zone) }
+    (:allow_all, :allow_all) => true
+    else => false
+  }
+}
+
+// No area, frontage or number of owners is there beside another that gives up less.
+spec fn has_one_of_each_amount(offers: [Concession]) -> Bool {
+  every a in offers {
+    every b in offers {
+      if a.gives_no_more_than(b) { a == b or b is :zones(_) }
+    }
+  }
+}
+
+// `candidates` are all the joined groups.
 pub fn suggest(parcels: [Parcel], needs: Needs, candidates: [Group]) -> List<Concession> {
-  var areas = List<Acres>(), frontages = List<Int>(), owner_counts = List<Int>()
-  var others = Set<Concession>()
-  for group in candidates {
-    [only] = shortfalls.of(parcels, needs, group) else continue
-    match only {
-      :area(missing) => areas.push(needs.area - missing)
-      :frontage(missing) => frontages.push(needs.frontage - missing)
-      :owners => owner_counts.push(groups.owners(parcels, group).size)
-      :zoning => others.add(:zones(missing_zones(parcels, needs, group)))
-      :ruled_out => others.add(:allow_all)
+  claim every offer in result {
+    any group in candidates { offer.lets_in(parcels, needs, group) }
+  }
+
+  // Whatever concession would let a group in, one is offered that gives up no more.
+  claim every group in candidates {
+    every other: Concession {
+      if other.lets_in(parcels, needs, group) {
+        any offer in result { offer.gives_no_more_than(other) }
+      }
     }
   }
 
-  var found = List<Concession>()
-  if areas.max() is some(area) { found.push(:area(area)) }
-  if frontages.max() is some(feet) { found.push(:frontage(feet)) }
-  if owner_counts.min() is some(count) { found.push(:owners(count)) }
-  found + others.keys()
+  claim has_one_of_each_amount(result)
+
+  each_least = candidates.filter_map(group => least_for(parcels, needs, group))
+  prove every group in candidates {
+    every other: Concession {
+      if other.lets_in(parcels, needs, group) {
+        any least in each_least { least.gives_no_more_than(other) }
+      }
+    }
+  }
+
+  proof giving_less_is_transitive()
+  only_least(each_least)
+}
+
+// So nobody gives up more than they have to, or is told that no single change would do when one
+// would.
+pub proof fn no_group_is_overlooked(
+  parcels: [Parcel],
+  needs: Needs,
+  group: Group,
+  other: Concession,
+) {
+  require is_candidate(parcels, group) and other.lets_in(parcels, needs, group)
+  claim if search.all_groups(parcels) returns candidates
+      and suggest(parcels, needs, candidates) returns offers {
+    any offer in offers { offer.gives_no_more_than(other) }
+  }
+
+  if search.all_groups(parcels) returns candidates {
+    prove every listed in candidates {
+      if listed.sorted() == group.sorted() { other.lets_in(parcels, needs, listed) }
+    } by {
+      groups.order_is_ignored(parcels, needs, group, listed)
+      groups.order_is_ignored(parcels, other.applied_to(needs), group, listed)
+    }
+  }
+}
+
+proof fn giving_less_is_transitive() {
+  claim every a: Concession {
+    every b: Concession {
+      every c: Concession {
+        if a.gives_no_more_than(b) and b.gives_no_more_than(c) { a.gives_no_more_than(c) }
+      }
+    }
+  }
+}
+
+// Only a group that misses on just one need has a concession.
+fn least_for(parcels: [Parcel], needs: Needs, group: Group) -> Concession? {
+  claim if result is some(least) { least.lets_in(parcels, needs, group) }
+  claim every other: Concession {
+    if other.lets_in(parcels, needs, group) {
+      result is some(least) and least.gives_no_more_than(other)
+    }
+  } by {
+    cases other
+  }
+
+  missed = shortfalls.of(parcels, needs, group)
+  prove every other: Concession {
+    if other.lets_in(parcels, needs, group) {
+      every shortfall in missed { other.answers(shortfall) }
+    }
+  } by {
+    cases other
+  }
+
+  prove every other: Concession {
+    if other.lets_in(parcels, needs, group) { missed.size == 1 and other.answers(missed[0]) }
+  } by {
+    prove missed.size >= 1
+    prove if missed.size > 1 {
+      missed[0].is_true_of(parcels, needs, group)
+        and missed[1].is_true_of(parcels, needs, group)
+        and other.answers(missed[0])
+        and other.answers(missed[1])
+    }
+  }
+
+  [only] = missed else return none
+  prove only.is_true_of(parcels, needs, group)
+  match only {
+    :area(missing) => :area(needs.area - missing)
+    :frontage(missing) => :frontage(needs.frontage - missing)
+    :owners => :owners(groups.owners(parcels, group).size)
+    :zoning => :zones(missing_zones(parcels, needs, group))
+    :ruled_out => :allow_all
+  }
+}
+
+spec fn Concession.answers(self, shortfall: Shortfall) -> Bool {
+  (self, shortfall) is (:area(_), :area(_))
+    | (:frontage(_), :frontage(_))
+    | (:owners(_), :owners)
+    | (:zones(_), :zoning)
+    | (:allow_all, :ruled_out)
 }
 
 fn missing_zones(parcels: [Parcel], needs: Needs, group: Group) -> List<Zone> {
@@ -33,7 +171,53 @@ fn missing_zones(parcels: [Parcel], needs: Needs, group: Group) -> List<Zone> {
   )
 }
 
+// Keeps the least of each amount, and each of the others once.
+fn only_least(concessions: [Concession]) -> List<Concession> {
+  claim every kept in result { concessions.has(kept) }
+  claim every other in concessions {
+    any kept in result { kept.gives_no_more_than(other) }
+  }
+
+  claim has_one_of_each_amount(result)
+
+  areas = concessions.filter_map(it => if it is :area(area) { area } else { none })
+  frontages = concessions.filter_map(it => if it is :frontage(feet) { feet } else { none })
+  owner_counts = concessions.filter_map(it => if it is :owners(count) { count } else { none })
+  others = Set.of(concessions.filter(it => it is :zones(_) | :allow_all))
+
+  var found = List<Concession>()
+  if areas.max() is some(area) { found.push(:area(area)) }
+  if frontages.max() is some(feet) { found.push(:frontage(feet)) }
+  if owner_counts.min() is some(count) { found.push(:owners(count)) }
+  kept = found + others.keys()
+  prove every other in concessions {
+    any offer in kept { offer.gives_no_more_than(other) }
+  } by {
+    match other {
+      :area(area) => {
+        prove areas.has(area)
+        prove areas.max() is some(most) and kept.has(:area(most)) and most >= area
+      }
+      :frontage(feet) => {
+        prove frontages.has(feet)
+        prove frontages.max() is some(most) and kept.has(:frontage(most)) and most >= feet
+      }
+      :owners(count) => {
+        prove owner_counts.has(count)
+        prove owner_counts.min() is some(fewest) and kept.has(:owners(fewest)) and fewest <= count
+      }
+      else => {
+        prove others.has(other) and kept.has(other) and other.gives_no_more_than(other)
+      }
+    }
+  }
+
+  kept
+}
+
 pub fn Concession.apply(self, edit needs: Needs) {
+  claim needs == @applied_to(old needs)
+
   match self {
     :area(area) => needs.area = area
     :frontage(feet) => needs.frontage = feet

@@ -58,6 +58,12 @@ spec fn is_owned_by(parcels: [Parcel], group: [ParcelId], names: [Text]) -> Bool
   every id in group { id < parcels.size and names.has(parcels[id].deed.owner) }
 }
 
+pub spec fn has_owners_within(parcels: [Parcel], group: [ParcelId], limit: Int) -> Bool {
+  opaque
+
+  any names: List<Text> { names.size <= limit and is_owned_by(parcels, group, names) }
+}
+
 // Everyone who owns a parcel of the group, once each.
 pub fn owners(parcels: [Parcel], group: [ParcelId]) -> List<Text> {
   claim is_owned_by(parcels, group, result)
@@ -70,8 +76,8 @@ pub fn owners(parcels: [Parcel], group: [ParcelId]) -> List<Text> {
   }
 
   // So the list's size is the number of owners: no fewer people own it all.
-  claim every others: List<Text> {
-    if is_owned_by(parcels, group, others) { result.size <= others.size }
+  claim every limit: Int {
+    has_owners_within(parcels, group, limit) == (result.size <= limit)
   }
 
   var names = List<Text>()
@@ -92,21 +98,25 @@ pub fn Needs.allows(self, parcels: [Parcel], id: ParcelId) -> Bool {
   id < parcels.size and @zones.has(parcels[id].deed.zone) and not @ruled_out.has(id)
 }
 
+// What the claims mean by meeting the needs. It calls none of the code that it checks.
+pub spec fn meets(parcels: [Parcel], needs: Needs, group: [ParcelId]) -> Bool {
+  opaque
+
+  (every id in group {
+    id < parcels.size and needs.zones.has(parcels[id].deed.zone) and not needs.ruled_out.has(id)
+  })
+    and group.sum(id => parcels[id].land.usable) >= needs.area
+    and group.sum(id => parcels[id].frontage) >= needs.frontage
+    and has_owners_within(parcels, group, needs.max_owners)
+}
+
+pub proof fn order_is_ignored(parcels: [Parcel], needs: Needs, a: [ParcelId], b: [ParcelId]) {
+  require is_permutation(a, b)
+  claim meets(parcels, needs, a) == meets(parcels, needs, b)
+}
+
 pub fn Needs.are_met_by(self, parcels: [Parcel], group: [ParcelId]) -> Bool {
-  // The search and its claims both call this, so it's spelled out here without any of its helpers.
-  spec is_allowed = every id in group {
-    id < parcels.size and @zones.has(parcels[id].deed.zone) and not @ruled_out.has(id)
-  }
-
-  spec has_few_owners = any names: List<Text> {
-    names.size <= @max_owners and is_owned_by(parcels, group, names)
-  }
-
-  claim result
-    == (is_allowed
-      and has_few_owners
-      and group.sum(id => parcels[id].land.usable) >= @area
-      and group.sum(id => parcels[id].frontage) >= @frontage)
+  claim result == meets(parcels, self, group)
 
   usable_area(parcels, group) >= @area
     and frontage(parcels, group) >= @frontage
@@ -120,7 +130,7 @@ pub spec fn is_candidate(parcels: [Parcel], group: [ParcelId]) -> Bool {
 }
 
 pub spec fn qualifies(parcels: [Parcel], needs: Needs, group: [ParcelId]) -> Bool {
-  is_candidate(parcels, group) and needs.are_met_by(parcels, group)
+  is_candidate(parcels, group) and meets(parcels, needs, group)
 }
 
 pub fn is_within(part: [ParcelId], whole: [ParcelId]) -> Bool { part.all(id => whole.has(id)) }

@@ -1,13 +1,34 @@
 // Why a group of parcels doesn't meet the needs.
 import ../land/parcel { Acres, Parcel, ParcelId }
-import ./groups { Needs }
+import ./groups { Needs, meets }
 
 // An area or a frontage is how much is missing.
 pub type Shortfall = area(Acres) | frontage(Int) | owners | zoning | ruled_out
 
+pub spec fn Shortfall.is_true_of(self, parcels: [Parcel], needs: Needs, group: [ParcelId]) -> Bool {
+  require every id in group { id < parcels.size }
+
+  match self {
+    :area(missing) =>
+      missing > 0 and group.sum(id => parcels[id].land.usable) + missing == needs.area
+    :frontage(missing) =>
+      missing > 0 and group.sum(id => parcels[id].frontage) + missing == needs.frontage
+    :owners => not groups.has_owners_within(parcels, group, needs.max_owners)
+    :zoning => any id in group { not needs.zones.has(parcels[id].deed.zone) }
+    :ruled_out => any id in group { needs.ruled_out.has(id) }
+  }
+}
+
 pub fn of(parcels: [Parcel], needs: Needs, group: [ParcelId]) -> List<Shortfall> {
   require group.all(id => id < parcels.size)
-  claim result.is_empty() == needs.are_met_by(parcels, group)
+  claim result.is_empty() == meets(parcels, needs, group)
+
+  // A need is named just when it isn't met, with just what's missing.
+  claim every shortfall: Shortfall {
+    result.has(shortfall) == shortfall.is_true_of(parcels, needs, group)
+  }
+
+  claim result.all_distinct(shortfall => shortfall)
 
   var found = List<Shortfall>()
   (area, frontage) = (groups.usable_area(parcels, group), groups.frontage(parcels, group))
