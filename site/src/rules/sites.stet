@@ -13,7 +13,24 @@ pub data Site {
   value: Int,
 }
 
+// Its figures are the totals of just these parcels.
+pub spec fn Site.describes(self, parcels: [Parcel], group: [ParcelId]) -> Bool {
+  opaque
+
+  (every id in group { id < parcels.size and @owners.has(parcels[id].deed.owner) })
+    and not groups.has_owners_within(parcels, group, @owners.size - 1)
+    and @parcels == group.sorted()
+    and @land.usable == group.sum(id => parcels[id].land.usable)
+    and @land.flood == group.sum(id => parcels[id].land.flood)
+    and @land.protected == group.sum(id => parcels[id].land.protected)
+    and @frontage == group.sum(id => parcels[id].frontage)
+    and @buildings == group.sum(id => parcels[id].buildings)
+    and @value == group.sum(id => parcels[id].deed.value)
+}
+
 pub fn describe(parcels: [Parcel], group: [ParcelId]) -> Site {
+  claim result.describes(parcels, group)
+
   Site {
     parcels: group.sorted(),
     land: Land {
@@ -42,6 +59,15 @@ pub fn Site.amount(self, measure: Measure) -> Int {
   }
 }
 
+// What the claims mean by each measure. It calls none of the code that it checks.
+pub spec fn Site.is_as_good(self, other: Site, measure: Measure) -> Bool {
+  match measure {
+    :usable => @land.usable >= other.land.usable
+    :buildings => @buildings <= other.buildings
+    :value => @value <= other.value
+  }
+}
+
 // Less is better.
 fn Site.cost(self, measure: Measure) -> Int {
   if measure == :usable { -@amount(measure) } else { @amount(measure) }
@@ -49,11 +75,17 @@ fn Site.cost(self, measure: Measure) -> Int {
 
 // Sites that tie are both the best.
 pub fn Site.is_best(self, measure: Measure, among: [Site]) -> Bool {
+  claim result == every other in among { @is_as_good(other, measure) }
+
   among.all(other => @cost(measure) <= other.cost(measure))
 }
 
 // It's better on at least one of the three measures, and worse on none.
 pub fn Site.beats(self, other: Site) -> Bool {
+  claim result
+    == ((every measure: Measure { @is_as_good(other, measure) })
+      and any measure: Measure { not other.is_as_good(self, measure) })
+
   @land.usable >= other.land.usable
     and @buildings <= other.buildings
     and @value <= other.value
@@ -67,7 +99,9 @@ pub fn Site.rank(self, measure: Measure) -> (Int, Int, Int, Int) {
 
 pub fn best_first(sites: [Site], measure: Measure) -> List<Site> {
   claim is_permutation(result, sites)
-  claim every i in 1..result.size { result[i - 1].cost(measure) <= result[i].cost(measure) }
+  claim every i in 0..result.size {
+    every earlier in 0..i { result[earlier].is_as_good(result[i], measure) }
+  }
 
   // Whatever the order, nobody is shown a site ahead of one that's plainly better.
   claim every i in 0..result.size {
