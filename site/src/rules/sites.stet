@@ -97,16 +97,18 @@ pub fn Site.rank(self, measure: Measure) -> (Int, Int, Int, Int) {
   (@cost(measure), @cost(:buildings), @cost(:value), @cost(:usable))
 }
 
+// They go by the measure. And whatever that is, no site is ahead of one that's plainly better.
+pub spec fn are_in_order(sites: [Site], measure: Measure) -> Bool {
+  every i in 0..sites.size {
+    every earlier in 0..i {
+      sites[earlier].is_as_good(sites[i], measure) and not sites[i].beats(sites[earlier])
+    }
+  }
+}
+
 pub fn best_first(sites: [Site], measure: Measure) -> List<Site> {
   claim is_permutation(result, sites)
-  claim every i in 0..result.size {
-    every earlier in 0..i { result[earlier].is_as_good(result[i], measure) }
-  }
-
-  // Whatever the order, nobody is shown a site ahead of one that's plainly better.
-  claim every i in 0..result.size {
-    every earlier in 0..i { not result[i].beats(result[earlier]) }
-  }
+  claim are_in_order(result, measure)
 
   sites.sorted_by(site => site.rank(measure))
 }

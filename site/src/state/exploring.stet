@@ -2,8 +2,9 @@
 import ../land/parcel { ParcelId }
 import ../rules/groups { Group }
 import ../rules/locations { overlaps }
+import ../rules/places { Place }
 import ../rules/sites { Site }
-import ./results { Place }
+import ./results
 
 pub type Screen = map | parcels | finalists
 

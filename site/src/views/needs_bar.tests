@@ -70,6 +70,17 @@ test "the order picks each location's best site, and ranks the locations by it" 
     == ["6.38 ac · 1 building · $1,304,000", "6.17 ac · 2 buildings · $1,861,000"]
 }
 
+test "the fewest buildings and the lowest value put different locations fourth" {
+  tab = open_tab("/")
+  fourth = css("li:nth-child(4) > .place :is(strong, .figures)")
+  expect tab.texts(fourth) == ["Main St & Fir Ave, SW", "5.42 ac · 1 building · $1,058,000"]
+  tab.type("Order", "Lowest value first")
+  expect tab.texts(fourth) == ["Chapel St & Alder Ave, SE", "5.20 ac · 3 buildings · $931,000"]
+  tab.click(css(".pin", text: "4"))
+  expect tab.texts(css(".results h2")) == ["4 Chapel St & Alder Ave, SE"]
+  expect tab.texts(css("#chosen .figures")) == ["5.20 ac · 3 buildings · $931,000"]
+}
+
 test "single parcels are counted apart from groups, and each pin is on its own location" {
   tab = open_tab("/")
   tab.click("Farm")

@@ -1,10 +1,12 @@
 // One location, with each of the overlapping sites in it.
 import icons { Icon }
 import ../land/parcel
+import ../rules/places { Place }
 import ../rules/sites { Site }
 import ../state/exploring
-import ../state/results { Place }
+import ../state/results
 import ../state/shortlist
+import ../town/crossings
 import ../town/town
 import ./ledger { Ledger }
 import ./wording
@@ -23,7 +25,7 @@ pub view OpenPlace(number: Int, place: Place) {
     </button>
   </nav>
   <header>
-    <h2><span class="place-number">"{number}"</span>{place.name}</h2>
+    <h2><span class="place-number">"{number}"</span>{crossings.name_of(place.parcels)}</h2>
     <p class="muted" role="status">
       if place.sites.size == 1 {
         "There's one site here. Star it to compare it with others."

@@ -1,8 +1,10 @@
 // The list of locations beside the map.
+import ../rules/places { Place }
 import ../rules/sites { Measure }
 import ../state/criteria
 import ../state/exploring
-import ../state/results { Place }
+import ../state/results
+import ../town/crossings
 import ./no_sites { NoSites }
 import ./open_place { OpenPlace }
 import ./wording
@@ -69,7 +71,7 @@ view PlaceRow(number: Int, place: Place) {
     on.pointerleave={exploring.point_at([])}
   >
     <span class="place-number">"{number}"</span>
-    <strong>{place.name}</strong>
+    <strong>{crossings.name_of(place.parcels)}</strong>
     <small class="count muted">
       if place.sites.size == 1 { "1 site" } else { "best of {place.sites.size}" }
     </small>
