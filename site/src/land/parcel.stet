@@ -27,3 +27,12 @@ pub fn Land.total(self) -> Acres { @usable + @flood + @protected }
 
 // `frontage` is in feet, and `neighbors` are the parcels that share an edge with this one.
 pub data Parcel { deed: Deed, land: Land, frontage: Int, buildings: Int, neighbors: List<ParcelId> }
+
+// Each of a parcel's neighbors is another parcel of the town, which has it as a neighbor too.
+pub spec fn are_mutual(parcels: [Parcel]) -> Bool {
+  every id in 0..parcels.size {
+    every other in parcels[id].neighbors {
+      other != id and other < parcels.size and parcels[other].neighbors.has(id)
+    }
+  }
+}

@@ -1,6 +1,6 @@
 // Measures parcels from a drawing: their usable land, their frontage and their neighbors.
 import ./clipping { Remainder, Triangle }
-import ./geometry { Bounds, Outline, Point, Segment, runs_along, shared_edges, sides }
+import ./geometry { Bounds, Outline, Point, Segment, is_on_outline, shared_edges, sides }
 import ./parcel { Acres, Deed, Land, Parcel, ParcelId }
 import ./ribbon { Ribbon }
 
@@ -20,10 +20,18 @@ pub data Plat {
 pub fn measure(plat: Plat) -> List<Parcel> {
   claim result.size == plat.plots.size
 
-  // Touching at a corner never makes two parcels neighbors.
-  claim every id in 0..result.size {
-    every other in result[id].neighbors { share_an_edge(plat.plots, id, other) }
+  claim every id, plot in plat.plots {
+    result[id].deed == plot.deed and result[id].buildings == plot.buildings.size
   }
+
+  // Every shared edge makes two parcels neighbors, and touching at a corner never does.
+  claim every id in 0..result.size {
+    every other: ParcelId {
+      result[id].neighbors.has(other) == share_an_edge(plat.plots, id, other)
+    }
+  }
+
+  claim parcel.are_mutual(result)
 
   bounds = plat.plots.map(plot => Bounds.around(plot.outline))
   curbs = plat.streets.flat_map(street => sides(street))
@@ -41,18 +49,27 @@ pub fn measure(plat: Plat) -> List<Parcel> {
   })
 }
 
-spec fn share_an_edge(plots: [Plot], a: ParcelId, b: ParcelId) -> Bool {
-  a < plots.size and b < plots.size and any edge: Segment {
-    runs_along(edge, sides(plots[a].outline)) and runs_along(edge, sides(plots[b].outline))
+pub spec fn share_an_edge(plots: [Plot], a: ParcelId, b: ParcelId) -> Bool {
+  a != b and a < plots.size and b < plots.size and any edge: Segment {
+    is_on_outline(edge, plots[a].outline) and is_on_outline(edge, plots[b].outline)
   }
 }
 
 fn neighbors(plots: [Plot], bounds: [Bounds], id: ParcelId) -> List<ParcelId> {
-  claim every other in result { share_an_edge(plots, id, other) }
+  proved require id < plots.size and bounds.size == plots.size
+  proved require every at, plot in plots {
+    every corner in plot.outline { bounds[at].holds(corner) }
+  }
+
+  claim every other: ParcelId { result.has(other) == share_an_edge(plots, id, other) }
 
   boundary = sides(plots[id].outline)
   var found = List<ParcelId>()
   for other, plot in plots {
+    invariant every done: ParcelId {
+      found.has(done) == (done < other and share_an_edge(plots, id, done))
+    }
+
     if other == id or not bounds[other].meets(bounds[id]) { continue }
     if not shared_edges(boundary, sides(plot.outline)).is_empty() { found.push(other) }
   }

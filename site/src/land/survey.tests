@@ -69,3 +69,8 @@ test "parcels that face each other across a street aren't neighbors" {
   parcels = measure(Plat { plots, streets: [rectangle(100, 0, 150, 100)] })
   expect parcels.all(parcel => parcel.neighbors.is_empty() and parcel.frontage == 100)
 }
+
+test "a foot of shared edge makes neighbors, though they have no corner in common" {
+  plots = [rectangle(0, 0, 10, 10), rectangle(10, 9, 20, 30), rectangle(2, 10, 5, 20)].map(plot)
+  expect measure(Plat { plots }).map(parcel => parcel.neighbors) == [[1, 2], [0], [0]]
+}
