@@ -50,6 +50,8 @@ pub fn measure(plat: Plat) -> List<Parcel> {
 }
 
 pub spec fn share_an_edge(plots: [Plot], a: ParcelId, b: ParcelId) -> Bool {
+  opaque
+
   a != b and a < plots.size and b < plots.size and any edge: Segment {
     is_on_outline(edge, plots[a].outline) and is_on_outline(edge, plots[b].outline)
   }
