@@ -1,3 +1,4 @@
+import random { Rng }
 import ./shapes { rectangle }
 
 fn plot(outline: Outline) -> Plot {
@@ -73,4 +74,69 @@ test "parcels that face each other across a street aren't neighbors" {
 test "a foot of shared edge makes neighbors, though they have no corner in common" {
   plots = [rectangle(0, 0, 10, 10), rectangle(10, 9, 20, 30), rectangle(2, 10, 5, 20)].map(plot)
   expect measure(Plat { plots }).map(parcel => parcel.neighbors) == [[1, 2], [0], [0]]
+}
+
+// The flood is a wedge whose tip reaches into an acre, and takes 1/4 or 3/4 of a square foot.
+test "an area is taken to the nearest square foot before it's rounded down" {
+  (width, hundredths) = each((1, 100), (3, 99))
+  wedge = Ribbon {
+    rungs: [
+      Segment { from: Point(-1, 0), to: Point(-1, width) },
+      Segment { from: Point(1, 0), to: Point(1, 0) },
+    ],
+  }
+
+  plat = Plat { plots: [plot(rectangle(0, 0, 660, 66))], floods: [wedge] }
+  expect measure(plat)[0].land.usable.units == hundredths
+}
+
+test "a flood with no width takes nothing" {
+  for flood in [band(0, 66, 660, 66), band(66, 66, 66, 66)] {
+    expect measure(Plat { plots: [field()], floods: [flood] })[0].land == Land { usable: 10 }
+  }
+}
+
+// Its corners are on a grid of squares that are each a tenth of an acre. It may run either way, or
+// have no width.
+fn random_band(edit rng: Rng) -> Ribbon {
+  feet = List.filled_by(4, _ => 66 * rng.between(-2, 12))
+  band(feet[0], feet[1], feet[2], feet[3])
+}
+
+fn is_in_band(point: Point, ribbon: Ribbon) -> Bool {
+  (a, b) = (ribbon.rungs[0].from, ribbon.rungs[1].to)
+  (a.x < point.x) != (b.x < point.x) and (a.y < point.y) != (b.y < point.y)
+}
+
+test "an L under any floods and strips agrees with a count of its squares" (seed: u32) {
+  var rng = random.new(seed)
+  (x, y) = (66 * rng.between(1, 9), 66 * rng.between(1, 9))
+  var outline: Outline = [
+    Point(0, 0),
+    Point(660, 0),
+    Point(660, y),
+    Point(x, y),
+    Point(x, 660),
+    Point(0, 660),
+  ]
+  first = rng.below(6)
+  outline = outline[first..] + outline[..first]
+  if rng.chance(0.5) { outline.reverse() }
+  floods = List.filled_by(rng.below(4), _ => random_band(edit rng))
+  strips = List.filled_by(rng.below(4), _ => random_band(edit rng))
+
+  var expected = Land {}
+  for square in 0..100 {
+    middle = Point(square % 10 * 66 + 33, square / 10 * 66 + 33)
+    if middle.x > x and middle.y > y { continue }
+    if floods.any(flood => is_in_band(middle, flood)) {
+      expected.flood += 0.1
+    } else if strips.any(strip => is_in_band(middle, strip)) {
+      expected.protected += 0.1
+    } else {
+      expected.usable += 0.1
+    }
+  }
+
+  expect measure(Plat { plots: [plot(outline)], floods, strips })[0].land == expected
 }

@@ -63,6 +63,43 @@ test "frontage is the length of the sides that are also a street's" {
   }
 }
 
+// Otherwise a site could count the same land twice.
+test "no parcel overlaps another, or a street" {
+  set_time_limit(120s)
+  var taken = Set<(Int, Int)>()
+  for outline in plat.plots.map(plot => plot.outline) {
+    for point in points_in(outline) {
+      expect not taken.has(point)
+      taken.add(point)
+    }
+  }
+
+  expect taken.size > 10_000
+  for street in plat.streets { expect not points_in(street).any(point => taken.has(point)) }
+}
+
+// Those of one grid, twenty feet apart, that's a little off the whole feet so as to miss the edges.
+fn points_in(outline: [Point]) -> List<(Int, Int)> {
+  bounds = Bounds.around(outline)
+  var inside = List<(Int, Int)>()
+  for x in bounds.left.floor_div(20) * 20..bounds.right by 20 {
+    for y in bounds.top.floor_div(20) * 20..bounds.bottom by 20 {
+      if encloses(outline, F64(x) + 0.3183, F64(y) + 0.5772) { inside.push((x, y)) }
+    }
+  }
+
+  inside
+}
+
+test "each parcel's three kinds of land add up to its area by the shoelace formula" {
+  for id, plot in plat.plots {
+    twice = sides(plot.outline).sum(side => side.from.x * side.to.y - side.to.x * side.from.y).abs()
+    land = parcels[id].land
+    expect land.total().units == twice.ceil_div(2) * 100 / 43_560
+    expect land.usable >= 0 and land.flood >= 0 and land.protected >= 0
+  }
+}
+
 test "usable land agrees with a count of points ten feet apart" {
   set_time_limit(120s)
   barred = (plat.floods + plat.strips).map(ribbon => ribbon.outline())
