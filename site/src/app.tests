@@ -1,4 +1,6 @@
 import test_tabs { BrowserTab, css, open_tab, wait }
+import ./map/paths
+import ./town/terrain
 import ./views/steps { open_with_three_finalists }
 
 with test_tabs
@@ -9,6 +11,15 @@ test "the map draws every parcel and every building" {
   buildings = tab.attribute(css(".map .buildings"), "d") else ""
   expect lots.bytes.count(letter => letter == 'M') == 487
   expect buildings.bytes.count(letter => letter == 'M') == town.parcels.sum(it => it.buildings)
+}
+
+test "the map draws the flood land and every strip that's subtracted" {
+  tab = open_tab("/")
+  expect tab.attribute(css(".map .flood"), "d") == paths.polygon(terrain.flood_plain().outline())
+  expect tab.count(css(".map .strip")) == town.plat.strips.size
+  for strip in town.plat.strips {
+    expect tab.count(css(".map .strip[d='{paths.polygon(strip.outline())}']")) == 1
+  }
 }
 
 test "the widest searches still answer" {

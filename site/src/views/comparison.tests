@@ -54,3 +54,33 @@ test "the file has the same figures" {
     "Tansy County; Parks District",
   ]
 }
+
+test "each column is named for its figure, and sorts by it" {
+  tab = open_with_three_finalists()
+  expect tab.texts(css(".comparison thead th"))
+    == ["Finalist", "Usable area", "Buildings displaced", "Assessed value", "Owners", "Frontage"]
+  for (header, letters) in [
+    ("Owners", "BAC"),
+    ("Frontage", "CAB"),
+    ("Buildings displaced", "ABC"),
+  ] {
+    tab.click(header)
+    expect tab.texts(css(".comparison .finalist-letter")).join("") == letters
+  }
+}
+
+test "a finalist that's set aside beats nobody, and isn't in the file" {
+  tab = open_with_three_finalists()
+  tab.click("Show A on the map")
+  tab.click(css(".members button", showing: "406 Orchard St"))
+  tab.click("Rule out")
+  tab.click("Finalists (3)")
+  expect tab.count(css(".beaten")) == 0
+  expect tab.texts(css(".best")) == ["6.38 ac", "1", "1", "$1,058,000"]
+  tab.click("Download as CSV")
+  expect csv.rows(tab.downloads()[0].text(), ',').map(row => row.join("|")) == [
+    "Finalist|Location|Parcels|Usable acres|Flood acres|Protected acres|Buildings displaced|Assessed dollars|Frontage feet|Owners",
+    "B|Willow St & Grove Ave, SW|Parcels 463 + 466 + 467|6.38|0.00|0.92|1|1304000|1968|Tansy County",
+    "C|Main St & Fir Ave, SW|Parcels 261 + 262 + 263 + 264|5.42|1.85|0.00|1|1058000|1277|Tansy County; Parks District",
+  ]
+}

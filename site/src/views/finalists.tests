@@ -89,3 +89,47 @@ test "every plan has the scale that the largest site needs" {
     expect sites[i].width < plan.width and sites[i].height < plan.height
   }
 }
+
+// The search doesn't always join a site's parcels in rising order, as a finalist has them.
+test "every site that's listed can be a finalist" {
+  set_time_limit(120s)
+  tab = open_tab("/")
+  for place in 1..=9 {
+    tab.click(css("li:nth-child({place}) > .place"))
+    for row in 1..=tab.count(css(".choice")) {
+      tab.click(css(".choice:nth-child({row}) .star"))
+      expect tab.count(css(".star[aria-pressed=true]")) == row
+    }
+
+    tab.click("All locations")
+  }
+
+  tab.click("Finalists (33)")
+  expect tab.count(css(".plan")) == 33 and tab.count(css(".reason")) == 0
+}
+
+// These are a site with a parcel to spare, parcels that are far apart, and one parcel counted
+// twice.
+test "a saved group that breaks a rule is never compared" {
+  tab = open_tab("/")
+  tab.store(
+    :local,
+    "finalists",
+    `{"groups": [[88, 89, 90], [88, 259], [88, 88], [89, 88], [88, 90]]}`,
+  )
+  tab.click("Finalists (4)")
+  expect tab.texts(css(".comparison .name .muted")) == ["Parcels 89 + 91"]
+}
+
+test "two tabs keep each other's finalists and needs" {
+  set_time_limit(120s)
+  (one, other) = (open_tab("/"), open_tab("/"))
+  star(one, "Orchard St & Dogwood Ave", "89 + 90")
+  star(other, "Willow St & Grove Ave", "463 + 466 + 467")
+  one.type("Acres slider", "6")
+  other.type("Frontage slider", "1800")
+  for tab in [one, other] {
+    tab.click("Finalists (2)")
+    expect tab.texts(css(".reason")) == ["It's 0.48 ac too small. It lacks 96 ft of frontage."]
+  }
+}

@@ -15,6 +15,7 @@ test "a location lists its sites, and shows the best one's arithmetic" {
   ]
   expect tab.texts(css(".members button > :last-child"))
     == ["2.09 ac", "2.10 ac", "1.18 ac", "1.90 ac"]
+  expect tab.texts(css(".ledger dt")) == ["All land", "Flood land", "Protected strips", "Usable"]
   expect tab.texts(css(".ledger dd")) == ["7.27 ac", "− 1.85 ac", "− 0.00 ac", "5.42 ac"]
   expect tab.texts(css(".facts")) == ["2 owners · 1,277 ft of street frontage"]
 }
@@ -57,4 +58,15 @@ test "the map flies to a location, and back even if the flight is cut short" {
   tab.click("All locations")
   wait(1s)
   expect tab.bounding_box(css(".map .streets")) == whole
+}
+
+test "the map outlines all of a location and its chosen site, and a row only while it's pointed at" {
+  tab = open_tab("/")
+  tab.hover(css(".place", showing: "Orchard St & Dogwood Ave"))
+  expect tab.attribute(css(".pointed"), "d") == paths.border([88, 89, 90])
+  tab.hover(css("h1"))
+  expect tab.attribute(css(".pointed"), "d") == ""
+  tab.click(css(".pin", text: "1"))
+  expect tab.attribute(css(".ruled-out + .border"), "d") == paths.border([88, 89, 90])
+  expect tab.attribute(css(".site-border"), "d") == paths.border([88, 89])
 }

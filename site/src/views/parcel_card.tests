@@ -59,3 +59,21 @@ test "a saved parcel that the town doesn't have is passed over" {
   )
   expect tab.attribute(css(".ruled-out"), "d") == paths.lots([88])
 }
+
+test "two parcels can be ruled out, and one of them allowed again" {
+  tab = open_tab("/")
+  tab.click(css(".place", showing: "Main St & Fir Ave"))
+  for number in [261, 262] {
+    tab.click(css(".members b", text: "{number}"))
+    tab.click("Rule out")
+    expect tab.texts(css(".standing")) == ["Ruled out"]
+  }
+
+  expect tab.attribute(css(".ruled-out"), "d") == paths.lots([260, 261])
+  expect tab.is_visible("28 sites in 8 locations")
+  expect tab.texts(css(".results header > p")) == ["2 parcels are ruled out. Allow all"]
+  expect tab.attribute("Elementary", "aria-pressed") == "true"
+  tab.click("Allow again")
+  expect tab.attribute(css(".ruled-out"), "d") == paths.lots([260])
+  expect tab.is_visible("29 sites in 9 locations") and tab.is_visible("Part of 1 site")
+}
