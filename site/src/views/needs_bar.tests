@@ -55,6 +55,13 @@ test "an area that makes no sense isn't searched for" {
   expect tab.value("Usable acres") == "5.00"
 }
 
+test "saved needs that make no sense give way to an elementary school's" {
+  tab = open_tab("/")
+  tab.store(:local, "needs", each("[", `{"area":-5,"frontage":0,"zones":["farm"],"max_owners":2}`))
+  tab.reload()
+  expect headline(tab) == "33 sites in 9 locations"
+}
+
 test "a school is only marked while its needs are the ones that are set" {
   tab = open_tab("/")
   tab.click("Residential")

@@ -54,3 +54,14 @@ test "ruling out a parcel of the only site leads to an offer to allow it" {
   tab.click("Allow the parcels that are ruled out")
   expect tab.is_visible("1 site in 1 location")
 }
+
+test "the largest needs that can be typed get the same offers" {
+  (field, typed, offer) = each(
+    ("Usable acres", "92233720368547758.07", "Settle for 8.62 acres"),
+    ("Feet of frontage", "9223372036854775807", "Settle for 2,527 ft of frontage"),
+  )
+  tab = open_tab("/")
+  tab.type(field, typed)
+  tab.press("enter")
+  expect tab.texts(css(".offers button")) == [offer]
+}

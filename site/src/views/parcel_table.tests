@@ -30,3 +30,16 @@ test "a parcel is brought into view, wherever the map was left" {
   expect outline.overlaps(tab.bounding_box(css(".map")))
   expect not outline.overlaps(tab.bounding_box(css(".parcel-card")))
 }
+
+test "the table filters by zone, and sorts by a figure" {
+  set_time_limit(120s)
+  tab = open_tab("/")
+  tab.click(css("[role=tab]", text: "Parcels"))
+  tab.click("Filter by Zone")
+  tab.click(css("[popover] label", showing: "Civic"))
+  tab.click("Frontage")
+  civic = town.ids.filter(id => town.parcels[id].deed.zone == :civic)
+  expect civic.size == 13
+  expect tab.texts(css("tbody td:first-child"))
+    == civic.sorted_by(id => town.parcels[id].frontage).map(id => "{id + 1}")
+}
