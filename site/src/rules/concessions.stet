@@ -4,6 +4,8 @@ import ./groups { Group, NeededArea, NeededFeet, Needs, is_candidate, meets }
 import ./search
 import ./shortfalls { Shortfall }
 
+part proofs/concessions
+
 pub type Concession =
   | area(NeededArea)
   | frontage(NeededFeet)
@@ -27,6 +29,7 @@ pub spec fn Concession.applied_to(self, needs: Needs) -> Needs {
 
 pub spec fn Concession.lets_in(self, parcels: [Parcel], needs: Needs, group: [ParcelId]) -> Bool {
   opaque
+
   not meets(parcels, needs, group) and meets(parcels, @applied_to(needs), group)
 }
 
@@ -68,13 +71,6 @@ pub fn suggest(parcels: [Parcel], needs: Needs, candidates: [Group]) -> List<Con
   claim has_one_of_each_amount(result)
 
   each_least = candidates.filter_map(group => least_for(parcels, needs, group))
-  prove every group in candidates {
-    every other: Concession {
-      if other.lets_in(parcels, needs, group) {
-        any least in each_least { least.gives_no_more_than(other) }
-      }
-    }
-  }
 
   proof giving_less_is_transitive()
   only_least(each_least)
@@ -98,18 +94,9 @@ pub proof fn no_group_is_overlooked(
     prove every listed in candidates {
       if listed.sorted() == group.sorted() { other.lets_in(parcels, needs, listed) }
     } by {
+      // The group may be listed in another order, which matters neither before nor after.
       groups.order_is_ignored(parcels, needs, group, listed)
       groups.order_is_ignored(parcels, other.applied_to(needs), group, listed)
-    }
-  }
-}
-
-proof fn giving_less_is_transitive() {
-  claim every a: Concession {
-    every b: Concession {
-      every c: Concession {
-        if a.gives_no_more_than(b) and b.gives_no_more_than(c) { a.gives_no_more_than(c) }
-      }
     }
   }
 }
@@ -126,6 +113,8 @@ fn least_for(parcels: [Parcel], needs: Needs, group: Group) -> Concession? {
   }
 
   missed = shortfalls.of(parcels, needs, group)
+
+  // A concession changes one need, so a group that it lets in has just that shortfall.
   prove every other: Concession {
     if other.lets_in(parcels, needs, group) {
       every shortfall in missed { other.answers(shortfall) }
@@ -157,14 +146,6 @@ fn least_for(parcels: [Parcel], needs: Needs, group: Group) -> Concession? {
   }
 }
 
-spec fn Concession.answers(self, shortfall: Shortfall) -> Bool {
-  (self, shortfall) is (:area(_), :area(_))
-    | (:frontage(_), :frontage(_))
-    | (:owners(_), :owners)
-    | (:zones(_), :zoning)
-    | (:allow_all, :ruled_out)
-}
-
 fn missing_zones(parcels: [Parcel], needs: Needs, group: Group) -> List<Zone> {
   Zone.all.filter(
     zone => not needs.zones.has(zone) and group.any(id => parcels[id].deed.zone == zone)
@@ -193,22 +174,8 @@ fn only_least(concessions: [Concession]) -> List<Concession> {
   prove every other in concessions {
     any offer in kept { offer.gives_no_more_than(other) }
   } by {
-    match other {
-      :area(area) => {
-        prove areas.has(area)
-        prove areas.max() is some(most) and kept.has(:area(most)) and most >= area
-      }
-      :frontage(feet) => {
-        prove frontages.has(feet)
-        prove frontages.max() is some(most) and kept.has(:frontage(most)) and most >= feet
-      }
-      :owners(count) => {
-        prove owner_counts.has(count)
-        prove owner_counts.min() is some(fewest) and kept.has(:owners(fewest)) and fewest <= count
-      }
-      else => {
-        prove others.has(other) and kept.has(other) and other.gives_no_more_than(other)
-      }
+    if other is :zones(_) | :allow_all {
+      prove others.has(other) and kept.has(other) and other.gives_no_more_than(other)
     }
   }
 

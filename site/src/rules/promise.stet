@@ -47,8 +47,6 @@ pub proof fn just_the_sites_are_listed(plat: Plat, needs: Needs, group: Group) {
   }
 
   if survey.measure(plat) returns parcels and search.find_sites(parcels, needs) returns sites {
-    prove are_neighbors_as_drawn(plat.plots, parcels)
-    prove are_the_minimal_groups(parcels, needs, sites)
     prove every site in sites {
       if site.sorted() == group.sorted() { is_site(plat.plots, parcels, needs, group) }
     } by {

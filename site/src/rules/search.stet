@@ -164,11 +164,10 @@ pub fn all_groups(parcels: [Parcel]) -> List<Group> {
   }
 
   pool = Set.of(List.filled_by(parcels.size, id => ParcelId(id)))
-  prove every id in 0..parcels.size { pool.has(id) }
   var all = List<Group>(), growing: List<Group> = [[]]
   for size in 0..max_parcels {
+    // Each round has every group of one size, though it has dropped the repeats.
     invariant are_all_of_size(parcels, size, growing)
-    invariant every group in all { is_candidate(parcels, group) }
     invariant every group: Group {
       if 1 <= group.size <= size and is_joined(parcels, group) { is_listed(group, all) }
     }
@@ -194,21 +193,11 @@ fn one_larger(parcels: [Parcel], pool: Set<ParcelId>, size: Size, groups: [Group
   claim are_all_of_size(parcels, size + 1, result)
 
   grown = groups.flat_map(group => extensions(parcels, pool, group))
-  prove has_all_extensions(parcels, size, groups, grown) by {
-    prove every longer: Group {
-      if longer.size == size + 1 and is_joined(parcels, longer) and groups.has(longer[..size]) {
-        is_joined_from(parcels, pool, longer)
-          and extensions(parcels, pool, longer[..size]).has(longer)
-          and grown.has(longer)
-      }
-    }
-  }
+  prove has_all_extensions(parcels, size, groups, grown)
 
   prove every longer: Group {
     if longer.size == size + 1 and is_joined(parcels, longer) { is_listed(longer, grown) }
   } by {
-    prove is_joined(parcels, longer[..size])
-    prove is_listed(longer[..size], groups)
     prove every start in groups {
       if start.sorted() == longer[..size].sorted() { is_listed(longer, grown) }
     } by {

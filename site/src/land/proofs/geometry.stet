@@ -1,15 +1,6 @@
 // Why `overlap` can find a shared stretch by trying just the four ends of its two segments.
 part of geometry
 
-// Two directions that are parallel to u are parallel to each other.
-proof fn parallels_agree(ux: Int, uy: Int, vx: Int, vy: Int, wx: Int, wy: Int) {
-  require (ux != 0 or uy != 0) and ux * vy == uy * vx and ux * wy == uy * wx
-  claim vx * wy == vy * wx
-
-  prove ux * (vx * wy - vy * wx) == 0
-  prove uy * (vx * wy - vy * wx) == 0
-}
-
 proof fn is_the_same_line(side: Segment, stretch: Segment, point: Point) {
   require side.covers(stretch)
   claim side.lines_up_with(point) == stretch.lines_up_with(point)
@@ -19,8 +10,6 @@ proof fn is_the_same_line(side: Segment, stretch: Segment, point: Point) {
   (px, py) = (point.x - stretch.from.x, point.y - stretch.from.y)
   prove sx * dy == sy * dx
   prove side.lines_up_with(point) == (sx * py == sy * px)
-  if side.lines_up_with(point) { parallels_agree(sx, sy, dx, dy, px, py) }
-  if stretch.lines_up_with(point) { parallels_agree(dx, dy, sx, sy, px, py) }
 }
 
 // Along a line, x and y each only rise, only fall, or stay the same.
@@ -40,8 +29,6 @@ spec fn are_in_step(line: Segment, p: Point, q: Point) -> Bool {
 proof fn a_line_never_turns(line: Segment, p: Point, q: Point) {
   require line.from != line.to and line.lines_up_with(p) and line.lines_up_with(q)
   claim are_in_step(line, p, q)
-
-  prove (line.to.x - line.from.x) * (q.y - p.y) == (line.to.y - line.from.y) * (q.x - p.x)
 }
 
 spec fn have_two_ends_in_common(a: Segment, b: Segment) -> Bool {
@@ -62,6 +49,7 @@ proof fn overlap_has_two_ends(a: Segment, b: Segment, common: Segment) {
   require a.covers(common) and b.covers(common)
   claim have_two_ends_in_common(a, b)
 
+  // Two points fix a line, so all three segments are on the same one.
   prove every point: Point {
     a.lines_up_with(point) == common.lines_up_with(point)
       and b.lines_up_with(point) == common.lines_up_with(point)

@@ -21,12 +21,12 @@ proof fn a_site_links_what_it_overlaps(touched: [Location], site: Group, all: [G
       every kept in all { side.has(kept) == side.has(site) }
     }
   } by {
+    // A clean cut leaves each location whole, and on the new site's side, since they overlap.
     prove every location in touched {
       every kept in location.sites { side.has(kept) == side.has(site) }
     } by {
       prove is_clean_cut(location.sites, side)
       prove any link in location.sites { overlaps(site, link) }
-      prove any link in location.sites { side.has(link) == side.has(site) }
     }
   }
 }

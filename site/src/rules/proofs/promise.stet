@@ -34,7 +34,6 @@ proof fn a_joined_group_suits(
   groups.order_is_ignored(parcels, needs, joined, group)
   prove is_in_one_piece(plots, joined)
   prove is_in_one_piece(plots, group)
-  prove joined.all_distinct(id => id)
 }
 
 // Until `start` has the whole group, an edge leads from it to one more parcel.
@@ -49,10 +48,6 @@ proof fn joining_can_go_on(plots: [Plot], parcels: [Parcel], group: Group, start
     same_parcels(start, group)
   } else {
     if is_within(group, start) { pigeonhole(group, id => id, start) }
-    prove group.has(start[0])
-    prove any next in group {
-      not start.has(next) and any id in start { adjoins(parcels, id, next) }
-    }
 
     prove every next in group {
       if not start.has(next) and any id in start { adjoins(parcels, id, next) } {
@@ -73,7 +68,6 @@ proof fn same_parcels(a: Group, b: Group) {
   claim is_permutation(a, b)
 
   pigeonhole(a, id => id, b)
-  prove is_within(b, a)
   same_members_sorted(a.sorted(), b.sorted(), (x, y) => x < y)
 }
 
