@@ -30,30 +30,38 @@ Land that's both flooded and protected is subtracted once, as flood land. Each p
 
 ## The rules, and what's proved
 
-These are proved for any town and any needs, for calls that return.
+These are proved for any town and any needs, for calls that return. Nothing proves that a call won't panic, as it would if a sum overflowed.
 
 | Rule | Where, in site/src |
 |-|-|
-| Two parcels are only neighbors if their outlines run together for more than a point, so a corner doesn't count. | land/geometry, land/survey |
-| Every site that the search returns has one to four parcels, is connected through neighbors, and meets the needs. | rules/groups, rules/search |
-| No site is returned if a smaller part of it qualifies. | rules/search |
-| Given the parcels' figures and neighbors, no such site is missed, and none is returned twice. | rules/search |
-| A group's list of owners has each of its owners exactly once. | rules/groups |
-| Gathering loses no site and adds none, and sites that share a parcel are in the same location. | rules/locations |
-| Within a location, no site comes ahead of one that's better on one measure and worse on none. | rules/sites |
+| Two parcels are neighbors exactly when their outlines run together for more than a point. So a corner doesn't count, no shared edge is overlooked, and each is the other's neighbor. | land/geometry, land/survey |
+| A group meets the needs exactly when its usable areas and its frontages add up to enough, each parcel is in an allowed zone and isn't ruled out, and it has few enough owners. An owner of several parcels counts once. | rules/groups |
+| The search returns exactly the groups of one to four parcels that shared edges in the drawing connect, that meet the needs, and that have no smaller part which does both. None is returned twice. | rules/promise, rules/search |
+| Any connected group of up to four that meets the needs is a site, or has one within it. So the search only finds nothing when nothing qualifies. | rules/promise |
+| Gathering loses no site and adds none. Two sites are in one location exactly when a chain of overlapping sites links them, and a location has just its sites' parcels. | rules/locations |
+| A site's land, frontage, buildings and value are the totals of its parcels', and it names each of their owners once. | rules/sites |
+| The sites in a location go by the chosen measure, and the locations by their best sites. Neither list loses anything, or has a site ahead of one that's better on one measure and worse on none. | rules/sites, rules/places |
+| A site is the best by a measure exactly when none that it's compared with is better by it. It beats another exactly when it's better on one measure and worse on none. | rules/sites |
+| Each change that's offered alters one need, and lets some group qualify. If changing one need would do, that's offered, and an area, a frontage or a number of owners gives up no more than it has to. | rules/concessions, rules/search |
+| The reasons why a group misses the needs are just the needs that it misses, with just the acres and feet that it lacks. | rules/shortfalls |
 
-The proofs and the search share one definition of "meets the needs", `Needs.are_met_by`. That it says the right thing, including its use of the list of owners, is only tested, against a separate search that tries every subset.
+### Where the proofs stop
 
-These are only tested too:
+They start from each parcel's outline, deed and measured figures, and end at the values that rules/ returns. Owners are told apart by their names. The rest is only tested:
 
-- That no shared edge is overlooked, and the measuring of usable land and frontage. Each is checked on hand-worked shapes, and on the town by a second method.
-- That a location has only sites which a chain of overlaps links, and the order of the locations.
-- A site's totals, the finalists' marks, and the changes offered when nothing qualifies.
-- All that the page draws, saves and does. Page tests read back its figures, lists and drawings.
+- **Measuring a parcel's land and frontage,** which uses floats. That includes the rounding, and subtracting flooded and protected land once. Both are checked on hand-worked shapes, and on the town by a second method. Land is also checked under random floods and strips.
+- **That no parcel overlaps another,** without which a site's total would count some land twice. The town is sampled every twenty feet.
+- **That the page gives the rules the right things,** such as the current needs, the chosen order, and all the groups when it looks for changes to offer.
+- **Which finalists are compared and which are set aside,** and what a parcel's card says the search made of it.
+- **All that the page draws, words, saves and downloads.** Page tests read back its figures, lists, drawings and file, and try two tabs at once.
+
+### Checked at run time
+
+A needed area or frontage is never negative, whether it's typed, read from storage or offered. A listed location has a site.
 
 ## The code
 
-In site/src, land/ measures polygons, rules/ searches and compares, and town/ invents the town from a fixed seed as the page is built. None of those has a var or a view. state/ has what the page remembers, and map/ and views/ draw it.
+In site/src, land/ measures polygons, rules/ searches and compares, and town/ invents the town from a fixed seed as the page is built. None of those has a var or a view. rules/promise.stet states the spec's rule for a site, and only the prover reads it. The lemmas are in land/proofs/ and rules/proofs/. state/ has what the page remembers, and map/ and views/ draw it.
 
 What's saved names parcels by their places in the town's list. If you change how the town is invented, change the storage keys in state/ too.
 
