@@ -77,3 +77,18 @@ test "two parcels can be ruled out, and one of them allowed again" {
   expect tab.attribute(css(".ruled-out"), "d") == paths.lots([260])
   expect tab.is_visible("29 sites in 9 locations") and tab.is_visible("Part of 1 site")
 }
+
+test "allowing all the parcels again can be undone" {
+  tab = open_tab("/")
+  tab.click(css(".place", showing: "Main St & Fir Ave"))
+  for number in [261, 262] {
+    tab.click(css(".members b", text: "{number}"))
+    tab.click("Rule out")
+  }
+
+  tab.click("Allow all")
+  expect tab.is_visible("33 sites in 9 locations")
+  tab.click("Undo")
+  expect tab.attribute(css(".ruled-out"), "d") == paths.lots([260, 261])
+  expect tab.is_visible("28 sites in 8 locations")
+}
