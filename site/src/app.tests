@@ -1,7 +1,10 @@
+import json
 import test_tabs { BrowserTab, css, open_tab, wait }
+import ./land/parcel { Acres }
 import ./map/paths
+import ./rules/groups { Needs }
 import ./town/terrain
-import ./views/steps { open_with_three_finalists }
+import ./views/steps { on_map, open_with_three_finalists }
 
 with test_tabs
 
@@ -85,6 +88,58 @@ test "dragging the map doesn't open the parcel under the pointer, but a click do
     tab.pointer_up()
     expect tab.count(css(".parcel-card, #chosen")) == opened
   }
+}
+
+// Parcels 89 and 262 are ruled out. One finalist is a site of five acres, and one is set aside.
+fn begin_with_choices(tab: BrowserTab, acres: Int, labels: [Str]) {
+  needs = Needs {
+    area: Acres.units(acres * 100),
+    frontage: 400,
+    zones: [:civic],
+    max_owners: 1,
+    ruled_out: [88, 261],
+  }
+
+  tab.store(:local, "needs", json.encode(needs))
+  tab.store(:local, "finalists", `{"groups":[[88,89],[89,90]]}`)
+  tab.reload()
+  for label in labels { tab.click(label) }
+}
+
+// Whether the parcels that were ruled out still are, and the finalists are all there.
+fn keeps_choices(tab: BrowserTab) -> Bool {
+  needs = json.decode<Needs>(tab.stored(:local, "needs") else "")
+  needs.ruled_out.has(88)
+    and needs.ruled_out.has(261)
+    and ["[88,89]", "[89,90]"].all(
+      group => (tab.stored(:local, "finalists") else "").contains(group)
+    )
+}
+
+test "whatever a control takes from the planner's choices, Undo or a second press brings back" {
+  set_time_limit(180s)
+  (acres, labels): (Int, List<Text>) = each(
+    (5, []),
+    (6, []),
+    (5, ["Finalists (2)"]),
+    (5, ["Finalists (2)", "Show B on the map", on_map(89)]),
+  )
+  tab = open_tab("/")
+  var taken = 0
+  for tab_presses in 1..99 {
+    begin_with_choices(tab, acres, labels)
+    tab.focus(css(".panel"))
+    for _ in 0..tab_presses { tab.press("tab") }
+    if tab.count(css("main :focus")) == 0 { break }
+    tab.press("enter")
+    if keeps_choices(tab) { continue }
+
+    taken += 1
+    if tab.is_visible("Undo") { tab.click("Undo") } else { tab.press("enter") }
+    expect keeps_choices(tab)
+  }
+
+  expect taken > 0
 }
 
 test "random steps never break the page" {

@@ -1,9 +1,8 @@
 import test_tabs { css, open_tab }
 import ../map/paths
+import ./steps { on_map }
 
 with test_tabs
-
-fn on_map(number: Int) -> Text { css(".parcel-target:nth-of-type({number})") }
 
 test "a parcel's card has its record, and says what the search made of it" {
   tab = open_tab("/")

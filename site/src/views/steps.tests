@@ -1,6 +1,8 @@
 // Steps that several files' page tests take.
 import test_tabs { BrowserTab, css, open_tab }
 
+pub fn on_map(number: Int) -> Text { css(".parcel-target:nth-of-type({number})") }
+
 pub fn star(tab: BrowserTab, location: Str, parcels: Str) {
   tab.click(css(".place", showing: location))
   tab.click("Star Parcels {parcels}")
