@@ -1,5 +1,6 @@
 // What the planner is asking for. It's saved in the browser.
 import storage
+import widgets/toasts
 import ../land/parcel { Acres, ParcelId, Zone }
 import ../rules/concessions { Concession }
 import ../rules/groups { NeededArea, NeededFeet, Needs }
@@ -51,4 +52,18 @@ pub fn set_ruled_out(id: ParcelId, is_out: Bool) {
   })
 }
 
-pub fn concede(concession: Concession) { @saved.change(it => concession.apply(edit it)) }
+// Parcels are ruled out one at a time, so allowing them all at once can be undone.
+pub action concede(concession: Concession) {
+  overlap if running
+
+  allowed = @saved.change(it => {
+    before = copy it.ruled_out
+    concession.apply(edit it)
+    before.filter(id => not it.ruled_out.has(id))
+  })
+
+  if allowed.is_empty() { return }
+  if await toasts.show_with_button("No parcels are ruled out now", "Undo") {
+    @saved.change(it => it.ruled_out = Set.of(allowed + it.ruled_out).keys())
+  }
+}

@@ -91,3 +91,19 @@ test "allowing all the parcels again can be undone" {
   expect tab.attribute(css(".ruled-out"), "d") == paths.lots([260, 261])
   expect tab.is_visible("28 sites in 8 locations")
 }
+
+test "Undo keeps what another tab has ruled out or asked for meanwhile" {
+  (tab, other) = (open_tab("/"), open_tab("/"))
+  tab.click(on_map(7))
+  tab.click("Rule out")
+  tab.click("Allow all")
+  for number in [7, 1] {
+    other.click(on_map(number))
+    other.click("Rule out")
+  }
+
+  other.click("Farm")
+  tab.click("Undo")
+  expect tab.texts(css(".results header > p")) == ["2 parcels are ruled out. Allow all"]
+  expect tab.is_checked("Farm")
+}
