@@ -121,6 +121,14 @@ test "a saved group that breaks a rule is never compared" {
   expect tab.texts(css(".comparison .name .muted")) == ["Parcels 89 + 91"]
 }
 
+test "a saved group that's apart, or has a parcel twice, is set aside for that reason" {
+  tab = open_tab("/")
+  tab.store(:local, "finalists", `{"groups": [[88, 259], [88, 88], [89, 89]]}`)
+  tab.click("Finalists (3)")
+  expect tab.texts(css(".reason"))
+    == List.filled(3, "It isn't a group of up to four adjoining parcels.")
+}
+
 test "two tabs keep each other's finalists and needs" {
   set_time_limit(120s)
   (one, other) = (open_tab("/"), open_tab("/"))
