@@ -4,12 +4,13 @@ import storage
 import widgets/toasts
 import ../rules/groups { Group }
 import ../rules/sites { Site }
+import ../rules/verdicts { Verdict }
 import ../town/crossings
 import ../town/town
-import ./results
+import ./criteria
 
-// One that isn't `is_found` was starred under other needs, and is left out of the comparison.
-pub data Finalist { key letter: Text, name: Text, site: Site, is_found: Bool }
+// One that isn't a site under the current needs is left out of the comparison.
+pub data Finalist { key letter: Text, name: Text, site: Site, verdict: Verdict }
 
 data Saved { groups: List<Group> = [] }
 Saved is Json
@@ -24,15 +25,15 @@ live starred = @saved.value.groups.filter(
 )
 
 pub live finalists = List.filled_by(@starred.size, index => finalist(index, @starred[index]))
-pub live compared = @finalists.filter(it => it.is_found)
-pub live set_aside = @finalists.filter(it => not it.is_found)
+pub live compared = @finalists.filter(it => it.verdict is :site)
+pub live set_aside = @finalists.filter(it => it.verdict is not :site)
 
 fn finalist(index: Int, group: Group) -> Finalist {
   Finalist {
     letter: letter(index),
     name: crossings.name_of(group),
     site: sites.describe(town.parcels, group),
-    is_found: results.groups.any(found => found.sorted() == group),
+    verdict: verdicts.of(town.parcels, criteria.needs, group),
   }
 }
 

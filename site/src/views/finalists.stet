@@ -1,11 +1,8 @@
 // The screen of finalists.
 import icons { Icon }
 import ../map/site_plan { SitePlan }
-import ../rules/shortfalls
-import ../state/criteria
 import ../state/exploring
 import ../state/shortlist { Finalist }
-import ../town/town
 import ./comparison { Comparison }
 import ./ledger { Ledger }
 import ./wording
@@ -83,19 +80,13 @@ view SetAside() {
           <span class="finalist-letter">{finalist.letter}</span>
           <div>
             "{finalist.name} · {wording.parcel_numbers(finalist.site.parcels)}"
-            <small class="reason">{why_set_aside(finalist)}</small>
+            <small class="reason">{wording.verdict(finalist.verdict)}</small>
           </div>
           <Remove finalist={finalist}/>
         </li>
       }
     </ul>
   </section>
-}
-
-fn why_set_aside(finalist: Finalist) -> Text {
-  found = shortfalls.of(town.parcels, criteria.needs, finalist.site.parcels)
-  if found.is_empty() { return "A smaller part of it is enough." }
-  found.map(shortfall => wording.shortfall(shortfall)).join(" ")
 }
 
 view Remove(finalist: Finalist) {

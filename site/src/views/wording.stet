@@ -2,6 +2,7 @@
 import ../land/parcel { ParcelId }
 import ../rules/shortfalls { Shortfall }
 import ../rules/sites { Site }
+import ../rules/verdicts { Verdict }
 
 pub fn dollars(amount: Int) -> Text { "${amount.with_commas()}" }
 pub fn feet(length: Int) -> Text { "{length.with_commas()} ft" }
@@ -19,7 +20,16 @@ pub fn figures(site: Site) -> Text {
   "{site.land.usable} ac · {building_count(site.buildings)} · {dollars(site.value)}"
 }
 
-pub fn shortfall(missing: Shortfall) -> Text {
+pub fn verdict(found: Verdict) -> Text {
+  match found {
+    :site => "It's a site."
+    :not_a_group => "It isn't a group of up to four adjoining parcels."
+    :misses(missed) => missed.map(shortfall).join(" ")
+    :part_is_enough => "A smaller part of it is enough."
+  }
+}
+
+fn shortfall(missing: Shortfall) -> Text {
   match missing {
     :area(acres) => "It's {acres} ac too small."
     :frontage(length) => "It lacks {feet(length)} of frontage."

@@ -1,0 +1,34 @@
+// Whether some parcels that were starred earlier are a site now, and if not, why.
+import ../land/parcel { Parcel }
+import ./groups { Group, Needs, is_candidate, is_minimal, is_within, qualifies }
+import ./search
+import ./shortfalls { Shortfall }
+
+pub type Verdict = site | not_a_group | misses(List<Shortfall>) | part_is_enough
+
+pub fn of(parcels: [Parcel], needs: Needs, group: Group) -> Verdict {
+  claim (result is :site) == any order: Group {
+    is_permutation(order, group) and is_minimal(parcels, needs, order)
+  }
+
+  // Whichever reason is given, it's true.
+  claim (result is :not_a_group) == not any order: Group {
+    is_permutation(order, group) and is_candidate(parcels, order)
+  }
+
+  claim if result is :misses(missed) {
+    not missed.is_empty() and (every id in group { id < parcels.size }) and every shortfall: Shortfall {
+      missed.has(shortfall) == shortfall.is_true_of(parcels, needs, group)
+    }
+  }
+
+  claim if result is :part_is_enough {
+    any part: Group {
+      part.size < group.size and is_within(part, group) and qualifies(parcels, needs, part)
+    }
+  }
+
+  if search.find_sites(parcels, needs).any(site => site.sorted() == group.sorted()) { return :site }
+  missed = shortfalls.of(parcels, needs, group)
+  if missed.is_empty() { :part_is_enough } else { :misses(missed) }
+}
