@@ -88,7 +88,7 @@ fn only_minimal(parcels: [Parcel], needs: Needs, groups: [Group]) -> List<Group>
   sites
 }
 
-fn has_qualifying_part(parcels: [Parcel], needs: Needs, group: [ParcelId]) -> Bool {
+pub fn has_qualifying_part(parcels: [Parcel], needs: Needs, group: [ParcelId]) -> Bool {
   require 1 <= group.size <= max_parcels
   claim result == any part: Group {
     part.size < group.size and is_within(part, group) and qualifies(parcels, needs, part)
@@ -206,6 +206,58 @@ fn one_larger(parcels: [Parcel], pool: Set<ParcelId>, size: Size, groups: [Group
   }
 
   without_repeats(grown)
+}
+
+// The same parcels, each adjoining one before it. It's none unless they're a group of up to four.
+pub fn in_joining_order(parcels: [Parcel], group: Group) -> Group? {
+  claim if result is some(order) {
+    is_permutation(order, group) and is_candidate(parcels, order)
+  }
+
+  claim every order: Group {
+    if is_permutation(order, group) and is_candidate(parcels, order) { result is not none }
+  }
+
+  if group.is_empty() or group.size > max_parcels { return none }
+  orders = all_orders(parcels, Set.of(group), group.size)
+  prove every order: Group {
+    if is_permutation(order, group) and is_candidate(parcels, order) {
+      order.size == group.size
+        and is_joined_from(parcels, Set.of(group), order)
+        and orders.has(order)
+    }
+  }
+
+  orders.first_where(order => order.sorted() == group.sorted())
+}
+
+// Every order in which this many of the pool's parcels can be joined.
+fn all_orders(parcels: [Parcel], pool: Set<ParcelId>, count: Size) -> List<Group> {
+  require count <= max_parcels
+  claim every order: Group {
+    result.has(order) == (order.size == count and is_joined_from(parcels, pool, order))
+  }
+
+  decreases count
+
+  if count == 0 { return [[]] }
+  shorter = all_orders(parcels, pool, count - 1)
+  grown = shorter.flat_map(start => extensions(parcels, pool, start))
+  prove every order: Group {
+    if order.size == count
+        and is_joined_from(parcels, pool, order)
+        and shorter.has(order[..count - 1]) {
+      grown.has(order)
+    }
+  }
+
+  prove every order: Group {
+    if order.size == count and is_joined_from(parcels, pool, order) {
+      is_joined_from(parcels, pool, order[..count - 1]) and shorter.has(order[..count - 1])
+    }
+  }
+
+  grown
 }
 
 // Each way of joining one more parcel of the pool to a group.

@@ -17,9 +17,11 @@ pub fn of(parcels: [Parcel], needs: Needs, group: Group) -> Verdict {
   }
 
   claim if result is :misses(missed) {
-    not missed.is_empty() and (every id in group { id < parcels.size }) and every shortfall: Shortfall {
-      missed.has(shortfall) == shortfall.is_true_of(parcels, needs, group)
-    }
+    not missed.is_empty()
+      and (every id in group { id < parcels.size })
+      and every shortfall: Shortfall {
+        missed.has(shortfall) == shortfall.is_true_of(parcels, needs, group)
+      }
   }
 
   claim if result is :part_is_enough {
@@ -28,7 +30,26 @@ pub fn of(parcels: [Parcel], needs: Needs, group: Group) -> Verdict {
     }
   }
 
-  if search.find_sites(parcels, needs).any(site => site.sorted() == group.sorted()) { return :site }
+  joined = search.in_joining_order(parcels, group) else return :not_a_group
   missed = shortfalls.of(parcels, needs, group)
-  if missed.is_empty() { :part_is_enough } else { :misses(missed) }
+  prove every order: Group {
+    if is_permutation(order, group) { groups.meets(parcels, needs, order) == missed.is_empty() }
+  } by {
+    groups.order_is_ignored(parcels, needs, order, group)
+  }
+
+  if not missed.is_empty() { return :misses(missed) }
+  if search.has_qualifying_part(parcels, needs, joined) { :part_is_enough } else { :site }
+}
+
+// So the finalists that are compared are just those that the list of sites has.
+pub proof fn agrees_with_the_search(parcels: [Parcel], needs: Needs, group: Group) {
+  claim if of(parcels, needs, group) returns verdict
+      and search.find_sites(parcels, needs) returns sites {
+    (verdict is :site) == groups.is_listed(group, sites)
+  }
+
+  prove every order: Group {
+    is_permutation(order, group) == (order.sorted() == group.sorted())
+  }
 }
