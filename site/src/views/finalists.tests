@@ -129,6 +129,15 @@ test "a saved group that's apart, or has a parcel twice, is set aside for that r
     == List.filled(3, "It isn't a group of up to four adjoining parcels.")
 }
 
+test "a site that was saved twice is one finalist" {
+  tab = open_tab("/")
+  tab.store(:local, "finalists", `{"groups": [[88, 89], [88, 89]]}`)
+  tab.click("Finalists (1)")
+  expect tab.texts(css(".comparison .name .muted")) == ["Parcels 89 + 90"]
+  tab.click("Remove A")
+  expect tab.is_visible("No finalists yet")
+}
+
 test "two tabs keep each other's finalists and needs" {
   set_time_limit(120s)
   (one, other) = (open_tab("/"), open_tab("/"))

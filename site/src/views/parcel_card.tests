@@ -59,6 +59,16 @@ test "a saved parcel that the town doesn't have is passed over" {
   expect tab.attribute(css(".ruled-out"), "d") == paths.lots([88])
 }
 
+test "a ruled-out parcel that was saved twice is counted once" {
+  tab = open_tab("/")
+  tab.store(
+    :local,
+    "needs",
+    `{"area":5,"frontage":400,"zones":["civic"],"max_owners":2,"ruled_out":[88,88]}`,
+  )
+  expect tab.texts(css(".results header > p")) == ["1 parcel is ruled out. Allow all"]
+}
+
 test "two parcels can be ruled out, and one of them allowed again" {
   tab = open_tab("/")
   tab.click(css(".place", showing: "Main St & Fir Ave"))
