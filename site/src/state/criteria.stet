@@ -25,8 +25,8 @@ live saved = storage.slot("needs", School.elementary.needs())
 
 pub live needs = @saved.value
 
-// What's saved may have been written by hand, and name a parcel that isn't there.
-pub live ruled_out = @needs.ruled_out.filter(id => id < town.parcels.size)
+// What's saved may have been written by hand, and repeat a parcel or name one that isn't there.
+pub live ruled_out = town.ids.filter(id => @needs.ruled_out.has(id))
 
 pub fn set_area(area: NeededArea) { @saved.change(it => it.area = area) }
 pub fn set_frontage(feet: NeededFeet) { @saved.change(it => it.frontage = feet) }

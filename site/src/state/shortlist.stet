@@ -17,12 +17,14 @@ Saved is Json
 
 live saved = storage.slot("finalists", Saved {})
 
-// What's saved may have been written by hand, and name a parcel that isn't there.
-live starred = @saved.value.groups.filter(
-  group => not group.is_empty()
-    and group == group.sorted()
-    and group.all(id => id < town.parcels.size)
-)
+// What's saved may have been written by hand, and repeat a group or name a parcel that isn't there.
+live starred = Set.of(@saved.value.groups)
+  .keys()
+  .filter(
+    group => not group.is_empty()
+      and group == group.sorted()
+      and group.all(id => id < town.parcels.size)
+  )
 
 pub live finalists = List.filled_by(@starred.size, index => finalist(index, @starred[index]))
 pub live compared = @finalists.filter(it => it.verdict is :site)
