@@ -33,6 +33,12 @@ test "a group that misses on two needs suggests nothing" {
   expect suggest([], needs, []).is_empty()
 }
 
+test "two zones aren't offered when one of them is enough" {
+  town = row([lot(5, zone: :farm), lot(1, zone: :civic)])
+  expect suggest(town, needing(5), search.all_groups(town)) == [:zones([:farm])]
+  expect suggest(town, needing(6), search.all_groups(town)) == [:zones([:civic, :farm])]
+}
+
 fn has_site(town: [Parcel], needs: Needs) -> Bool {
   not slow_search.sites_among(town, needs, [0, 1, 2, 3, 4, 5, 6, 7, 8]).is_empty()
 }
