@@ -44,11 +44,11 @@ pub spec fn Concession.gives_no_more_than(self, other: Concession) -> Bool {
   }
 }
 
-// No area, frontage or number of owners is there beside another that gives up less.
-spec fn has_one_of_each_amount(offers: [Concession]) -> Bool {
-  every a in offers {
-    every b in offers {
-      if a.gives_no_more_than(b) { a == b or b is :zones(_) }
+// None is there twice, or beside another that gives up less.
+spec fn are_all_least(offers: [Concession]) -> Bool {
+  every i in 0..offers.size {
+    every other in 0..offers.size {
+      i == other or not offers[other].gives_no_more_than(offers[i])
     }
   }
 }
@@ -68,7 +68,7 @@ pub fn suggest(parcels: [Parcel], needs: Needs, candidates: [Group]) -> List<Con
     }
   }
 
-  claim has_one_of_each_amount(result)
+  claim are_all_least(result)
 
   each_least = candidates.filter_map(group => least_for(parcels, needs, group))
 
@@ -159,7 +159,7 @@ fn only_least(concessions: [Concession]) -> List<Concession> {
     any kept in result { kept.gives_no_more_than(other) }
   }
 
-  claim has_one_of_each_amount(result)
+  claim are_all_least(result)
 
   areas = concessions.filter_map(it => if it is :area(area) { area } else { none })
   frontages = concessions.filter_map(it => if it is :frontage(feet) { feet } else { none })
