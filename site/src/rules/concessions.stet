@@ -152,7 +152,7 @@ fn missing_zones(parcels: [Parcel], needs: Needs, group: Group) -> List<Zone> {
   )
 }
 
-// Keeps the least of each amount, and each of the others once.
+// Drops each concession that gives up all that another does.
 fn only_least(concessions: [Concession]) -> List<Concession> {
   claim every kept in result { concessions.has(kept) }
   claim every other in concessions {
@@ -164,23 +164,51 @@ fn only_least(concessions: [Concession]) -> List<Concession> {
   areas = concessions.filter_map(it => if it is :area(area) { area } else { none })
   frontages = concessions.filter_map(it => if it is :frontage(feet) { feet } else { none })
   owner_counts = concessions.filter_map(it => if it is :owners(count) { count } else { none })
-  others = Set.of(concessions.filter(it => it is :zones(_) | :allow_all))
+  zone_lists = concessions.filter_map(it => if it is :zones(zones) { copy zones } else { none })
 
-  var found = List<Concession>()
-  if areas.max() is some(area) { found.push(:area(area)) }
-  if frontages.max() is some(feet) { found.push(:frontage(feet)) }
-  if owner_counts.min() is some(count) { found.push(:owners(count)) }
-  kept = found + others.keys()
+  var amounts = List<Concession>()
+  if areas.max() is some(area) { amounts.push(:area(area)) }
+  if frontages.max() is some(feet) { amounts.push(:frontage(feet)) }
+  if owner_counts.min() is some(count) { amounts.push(:owners(count)) }
+  zonings = fewest_zones(zone_lists).map(zones => Concession.zones(zones))
+  prove are_all_least(amounts) and are_all_least(zonings)
   prove every other in concessions {
-    any offer in kept { offer.gives_no_more_than(other) }
-  } by {
-    if other is :zones(_) | :allow_all {
-      prove others.has(other) and kept.has(other) and other.gives_no_more_than(other)
+    if other is :zones(zones) {
+      zone_lists.has(zones) and any offer in zonings { offer.gives_no_more_than(other) }
     }
   }
 
-  kept
+  allowings: List<Concession> = if concessions.has(:allow_all) { [:allow_all] } else { [] }
+  amounts + zonings + allowings
 }
+
+// Keeps the lists that don't include the whole of another.
+fn fewest_zones(lists: [List<Zone>]) -> List<List<Zone>> {
+  claim every kept in result { lists.has(kept) }
+  claim every other in lists {
+    any kept in result { includes(other, kept) }
+  }
+
+  claim every i in 0..result.size {
+    every other in 0..result.size { i == other or not includes(result[i], result[other]) }
+  }
+
+  proof including_is_transitive()
+  var fewest = List<List<Zone>>()
+  for at, zones in lists {
+    invariant every done in lists[..at] {
+      any kept in fewest { includes(done, kept) }
+    }
+
+    if fewest.any(kept => includes(zones, kept)) { continue }
+    fewest.retain(kept => not includes(kept, zones))
+    fewest.push(zones)
+  }
+
+  fewest
+}
+
+fn includes(whole: [Zone], part: [Zone]) -> Bool { part.all(zone => whole.has(zone)) }
 
 pub fn Concession.apply(self, edit needs: Needs) {
   claim needs == @applied_to(old needs)

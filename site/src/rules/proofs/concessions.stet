@@ -11,6 +11,16 @@ proof fn giving_less_is_transitive() {
   }
 }
 
+proof fn including_is_transitive() {
+  claim every a: List<Zone> {
+    every b: List<Zone> {
+      every c: List<Zone> {
+        if includes(a, b) and includes(b, c) { includes(a, c) }
+      }
+    }
+  }
+}
+
 // It eases the need that the shortfall is about.
 spec fn Concession.answers(self, shortfall: Shortfall) -> Bool {
   (self, shortfall) is (:area(_), :area(_))
