@@ -1,19 +1,8 @@
 import ../land/geometry { Point, sides }
+import ../land/shapes { encloses }
 import ../rules/groups { Needs }
 import ../rules/search
 import ../rules/slow_search
-
-// Counts the sides that a ray to the east crosses.
-fn encloses(outline: [Point], x: F64, y: F64) -> Bool {
-  var is_inside = false
-  for i, a in outline {
-    b = outline[(i + 1) % outline.size]
-    if (F64(a.y) > y) == (F64(b.y) > y) { continue }
-    if x < F64(a.x) + F64(b.x - a.x) * (y - F64(a.y)) / F64(b.y - a.y) { is_inside = not is_inside }
-  }
-
-  is_inside
-}
 
 test "no two parcels have the same address" {
   expect Set.of(parcels.map(parcel => parcel.deed.address)).size == parcels.size
