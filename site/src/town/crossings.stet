@@ -1,11 +1,12 @@
-// Names a place after the nearest street corner.
-import ../land/geometry { Point }
+// Names a place after the nearest street corner on its block.
+import ../land/geometry { Bounds, Point }
 import ../land/parcel { ParcelId }
 import ./streets { Street }
 import ./terrain
 import ./town
 
-data Crossing { name: Text, at: Point }
+// `cell` is where it is on the grid, and `at` is where it is on the map.
+data Crossing { name: Text, cell: Bounds, at: Point }
 
 const crossings = crossings_of(streets.streets())
 
@@ -13,23 +14,32 @@ fn crossings_of(roads: [Street]) -> List<Crossing> {
   var all = List<Crossing>()
   for street in roads.filter(road => road.runs_east) {
     for avenue in roads.filter(road => not road.runs_east and road.cells.meets(street.cells)) {
-      at = terrain.place(F64(avenue.cells.left) + 0.5, F64(street.cells.top) + 0.5)
-      all.push(Crossing { name: "{street.name} & {avenue.name}", at })
+      cell = Bounds { ..avenue.cells, top: street.cells.top, bottom: street.cells.bottom }
+      all.push(Crossing {
+        name: "{street.name} & {avenue.name}",
+        cell,
+        at: terrain.middle_of(cell),
+      })
     }
   }
 
   all
 }
 
-pub fn name_of(group: [ParcelId]) -> Text { name_at(town.bounds_of(group).middle()) }
-
-fn name_at(point: Point) -> Text {
-  nearest = crossings.min_by(crossing => point.distance_to(crossing.at))
-    else panic("the town's streets cross")
-  north_south = if point.y < nearest.at.y { "N" } else { "S" }
-  east_west = if point.x < nearest.at.x { "W" } else { "E" }
-  "{nearest.name}, {north_south}{east_west}"
+pub fn name_of(group: [ParcelId]) -> Text {
+  name_at(town.bounds_of(group).middle(), town.blocks[group[0]])
 }
 
-expect name_at(terrain.place(4.0, 4.0)) == "Ridge Rd & Alder Ave, SE"
-expect name_at(terrain.place(62.0, 80.0)) == "Willow St & Elm Ave, NW"
+// The streets bend, so the grid says which side of one a block is on. Only an avenue that ends
+// partway along the block has it on both sides.
+fn name_at(point: Point, block: Bounds) -> Text {
+  nearest = crossings.filter(it => it.cell.meets(block)).min_by(it => point.distance_to(it.at))
+    else panic("every block has a street corner")
+  is_west = nearest.cell.left == block.right
+    or (nearest.cell.right != block.left and point.x < nearest.at.x)
+  north_south = if nearest.cell.top == block.bottom { "N" } else { "S" }
+  "{nearest.name}, {north_south}{if is_west { "W" } else { "E" }}"
+}
+
+expect name_at(terrain.place(4.0, 4.0), Bounds(1, 1, 34, 14)) == "Ridge Rd & Alder Ave, SE"
+expect name_at(terrain.place(62.0, 80.0), Bounds(51, 73, 65, 84)) == "Willow St & Elm Ave, NW"

@@ -10,7 +10,7 @@ test "a place is named for the side of the street that it's on" {
 
 // These are the farms south of Willow St, which a middle school's search finds as one location.
 test "a place isn't named for another block's corner" {
-  expect name_of([477, 479, 480, 482, 484, 485]) == "Willow St & Juniper Ave, SW"
+  expect name_of([477, 479, 480, 482, 484, 485]) == "Meadow Rd & Hazel Ave, NE"
 }
 
 // A street along the block, an avenue that meets that stretch of it, and a side that the block is

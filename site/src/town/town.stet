@@ -11,9 +11,15 @@ import ./streets { Block, Street }
 import ./terrain
 
 pub const name = "Tansy Ford"
-pub const plat = invent(7)
+const invented = invent(7)
+pub const plat = invented.plat
 pub const parcels = survey.measure(plat)
 pub const ids = List.filled_by(parcels.size, id => ParcelId(id))
+
+// The cells of each parcel's block.
+pub const blocks = invented.blocks
+
+data Invention { plat: Plat, blocks: List<Bounds> }
 
 pub fn bounds_of(group: [ParcelId]) -> Bounds {
   Bounds.around(group.flat_map(id => plat.plots[id].outline))
@@ -33,16 +39,23 @@ const surnames = """
   """.words()
   .list()
 
-fn invent(seed: Int) -> Plat {
+fn invent(seed: Int) -> Invention {
   var rng = random.new(seed)
   roads = streets.streets()
   strips = [terrain.creek(1.9), terrain.pipeline(), terrain.rail_trail()]
   protected = strips.flat_map(strip => strip.triangles())
-  Plat {
-    plots: streets.blocks().flat_map(block => settle(block, roads, protected, edit rng)),
-    streets: roads.map(road => terrain.trace_outline(road.cells.corners())),
-    floods: [terrain.flood_plain()],
-    strips,
+  var plots = List<Plot>(), cells = List<Bounds>()
+  for block in streets.blocks() {
+    for plot in settle(block, roads, protected, edit rng) {
+      plots.push(plot)
+      cells.push(block.cells)
+    }
+  }
+
+  curbs = roads.map(road => terrain.trace_outline(road.cells.corners()))
+  Invention {
+    plat: Plat { plots, streets: curbs, floods: [terrain.flood_plain()], strips },
+    blocks: cells,
   }
 }
 
