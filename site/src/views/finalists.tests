@@ -24,6 +24,13 @@ test "each finalist has its plan and its arithmetic, even after a reload" {
   expect tab.texts(css("#chosen strong")) == ["Parcels 463 + 466 + 467"]
 }
 
+test "a finalist has the name of the location that it was starred in" {
+  tab = open_tab("/")
+  star(tab, "Willow St & Grove Ave, SW", "463 + 464 + 466")
+  tab.click("Finalists (1)")
+  expect tab.texts(css(".comparison .name strong")) == ["Willow St & Grove Ave, SW"]
+}
+
 test "a finalist is set aside while it isn't a site, and says why" {
   tab = open_with_three_finalists()
   tab.type("Acres slider", "5.5")
