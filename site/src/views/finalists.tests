@@ -1,3 +1,4 @@
+import csv
 import test_tabs { css, open_tab }
 import ../map/paths
 import ./steps { open_with_three_finalists, star }
@@ -98,14 +99,17 @@ test "every plan has the scale that the largest site needs" {
 }
 
 // The search doesn't always join a site's parcels in rising order, as a finalist has them.
-test "every site that's listed can be a finalist" {
+test "every site that's listed can be a finalist, under its location's name" {
   set_time_limit(120s)
   tab = open_tab("/")
+  locations = tab.texts(css(".place strong"))
+  var names = List<Text>()
   for place in 1..=9 {
     tab.click(css("li:nth-child({place}) > .place"))
     for row in 1..=tab.count(css(".choice")) {
       tab.click(css(".choice:nth-child({row}) .star"))
       expect tab.count(css(".star[aria-pressed=true]")) == row
+      names.push(locations[place - 1])
     }
 
     tab.click("All locations")
@@ -113,6 +117,9 @@ test "every site that's listed can be a finalist" {
 
   tab.click("Finalists (33)")
   expect tab.count(css(".plan")) == 33 and tab.count(css(".reason")) == 0
+  expect tab.texts(css(".comparison .name strong")) == names
+  tab.click("Download as CSV")
+  expect csv.rows(tab.downloads()[0].text(), ',')[1..].map(row => row[1]) == names
 }
 
 // These are a site with a parcel to spare, parcels that are far apart, and one parcel counted
