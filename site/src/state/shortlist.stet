@@ -8,6 +8,7 @@ import ../rules/verdicts { Verdict }
 import ../town/crossings
 import ../town/town
 import ./criteria
+import ./results
 
 // One that isn't a site under the current needs is left out of the comparison.
 pub data Finalist { key letter: Text, name: Text, site: Site, verdict: Verdict }
@@ -31,9 +32,11 @@ pub live compared = @finalists.filter(it => it.verdict is :site)
 pub live set_aside = @finalists.filter(it => it.verdict is not :site)
 
 fn finalist(index: Int, group: Group) -> Finalist {
+  // It goes by its location's name. One that's set aside has no location.
+  place = results.places.first_where(it => it.sites.any(site => site.parcels == group))
   Finalist {
     letter: letter(index),
-    name: crossings.name_of(group),
+    name: crossings.name_of(place?.parcels else group),
     site: sites.describe(town.parcels, group),
     verdict: verdicts.of(town.parcels, criteria.needs, group),
   }
