@@ -1,5 +1,6 @@
 import csv
 import test_tabs { css, open_tab }
+import ../town/town
 import ./steps { open_with_three_finalists, star }
 
 with test_tabs
@@ -83,4 +84,15 @@ test "a finalist that's set aside beats nobody, and isn't in the file" {
     "B|Willow St & Grove Ave, SW|Parcels 463 + 466 + 467|6.38|0.00|0.92|1|1304000|1968|Tansy County",
     "C|Main St & Fir Ave, SW|Parcels 261 + 262 + 263 + 264|5.42|1.85|0.00|1|1058000|1277|Tansy County; Parks District",
   ]
+}
+
+test "finalists sort by letter as they were starred, with AA after Z" {
+  tab = open_tab("/")
+  tab.type("Acres slider", "0")
+  tab.type("Frontage slider", "0")
+  groups = town.ids[7..35].map(id => "[{id}]").join(",")
+  tab.store(:local, "finalists", "\{\"groups\": [{groups}]}")
+  tab.click("Finalists (28)")
+  tab.click("Finalist")
+  expect tab.texts(css(".comparison .finalist-letter"))[24..] == ["Y", "Z", "AA", "AB"]
 }
