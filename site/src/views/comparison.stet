@@ -8,8 +8,18 @@ import ../state/shortlist { Finalist }
 import ./spreadsheet
 import ./wording
 
-// The table sorts by these fields.
-data Row { letter: Text, usable: Acres, buildings: Int, value: Int, owners: Int, frontage: Int }
+// The table sorts by these fields. `padded` is the letter with spaces before it, so that Z comes
+// before AA.
+data Row {
+  letter: Text,
+  padded: Text,
+  usable: Acres,
+  buildings: Int,
+  value: Int,
+  owners: Int,
+  frontage: Int,
+}
+
 Row is fields.Fields
 
 live rivals = shortlist.compared.map(finalist => finalist.site)
@@ -18,6 +28,7 @@ fn row_of(finalist: Finalist) -> Row {
   Site { land, buildings, value, owners, frontage, .. } = finalist.site
   Row {
     letter: finalist.letter,
+    padded: finalist.letter.pad_start(4),
     usable: land.usable,
     buildings,
     value,
@@ -28,7 +39,7 @@ fn row_of(finalist: Finalist) -> Row {
 
 pub view Comparison() {
   live columns = [
-    data_table.column("letter", "Finalist", width: 330, cell_class: "wrap"),
+    data_table.column("padded", "Finalist", width: 330, cell_class: "wrap"),
     data_table.column("usable", "Usable area"),
     data_table.column("buildings", "Buildings displaced"),
     data_table.column("value", "Assessed value"),
