@@ -43,3 +43,14 @@ test "the table filters by zone, and sorts by a figure" {
   expect tab.texts(css("tbody td:first-child"))
     == civic.sorted_by(id => town.parcels[id].frontage).map(id => "{id + 1}")
 }
+
+test "a parcel is found by each of its cells, as that's written" {
+  set_time_limit(120s)
+  tab = open_tab("/")
+  tab.click(css("[role=tab]", text: "Parcels"))
+  for cell in tab.texts(css("tbody tr:first-child td")) {
+    tab.type("Search", cell)
+    wait(1s)
+    expect tab.texts(css("tbody tr:first-child td:first-child")) == ["1"]
+  }
+}
