@@ -7,6 +7,7 @@ import ../state/results
 import ../town/town
 import ./wording
 
+// A figure sorts by its number, and is searched by how it's written too.
 data Row {
   id: ParcelId,
   number: Int,
@@ -16,8 +17,10 @@ data Row {
   area: Acres,
   usable: Acres,
   frontage: Int,
+  feet: Text,
   buildings: Int,
   value: Int,
+  dollars: Text,
   standing: Text,
 }
 
@@ -35,8 +38,10 @@ fn row_of(id: ParcelId) -> Row {
     area: found.land.total(),
     usable: found.land.usable,
     frontage: found.frontage,
+    feet: wording.feet(found.frontage),
     buildings: found.buildings,
     value: found.deed.value,
+    dollars: wording.dollars(found.deed.value),
     // With its count, each of these would be a choice of its own in the filter.
     standing: if standing is :in_groups(_) { "Part of a group" } else { standing.label() },
   }
@@ -53,9 +58,9 @@ pub view ParcelTable() {
     data_table.column("zone", "Zone", filter: true, width: 120),
     data_table.column("area", "Acres", width: 90),
     data_table.column("usable", "Usable", width: 100),
-    data_table.column("frontage", "Frontage", width: 110),
+    data_table.column("frontage", "Frontage", width: 110, also_shows: ["feet"]),
     data_table.column("buildings", "Buildings", width: 110),
-    data_table.column("value", "Value", width: 120),
+    data_table.column("value", "Value", width: 120, also_shows: ["dollars"]),
     data_table.column("standing", "Result", filter: true),
   ]
   live table = data_table.table(
@@ -73,8 +78,8 @@ pub view ParcelTable() {
           "address" => <button class="link" on.click={exploring.visit_parcel(row.id)}>
             {row.address}
           </button>
-          "frontage" => "{wording.feet(row.frontage)}"
-          "value" => "{wording.dollars(row.value)}"
+          "frontage" => "{row.feet}"
+          "value" => "{row.dollars}"
           else => "{@table.cell_text(row, field)}"
         }
       }
