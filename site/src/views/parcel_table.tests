@@ -54,3 +54,16 @@ test "a parcel is found by each of its cells, as that's written" {
     expect tab.texts(css("tbody tr:first-child td:first-child")) == ["1"]
   }
 }
+
+test "a column that's hidden stays so after a look at the map" {
+  set_time_limit(120s)
+  tab = open_tab("/")
+  tab.click(css("[role=tab]", text: "Parcels"))
+  expect tab.texts(css("thead th")).has("Owner")
+  tab.click("Columns")
+  tab.click(css("[popover] label", showing: "Owner"))
+  tab.press("escape")
+  tab.click("106 Ridge Rd")
+  tab.click(css("[role=tab]", text: "Parcels"))
+  expect tab.texts(css("thead th"))[..3] == ["Parcel", "Address", "Zone"]
+}
