@@ -47,8 +47,9 @@ fn row_of(id: ParcelId) -> Row {
   }
 }
 
-// It's kept out here so that it outlasts a look at the map.
+// These are kept out here so that they outlast a look at the map.
 var query = data_table.Query {}
+live choices = data_table.column_choices()
 
 pub view ParcelTable() {
   live columns = [
@@ -68,6 +69,7 @@ pub view ParcelTable() {
     row => "{row.id}",
     @columns,
     @query,
+    choices: @choices,
     on.query: @query = value,
   )
 
