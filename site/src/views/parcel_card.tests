@@ -117,3 +117,15 @@ test "Undo keeps what another tab has ruled out or asked for meanwhile" {
   expect tab.texts(css(".results header > p")) == ["2 parcels are ruled out. Allow all"]
   expect tab.is_checked("Farm")
 }
+
+// On the map, 262 runs below 260 and 261, and ends at 264.
+test "the keyboard can find out which parcels adjoin one, and open them" {
+  tab = open_tab("/")
+  tab.press_in(css(".place", showing: "Main St & Fir Ave"), "enter")
+  tab.press_in(css(".members button", showing: "394 Elm Ave"), "enter")
+  expect tab.texts(css(".neighbors button")) == ["260", "261", "264"]
+  tab.press_in("Parcel 260", "enter")
+  expect tab.attribute(css(".inspected"), "d") == paths.lots([259])
+  expect tab.texts(css(".neighbors button")) == ["261", "262"]
+  expect tab.is_focused(css(".parcel-card"))
+}
