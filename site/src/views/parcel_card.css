@@ -17,6 +17,7 @@ header, footer { display: flex; align-items: center; justify-content: space-betw
 header button { margin-right: -0.4rem }
 h2 { margin: 0; font: 700 1rem var(--font-heading) }
 p { margin: 0 }
+.neighbors { display: flex; flex-wrap: wrap; align-items: baseline; gap: 0 0.6rem }
 
 /* A phone's map is too small to cover. */
 @media (width < 52rem) {

@@ -12,7 +12,7 @@ pub view ParcelCard(id: ParcelId) {
   live shown = town.parcels[id]
   live is_ruled_out = criteria.needs.ruled_out.has(id)
 
-  <aside class="parcel-card" aria-label={wording.parcel_numbers([id])}>
+  <aside class="parcel-card" aria-label={wording.parcel_numbers([id])} tabindex="-1">
     <header>
       <h2>"{wording.parcel_numbers([id])}, {@shown.deed.address}"</h2>
       <button
@@ -28,6 +28,7 @@ pub view ParcelCard(id: ParcelId) {
       <p>
         "{wording.building_count(@shown.buildings)} · {wording.feet(@shown.frontage)} of frontage"
       </p>
+      <Neighbors ids={@shown.neighbors}/>
     </div>
     <Ledger land={@shown.land}/>
     <footer>
@@ -37,4 +38,20 @@ pub view ParcelCard(id: ParcelId) {
       </button>
     </footer>
   </aside>
+}
+
+// These take the keyboard where a click on the next lot takes the mouse.
+view Neighbors(ids: [ParcelId]) {
+  <p class="neighbors">
+    if ids.is_empty() { "Adjoins no parcel" } else { "Adjoins" }
+    for id in ids {
+      <button
+        class="link"
+        aria-label={wording.parcel_numbers([id])}
+        on.click={exploring.inspect(id)}
+      >
+        "{parcel.number(id)}"
+      </button>
+    }
+  </p>
 }

@@ -1,4 +1,4 @@
-import test_tabs { css, open_tab }
+import test_tabs { css, open_tab, role }
 import ../map/paths
 import ./steps { on_map }
 
@@ -11,6 +11,7 @@ test "a parcel's card has its record, and says what the search made of it" {
     "Parcel 7, 239 Orchard St",
     "Yoon Dairy · Farm · $135,000",
     "0 buildings · 969 ft of frontage",
+    "Adjoins 4 6",
   ]
   expect tab.texts(css(".parcel-card dd")) == ["5.54 ac", "− 0.00 ac", "− 1.94 ac", "3.60 ac"]
   expect tab.is_visible("Its zoning isn't allowed")
@@ -124,7 +125,7 @@ test "the keyboard can find out which parcels adjoin one, and open them" {
   tab.press_in(css(".place", showing: "Main St & Fir Ave"), "enter")
   tab.press_in(css(".members button", showing: "394 Elm Ave"), "enter")
   expect tab.texts(css(".neighbors button")) == ["260", "261", "264"]
-  tab.press_in("Parcel 260", "enter")
+  tab.press_in(role(:button, "Parcel 260"), "enter")
   expect tab.attribute(css(".inspected"), "d") == paths.lots([259])
   expect tab.texts(css(".neighbors button")) == ["261", "262"]
   expect tab.is_focused(css(".parcel-card"))
