@@ -1,4 +1,4 @@
-import ../land/geometry { Point, sides }
+import ../land/geometry { Point, Segment, sides }
 import ../land/shapes { encloses }
 import ../rules/groups { Needs }
 import ../rules/search
@@ -65,6 +65,30 @@ test "no parcel overlaps another, or a street" {
 
   expect taken.size > 10_000
   for street in plat.streets { expect not points_in(street).any(point => taken.has(point)) }
+}
+
+// An overlap that's too thin for those points to find would have one boundary cross another.
+test "no boundary of a parcel or a street crosses another, or itself" {
+  set_time_limit(120s)
+  outlines = plat.plots.map(plot => plot.outline) + plat.streets
+  edges = outlines.flat_map(outline => sides(outline)).sorted_by(edge => edge.bounds().left)
+  for i, a in edges {
+    right = a.bounds().right
+    for b in edges[i + 1..] {
+      if b.bounds().left > right { break }
+      expect not (divides(a, b) and divides(b, a))
+    }
+  }
+}
+
+// The ends of `other` are on opposite sides of the line.
+fn divides(line: Segment, other: Segment) -> Bool {
+  turns = [other.from, other.to].map(end => {
+    (line.to.x - line.from.x) * (end.y - line.from.y)
+      - (line.to.y - line.from.y) * (end.x - line.from.x)
+  })
+
+  turns[0] * turns[1] < 0
 }
 
 // Those of one grid, twenty feet apart, that's a little off the whole feet so as to miss the edges.
