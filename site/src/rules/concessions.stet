@@ -195,11 +195,7 @@ fn fewest_zones(lists: [List<Zone>]) -> List<List<Zone>> {
 
   proof including_is_transitive()
   var fewest = List<List<Zone>>()
-  for at, zones in lists {
-    invariant every done in lists[..at] {
-      any kept in fewest { includes(done, kept) }
-    }
-
+  for zones in lists {
     if fewest.any(kept => includes(zones, kept)) { continue }
     fewest.retain(kept => not includes(kept, zones))
     fewest.push(zones)

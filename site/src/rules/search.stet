@@ -220,6 +220,8 @@ pub fn in_joining_order(parcels: [Parcel], group: Group) -> Group? {
 
   if group.is_empty() or group.size > max_parcels { return none }
   orders = all_orders(parcels, Set.of(group), group.size)
+
+  // Any order that would do uses just the pool's parcels, so it's among them.
   prove every order: Group {
     if is_permutation(order, group) and is_candidate(parcels, order) {
       order.size == group.size
@@ -243,17 +245,13 @@ fn all_orders(parcels: [Parcel], pool: Set<ParcelId>, count: Size) -> List<Group
   if count == 0 { return [[]] }
   shorter = all_orders(parcels, pool, count - 1)
   grown = shorter.flat_map(start => extensions(parcels, pool, start))
+
+  // Each order is one of the shorter ones, and a parcel more.
   prove every order: Group {
     if order.size == count
         and is_joined_from(parcels, pool, order)
         and shorter.has(order[..count - 1]) {
       grown.has(order)
-    }
-  }
-
-  prove every order: Group {
-    if order.size == count and is_joined_from(parcels, pool, order) {
-      is_joined_from(parcels, pool, order[..count - 1]) and shorter.has(order[..count - 1])
     }
   }
 

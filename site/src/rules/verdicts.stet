@@ -32,6 +32,8 @@ pub fn of(parcels: [Parcel], needs: Needs, group: Group) -> Verdict {
 
   joined = search.in_joining_order(parcels, group) else return :not_a_group
   missed = shortfalls.of(parcels, needs, group)
+
+  // The shortfalls are the same in whichever order the parcels are joined.
   prove every order: Group {
     if is_permutation(order, group) { groups.meets(parcels, needs, order) == missed.is_empty() }
   } by {
