@@ -32,14 +32,21 @@ pub live compared = @finalists.filter(it => it.verdict is :site)
 pub live set_aside = @finalists.filter(it => it.verdict is not :site)
 
 fn finalist(index: Int, group: Group) -> Finalist {
-  // It goes by its location's name. One that's set aside has no location.
-  place = results.places.first_where(it => it.sites.any(site => site.parcels == group))
   Finalist {
     letter: letter(index),
-    name: crossings.name_of(place?.parcels else group),
+    name: name_of(group),
     site: sites.describe(town.parcels, group),
     verdict: verdicts.of(town.parcels, criteria.needs, group),
   }
+}
+
+// A finalist goes by its location's name. One that's set aside has no location.
+fn name_of(group: Group) -> Text {
+  for place in results.places {
+    if place.sites.any(site => site.parcels == group) { return crossings.name_of(place.parcels) }
+  }
+
+  crossings.name_of(group)
 }
 
 // A to Z, and then AA, as a spreadsheet's columns go.
