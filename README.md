@@ -10,27 +10,32 @@ A page for finding a school site in Tansy Ford, a made-up town of 487 parcels. I
 
 1. **Set the needs** along the top: usable acres, street frontage, the most owners, and zoning. If nothing qualifies, the page offers the single changes that would find something.
 2. **Open a location,** from the list or the map. A location gathers the sites that overlap, and each site shows how its usable area is worked out. Escape goes back.
-3. **Click a parcel** for its record, or to rule it out. The Parcels tab searches, filters and sorts them all.
+3. **Click a parcel** for its record and its neighbors, or to rule it out. The Parcels tab searches, filters and sorts them all.
 4. **Star some sites.** The Finalists tab compares them by usable area, buildings displaced and assessed value, draws them at one scale, and downloads them as CSV.
 
-The needs, the ruled-out parcels and the finalists are kept in your browser.
+The needs, the ruled-out parcels and the finalists are kept in your browser. Removing a finalist, or allowing all the parcels again, can be undone for ten seconds.
+
+A location is named for the nearest street corner on its block, so two in one block may have the same name. A finalist has its location's name, and its own nearest corner's while it's set aside.
 
 ## Where the spec is open
 
-The owner may want any of these decided the other way.
+The owner may want any of these decided the other way. The first two matter most.
 
-- **Frontage** is the whole boundary along streets, added up. It needn't be continuous, on one street, or on usable land.
-- **Usable area** is a total. A strip may cut it in two, which the map shows, and the site still qualifies.
-- **Every building** on a site's parcels counts as displaced, even one on flood land.
-- **A smaller part** only rules a group out if that part is itself connected. So a small parcel may be in a site just to join two others.
+- **Is usable land in pieces good enough?** It's a total now, and the map shows where a strip cuts it. Of an elementary school's 33 sites, at least 7 have no one piece of 5 acres. The one with the most usable land, parcels 463 + 466 + 467, has 6.38 acres, and about 3.5 in its larger piece. The alternative is to count only the largest piece, or to show it too.
+- **Should the search use the figures as they're shown?** It does now, so that they add up. Each parcel's area is taken to the nearest square foot and then rounded down to a hundredth of an acre, and its frontage down to a foot. So a group can lose almost 0.04 acres or 4 feet. That changes nothing for the three schools. But for an elementary school with four owners it misses 8 of 283 sites, and lists 4 groups that have a parcel to spare. For one, 115 + 117 + 119 has 5.003 acres, and is only listed with a fourth parcel. The alternative is to add up square feet and round the total, which then may not match its parcels' figures.
+- **Frontage** is the whole boundary along streets, added up. It needn't be continuous, on one street, or on usable land. So 292 + 294 + 295 suits a middle school, though only about 640 of its feet are on usable land, and that needs 700.
+- **Every building** on a site's parcels counts as displaced, even the town's 45 that are wholly on flood land.
+- **A smaller part** only rules a group out if that part is itself connected. So a parcel may be in a site just to join the others, as in 3 of a middle school's 32 sites.
 - **Every parcel** of a site has to be in an allowed zone. Parcels across a street from each other don't adjoin.
-- **A finalist that stops being a site** when the needs change is set aside with the reason, and isn't compared until it's a site again.
+- **A finalist that stops being a site** when the needs change is set aside with the reason, and is left out of the comparison and the file until it's a site again. That happens when the needs are eased too, if a smaller part of it is then enough.
+- **Finalists are lettered by their places,** so removing A makes B the new A, and a file that was downloaded earlier no longer matches. The alternative is to save each one's letter.
+- **The offer to allow ruled-out parcels** allows them all, even if one would do. The alternative is an offer for each.
 
-Land that's both flooded and protected is subtracted once, as flood land. Each parcel's area is taken to the nearest square foot and then rounded down to a hundredth of an acre, and its frontage down to a foot. The search adds up those same figures.
+Land that's both flooded and protected is subtracted once, as flood land.
 
 ## The rules, and what's proved
 
-These are proved for any town and any needs, for calls that return. Nothing proves that a call won't panic, as it would if a sum overflowed.
+These are proved for any town and any needs, for calls that return. Areas and frontages are the rounded figures that the page shows. Nothing proves that a call won't panic, as it would if a sum overflowed.
 
 | Rule | Where, in site/src |
 |-|-|
@@ -42,17 +47,18 @@ These are proved for any town and any needs, for calls that return. Nothing prov
 | A site's land, frontage, buildings and value are the totals of its parcels', and it names each of their owners once. | rules/sites |
 | The sites in a location go by the chosen measure, and the locations by their best sites. Neither list loses anything, or has a site ahead of one that's better on one measure and worse on none. | rules/sites, rules/places |
 | A site is the best by a measure exactly when none that it's compared with is better by it. It beats another exactly when it's better on one measure and worse on none. | rules/sites |
-| Each change that's offered alters one need, and lets some group qualify. If changing one need would do, that's offered, and an area, a frontage or a number of owners gives up no more than it has to. | rules/concessions, rules/search |
+| Each change that's offered alters one need, and lets some group qualify. If changing one need would do, that's offered, and an area, a frontage, a number of owners or a choice of zones gives up no more than it has to. None is offered twice. | rules/concessions, rules/search |
 | The reasons why a group misses the needs are just the needs that it misses, with just the acres and feet that it lacks. | rules/shortfalls |
+| Some starred parcels are judged to be a site exactly when the search lists them. Otherwise the reason is true: they aren't a connected group of up to four, or they miss just the needs that are named, or a smaller part of them qualifies. | rules/verdicts |
 
 ### Where the proofs stop
 
 They start from each parcel's outline, deed and measured figures, and end at the values that rules/ returns. Owners are told apart by their names. The rest is only tested:
 
 - **Measuring a parcel's land and frontage,** which uses floats. That includes the rounding, and subtracting flooded and protected land once. Both are checked on hand-worked shapes, and on the town by a second method. Land is also checked under random floods and strips.
-- **That no parcel overlaps another,** without which a site's total would count some land twice. The town is sampled every twenty feet.
+- **That no parcel overlaps another,** without which a site's total would count some land twice. The town is sampled every twenty feet, and no two of its boundaries cross.
 - **That the page gives the rules the right things,** such as the current needs, the chosen order, and all the groups when it looks for changes to offer.
-- **Which finalists are compared and which are set aside,** and what a parcel's card says the search made of it.
+- **That the page compares just the finalists that are judged to be sites,** what a parcel's card says the search made of it, and the names of places.
 - **All that the page draws, words, saves and downloads.** Page tests read back its figures, lists, drawings and file, and try two tabs at once.
 
 ### Checked at run time
@@ -63,7 +69,7 @@ A needed area or frontage is never negative, whether it's typed, read from stora
 
 In site/src, land/ measures polygons, rules/ searches and compares, and town/ invents the town from a fixed seed as the page is built. None of those has a var or a view. rules/promise.stet states the spec's rule for a site, and only the prover reads it. The lemmas are in land/proofs/ and rules/proofs/. state/ has what the page remembers, and map/ and views/ draw it.
 
-What's saved names parcels by their places in the town's list. If you change how the town is invented, change the storage keys in state/ too.
+What's saved names parcels by their places in the town's list. If you change how the town is invented, change the storage keys in state/ too. A saved finalist is passed over if it names a parcel that the town doesn't have, or its parcels aren't in rising order.
 
 The page uses Stet's look, data_table, zoomable, tabs, toasts, tooltips and icons. It leaves these, which might have fitted:
 
