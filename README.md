@@ -15,21 +15,18 @@ A page for finding a school site in Tansy Ford, a made-up town of 487 parcels. I
 
 The needs, the ruled-out parcels and the finalists are kept in your browser. Removing a finalist, or allowing all the parcels again, can be undone for ten seconds.
 
-A location is named for the nearest street corner on its block, so two in one block may have the same name. A finalist has its location's name, and its own nearest corner's while it's set aside.
+A location is named for the nearest street corner on its block, so two on one block may share a name. A finalist has its location's name, and its own nearest corner's while it's set aside.
 
-## Where the spec is open
+## How sites are counted
 
-The owner may want any of these decided the other way. The first two matter most.
-
-- **Is usable land in pieces good enough?** It's a total now, and the map shows where a strip cuts it. Of an elementary school's 33 sites, at least 7 have no one piece of 5 acres. The one with the most usable land, parcels 463 + 466 + 467, has 6.38 acres, and about 3.5 in its larger piece. The alternative is to count only the largest piece, or to show it too.
-- **Should the search use the figures as they're shown?** It does now, so that they add up. Each parcel's area is taken to the nearest square foot and then rounded down to a hundredth of an acre, and its frontage down to a foot. So a group can lose almost 0.04 acres or 4 feet. That changes nothing for the three schools. But for an elementary school with four owners it misses 8 of 283 sites, and lists 4 groups that have a parcel to spare. For one, 115 + 117 + 119 has 5.003 acres, and is only listed with a fourth parcel. The alternative is to add up square feet and round the total, which then may not match its parcels' figures.
-- **Frontage** is the whole boundary along streets, added up. It needn't be continuous, on one street, or on usable land. So 292 + 294 + 295 suits a middle school, though only about 640 of its feet are on usable land, and that needs 700.
-- **Every building** on a site's parcels counts as displaced, even the town's 45 that are wholly on flood land.
+- **Each parcel is rounded down before the sum,** so that the figures add up by hand, and the error is on the safe side. Its area is taken to the nearest square foot and then down to a hundredth of an acre, and its frontage down to a foot. So a group can lose almost 0.04 acres or 4 feet. That changes nothing for the three schools. But for an elementary school with four owners it misses 8 of 283 sites, and lists 4 groups that have a parcel to spare. For one, 115 + 117 + 119 has 5.003 acres, and is only listed with a fourth parcel.
+- **Usable area is a total over the whole site.** It may be in pieces, and the map shows where a strip cuts it. Of an elementary school's 33 sites, at least 7 have no one piece of 5 acres. The one with the most usable land, parcels 463 + 466 + 467, has 6.38 acres, and about 3.5 in its larger piece.
+- **Frontage is a total too,** of the whole boundary along streets. It needn't be continuous, on one street, or on usable land. So 292 + 294 + 295 suits a middle school, though only about 640 of its feet are on usable land, and that needs 700.
+- **Every building on a site counts as displaced,** since the town would buy it. That includes the 45 that are wholly on flood land.
 - **A smaller part** only rules a group out if that part is itself connected. So a parcel may be in a site just to join the others, as in 3 of a middle school's 32 sites.
 - **Every parcel** of a site has to be in an allowed zone. Parcels across a street from each other don't adjoin.
-- **A finalist that stops being a site** when the needs change is set aside with the reason, and is left out of the comparison and the file until it's a site again. That happens when the needs are eased too, if a smaller part of it is then enough.
-- **Finalists are lettered by their places,** so removing A makes B the new A, and a file that was downloaded earlier no longer matches. The alternative is to save each one's letter.
-- **The offer to allow ruled-out parcels** allows them all, even if one would do. The alternative is an offer for each.
+- **A finalist that stops being a site** when the needs change is set aside with the reason, and is left out of the comparison and the file until it's a site again. Easing the needs can do that too, if a smaller part of it is then enough.
+- **The offer to allow ruled-out parcels** allows them all, even if one would do.
 
 Land that's both flooded and protected is subtracted once, as flood land.
 
