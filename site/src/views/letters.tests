@@ -1,4 +1,5 @@
 import csv
+import random
 import test_tabs { BrowserTab, css, open_tab }
 import ./steps { open_with_three_finalists, star }
 
@@ -73,4 +74,61 @@ test "finalists that were saved without letters are lettered by their places, an
   tab.reload()
   star_a_fourth(tab)
   expect rows(tab) == [a, c, "D Parcels 36 + 37 + 41 + 42"]
+}
+
+data Held { letter: Char, parcels: Text }
+
+// The rules for letters, kept plain. `used` has every letter since there were last no finalists.
+data Model { held: List<Held> = [], used: List<Char> = [] }
+
+fn Model.add(edit self, parcels: Str, wanted: Char? = none) {
+  if @held.any(it => it.parcels == parcels) { return }
+  letter = match wanted {
+    some(own) if @held.all(it => it.letter != own) => own
+    else => @used.max().map(last => Char(u8(last) + 1)) else 'A'
+  }
+
+  @held.push(Held { letter, parcels })
+  @used.push(letter)
+}
+
+fn Model.remove(edit self, parcels: Str) {
+  @held.retain(it => it.parcels != parcels)
+  if @held.is_empty() { @used = [] }
+}
+
+// One tab stars and unstars, and is reloaded. The other removes, and undoes in any order.
+test "whatever two tabs star, remove and undo, the letters follow their rules" {
+  set_time_limit(180s)
+  var rng = random.new(each(1..=3)), model = Model {}, undoable = List<Held>()
+  (starring, removing) = (open_tab("/"), open_tab("/"))
+  location = css(".place", showing: "Orchard St & Dogwood Ave")
+  starring.click(location)
+  sites = starring.texts(css(".choice strong"))
+  show(removing, "Finalists")
+  for _ in 0..25 {
+    parcels = sites[rng.below(sites.size)]
+    held = model.held.first_where(it => it.parcels == parcels)
+    if not undoable.is_empty() and rng.chance(0.3) {
+      notice = rng.below(undoable.size)
+      removing.press_in(css(".toast:nth-child({notice + 1}) button", text: "Undo"), "enter")
+      undone = undoable.remove(notice)
+      model.add(undone.parcels, wanted: undone.letter)
+    } else if held is some(finalist) and rng.chance(0.7) {
+      removing.press_in("Remove {finalist.letter}", "enter")
+      undoable.push(finalist)
+      model.remove(parcels)
+    } else {
+      if rng.chance(0.15) {
+        starring.reload()
+        starring.click(location)
+      }
+
+      starring.click("Star {parcels}")
+      if held is none { model.add(parcels) } else { model.remove(parcels) }
+    }
+
+    expect rows(removing)
+      == model.held.sorted_by(it => it.letter).map(it => "{it.letter} {it.parcels}")
+  }
 }
