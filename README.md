@@ -17,6 +17,14 @@ The needs, the ruled-out parcels and the finalists are kept in your browser. Rem
 
 A location is named for the nearest street corner on its block, so two on one block may share a name. A finalist has its location's name, and its own nearest corner's while it's set aside.
 
+## Finalists' letters
+
+No two finalists have the same letter, and a finalist's letter never changes while it's a finalist. Reloads, other tabs, changes of needs and being set aside don't alter it. Finalists go in the order of their letters, unless you sort the table.
+
+- **A newly starred site** takes the letter after the highest that's been used since there were last no finalists, or A if none has. Those that are set aside count as finalists. Z is followed by AA.
+- **Undo** gives a finalist its letter back. If another has that letter by then, it's lettered as a new one. If it's a finalist again by then, Undo does nothing.
+- **Finalists that were saved without letters** are lettered by their places, as the page that saved them showed them. That page drops the letters if it saves again, so reload any tab that still has it.
+
 ## How sites are counted
 
 - **Each parcel is rounded down before the sum,** so that the figures add up by hand, and the error is on the safe side. Its area is taken to the nearest square foot and then down to a hundredth of an acre, and its frontage down to a foot. So a group can lose almost 0.04 acres or 4 feet. That changes nothing for the three schools. But for an elementary school with four owners it misses 8 of 283 sites, and lists 4 groups that have a parcel to spare. For one, 115 + 117 + 119 has 5.003 acres, and is only listed with a fourth parcel.
@@ -47,6 +55,7 @@ These are proved for any town and any needs, for calls that return. Areas and fr
 | Each change that's offered alters one need, and lets some group qualify. If changing one need would do, that's offered, and an area, a frontage, a number of owners or a choice of zones gives up no more than it has to. None is offered twice. | rules/concessions, rules/search |
 | The reasons why a group misses the needs are just the needs that it misses, with just the acres and feet that it lacks. | rules/shortfalls |
 | Some starred parcels are judged to be a site exactly when the search lists them. Otherwise the reason is true: they aren't a connected group of up to four, or they miss just the needs that are named, or a smaller part of them qualifies. | rules/verdicts |
+| No two finalists have the same letter or the same parcels, and they're in the order of their letters. Adding or removing one leaves every other its letter. One that's added gets its former letter if that's free, and otherwise the one after the highest that's been used since there were none. | rules/roster |
 
 ### Where the proofs stop
 
@@ -56,6 +65,7 @@ They start from each parcel's outline, deed and measured figures, and end at the
 - **That no parcel overlaps another,** without which a site's total would count some land twice. The town is sampled every twenty feet, and no two of its boundaries cross.
 - **That the page gives the rules the right things,** such as the current needs, the chosen order, and all the groups when it looks for changes to offer.
 - **That the page compares just the finalists that are judged to be sites,** what a parcel's card says the search made of it, and the names of places.
+- **That a finalist's letter is spelled, saved and read back rightly,** and that Undo passes on the letter that it had. Two tabs star, remove, undo and reload at random, beside a plain model.
 - **All that the page draws, words, saves and downloads.** Page tests read back its figures, lists, drawings and file, and try two tabs at once.
 
 ### Checked at run time

@@ -3,6 +3,7 @@ import json { Json }
 import storage
 import widgets/toasts
 import ../rules/groups { Group }
+import ../rules/roster { Entry, Letter, Roster }
 import ../rules/sites { Site }
 import ../rules/verdicts { Verdict }
 import ../town/crossings
@@ -13,27 +14,43 @@ import ./results
 // One that isn't a site under the current needs is left out of the comparison.
 pub data Finalist { key letter: Text, name: Text, site: Site, verdict: Verdict }
 
-data Saved { groups: List<Group> = [] }
+// `letters` has one for each group. An earlier page saved none, and lettered them by their places.
+data Saved { groups: List<Group> = [], letters: List<Letter> = [], highest: Int = 0 }
 Saved is Json
 
+// What's saved may have been written by hand, and repeat a group or a letter, or name a parcel that
+// isn't there.
+fn Saved.read(self) -> Roster {
+  var found = Roster()
+  for i, group in @groups {
+    if not group.is_empty()
+        and group == group.sorted()
+        and group.all(id => id < town.parcels.size) {
+      found.add(group, former: @letters.get(i))
+    }
+  }
+
+  found.use_up_to(@highest)
+  found
+}
+
+fn Saved.write(edit self, changed: Roster) {
+  @groups = changed.entries.map(entry => entry.group)
+  @letters = changed.entries.map(entry => entry.letter)
+  @highest = changed.highest
+}
+
 live saved = storage.slot("finalists", Saved {})
+live starred = @saved.value.read()
 
-// What's saved may have been written by hand, and repeat a group or name a parcel that isn't there.
-live starred = Set.of(@saved.value.groups)
-  .keys()
-  .filter(
-    group => not group.is_empty()
-      and group == group.sorted()
-      and group.all(id => id < town.parcels.size)
-  )
-
-pub live finalists = List.filled_by(@starred.size, index => finalist(index, @starred[index]))
+pub live finalists = @starred.entries.map(entry => finalist(entry))
 pub live compared = @finalists.filter(it => it.verdict is :site)
 pub live set_aside = @finalists.filter(it => it.verdict is not :site)
 
-fn finalist(index: Int, group: Group) -> Finalist {
+fn finalist(entry: Entry) -> Finalist {
+  Entry { letter, group } = entry
   Finalist {
-    letter: letter(index),
+    letter: roster.spelled(letter),
     name: name_of(group),
     site: sites.describe(town.parcels, group),
     verdict: verdicts.of(town.parcels, criteria.needs, group),
@@ -49,35 +66,34 @@ fn name_of(group: Group) -> Text {
   crossings.name_of(group)
 }
 
-// A to Z, and then AA, as a spreadsheet's columns go.
-fn letter(index: Int) -> Text {
-  before = if index < 26 { "" } else { letter(index / 26 - 1) }
-  "{before}{Char(u8(index % 26) + 'A')}"
-}
-
-expect [0, 25, 26, 52].map(index => letter(index)) == ["A", "Z", "AA", "BA"]
-
 pub fn has(group: Group) -> Bool { @starred.has(group) }
 
 pub fn toggle(group: Group) {
-  if has(group) { remove(group) } else { insert(group, @saved.value.groups.size) }
+  if has(group) { _ = remove(group) } else { add(group) }
 }
 
 pub action remove_with_undo(group: Group) {
   overlap if running
 
-  position = @saved.value.groups.find(group) else return
-  remove(group)
-  if await toasts.show_with_button("Removed from the finalists", "Undo") { insert(group, position) }
+  letter = remove(group) else return
+  if await toasts.show_with_button("Removed from the finalists", "Undo") {
+    add(group, former: letter)
+  }
 }
 
-fn remove(group: Group) {
-  @saved.change(it => it.groups.retain(other => other != group))
-}
-
-// The list may have changed since `position` was read, in this tab or another.
-fn insert(group: Group, position: Size) {
+fn add(group: Group, former: Letter? = none) {
   @saved.change(it => {
-    if not it.groups.has(group) { it.groups.insert(min(position, it.groups.size), group) }
+    var newest = it.read()
+    newest.add(group, former: former)
+    it.write(newest)
+  })
+}
+
+fn remove(group: Group) -> Letter? {
+  @saved.change(it => {
+    var newest = it.read()
+    letter = newest.remove(group)
+    it.write(newest)
+    letter
   })
 }

@@ -116,7 +116,7 @@ test "whatever two tabs star, remove and undo, the letters follow their rules" {
       model.add(undone.parcels, wanted: undone.letter)
     } else if held is some(finalist) and rng.chance(0.7) {
       removing.press_in("Remove {finalist.letter}", "enter")
-      undoable.push(finalist)
+      undoable.insert(0, finalist)  // The newest notice is first.
       model.remove(parcels)
     } else {
       if rng.chance(0.15) {
