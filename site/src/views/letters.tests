@@ -1,6 +1,6 @@
 import csv
 import random
-import test_tabs { BrowserTab, css, open_tab }
+import test_tabs { BrowserTab, css, in_row, open_tab }
 import ./steps { open_with_three_finalists, star }
 
 with test_tabs
@@ -131,4 +131,16 @@ test "whatever two tabs star, remove and undo, the letters follow their rules" {
     expect rows(removing)
       == model.held.sorted_by(it => it.letter).map(it => "{it.letter} {it.parcels}")
   }
+}
+
+test "each notice names the finalist that its Undo brings back" {
+  tab = open_with_three_finalists()
+  tab.click("Remove A")
+  tab.click("Remove B")
+  expect tab.texts(css(".toast > :first-child"))
+    == ["Removed B, Parcels 463 + 466 + 467", "Removed A, Parcels 89 + 90"]
+  tab.click(in_row("Removed B, Parcels 463 + 466 + 467", "Undo"))
+  expect rows(tab) == [b, c]
+  tab.click("Undo")
+  expect rows(tab) == [a, b, c]
 }

@@ -103,6 +103,24 @@ test "allowing all the parcels again can be undone" {
   expect tab.is_visible("28 sites in 8 locations")
 }
 
+test "each notice names the parcels that its Undo rules out again" {
+  tab = open_tab("/")
+  for numbers in [[7], [1, 60]] {
+    for number in numbers {
+      tab.click(on_map(number))
+      tab.click("Rule out")
+      tab.click("Close the parcel")
+    }
+
+    tab.click("Allow all")
+  }
+
+  expect tab.texts(css(".toast > :first-child"))
+    == ["No parcels are ruled out now. Allowed 1, 60", "No parcels are ruled out now. Allowed 7"]
+  tab.click(css(".toast:last-child button", text: "Undo"))
+  expect tab.attribute(css(".ruled-out"), "d") == paths.lots([6])
+}
+
 test "Undo keeps what another tab has ruled out or asked for meanwhile" {
   (tab, other) = (open_tab("/"), open_tab("/"))
   tab.click(on_map(7))
