@@ -108,14 +108,16 @@ fn begin_with_choices(tab: BrowserTab, acres: Int, labels: [Str]) {
   for label in labels { tab.click(label) }
 }
 
-// Whether the parcels that were ruled out still are, and the finalists are all there.
-fn keeps_choices(tab: BrowserTab) -> Bool {
+// The parcels that are no longer ruled out, and the finalists that have gone, by their numbers.
+fn lost_choices(tab: BrowserTab) -> List<Text> {
   needs = json.decode<Needs>(tab.stored(:local, "needs") else "")
-  needs.ruled_out.has(88)
-    and needs.ruled_out.has(261)
-    and ["[88,89]", "[89,90]"].all(
-      group => (tab.stored(:local, "finalists") else "").contains(group)
-    )
+  finalists = tab.stored(:local, "finalists") else ""
+  [
+    ("89", needs.ruled_out.has(88)),
+    ("262", needs.ruled_out.has(261)),
+    ("89 + 90", finalists.contains("[88,89]")),
+    ("90 + 91", finalists.contains("[89,90]")),
+  ].filter_map(((name, is_kept)) => if is_kept { none } else { some(Text(name)) })
 }
 
 test "whatever a control takes from the planner's choices, Undo or a second press brings back" {
@@ -134,11 +136,19 @@ test "whatever a control takes from the planner's choices, Undo or a second pres
     for _ in 0..tab_presses { tab.press("tab") }
     if tab.count(css("main :focus")) == 0 { break }
     tab.press("enter")
-    if keeps_choices(tab) { continue }
+    lost = lost_choices(tab)
+    if lost.is_empty() { continue }
 
     taken += 1
-    if tab.is_visible("Undo") { tab.click("Undo") } else { tab.press("enter") }
-    expect keeps_choices(tab)
+    if tab.is_visible("Undo") {
+      // With several notices showing, this is how the planner knows which to press.
+      for name in lost { expect tab.has_text(css(".toast"), name) }
+      tab.click("Undo")
+    } else {
+      tab.press("enter")
+    }
+
+    expect lost_choices(tab).is_empty()
   }
 
   expect taken > 0
