@@ -13,7 +13,7 @@ A page for finding a school site in Tansy Ford, a made-up town of 487 parcels. I
 3. **Click a parcel** for its record and its neighbors, or to rule it out. The Parcels tab searches, filters and sorts them all.
 4. **Star some sites.** The Finalists tab compares them by usable area, buildings displaced and assessed value, draws them at one scale, and downloads them as CSV.
 
-The needs, the ruled-out parcels and the finalists are kept in your browser. Removing a finalist, or allowing all the parcels again, can be undone for ten seconds.
+The needs, the ruled-out parcels and the finalists are kept in your browser. Removing a finalist, or allowing all the parcels again, can be undone for ten seconds. Each notice names what its Undo would bring back, as in "Removed A, Parcels 89 + 90".
 
 A location is named for the nearest street corner on its block, so two on one block may share a name. A finalist has its location's name, and its own nearest corner's while it's set aside.
 

@@ -5,6 +5,7 @@ import ../land/parcel { Acres, ParcelId, Zone }
 import ../rules/concessions { Concession }
 import ../rules/groups { NeededArea, NeededFeet, Needs }
 import ../town/town
+import ../views/wording
 
 // Starting points, with made-up sizes that suit the made-up town.
 pub table School | label: Str {
@@ -63,7 +64,7 @@ pub action concede(concession: Concession) {
   })
 
   if allowed.is_empty() { return }
-  if await toasts.show_with_button("No parcels are ruled out now", "Undo") {
+  if await toasts.show_with_button(wording.allowed(allowed), "Undo") {
     @saved.change(it => it.ruled_out = Set.of(allowed + it.ruled_out).keys())
   }
 }

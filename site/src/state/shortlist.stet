@@ -8,6 +8,7 @@ import ../rules/sites { Site }
 import ../rules/verdicts { Verdict }
 import ../town/crossings
 import ../town/town
+import ../views/wording
 import ./criteria
 import ./results
 
@@ -76,7 +77,7 @@ pub action remove_with_undo(group: Group) {
   overlap if running
 
   letter = remove(group) else return
-  if await toasts.show_with_button("Removed from the finalists", "Undo") {
+  if await toasts.show_with_button(wording.removed(letter, group), "Undo") {
     add(group, former: letter)
   }
 }

@@ -1,6 +1,6 @@
 import csv
 import random
-import test_tabs { BrowserTab, css, in_row, open_tab }
+import test_tabs { BrowserTab, css, open_tab }
 import ./steps { open_with_three_finalists, star }
 
 with test_tabs
@@ -139,7 +139,7 @@ test "each notice names the finalist that its Undo brings back" {
   tab.click("Remove B")
   expect tab.texts(css(".toast > :first-child"))
     == ["Removed B, Parcels 463 + 466 + 467", "Removed A, Parcels 89 + 90"]
-  tab.click(in_row("Removed B, Parcels 463 + 466 + 467", "Undo"))
+  tab.click(css(".toast:first-child button", text: "Undo"))
   expect rows(tab) == [b, c]
   tab.click("Undo")
   expect rows(tab) == [a, b, c]

@@ -1,5 +1,6 @@
 // How figures are written.
 import ../land/parcel { ParcelId }
+import ../rules/roster { Letter }
 import ../rules/shortfalls { Shortfall }
 import ../rules/sites { Site }
 import ../rules/verdicts { Verdict }
@@ -13,6 +14,18 @@ pub fn owner_count(count: Int) -> Text { count.with_noun("owner", "owners") }
 pub fn parcel_numbers(ids: [ParcelId]) -> Text {
   noun = if ids.size == 1 { "Parcel" } else { "Parcels" }
   "{noun} {ids.map(id => "{parcel.number(id)}").join(" + ")}"
+}
+
+// Several notices can show at once, so each names what its Undo would bring back.
+pub fn removed(letter: Letter, ids: [ParcelId]) -> Text {
+  "Removed {roster.spelled(letter)}, {parcel_numbers(ids)}"
+}
+
+// A notice that named hundreds would outgrow the window.
+pub fn allowed(ids: [ParcelId]) -> Text {
+  named = ids[..min(ids.size, 10)].map(id => "{parcel.number(id)}")
+  rest = if named.size < ids.size { " and {ids.size - named.size} more" } else { "" }
+  "No parcels are ruled out now. Allowed {named.join(", ")}{rest}"
 }
 
 // The three things that sites are compared by.
@@ -39,5 +52,6 @@ fn shortfall(missing: Shortfall) -> Text {
   }
 }
 
+expect allowed(List.filled_by(12, id => ParcelId(id))).ends_with(" 9, 10 and 2 more")
 expect dollars(1_250_000) == "$1,250,000"
 expect parcel_numbers([0]) == "Parcel 1" and parcel_numbers([6, 8]) == "Parcels 7 + 9"
