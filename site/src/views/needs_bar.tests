@@ -1,5 +1,5 @@
 // The expected figures were worked out from the parcels' records, without the page's search.
-import test_tabs { BrowserTab, css, open_tab }
+import test_tabs { BrowserTab, css, open_tab, role }
 import ../map/paths
 
 with test_tabs
@@ -53,6 +53,29 @@ test "an area that makes no sense isn't searched for" {
   tab.press("tab")
   expect headline(tab) == "33 sites in 9 locations"
   expect tab.value("Usable acres") == "5.00"
+}
+
+const acres_hint = "Enter 0 or more acres, with at most two decimals."
+const feet_hint = "Enter 0 or more feet, as a whole number."
+
+test "a refused number says what to enter" {
+  set_time_limit(120s)
+  tab = open_tab("/")
+  for (field, typed, hint) in [
+    ("Usable acres", "5.125", acres_hint),
+    ("Usable acres", "-1", acres_hint),
+    ("Usable acres", "five", acres_hint),
+    ("Feet of frontage", "400.5", feet_hint),
+  ] {
+    tab.type(field, typed)
+    tab.press("enter")
+    expect tab.has_text(role(:alert), hint)
+    expect headline(tab) == "33 sites in 9 locations"
+  }
+
+  tab.type("Feet of frontage", "1,200")
+  tab.press("enter")
+  expect headline(tab) == "23 sites in 8 locations"
 }
 
 test "saved needs that make no sense give way to an elementary school's" {
