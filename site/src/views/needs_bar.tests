@@ -1,6 +1,8 @@
 // The expected figures were worked out from the parcels' records, without the page's search.
+import json
 import test_tabs { BrowserTab, css, open_tab, role }
 import ../map/paths
+import ../rules/groups { Needs }
 
 with test_tabs
 
@@ -76,6 +78,47 @@ test "a refused number says what to enter" {
   tab.type("Feet of frontage", "1,200")
   tab.press("enter")
   expect headline(tab) == "23 sites in 8 locations"
+}
+
+// Each entry comes with the hundredths that it stands for as acres, and the feet, if it's accepted.
+const entries: List<(Text, Int?, Int?)> = [
+  ("7", 700, 7),
+  ("5.125", none, none),
+  ("5.500", none, none),
+  ("6.25", 625, none),
+  ("-1", none, none),
+  (".5", 50, none),
+  ("0", 0, 0),
+  ("five", none, none),
+  ("5,5", none, none),
+  (" +6 ", 600, 6),
+  ("99999999999999999999", none, none),
+  ("1,200", 120_000, 1200),
+]
+
+test "however an entry is ended, it's either saved or refused with its own field's sentence" {
+  set_time_limit(120s)
+  (is_area, key) = (each(true, false), each("enter", "tab"))
+  (field, hint) = if is_area {
+    ("Usable acres", acres_hint)
+  } else {
+    ("Feet of frontage", feet_hint)
+  }
+
+  tab = open_tab("/")
+
+  // Another field would need a sentence too.
+  expect tab.count(css(".needs input:not([type])")) == 2
+  var saved: Int? = none
+  for (typed, hundredths, feet) in entries {
+    tab.type(field, typed)
+    tab.press(key)
+    accepted = if is_area { hundredths } else { feet }
+    if accepted is not none { saved = accepted }
+    needs = json.decode<Needs>(tab.stored(:local, "needs") else "")
+    expect saved == some(if is_area { needs.area.units } else { needs.frontage })
+    expect tab.texts(role(:alert)) == if accepted is none { ["{hint} Dismiss"] } else { [] }
+  }
 }
 
 test "saved needs that make no sense give way to an elementary school's" {
