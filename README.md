@@ -8,7 +8,7 @@ A page for finding a school site in Tansy Ford, a made-up town of 487 parcels. I
 
 ## Using it
 
-1. **Set the needs** along the top: usable acres, street frontage, the most owners, and zoning. If nothing qualifies, the page offers the single changes that would find something.
+1. **Set the needs** along the top: usable acres, street frontage, the most owners, and zoning. Acres are 0 or more, with at most two decimals, and feet are 0 or more and whole. A number that's refused gets a notice that says so. If nothing qualifies, the page offers the single changes that would find something.
 2. **Open a location,** from the list or the map. A location gathers the sites that overlap, and each site shows how its usable area is worked out. Escape goes back.
 3. **Click a parcel** for its record and its neighbors, or to rule it out. The Parcels tab searches, filters and sorts them all.
 4. **Star some sites.** The Finalists tab compares them by usable area, buildings displaced and assessed value, draws them at one scale, and downloads them as CSV.

@@ -17,6 +17,11 @@ legend { margin-bottom: 0.2rem; padding: 0; font-size: 0.78rem; font-weight: 600
 .zoning { flex-wrap: wrap; gap: 0.25rem }
 .zoning label { gap: 0.35rem; padding: 0.4rem 0.5rem; border-radius: var(--radius); background: var(--zone); font-size: 0.82rem }
 
+/* These float, since a notice that moved the page would spoil the click that had left the field. */
+.refusals { position: fixed; inset: auto 1rem 1rem; z-index: 3; display: grid; gap: 0.5rem; width: fit-content; margin-inline: auto }
+.refusals > :global(*) { display: flex; gap: 1rem; justify-content: space-between; padding: 0.75rem 1rem; border-radius: var(--radius); background: var(--foreground); color: var(--background) }
+.refusals :global(button) { color: inherit }
+
 .toggle { display: none }
 
 @media (width < 52rem) {

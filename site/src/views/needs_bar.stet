@@ -1,9 +1,15 @@
 // The controls for what a site needs.
 import icons { Icon }
+import notices { Notice, Notices }
 import ../land/parcel { Zone }
 import ../rules/groups { max_parcels }
 import ../state/criteria { School }
 import ./wording
+
+table Field | label: Str         | hint: Str {
+  area      | "Usable acres"     | "Enter 0 or more acres, with at most two decimals."
+  frontage  | "Feet of frontage" | "Enter 0 or more feet, as a whole number."
+}
 
 pub view NeedsBar() {
   // Only a phone folds the controls away.
@@ -21,6 +27,21 @@ pub view NeedsBar() {
     <Owners/>
     <Zoning/>
   </section>
+  <Notices class="refusals">
+    view show(notice) {
+      <span>{words_of(notice)}</span>
+      <notices.Button notice={notice} choice={:dismiss} class="link">"Dismiss"</notices.Button>
+    }
+  </Notices>
+}
+
+// Stet reads what's typed, and only the words of its notice say which field it has refused.
+fn words_of(notice: Notice) -> Text {
+  for field in Field.all {
+    if notice.text == "{field.label}: This isn't valid." { return field.hint }
+  }
+
+  notice.text
 }
 
 view Schools() {
@@ -52,7 +73,7 @@ view Area() {
     />
     <input
       inputmode="decimal"
-      aria-label="Usable acres"
+      aria-label={Field.area.label}
       value={@area}
       on.change={criteria.set_area(value)}
     />
@@ -75,7 +96,7 @@ view Frontage() {
     />
     <input
       inputmode="numeric"
-      aria-label="Feet of frontage"
+      aria-label={Field.frontage.label}
       value={@feet}
       on.change={criteria.set_frontage(value)}
     />

@@ -1,6 +1,6 @@
 // The expected figures were worked out from the parcels' records, without the page's search.
 import json
-import test_tabs { BrowserTab, css, open_tab, role }
+import test_tabs { BrowserTab, css, open_blank_tab, open_tab, role }
 import ../map/paths
 import ../rules/groups { Needs }
 
@@ -119,6 +119,15 @@ test "however an entry is ended, it's either saved or refused with its own field
     expect saved == some(if is_area { needs.area.units } else { needs.frontage })
     expect tab.texts(role(:alert)) == if accepted is none { ["{hint} Dismiss"] } else { [] }
   }
+}
+
+test "an entry that could be two numbers in the planner's language says so" {
+  tab = open_blank_tab()
+  tab.set_language("de")
+  tab.visit("/")
+  tab.type("Feet of frontage", "1.200")
+  tab.press("enter")
+  expect tab.has_text(role(:alert), "That could be two numbers.")
 }
 
 test "saved needs that make no sense give way to an elementary school's" {
