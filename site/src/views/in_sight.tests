@@ -1,0 +1,68 @@
+import test_tabs { BoundingBox, BrowserTab, css, open_tab, role, wait }
+import ../map/paths
+import ./steps { on_map }
+
+with test_tabs
+
+fn is_within(inner: BoundingBox, outer: BoundingBox) -> Bool {
+  outer.x <= inner.x + 0.5
+    and outer.y <= inner.y + 0.5
+    and inner.x + inner.width <= outer.x + outer.width + 0.5
+    and inner.y + inner.height <= outer.y + outer.height + 0.5
+}
+
+// Once the map is at rest, all of the parcel and its card are in the window, and they're apart.
+fn expect_in_sight(tab: BrowserTab, size: (Int, Int), number: Int) {
+  wait(1s)
+  expect tab.attribute(css(".inspected"), "d") == paths.lots([number - 1])
+  window = BoundingBox { x: 0.0, y: 0.0, width: F64(size.0), height: F64(size.1) }
+  (outline, card) = (tab.bounding_box(css(".inspected")), tab.bounding_box(css(".parcel-card")))
+  expect not outline.overlaps(card)
+  expect is_within(outline, tab.bounding_box(css(".zoomable-frame")))
+  expect is_within(outline, window) and is_within(card, window)
+}
+
+fn open_at(size: (Int, Int)) -> BrowserTab {
+  tab = open_tab("/")
+  tab.resize(size.0, size.1)
+  tab.set_frame_rate(10)
+  tab
+}
+
+fn open_from_the_table(tab: BrowserTab, address: Str) {
+  tab.click(css("[role=tab]", text: "Parcels"))
+  tab.type("Search", address)
+  wait(1s)
+  tab.click(address)
+}
+
+test "a parcel that's clicked on the whole town's map is in sight" {
+  tab = open_at((1280, 800))
+  for number in [60, 130] {
+    tab.click(on_map(number))
+    expect_in_sight(tab, (1280, 800), number)
+    tab.click("Close the parcel")
+  }
+}
+
+test "a site's parcel, and then its neighbor, is in sight in a small window" {
+  tab = open_at((850, 700))
+  tab.click(css(".place", showing: "Orchard St & Dogwood Ave"))
+  tab.click(css(".members b", text: "90"))
+  expect_in_sight(tab, (850, 700), 90)
+  tab.click(role(:button, "Parcel 89"))
+  expect_in_sight(tab, (850, 700), 89)
+}
+
+test "a site's parcel is in sight on a tablet" {
+  tab = open_at((1024, 768))
+  tab.click(css(".place", showing: "Chapel St & Alder Ave"))
+  tab.click(css(".members b", text: "138"))
+  expect_in_sight(tab, (1024, 768), 138)
+}
+
+test "a parcel from the table is in sight on a phone" {
+  tab = open_at((390, 800))
+  open_from_the_table(tab, "910 Ridge Rd")
+  expect_in_sight(tab, (390, 800), 60)
+}
