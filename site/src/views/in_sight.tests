@@ -1,5 +1,7 @@
+import random
 import test_tabs { BoundingBox, BrowserTab, css, open_tab, role, wait }
 import ../map/paths
+import ../town/town
 import ./steps { on_map }
 
 with test_tabs
@@ -65,4 +67,58 @@ test "a parcel from the table is in sight on a phone" {
   tab = open_at((390, 800))
   open_from_the_table(tab, "910 Ridge Rd")
   expect_in_sight(tab, (390, 800), 60)
+}
+
+// Zooms right in on somewhere else.
+fn wander(tab: BrowserTab, edit rng: random.Rng) {
+  frame = css(".zoomable-frame")
+  for _ in 0..3 { tab.press_in(frame, "+") }
+  for way in [["left", "right"][rng.below(2)], ["up", "down"][rng.below(2)]] {
+    for _ in 0..3 { tab.press_in(frame, way) }
+  }
+
+  wait(1s)
+}
+
+// Presses one of the buttons that start with a parcel's number, and returns that.
+fn press_any(tab: BrowserTab, buttons: Str, edit rng: random.Rng) -> Int {
+  labels = tab.texts(css(buttons))
+  label = labels[rng.below(labels.size)]
+  tab.click(css(buttons, text: label))
+  label.to_int() else panic("it's a number")
+}
+
+// The windows are a phone either way up, each side of where the layout changes, and odd shapes.
+test "however a card is opened, in any window, wherever the map was left, its parcel is in sight" {
+  set_time_limit(180s)
+  size = each((390, 560), (667, 375), (831, 700), (832, 700), (844, 300), (900, 1400), (2200, 600))
+  var rng = random.new(size.0)
+  tab = open_at(size)
+
+  // On a phone, the unfolded needs push the map down the page.
+  if tab.is_visible(css(".toggle")) { tab.click(css(".toggle")) }
+
+  tab.click(css(".results li:nth-child({rng.between(1, 9)}) > .place"))
+  member = press_any(tab, ".members b", edit rng)
+  expect_in_sight(tab, size, member)
+  wander(tab, edit rng)
+  tab.press_in(css(".members button", showing: town.parcels[member - 1].deed.address), "enter")
+  expect_in_sight(tab, size, member)
+  for _ in 0..2 {
+    wander(tab, edit rng)
+    expect_in_sight(tab, size, press_any(tab, ".neighbors button", edit rng))
+  }
+
+  // Farms are in no site, so a click opens their cards. Some are too large for the closest zoom.
+  farms = town.ids.filter(id => town.parcels[id].deed.zone == :farm)
+  clicked = farms[rng.below(farms.size)] + 1
+  wander(tab, edit rng)
+  tab.fire_event(on_map(clicked), "click")
+  expect_in_sight(tab, size, clicked)
+  for screen in ["Finalists (0)", "Map"] { tab.click(css("[role=tab]", text: screen)) }
+  expect_in_sight(tab, size, clicked)
+
+  listed = town.ids[rng.below(town.ids.size)]
+  open_from_the_table(tab, town.parcels[listed].deed.address)
+  expect_in_sight(tab, size, listed + 1)
 }
