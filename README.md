@@ -17,6 +17,10 @@ The needs, the ruled-out parcels and the finalists are kept in your browser. Rem
 
 A location is named for the nearest street corner on its block, so two on one block may share a name. A finalist has its location's name, and its own nearest corner's while it's set aside.
 
+## A parcel's card
+
+A card that has just opened doesn't hide its own parcel, in any window from 390 px wide. It sits at the foot of the list, and never over the map. If the parcel is out of the map's frame or near its edge, the map moves or zooms out to show all of it, and a page that's taller than the window scrolls to the map. You can then drag or zoom the parcel out of view. In a low window the card leaves little or none of the list, and scrolls.
+
 ## Finalists' letters
 
 No two finalists have the same letter, and a finalist's letter never changes while it's a finalist. Reloads, other tabs, changes of needs and being set aside don't alter it. Finalists go in the order of their letters, unless you sort the table.
@@ -66,6 +70,7 @@ They start from each parcel's outline, deed and measured figures, and end at the
 - **That the page gives the rules the right things,** such as the current needs, the chosen order, and all the groups when it looks for changes to offer.
 - **That the page compares just the finalists that are judged to be sites,** what a parcel's card says the search made of it, and the names of places.
 - **That a finalist's letter is spelled, saved and read back rightly,** and that Undo passes on the letter that it had. Two tabs star, remove, undo and reload at random, beside a plain model.
+- **That a parcel is in sight when its card opens.** Every parcel is tried against the map's arithmetic, and each way of opening a card is measured in Chromium, in windows from 390 to 2,200 px wide.
 - **All that the page draws, words, saves and downloads.** Page tests read back its figures, lists, drawings and file, and try two tabs at once.
 
 ### Checked at run time

@@ -6,14 +6,15 @@ header p { margin: 0; font-size: 0.85rem }
 h1 { margin: 0; font-size: 1.2rem }
 .screens { margin: 0 0 0 auto; border: 0; box-shadow: none }
 
-main { flex: 1 0 26rem; min-height: 0 }
+/* It's never taller than the window, so a parcel and its card can both be scrolled into view. */
+main { flex: 1 0 min(26rem, 100dvh); min-height: 0 }
 .panel { display: grid; grid-template: minmax(0, 1fr) / minmax(0, 1fr); height: 100%; margin: 0; padding: 0 }
-.explorer { display: grid; grid-template: minmax(0, 1fr) / 24rem minmax(0, 1fr) }
+.explorer { display: grid; grid-template: minmax(0, 1fr) minmax(0, auto) / 24rem minmax(0, 1fr) }
 
 /* On a phone the map stays above the list, which scrolls by itself. */
 @media (width < 52rem) {
   header p { display: none }
   h1 { font-size: 1.1rem }
   .screens { flex-basis: 100% }
-  .explorer { grid-template: min(20rem, 50%) minmax(0, 1fr) / minmax(0, 1fr) }
+  .explorer { grid-template: min(20rem, 50%) minmax(0, 1fr) minmax(0, auto) / minmax(0, 1fr) }
 }

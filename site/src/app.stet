@@ -9,6 +9,7 @@ import ./state/shortlist
 import ./town/town
 import ./views/finalists { Finalists }
 import ./views/needs_bar { NeedsBar }
+import ./views/parcel_card { ParcelCard }
 import ./views/parcel_table { ParcelTable }
 import ./views/place_list { Results }
 
@@ -24,7 +25,7 @@ view Page() {
     <main>
       <tabs.Panel id="screens" class="panel">
         match exploring.screen {
-          :map => <div class="explorer"><Results/><TownMap/></div>
+          :map => <Explorer/>
           :parcels => <ParcelTable/>
           :finalists => <Finalists/>
         }
@@ -33,6 +34,15 @@ view Page() {
     <Patterns/>
     <toasts.ToastList/>
     <tooltips.Tooltips/>
+  </div>
+}
+
+// The card takes its room from the list, so that it never lies over the map.
+view Explorer() {
+  <div class="explorer" id="explorer">
+    <Results/>
+    <TownMap/>
+    if exploring.inspected is some(id) { <ParcelCard id={id}/> }
   </div>
 }
 

@@ -1,5 +1,6 @@
 // Which part of the town is in the frame.
 import extra/zoomable { Zoom }
+import ../land/geometry { Bounds }
 import ../land/parcel { ParcelId }
 import ../town/town
 
@@ -7,20 +8,36 @@ pub const extent = town.bounds_of(town.ids).grown_by(200)
 pub const shape = ratio(extent.width(), extent.height())
 
 const margin_feet = 380
+const clearance_feet = 80
 const closest_scale = 3.6
 
 pub fn framing(ids: [ParcelId]) -> Zoom {
   if ids.is_empty() { return Zoom.new() }
   area = town.bounds_of(ids)
-  (roomy, middle) = (area.grown_by(margin_feet), area.middle())
-  fit = min(ratio(extent.width(), roomy.width()), ratio(extent.height(), roomy.height()))
+  (fit, middle) = (scale_to_fit(area.grown_by(margin_feet)), area.middle())
+  Zoom.new(scale: min(fit, closest_scale), x: across(middle.x), y: down(middle.y))
+}
+
+// Moves `zoom`, and zooms it out, as little as will show all of a parcel. At a scale of 1 the whole
+// town fits a frame of any shape, so every frame reaches at least half of 1 / scale from its
+// middle.
+pub fn showing(zoom: Zoom, id: ParcelId) -> Zoom {
+  area = town.bounds_of([id]).grown_by(clearance_feet)
+  scale = min(zoom.scale, scale_to_fit(area))
+  reach = 0.5 / scale
   Zoom.new(
-    scale: min(fit, closest_scale),
-    x: ratio(middle.x - extent.left, extent.width()),
-    y: ratio(middle.y - extent.top, extent.height()),
+    scale: scale,
+    x: min(max(zoom.x, across(area.right) - reach), across(area.left) + reach),
+    y: min(max(zoom.y, down(area.bottom) - reach), down(area.top) + reach),
   )
 }
 
+fn scale_to_fit(area: Bounds) -> F64 {
+  min(ratio(extent.width(), area.width()), ratio(extent.height(), area.height()))
+}
+
+fn across(x: Int) -> F64 { ratio(x - extent.left, extent.width()) }
+fn down(y: Int) -> F64 { ratio(y - extent.top, extent.height()) }
 fn ratio(a: Int, b: Int) -> F64 { F64(a) / F64(b) }
 
 // `progress` goes from 0 to 1. Blending the width of the view, and not its scale, keeps the

@@ -1,4 +1,4 @@
-.map { position: relative; display: grid; grid-template: minmax(0, 1fr) auto / minmax(0, 1fr); min-height: 0; background: var(--country) }
+.map { grid-row: span 2; display: grid; grid-template: minmax(0, 1fr) auto / minmax(0, 1fr); min-height: 0; background: var(--country) }
 .map :global(.zoomable-frame) { container-type: size; background: none; border: 0; border-radius: 0 }
 
 /* The zoom is measured on the box round the drawing, so that box has to have the town's shape. */
@@ -37,7 +37,7 @@ svg { --line: calc(var(--unit) * 1px); overflow: visible; user-select: none; poi
 .parcel-target:hover { fill: color-mix(in srgb, var(--pointed) 18%, transparent) }
 
 @media (width < 52rem) {
-  .map { order: -1; z-index: 2; border-bottom: 1px solid var(--border) }
+  .map { order: -1; grid-row: auto; border-bottom: 1px solid var(--border) }
   .pin > * { scale: calc(var(--unit) * 1.9) }
   svg { --line: calc(var(--unit) * 1.9px) }
   .legend { gap: 0 0.7rem; font-size: 0.7rem }

@@ -4,7 +4,6 @@ import ../state/criteria
 import ../state/exploring
 import ../state/results
 import ../town/town
-import ../views/parcel_card { ParcelCard }
 import ./camera
 import ./labels { Labels }
 import ./layers { Layers }
@@ -15,19 +14,34 @@ const flight_ms = 550.0
 
 var zoom = Zoom.new()
 
-live destination = camera.framing(exploring.subject)
+// Where the latest flight ends.
+var destination = Zoom.new()
 
-task fly {
+live framed = camera.framing(exploring.subject)
+
+task frame_the_subject {
   run while exploring.screen == :map
-  restart on @destination
+  restart on @framed
+
+  fly(@framed)
+}
+
+task show_the_inspected_parcel {
+  run while exploring.screen == :map and exploring.inspected is not none
+  restart on exploring.inspections
+
+  Window.scroll_into_view("explorer")
+  fly(if fly.running { @destination } else { @zoom })
+}
+
+// While a card is open, every flight ends with its parcel in the frame.
+action fly(wanted: Zoom) {
+  restart if running
 
   from = @zoom
-  var progress = if from == @destination or Window.matches_media("(prefers-reduced-motion)") {
-    1.0
-  } else {
-    0.0
-  }
-
+  @destination = exploring.inspected.map(id => camera.showing(wanted, id)) else wanted
+  if from == @destination { return }
+  var progress = if Window.matches_media("(prefers-reduced-motion)") { 1.0 } else { 0.0 }
   began = await Window.next_frame()
   while progress < 1.0 {
     @zoom = camera.between(from, @destination, progress)
@@ -56,7 +70,6 @@ pub view TownMap() {
       </svg>
     </Zoomable>
     <Legend/>
-    if exploring.inspected is some(id) { <ParcelCard id={id}/> }
   </section>
 }
 

@@ -19,6 +19,9 @@ pub var pointed: Group = []
 // The parcel whose card is open.
 pub var inspected: ParcelId? = none
 
+// How many times a card has been asked for, since the map answers even if it's the same one again.
+pub var inspections = 0
+
 // A parcel that was picked from the table, which the map goes to even if it's in no site.
 var visited: Group = []
 
@@ -42,7 +45,7 @@ pub fn point_at(group: Group) { @pointed = group }
 
 pub fn inspect(id: ParcelId?) {
   @inspected = id
-  if id is none { @visited = [] }
+  if id is none { @visited = [] } else { @inspections += 1 }
 }
 
 pub fn go_back() {
@@ -60,7 +63,8 @@ pub fn click_parcel(id: ParcelId) {
 
 pub fn visit_parcel(id: ParcelId) {
   open(results.best_site_with(id)?.parcels else [])
-  (@screen, @visited, @inspected) = (:map, [id], id)
+  (@screen, @visited) = (:map, [id])
+  inspect(id)
 }
 
 // Without this, a location that had dropped out would spring open whenever it came back.

@@ -69,6 +69,29 @@ test "a parcel from the table is in sight on a phone" {
   expect_in_sight(tab, (390, 800), 60)
 }
 
+test "the map can still be zoomed away from an open card's parcel, and stays where it's left" {
+  tab = open_at((1280, 800))
+  whole_town = tab.bounding_box(css(".town"))
+  tab.double_click(on_map(60))
+  expect_in_sight(tab, (1280, 800), 60)
+  expect tab.bounding_box(css(".town")).width > 1.5 * whole_town.width
+  tab.click("Show all")
+  for _ in 0..2 { tab.click("Zoom in") }
+  wait(2s)
+  expect not tab.bounding_box(css(".inspected")).overlaps(tab.bounding_box(css(".map")))
+}
+
+test "a card that's opened in mid-flight, or outlasts its location's shape, keeps its parcel in sight" {
+  tab = open_at((850, 700))
+  tab.click(css(".place", showing: "Orchard St & Dogwood Ave"))
+  tab.fire_event(on_map(7), "click")
+  expect_in_sight(tab, (850, 700), 7)
+  before = tab.texts(css(".choice strong"))
+  tab.click("At most 1 owner")
+  expect tab.texts(css(".choice strong")) != before
+  expect_in_sight(tab, (850, 700), 7)
+}
+
 // Zooms right in on somewhere else.
 fn wander(tab: BrowserTab, edit rng: random.Rng) {
   frame = css(".zoomable-frame")
