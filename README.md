@@ -8,7 +8,7 @@ A page for finding a school site in Tansy Ford, a made-up town of 487 parcels. I
 
 ## Using it
 
-1. **Set the needs** along the top: usable acres, street frontage, the most owners, and zoning. Acres are 0 or more, with at most two decimals, and feet are 0 or more and whole. A number that's refused gets a notice that says so. If nothing qualifies, the page offers the single changes that would find something.
+1. **Set the needs** along the top: usable acres, street frontage, whether those have to be in one piece, the most owners, and zoning. Acres are 0 or more, with at most two decimals, and feet are 0 or more and whole. A number that's refused gets a notice that says so. If nothing qualifies, the page offers the single changes that would find something.
 2. **Open a location,** from the list or the map. A location gathers the sites that overlap, and each site shows how its usable area is worked out. Escape goes back.
 3. **Click a parcel** for its record and its neighbors, or to rule it out. The Parcels tab searches, filters and sorts them all.
 4. **Star some sites.** The Finalists tab compares them by usable area, buildings displaced and assessed value, draws them at one scale, and downloads them as CSV.
@@ -29,11 +29,25 @@ No two finalists have the same letter, and a finalist's letter never changes whi
 - **Undo** gives a finalist its letter back. If another has that letter by then, it's lettered as a new one. If it's a finalist again by then, Undo does nothing.
 - **Finalists that were saved without letters** are lettered by their places, as the page that saved them showed them. That page drops the letters if it saves again, so reload any tab that still has it.
 
+## Land in one piece
+
+Flood land and protected strips may cut a parcel's usable land into **patches**. A patch has its own area, and its own frontage, which is the part of its edge that's along a street. Both are rounded as a parcel's are, and a patch under 0.01 acres is ignored altogether. Patches of a group's parcels join where they share an edge, however short, but not at a point, nor through land outside the group. Joined patches make a **piece**, whose acres and feet are the sums of theirs. A group with no patch has one piece of 0 acres and 0 feet.
+
+**A piece may have any shape, or a narrow neck.** Nothing checks that a school would fit on it, so look at its plan.
+
+The checkbox "In one piece" is off at first, and in needs that were saved without it. It's saved with the other needs, and the school buttons neither change it nor depend on it. While it's off, a site with several pieces says so under its subtraction, as in "In 2 pieces, the largest 3.23 ac". While it's on:
+
+- **A group meets the needs** only if one and the same piece has both the acres and the frontage. Owners, zoning and ruled-out parcels count as ever. A smaller part only rules a group out if it qualifies in this way too, so new groups may appear.
+- **A site's piece** is the largest that has both, and of two that tie, the one with more frontage. Its acres and feet are the site's usable area and frontage in the lists, their order, the comparison and the file. Buildings and value are still those of the whole parcels, and a parcel's own figures don't change.
+- **The rest of the usable total is "Cut off",** which is a line of the subtraction, and has its own look on the map and the plans. The file always has a column for it, which is 0.00 while the checkbox is off.
+- **If nothing qualifies,** "Settle for" offers the most that a piece has while the other needs are met. "Allow land in pieces" is offered just when turning the checkbox off would find something.
+- **A finalist whose totals are enough, but none of whose pieces is,** is set aside with its largest piece's figures, after any other reasons. If a total falls short, its pieces aren't mentioned.
+
 ## How sites are counted
 
 - **Each parcel is rounded down before the sum,** so that the figures add up by hand, and the error is on the safe side. Its area is taken to the nearest square foot and then down to a hundredth of an acre, and its frontage down to a foot. So a group can lose almost 0.04 acres or 4 feet. That changes nothing for the three schools. But for an elementary school with four owners it misses 8 of 283 sites, and lists 4 groups that have a parcel to spare. For one, 115 + 117 + 119 has 5.003 acres, and is only listed with a fourth parcel.
-- **Usable area is a total over the whole site.** It may be in pieces, and the map shows where a strip cuts it. Of an elementary school's 33 sites, at least 7 have no one piece of 5 acres. The one with the most usable land, parcels 463 + 466 + 467, has 6.38 acres, and about 3.5 in its larger piece.
-- **Frontage is a total too,** of the whole boundary along streets. It needn't be continuous, on one street, or on usable land. So 292 + 294 + 295 suits a middle school, though only about 640 of its feet are on usable land, and that needs 700.
+- **Usable area is a total over the whole site,** unless "In one piece" is on. So 463 + 466 + 467 suits an elementary school with 6.38 acres, though its larger piece has 3.47.
+- **Frontage is then a total too,** of the whole boundary along streets, whether or not that's on usable land. So 292 + 294 + 295 suits a middle school, which needs 700 feet, though only 643 of its 838 are along its piece. Frontage never has to be continuous, or on one street.
 - **Every building on a site counts as displaced,** since the town would buy it. That includes the 45 that are wholly on flood land.
 - **A smaller part** only rules a group out if that part is itself connected. So a parcel may be in a site just to join the others, as in 3 of a middle school's 32 sites.
 - **Every parcel** of a site has to be in an allowed zone. Parcels across a street from each other don't adjoin.
