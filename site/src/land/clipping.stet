@@ -1,73 +1,143 @@
-// Cuts triangles out of a polygon, and measures what's left.
-import ./geometry { Bounds, Point }
+// Cuts triangles out of a polygon, and measures what's left. The cuts are exact, so whether two
+// bits of land share an edge is decided with no tolerance, as it is for parcels.
+import ./geometry { Bounds, Outline, Point, Segment, sides }
 
-// Cuts fall between whole feet, so these corners are floats.
-data Vertex { x: F64, y: F64 }
-Vertex is vector
+// Cuts fall between whole feet, so a corner is at x / scale and y / scale. The scale is positive.
+data Vertex { x: i128, y: i128, scale: i128 }
 
-type Piece = List<Vertex>
+// A side of a shard, which ends where the next begins. It keeps the line that it's on, so that each
+// new corner is worked out from whole feet, and its fraction doesn't grow from cut to cut.
+data Side { from: Vertex, line: Segment }
+
+// A convex polygon, which goes clockwise on the map.
+type Shard = List<Side>
 
 pub type Triangle = [Point; 3]
 
-// What's left of a polygon, as pieces that don't overlap.
-pub type Remainder { pieces: List<Piece>, bounds: Bounds }
-
-// Anything under this many square feet is rounding error.
-const sliver = 1e-6
+// What's left of a polygon, as shards that don't overlap.
+pub type Remainder { shards: List<Shard>, bounds: Bounds }
 
 pub fn Remainder.new(outline: [Point]) -> Remainder {
-  Remainder { pieces: [clockwise(outline)], bounds: Bounds.around(outline) }
+  Remainder { shards: triangles_of(outline).map(shard_of), bounds: Bounds.around(outline) }
 }
 
-pub fn Remainder.square_feet(self) -> F64 { @pieces.sum(piece => signed_area(piece)) }
+pub fn Remainder.square_feet(self) -> F64 { @shards.sum(shard => area_of(shard)) }
 
 pub fn Remainder.cut_out(edit self, triangles: [Triangle]) {
   for triangle in triangles {
-    if not @bounds.meets(Bounds.around(triangle)) { continue }
-    hole = clockwise(triangle)
-    if signed_area(hole) > 0.0 { @pieces = @pieces.flat_map(piece => outside_of(hole, piece)) }
+    if not @bounds.meets(Bounds.around(triangle)) or twice_area(triangle) == 0 { continue }
+    hole = sides(clockwise(triangle))
+    @shards = @shards.flat_map(shard => outside_of(hole, shard))
   }
 }
 
 // Slices off what's beyond each side of a convex hole in turn. What remains was inside it.
-fn outside_of(hole: [Vertex], piece: Piece) -> List<Piece> {
-  var slices = List<Piece>(), inside = piece
-  for i, from in hole {
-    to = hole[(i + 1) % hole.size]
-    slices.push(right_of(to, from, inside))
-    inside = right_of(from, to, inside)
+fn outside_of(hole: [Segment], shard: Shard) -> List<Shard> {
+  var slices = List<Shard>(), inside = shard
+  for line in hole {
+    if right_of(Segment { from: line.to, to: line.from }, inside) is some(slice) {
+      slices.push(slice)
+    }
+
+    inside = right_of(line, inside) else return [shard]
   }
 
-  if signed_area(inside) < sliver { return [piece] }
-  slices.filter(slice => signed_area(slice) >= sliver)
+  slices
 }
 
-// Sutherland and Hodgman's clip against one line. If that cuts a concave piece in two, the halves
-// stay joined by a bridge with no width, which leaves the area right.
-fn right_of(from: Vertex, to: Vertex, piece: [Vertex]) -> Piece {
-  var kept: Piece = []
-  for i, here in piece {
-    next = piece[(i + 1) % piece.size]
-    (side, next_side) = (cross(to - from, here - from), cross(to - from, next - from))
-    if side >= 0.0 { kept.push(here) }
-    if side * next_side < 0.0 {
-      kept.push(here + (next - here) * (side / (side - next_side)))
+// Sutherland and Hodgman's clip against one line. A mere point or edge is none.
+fn right_of(cut: Segment, shard: Shard) -> Shard? {
+  var kept: Shard = []
+  for i, side in shard {
+    (start, end) = (offset(cut, side.from), offset(cut, shard[(i + 1) % shard.size].from))
+    if start > 0 {
+      kept.push(side)
+      if end < 0 {
+        kept.push(Side { from: crossing(side.line, cut), line: cut })
+      }
+    } else if start == 0 {
+      kept.push(Side { from: side.from, line: if end > 0 { side.line } else { cut } })
+    } else if end > 0 {
+      kept.push(Side { from: crossing(side.line, cut), line: side.line })
     }
   }
 
-  kept
+  if kept.size < 3 { none } else { kept }
 }
 
-fn clockwise(outline: [Point]) -> Piece {
-  piece = outline.map(point => Vertex { x: F64(point.x), y: F64(point.y) })
-  if signed_area(piece) < 0.0 { piece.reversed() } else { piece }
+// It's positive to the right of the line, and 0 on it.
+fn offset(line: Segment, at: Vertex) -> i128 {
+  Segment { from, to } = line
+  (at.y - at.scale * from.y) * (to.x - from.x) - (at.x - at.scale * from.x) * (to.y - from.y)
 }
 
-// It's positive for a piece that goes clockwise on the map.
-fn signed_area(piece: [Vertex]) -> F64 {
+// Where two lines meet. They mustn't be parallel.
+fn crossing(a: Segment, b: Segment) -> Vertex {
+  (start, end) = (offset(b, vertex(a.from)), offset(b, vertex(a.to)))
+  sign = (start - end).sign()
+  Vertex {
+    x: (start * a.to.x - end * a.from.x) * sign,
+    y: (start * a.to.y - end * a.from.y) * sign,
+    scale: (start - end) * sign,
+  }
+}
+
+fn vertex(point: Point) -> Vertex { Vertex { x: point.x, y: point.y, scale: 1 } }
+
+fn Vertex.feet(self) -> (F64, F64) { (F64(@x) / F64(@scale), F64(@y) / F64(@scale)) }
+
+fn area_of(shard: Shard) -> F64 {
+  (x, y) = shard[0].from.feet()
   var twice = 0.0
-  for i in 2..piece.size { twice += cross(piece[i - 1] - piece[0], piece[i] - piece[0]) }
+  for i in 2..shard.size {
+    ((ax, ay), (bx, by)) = (shard[i - 1].from.feet(), shard[i].from.feet())
+    twice += (ax - x) * (by - y) - (ay - y) * (bx - x)
+  }
+
   twice / 2.0
 }
 
-fn cross(a: Vertex, b: Vertex) -> F64 { a.x * b.y - a.y * b.x }
+fn shard_of(triangle: Triangle) -> Shard {
+  sides(triangle).map(line => Side { from: vertex(line.from), line })
+}
+
+// Takes off one corner after another. If a concave polygon were clipped whole, its parts would stay
+// joined by bridges with no width.
+fn triangles_of(outline: [Point]) -> List<Triangle> {
+  var rest = clockwise(outline), triangles = List<Triangle>()
+  while rest.size >= 3 {
+    corners = List.filled_by(rest.size, i => corner_at(rest, i))
+    at = corners.find_where(corner => is_ear(corner, rest))
+      else panic("an outline doesn't cross itself")
+    if twice_area(corners[at]) > 0 { triangles.push(corners[at]) }
+    rest.remove(at)
+  }
+
+  triangles
+}
+
+fn corner_at(outline: [Point], i: Int) -> Triangle {
+  [outline[(i + outline.size - 1) % outline.size], outline[i], outline[(i + 1) % outline.size]]
+}
+
+// Whether the corner is straight, or else sticks out and has no other corner in it.
+fn is_ear(corner: Triangle, outline: [Point]) -> Bool {
+  [a, b, c] = corner
+  turn(a, b, c) == 0
+    or (turn(a, b, c) > 0 and outline.all(point => {
+      corner.has(point) or turn(a, b, point) < 0 or turn(b, c, point) < 0 or turn(c, a, point) < 0
+    }))
+}
+
+fn clockwise(outline: [Point]) -> Outline {
+  if twice_area(outline) < 0 { outline.reversed() } else { outline }
+}
+
+// It's positive for an outline that goes clockwise on the map.
+fn twice_area(outline: [Point]) -> Int {
+  sides(outline).sum(side => turn(outline[0], side.from, side.to))
+}
+
+fn turn(a: Point, b: Point, c: Point) -> Int {
+  (b.x - a.x) * (c.y - a.y) - (b.y - a.y) * (c.x - a.x)
+}
