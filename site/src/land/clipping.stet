@@ -1,5 +1,6 @@
 // Cuts triangles out of a polygon, and measures what's left. The cuts are exact, so whether two
 // bits of land share an edge is decided with no tolerance, as it is for parcels.
+import graph { Graph }
 import ./geometry { Bounds, Outline, Point, Segment, sides }
 
 // Cuts fall between whole feet, so a corner is at x / scale and y / scale. The scale is positive.
@@ -31,6 +32,69 @@ pub fn Remainder.cut_out(edit self, triangles: [Triangle]) {
   }
 }
 
+// The parts that can each be walked over without leaving the land, or passing through a point.
+pub fn Remainder.parts(self) -> List<Remainder> {
+  links = Graph.filled_by(@shards.size, (edit edges, i) => {
+    for earlier in 0..i {
+      if share_an_edge(@shards[earlier], @shards[i]) { edges.add(earlier) }
+    }
+  })
+
+  links.connected_components()
+    .to_lists()
+    .map(members => Remainder { shards: members.map(i => @shards[i]), bounds: @bounds })
+}
+
+// Whether the two run together for more than a point.
+pub fn Remainder.adjoins(self, other: Remainder) -> Bool {
+  @shards.any(ours => other.shards.any(theirs => share_an_edge(ours, theirs)))
+}
+
+// How much of its edge is along these segments, none of which crosses its land.
+pub fn Remainder.feet_along(self, segments: [Segment]) -> F64 {
+  var feet = 0.0
+  for shard in @shards {
+    for i in 0..shard.size {
+      for segment in segments {
+        if overlap(shard, i, vertex(segment.from), vertex(segment.to)) is some((from, to)) {
+          feet += distance(from, to)
+        }
+      }
+    }
+  }
+
+  feet
+}
+
+fn share_an_edge(a: Shard, b: Shard) -> Bool {
+  for i in 0..a.size {
+    for j, side in b {
+      if overlap(a, i, side.from, end_of(b, j)) is not none { return true }
+    }
+  }
+
+  false
+}
+
+// The stretch that one of a shard's sides has in common with the segment between two points.
+fn overlap(shard: Shard, i: Int, p: Vertex, q: Vertex) -> (Vertex, Vertex)? {
+  if offset(shard[i].line, p) != 0 or offset(shard[i].line, q) != 0 { return none }
+  (ours, theirs) = (in_order(shard[i].from, end_of(shard, i)), in_order(p, q))
+  (from, to) = (in_order(ours.0, theirs.0).1, in_order(ours.1, theirs.1).0)
+  if from.is_before(to) { (from, to) } else { none }
+}
+
+fn end_of(shard: Shard, i: Int) -> Vertex { shard[(i + 1) % shard.size].from }
+
+fn in_order(a: Vertex, b: Vertex) -> (Vertex, Vertex) {
+  if a.is_before(b) { (a, b) } else { (b, a) }
+}
+
+// From west to east, and then from north to south.
+fn Vertex.is_before(self, other: Vertex) -> Bool {
+  (@x * other.scale, @y * other.scale) < (other.x * @scale, other.y * @scale)
+}
+
 // Slices off what's beyond each side of a convex hole in turn. What remains was inside it.
 fn outside_of(hole: [Segment], shard: Shard) -> List<Shard> {
   var slices = List<Shard>(), inside = shard
@@ -49,7 +113,7 @@ fn outside_of(hole: [Segment], shard: Shard) -> List<Shard> {
 fn right_of(cut: Segment, shard: Shard) -> Shard? {
   var kept: Shard = []
   for i, side in shard {
-    (start, end) = (offset(cut, side.from), offset(cut, shard[(i + 1) % shard.size].from))
+    (start, end) = (offset(cut, side.from), offset(cut, end_of(shard, i)))
     if start > 0 {
       kept.push(side)
       if end < 0 {
@@ -85,6 +149,11 @@ fn crossing(a: Segment, b: Segment) -> Vertex {
 fn vertex(point: Point) -> Vertex { Vertex { x: point.x, y: point.y, scale: 1 } }
 
 fn Vertex.feet(self) -> (F64, F64) { (F64(@x) / F64(@scale), F64(@y) / F64(@scale)) }
+
+fn distance(a: Vertex, b: Vertex) -> F64 {
+  ((ax, ay), (bx, by)) = (a.feet(), b.feet())
+  (bx - ax).hypot(by - ay)
+}
 
 fn area_of(shard: Shard) -> F64 {
   (x, y) = shard[0].from.feet()

@@ -25,8 +25,24 @@ pub data Land { usable: Acres = 0, flood: Acres = 0, protected: Acres = 0 }
 
 pub fn Land.total(self) -> Acres { @usable + @flood + @protected }
 
+// A parcel, and a place in its list of patches.
+pub type PatchId = (ParcelId, Size)
+
+// An unbroken stretch of one parcel's usable land. `frontage` is the part of its edge that's along a
+// street, and `touches` has the other parcels' patches that share an edge with it.
+pub data Patch { id: PatchId, acres: Acres, frontage: Int, touches: List<PatchId> }
+  where acres > 0 and frontage >= 0
+
 // `frontage` is in feet, and `neighbors` are the parcels that share an edge with this one.
-pub data Parcel { deed: Deed, land: Land, frontage: Int, buildings: Int, neighbors: List<ParcelId> }
+pub data Parcel {
+  deed: Deed,
+  land: Land,
+  frontage: Int,
+  buildings: Int,
+  neighbors: List<ParcelId>,
+  patches: List<Patch>,
+} where patches.sum(patch => patch.acres) <= land.usable
+  and patches.sum(patch => patch.frontage) <= frontage
 
 // Each of a parcel's neighbors is another parcel of the town, which has it as a neighbor too.
 pub spec fn are_mutual(parcels: [Parcel]) -> Bool {

@@ -1,7 +1,8 @@
-// Measures parcels from a drawing: their usable land, their frontage and their neighbors.
+// Measures parcels from a drawing: their usable land and its patches, their frontage and their
+// neighbors.
 import ./clipping { Remainder, Triangle }
 import ./geometry { Bounds, Outline, Point, Segment, is_on_outline, shared_edges, sides }
-import ./parcel { Acres, Deed, Land, Parcel, ParcelId }
+import ./parcel { Acres, Deed, Land, Parcel, ParcelId, Patch, PatchId }
 import ./ribbon { Ribbon }
 
 const square_feet_per_acre = 43_560
@@ -16,6 +17,9 @@ pub data Plat {
   floods: List<Ribbon> = [],
   strips: List<Ribbon> = [],
 }
+
+// A plot's land, and the shape of each of its patches.
+data Ground { land: Land, patches: List<Remainder> }
 
 pub fn measure(plat: Plat) -> List<Parcel> {
   claim result.size == plat.plots.size
@@ -35,16 +39,18 @@ pub fn measure(plat: Plat) -> List<Parcel> {
 
   bounds = plat.plots.map(plot => Bounds.around(plot.outline))
   curbs = plat.streets.flat_map(street => sides(street))
-  floods = plat.floods.flat_map(flood => flood.triangles())
-  strips = plat.strips.flat_map(strip => strip.triangles())
+  grounds = grounds_of(plat)
   List.filled_by(plat.plots.size, id => {
     plot = plat.plots[id]
+    fronts = edges_on_streets(plot.outline, curbs)
+    adjoining = neighbors(plat.plots, bounds, id)
     Parcel {
       deed: plot.deed,
-      land: divide_land(plot.outline, floods, strips),
-      frontage: frontage(plot.outline, curbs),
+      land: grounds[id].land,
+      frontage: feet(fronts.sum(edge => edge.length())),
       buildings: plot.buildings.size,
-      neighbors: neighbors(plat.plots, bounds, id),
+      neighbors: adjoining,
+      patches: patches(grounds, id, adjoining, fronts),
     }
   })
 }
@@ -79,26 +85,62 @@ fn neighbors(plots: [Plot], bounds: [Bounds], id: ParcelId) -> List<ParcelId> {
   found
 }
 
-// Rounded down to whole feet. A corner lot gets both of its streets.
-fn frontage(outline: [Point], curbs: [Segment]) -> Int {
+// A corner lot gets both of its streets.
+fn edges_on_streets(outline: [Point], curbs: [Segment]) -> List<Segment> {
   bounds = Bounds.around(outline)
   nearby = curbs.filter(curb => bounds.meets(curb.bounds()))
-  whole(shared_edges(sides(outline), nearby).sum(edge => edge.length()).floor())
+  shared_edges(sides(outline), nearby)
 }
 
-fn divide_land(outline: [Point], floods: [Triangle], strips: [Triangle]) -> Land {
+fn patches(
+  grounds: [Ground],
+  id: ParcelId,
+  adjoining: [ParcelId],
+  fronts: [Segment],
+) -> List<Patch> {
+  List.filled_by(grounds[id].patches.size, index => {
+    shape = grounds[id].patches[index]
+    var touches = List<PatchId>()
+    for neighbor in adjoining {
+      for other, theirs in grounds[neighbor].patches {
+        if shape.adjoins(theirs) { touches.push((neighbor, other)) }
+      }
+    }
+
+    Patch {
+      id: (id, index),
+      acres: acres(shape),
+      frontage: feet(shape.feet_along(fronts)),
+      touches,
+    }
+  })
+}
+
+fn grounds_of(plat: Plat) -> List<Ground> {
+  floods = plat.floods.flat_map(flood => flood.triangles())
+  strips = plat.strips.flat_map(strip => strip.triangles())
+  plat.plots.map(plot => divide_land(plot.outline, floods, strips))
+}
+
+fn divide_land(outline: [Point], floods: [Triangle], strips: [Triangle]) -> Ground {
   var rest = Remainder(outline)
   total = acres(rest)
   rest.cut_out(floods)
   dry = acres(rest)
   rest.cut_out(strips)
   usable = acres(rest)
-  Land { usable, flood: total - dry, protected: dry - usable }
+  Ground {
+    land: Land { usable, flood: total - dry, protected: dry - usable },
+    patches: rest.parts().filter(part => acres(part) >= 0.01),
+  }
 }
 
 // To the nearest square foot, and then rounded down, so that rounding doesn't make a site qualify.
 fn acres(land: Remainder) -> Acres {
   Acres.units(whole(land.square_feet().round()) * 100 / square_feet_per_acre)
 }
+
+// Rounded down. The margin keeps a whole number of feet whole when it's summed from fractions.
+fn feet(length: F64) -> Int { whole((length + 1e-9).floor()) }
 
 fn whole(number: F64) -> Int { number.to_int() else panic("a measurement is finite") }

@@ -1,5 +1,6 @@
+import graph
 import random { Rng }
-import ./shapes { rectangle }
+import ./shapes { encloses, rectangle }
 
 fn plot(outline: Outline) -> Plot {
   Plot {
@@ -139,4 +140,137 @@ test "an L under any floods and strips agrees with a count of its squares" (seed
   }
 
   expect measure(Plat { plots: [plot(outline)], floods, strips })[0].land == expected
+}
+
+// The acres and feet of each of a parcel's patches.
+fn figures(found: Parcel) -> List<(Acres, Int)> {
+  found.patches.map(patch => (patch.acres, patch.frontage)).sorted()
+}
+
+fn are_joined(plat: Plat) -> Bool {
+  measure(plat)[0].patches.any(patch => not patch.touches.is_empty())
+}
+
+test "a strip across both arms of a U leaves three patches, each with its own frontage" {
+  corners = [(0, 0), (0, 660), (660, 660), (660, 0), (528, 0), (528, 330), (132, 330), (132, 0)]
+  plat = Plat {
+    plots: [plot(corners.map(((x, y)) => Point(x, y)))],
+    streets: [rectangle(-50, 0, 0, 900)],
+    strips: [band(-9, 66, 700, 132)],
+  }
+
+  expect figures(measure(plat)[0]) == [(0.2, 0), (0.2, 66), (6.2, 528)]
+}
+
+// A hundredth of an acre is 435.6 square feet.
+test "a patch under a hundredth of an acre is ignored, and so is its frontage" {
+  (length, expected): (Int, List<(Acres, Int)>) = each((435, []), (436, [(0.01, 436)]))
+  plat = Plat {
+    plots: [plot(rectangle(0, 0, length, 100))],
+    streets: [rectangle(0, -50, 900, 0)],
+    floods: [band(0, 1, 900, 100)],
+  }
+
+  expect figures(measure(plat)[0]) == expected
+}
+
+test "a patch that's ignored doesn't touch its neighbor's" {
+  (depth, expected) = each((4, false), (5, true))
+  plots = [field(), plot(rectangle(660, 0, 760, 100))]
+  expect are_joined(Plat { plots, floods: [band(660, depth, 900, 100)] }) == expected
+}
+
+// The flood's edge is so flat that it leaves a hundredth of a foot of the boundary dry, or none.
+test "patches join along the shortest of edges, but not at a point" {
+  (pivot, expected) = each((661, true), (660, false))
+  flood = Ribbon {
+    rungs: [
+      Segment { from: Point(pivot - 1000, 10), to: Point(pivot - 1000, 700) },
+      Segment { from: Point(pivot, 0), to: Point(pivot, 700) },
+    ],
+  }
+
+  plots = [field(), plot(rectangle(660, -660, 1320, 660))]
+  expect are_joined(Plat { plots, floods: [flood] }) == expected
+}
+
+// Turns a point about the origin, and takes it five times as far out.
+fn slanted(x: Int, y: Int) -> Point { Point(4 * x - 3 * y, 3 * x + 4 * y) }
+
+// The strip takes 50 of 500 feet, and meets the street at thirds, sevenths or elevenths of a foot.
+test "a frontage that's whole isn't rounded down for having been cut at fractions" {
+  (x, depth) = (each(1..30), each(2, 6, 10))
+  strip = Ribbon {
+    rungs: [
+      Segment { from: slanted(x, -1), to: slanted(x + 10, -1) },
+      Segment { from: slanted(x + 1, depth), to: slanted(x + 11, depth) },
+    ],
+  }
+
+  [lot, street] = [100, -10].map(y => rectangle(0, 0, 100, y).map(it => slanted(it.x, it.y)))
+    else panic("there are two")
+  plat = Plat { plots: [plot(lot)], streets: [street], strips: [strip] }
+  expect measure(plat)[0].patches.map(patch => patch.frontage) == [450]
+}
+
+type Square = (Int, Int)
+
+fn beside(square: Square) -> List<Square> {
+  (x, y) = square
+  [(x - 1, y), (x + 1, y), (x, y - 1), (x, y + 1)]
+}
+
+// Each run of squares that can be walked to from one another, by their sides.
+fn runs_of(squares: [Square]) -> List<List<Square>> {
+  runs = squares.map(start => {
+    graph.reachable([start], from => beside(from).filter(it => squares.has(it))).keys().sorted()
+  })
+
+  Set.of(runs).keys()
+}
+
+// The street is along the north.
+fn figures_of(run: [Square]) -> (Acres, Int) {
+  (Acres.units(run.size * 10), 66 * run.count(square => square.1 == 0))
+}
+
+test "an L and the lot in its corner have the patches that a walk over their squares finds" (
+  seed: u32,
+) {
+  var rng = random.new(seed)
+  (x, y) = (66 * rng.between(1, 9), 66 * rng.between(1, 9))
+  corners = [(0, 0), (x, 0), (x, y), (660, y), (660, 660), (0, 660)]
+  outlines = [corners.map(((east, south)) => Point(east, south)), rectangle(x, 0, 660, y)]
+  floods = List.filled_by(rng.below(4), _ => random_band(edit rng))
+  strips = List.filled_by(rng.below(5), _ => random_band(edit rng))
+  runs = outlines.map(outline => {
+    squares = List.filled_by(100, i => (i % 10, i / 10)).filter(square => {
+      middle = Point(square.0 * 66 + 33, square.1 * 66 + 33)
+      encloses(outline, F64(middle.x), F64(middle.y))
+        and not (floods + strips).any(ribbon => is_in_band(middle, ribbon))
+    })
+
+    runs_of(squares)
+  })
+
+  found = measure(Plat {
+    plots: outlines.map(plot),
+    streets: [rectangle(0, -50, 660, 0)],
+    floods,
+    strips,
+  })
+
+  for id in 0..2 {
+    expected = runs[id].map(run => {
+      touched = runs[1 - id].filter(other => run.flat_map(beside).any(it => other.has(it)))
+      (figures_of(run), touched.map(other => figures_of(other)).sorted())
+    })
+
+    measured = found[id].patches.map(patch => {
+      touched = patch.touches.map(((neighbor, index)) => found[neighbor].patches[index])
+      ((patch.acres, patch.frontage), touched.map(other => (other.acres, other.frontage)).sorted())
+    })
+
+    expect measured.sorted() == expected.sorted()
+  }
 }

@@ -12,7 +12,7 @@ pub fn lot(
   value: Int = 0,
 ) -> Parcel {
   deed = Deed { address: "1 Test St", owner, zone, value }
-  Parcel { deed, land: Land { usable }, frontage, buildings, neighbors: [] }
+  Parcel { deed, land: Land { usable }, frontage, buildings, neighbors: [], patches: [] }
 }
 
 // Lays the lots out in rows of `width`, in reading order.

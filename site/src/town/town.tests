@@ -142,3 +142,15 @@ test "a search of the town agrees with trying every subset of each block" {
   expect expected.size > 20
   expect search.find_sites(parcels, needs).map(site => site.sorted()).sorted() == expected.sorted()
 }
+
+test "a parcel that nothing cuts is one patch, with its own figures and neighbors" {
+  barred = (plat.floods + plat.strips).flat_map(ribbon => ribbon.triangles())
+  clear = ids.filter(id => is_clear(plat.plots[id].outline, barred))
+  expect clear.size > 300
+  for id in clear {
+    [patch] = parcels[id].patches else panic("it should be one patch")
+    expect (patch.acres, patch.frontage) == (parcels[id].land.usable, parcels[id].frontage)
+    expect patch.touches.filter(it => clear.has(it.0)).map(it => it.0)
+      == parcels[id].neighbors.filter(other => clear.has(other))
+  }
+}
