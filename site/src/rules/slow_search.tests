@@ -1,5 +1,5 @@
 // The spec's rules, tried on every subset of some parcels. It shares no code with the real search.
-import ../land/parcel { Parcel, ParcelId }
+import ../land/parcel { Acres, Parcel, ParcelId }
 import ./groups { Group, Needs }
 
 // `ids` has to be in rising order, as each site that's returned then is.
@@ -31,6 +31,29 @@ fn suits(parcels: [Parcel], needs: Needs, group: [ParcelId]) -> Bool {
     and group.all(id => needs.zones.has(parcels[id].deed.zone) and not needs.ruled_out.has(id))
     and Set.of(group.map(id => parcels[id].deed.owner)).size <= needs.max_owners
     and is_connected(parcels, group)
+}
+
+// The acres and feet of each piece. Every patch begins as its own, and two that touch are merged.
+pub fn pieces_of(parcels: [Parcel], group: [ParcelId]) -> List<(Acres, Int)> {
+  patches = group.flat_map(id => parcels[id].patches)
+  if patches.is_empty() { return [(0, 0)] }
+  var labels = List.filled_by(patches.size, i => i)
+  for i, patch in patches {
+    for j, other in patches {
+      (kept, merged) = (labels[i], labels[j])
+      if patch.touches.has(other.id) {
+        labels = labels.map(label => if label == merged { kept } else { label })
+      }
+    }
+  }
+
+  var sums = Map<Int, (Acres, Int)>()
+  for i, patch in patches {
+    edit sum = sums.get_or_insert(labels[i], (0, 0))
+    sum = (sum.0 + patch.acres, sum.1 + patch.frontage)
+  }
+
+  sums.values()
 }
 
 fn is_connected(parcels: [Parcel], group: [ParcelId]) -> Bool {

@@ -1,0 +1,104 @@
+// The unbroken pieces that a group's usable land is in.
+import ../land/parcel { Acres, Parcel, ParcelId, Patch }
+
+// Patches that are joined, and their sums.
+pub data Piece { patches: List<Patch>, acres: Acres, frontage: Int }
+
+pub fn Piece.has_both(self, area: Acres, feet: Int) -> Bool { @acres >= area and @frontage >= feet }
+
+// It has more land, or as much and no less frontage.
+pub spec fn Piece.is_as_large(self, other: Piece) -> Bool {
+  @acres > other.acres or (@acres == other.acres and @frontage >= other.frontage)
+}
+
+fn are_joined(a: Patch, b: Patch) -> Bool { a.touches.has(b.id) or b.touches.has(a.id) }
+
+// None of the patches on this side is joined to one on the other.
+spec fn is_clean_cut(patches: [Patch], side: [Patch]) -> Bool {
+  every a in patches {
+    every b in patches {
+      if are_joined(a, b) { side.has(a) == side.has(b) }
+    }
+  }
+}
+
+// However they're divided in two, a shared edge crosses the division.
+spec fn are_unbroken(patches: [Patch]) -> Bool {
+  opaque
+
+  every side: List<Patch> {
+    if is_clean_cut(patches, side) {
+      every a in patches {
+        every b in patches { side.has(a) == side.has(b) }
+      }
+    }
+  }
+}
+
+// It's an unbroken part of `all` that no more of it joins, and is only empty if `all` is.
+spec fn Piece.is_among(self, all: [Patch]) -> Bool {
+  opaque
+
+  @patches == all.filter(patch => @patches.has(patch))
+    and @patches.is_empty() == all.is_empty()
+    and are_unbroken(@patches)
+    and is_clean_cut(all, @patches)
+    and @acres == @patches.sum(patch => patch.acres)
+    and @frontage == @patches.sum(patch => patch.frontage)
+}
+
+// What the claims mean by a piece. Only the group's own patches can join it up.
+pub spec fn Piece.is_of(self, parcels: [Parcel], group: [ParcelId]) -> Bool {
+  opaque
+
+  (every id in group { id < parcels.size })
+    and @is_among(group.sorted().flat_map(id => parcels[id].patches))
+}
+
+pub fn of(parcels: [Parcel], group: [ParcelId]) -> List<Piece> {
+  claim every piece: Piece { result.has(piece) == piece.is_of(parcels, group) }
+  claim not result.is_empty() and result.all_distinct(piece => piece)
+
+  gather(group.sorted().flat_map(id => parcels[id].patches))
+}
+
+fn gather(all: [Patch]) -> List<Piece> {
+  claim every piece: Piece { result.has(piece) == piece.is_among(all) }
+  claim not result.is_empty() and result.all_distinct(piece => piece)
+
+  if all.is_empty() { return [Piece { patches: [], acres: 0, frontage: 0 }] }
+  var found = List<Piece>()
+  for start in all {
+    if not found.any(piece => piece.patches.has(start)) { found.push(piece_with(all, start)) }
+  }
+
+  found
+}
+
+fn piece_with(all: [Patch], start: Patch) -> Piece {
+  proved require all.has(start)
+  claim result.is_among(all) and result.patches.has(start)
+
+  var reached: List<Patch> = [start]
+  while all.first_where(it => not reached.has(it) and reached.any(known => are_joined(known, it)))
+      is some(next) {
+    reached.push(next)
+  }
+
+  patches = all.filter(patch => reached.has(patch))
+  Piece {
+    patches,
+    acres: patches.sum(patch => patch.acres),
+    frontage: patches.sum(patch => patch.frontage),
+  }
+}
+
+// Of two with the same acres, it's the one with more frontage.
+pub fn largest(pieces: [Piece]) -> Piece? {
+  claim (result is none) == pieces.is_empty()
+  claim if result is some(best) {
+    pieces.has(best) and every other in pieces { best.is_as_large(other) }
+  }
+
+  pieces.max_by(piece => (piece.acres, piece.frontage))
+}
