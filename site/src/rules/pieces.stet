@@ -55,9 +55,14 @@ pub spec fn Piece.is_of(self, parcels: [Parcel], group: [ParcelId]) -> Bool {
     and @is_among(group.sorted().flat_map(id => parcels[id].patches))
 }
 
+// They're the group's pieces, once each.
+pub spec fn are_those_of(listed: [Piece], parcels: [Parcel], group: [ParcelId]) -> Bool {
+  listed.all_distinct(piece => piece)
+    and every piece: Piece { listed.has(piece) == piece.is_of(parcels, group) }
+}
+
 pub fn of(parcels: [Parcel], group: [ParcelId]) -> List<Piece> {
-  claim every piece: Piece { result.has(piece) == piece.is_of(parcels, group) }
-  claim not result.is_empty() and result.all_distinct(piece => piece)
+  claim are_those_of(result, parcels, group) and not result.is_empty()
 
   gather(group.sorted().flat_map(id => parcels[id].patches))
 }

@@ -1,6 +1,7 @@
 // A site's figures, and how sites compare.
 import ../land/parcel { Land, Parcel, ParcelId }
 import ./groups { Group }
+import ./pieces { Piece }
 
 // `parcels` are in rising order, so that the same parcels always make the same Site. Every building
 // on them counts as displaced, since the whole of each parcel would be bought.
@@ -11,6 +12,7 @@ pub data Site {
   owners: List<Text>,
   buildings: Int,
   value: Int,
+  pieces: List<Piece>,
 }
 
 // Its figures are the totals of just these parcels.
@@ -26,6 +28,7 @@ pub spec fn Site.describes(self, parcels: [Parcel], group: [ParcelId]) -> Bool {
     and @frontage == group.sum(id => parcels[id].frontage)
     and @buildings == group.sum(id => parcels[id].buildings)
     and @value == group.sum(id => parcels[id].deed.value)
+    and pieces.are_those_of(@pieces, parcels, group)
 }
 
 pub fn describe(parcels: [Parcel], group: [ParcelId]) -> Site {
@@ -42,6 +45,7 @@ pub fn describe(parcels: [Parcel], group: [ParcelId]) -> Site {
     owners: groups.owners(parcels, group),
     buildings: group.sum(id => parcels[id].buildings),
     value: group.sum(id => parcels[id].deed.value),
+    pieces: pieces.of(parcels, group),
   }
 }
 

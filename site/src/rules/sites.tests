@@ -8,11 +8,11 @@ fn site(usable: Acres, buildings: Int, value: Int) -> Site {
 test "a site adds up its own parcels, and names each owner once" {
   town = row([
     Parcel {
-      ..lot(0, frontage: 100, buildings: 2, value: 300),
+      ..lot(1.25, frontage: 100, buildings: 2, value: 300),
       land: Land { usable: 1.25, flood: 0.5 },
     },
     Parcel {
-      ..lot(0, frontage: 40, buildings: 1, value: 25),
+      ..lot(2, frontage: 40, buildings: 1, value: 25),
       land: Land { usable: 2, protected: 0.1 },
     },
     lot(9, owner: "Bell", frontage: 999, buildings: 9, value: 9000),
@@ -24,6 +24,7 @@ test "a site adds up its own parcels, and names each owner once" {
     owners: ["Ames"],
     buildings: 3,
     value: 325,
+    pieces: [Piece { patches: town[0].patches + town[1].patches, acres: 3.25, frontage: 140 }],
   }
 }
 

@@ -4,7 +4,7 @@ import ../map/site_plan { SitePlan }
 import ../state/exploring
 import ../state/shortlist { Finalist }
 import ./comparison { Comparison }
-import ./ledger { Ledger }
+import ./ledger { SiteLedger }
 import ./wording
 
 pub view Finalists() {
@@ -49,7 +49,7 @@ view PlanCard(finalist: Finalist, width: Int) {
     <SitePlan ids={@site.parcels} width={width} label="Plan of finalist {finalist.letter}"/>
     <div class="about">
       <h3><span class="finalist-letter">{finalist.letter}</span>{finalist.name}</h3>
-      <Ledger land={@site.land}/>
+      <SiteLedger site={@site}/>
       <p class="owners muted">"Owned by {@site.owners.join(", ")}"</p>
       <footer>
         <button

@@ -1,5 +1,14 @@
 // The subtraction that leads to a usable area.
 import ../land/parcel { Land }
+import ../rules/pieces
+import ../rules/sites { Site }
+
+pub view SiteLedger(site: Site) {
+  <Ledger land={site.land}/>
+  if site.pieces.size > 1 and pieces.largest(site.pieces) is some(largest) {
+    <p class="in-pieces warning">"In {site.pieces.size} pieces, the largest {largest.acres} ac"</p>
+  }
+}
 
 pub view Ledger(land: Land) {
   <dl class="ledger">

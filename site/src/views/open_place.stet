@@ -8,7 +8,7 @@ import ../state/results
 import ../state/shortlist
 import ../town/crossings
 import ../town/town
-import ./ledger { Ledger }
+import ./ledger { SiteLedger }
 import ./wording
 
 pub view OpenPlace(number: Int, place: Place) {
@@ -63,7 +63,7 @@ view Choice(site: Site, is_chosen: Bool) {
     if is_chosen {
       <div class="details">
         <Members site={site}/>
-        <Ledger land={site.land}/>
+        <SiteLedger site={site}/>
         <p class="facts">
           "{wording.owner_count(site.owners.size)} · {wording.feet(site.frontage)} of street frontage"
         </p>
