@@ -1,6 +1,7 @@
 // When nothing qualifies, finds the least that each need would have to give for something to.
 import ../land/parcel { Parcel, ParcelId, Zone }
 import ./groups { Group, NeededArea, NeededFeet, Needs, is_candidate, meets }
+import ./pieces
 import ./search
 import ./shortfalls { Shortfall }
 
@@ -12,6 +13,7 @@ pub type Concession =
   | owners(Int)
   | zones(List<Zone>)
   | allow_all
+  | allow_pieces
 
 // The needs after a concession, in which just one has changed.
 pub spec fn Concession.applied_to(self, needs: Needs) -> Needs {
@@ -24,6 +26,7 @@ pub spec fn Concession.applied_to(self, needs: Needs) -> Needs {
       zones: Zone.all.filter(zone => needs.zones.has(zone) or added.has(zone)),
     }
     :allow_all => Needs { ..needs, ruled_out: [] }
+    :allow_pieces => Needs { ..needs, in_one_piece: false }
   }
 }
 
@@ -39,7 +42,7 @@ pub spec fn Concession.gives_no_more_than(self, other: Concession) -> Bool {
     (:frontage(ours), :frontage(theirs)) => ours >= theirs
     (:owners(ours), :owners(theirs)) => ours <= theirs
     (:zones(ours), :zones(theirs)) => every zone in ours { theirs.has(zone) }
-    (:allow_all, :allow_all) => true
+    (:allow_all, :allow_all) | (:allow_pieces, :allow_pieces) => true
     else => false
   }
 }
@@ -70,7 +73,7 @@ pub fn suggest(parcels: [Parcel], needs: Needs, candidates: [Group]) -> List<Con
 
   claim are_all_least(result)
 
-  each_least = candidates.filter_map(group => least_for(parcels, needs, group))
+  each_least = candidates.flat_map(group => least_for(parcels, needs, group))
 
   proof giving_less_is_transitive()
   only_least(each_least)
@@ -101,12 +104,12 @@ pub proof fn no_group_is_overlooked(
   }
 }
 
-// Only a group that misses on just one need has a concession.
-fn least_for(parcels: [Parcel], needs: Needs, group: Group) -> Concession? {
-  claim if result is some(least) { least.lets_in(parcels, needs, group) }
+// Only a group that misses on just one need has any concessions.
+fn least_for(parcels: [Parcel], needs: Needs, group: Group) -> List<Concession> {
+  claim every least in result { least.lets_in(parcels, needs, group) }
   claim every other: Concession {
     if other.lets_in(parcels, needs, group) {
-      result is some(least) and least.gives_no_more_than(other)
+      any least in result { least.gives_no_more_than(other) }
     }
   } by {
     cases other
@@ -135,15 +138,28 @@ fn least_for(parcels: [Parcel], needs: Needs, group: Group) -> Concession? {
     }
   }
 
-  [only] = missed else return none
+  [only] = missed else return []
   prove only.is_true_of(parcels, needs, group)
   match only {
-    :area(missing) => :area(needs.area - missing)
-    :frontage(missing) => :frontage(needs.frontage - missing)
-    :owners => :owners(groups.owners(parcels, group).size)
-    :zoning => :zones(missing_zones(parcels, needs, group))
-    :ruled_out => :allow_all
+    :area(_) | :frontage(_) if needs.in_one_piece => settling_for_a_piece(parcels, needs, group)
+    :area(missing) => [:area(needs.area - missing)]
+    :frontage(missing) => [:frontage(needs.frontage - missing)]
+    :owners => [:owners(groups.owners(parcels, group).size)]
+    :zoning => [:zones(missing_zones(parcels, needs, group))]
+    :ruled_out => [:allow_all]
+    :no_piece(_, _) => settling_for_a_piece(parcels, needs, group) + [:allow_pieces]
   }
+}
+
+// The acres of each piece that has the frontage, and the frontage of each that has the acres.
+fn settling_for_a_piece(parcels: [Parcel], needs: Needs, group: Group) -> List<Concession> {
+  var found = List<Concession>()
+  for piece in pieces.of(parcels, group) {
+    if piece.frontage >= needs.frontage { found.push(:area(piece.acres)) }
+    if piece.acres >= needs.area { found.push(:frontage(piece.frontage)) }
+  }
+
+  found
 }
 
 fn missing_zones(parcels: [Parcel], needs: Needs, group: Group) -> List<Zone> {
@@ -178,7 +194,7 @@ fn only_least(concessions: [Concession]) -> List<Concession> {
     }
   }
 
-  allowings: List<Concession> = if concessions.has(:allow_all) { [:allow_all] } else { [] }
+  allowings = [Concession.allow_all, :allow_pieces].filter(it => concessions.has(it))
   amounts + zonings + allowings
 }
 
@@ -215,5 +231,6 @@ pub fn Concession.apply(self, edit needs: Needs) {
     :owners(count) => needs.max_owners = count
     :zones(added) => needs.zones = Zone.all.filter(zone => needs.zones.has(zone) or added.has(zone))
     :allow_all => needs.ruled_out.clear()
+    :allow_pieces => needs.in_one_piece = false
   }
 }

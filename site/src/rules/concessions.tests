@@ -1,6 +1,6 @@
 import random
 import ../land/parcel { Acres }
-import ./grid { lot, needing, random_needs, random_town, row }
+import ./grid { in_one_piece, lot, needing, patched, random_needs, random_town, row }
 import ./slow_search
 
 test "each need gives as little as it can" {
@@ -39,6 +39,14 @@ test "two zones aren't offered when one of them is enough" {
   expect suggest(town, needing(6), search.all_groups(town)) == [:zones([:civic, :farm])]
 }
 
+test "in one piece, what's offered is the most that a piece with the other need has" {
+  town = [patched([(6, 100), (5, 150), (4, 300), (3, 900)])]
+  expect suggest(town, in_one_piece(needing(5, frontage: 300)), [[0]])
+    == [:area(4), :frontage(150), :allow_pieces]
+  expect suggest(town, in_one_piece(needing(19, frontage: 300)), [[0]]) == [:area(4)]
+  expect suggest(town, in_one_piece(needing(7, frontage: 901)), [[0]]) == [:allow_pieces]
+}
+
 fn has_site(town: [Parcel], needs: Needs) -> Bool {
   not slow_search.sites_among(town, needs, [0, 1, 2, 3, 4, 5, 6, 7, 8]).is_empty()
 }
@@ -70,6 +78,7 @@ test "the offers are those that easing each need a notch at a time would find" (
 
   if has_site(town, Needs { ..needs, zones: Zone.all }) { expected.push(:zones([:industrial])) }
   if has_site(town, Needs { ..needs, ruled_out: [] }) { expected.push(:allow_all) }
+  if has_site(town, Needs { ..needs, in_one_piece: false }) { expected.push(:allow_pieces) }
 
   offers = suggest(town, needs, search.all_groups(town))
   expect offers.size == expected.size and expected.all(offer => offers.has(offer))

@@ -85,7 +85,11 @@ pub fn random_town(edit rng: Rng) -> List<Parcel> {
   })
 }
 
+pub fn in_one_piece(needs: Needs) -> Needs { Needs { ..needs, in_one_piece: true } }
+
+// A test that calls this runs both with and without the need for one piece.
 pub fn random_needs(edit rng: Rng) -> Needs {
-  needs = needing(Acres.units(rng.below(12) * 50), rng.below(5) * 100, rng.between(1, 4))
-  if rng.chance(0.3) { Needs { ..needs, ruled_out: [rng.below(9)] } } else { needs }
+  var needs = needing(Acres.units(rng.below(12) * 50), rng.below(5) * 100, rng.between(1, 4))
+  if rng.chance(0.3) { needs.ruled_out = [rng.below(9)] }
+  each(needs, in_one_piece(needs))
 }

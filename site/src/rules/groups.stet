@@ -1,19 +1,22 @@
 // When a group of parcels qualifies as a site.
 import json { Json }
 import ../land/parcel { Acres, Parcel, ParcelId, Zone }
+import ./pieces
 
 pub const max_parcels = 4
 
 pub type NeededArea = Acres where it >= 0, "An area can't be negative."
 pub type NeededFeet = Int where it >= 0, "Frontage can't be negative."
 
-// `ruled_out` has the parcels that the planner won't consider.
+// `ruled_out` has the parcels that the planner won't consider. With `in_one_piece`, one piece of
+// a group's usable land has to have both the area and the frontage.
 pub data Needs {
   area: NeededArea,
   frontage: NeededFeet,
   zones: List<Zone>,
   max_owners: Int,
   ruled_out: List<ParcelId> = [],
+  in_one_piece: Bool = false,
 }
 
 pub Needs is Json
@@ -25,8 +28,8 @@ pub fn adjoins(parcels: [Parcel], a: ParcelId, b: ParcelId) -> Bool {
   a < parcels.size and parcels[a].neighbors.has(b)
 }
 
-// Each parcel is a new one, and shares an edge with one before it. So the group is all of a piece,
-// and any set of parcels that's all of a piece can be put in such an order.
+// Each parcel is a new one, and shares an edge with one before it. So the group is connected,
+// and any set of parcels that's connected can be put in such an order.
 pub spec fn is_joined(parcels: [Parcel], group: [ParcelId]) -> Bool {
   every i in 0..group.size {
     group[i] < parcels.size
@@ -35,7 +38,7 @@ pub spec fn is_joined(parcels: [Parcel], group: [ParcelId]) -> Bool {
   }
 }
 
-// Nobody is offered a site in two pieces: however a joined group is divided in two, a shared edge
+// Nobody is offered parcels that are apart: however a joined group is divided in two, a shared edge
 // crosses the division.
 pub proof fn is_never_in_pieces(parcels: [Parcel], group: [ParcelId], side: Set<ParcelId>) {
   require 1 <= group.size <= max_parcels and is_joined(parcels, group)
@@ -105,9 +108,19 @@ pub spec fn meets(parcels: [Parcel], needs: Needs, group: [ParcelId]) -> Bool {
   (every id in group {
     id < parcels.size and needs.zones.has(parcels[id].deed.zone) and not needs.ruled_out.has(id)
   })
-    and group.sum(id => parcels[id].land.usable) >= needs.area
-    and group.sum(id => parcels[id].frontage) >= needs.frontage
     and has_owners_within(parcels, group, needs.max_owners)
+    and if needs.in_one_piece {
+      pieces.has_one_with(parcels, group, needs.area, needs.frontage)
+    } else {
+      has_enough_in_all(parcels, needs, group)
+    }
+}
+
+pub spec fn has_enough_in_all(parcels: [Parcel], needs: Needs, group: [ParcelId]) -> Bool {
+  require every id in group { id < parcels.size }
+
+  group.sum(id => parcels[id].land.usable) >= needs.area
+    and group.sum(id => parcels[id].frontage) >= needs.frontage
 }
 
 pub proof fn order_is_ignored(parcels: [Parcel], needs: Needs, a: [ParcelId], b: [ParcelId]) {
@@ -122,6 +135,7 @@ pub fn Needs.are_met_by(self, parcels: [Parcel], group: [ParcelId]) -> Bool {
     and frontage(parcels, group) >= @frontage
     and group.all(id => @allows(parcels, id))
     and owners(parcels, group).size <= @max_owners
+    and (not @in_one_piece or pieces.largest_with(parcels, group, @area, @frontage) is not none)
 }
 
 // The 4 is the spec's, so that a change to `max_parcels` can't change the rule along with the code.

@@ -4,8 +4,6 @@ import ../land/parcel { Acres, Parcel, ParcelId, Patch }
 // Patches that are joined, and their sums.
 pub data Piece { patches: List<Patch>, acres: Acres, frontage: Int }
 
-pub fn Piece.has_both(self, area: Acres, feet: Int) -> Bool { @acres >= area and @frontage >= feet }
-
 // It has more land, or as much and no less frontage.
 pub spec fn Piece.is_as_large(self, other: Piece) -> Bool {
   @acres > other.acres or (@acres == other.acres and @frontage >= other.frontage)
@@ -55,6 +53,15 @@ pub spec fn Piece.is_of(self, parcels: [Parcel], group: [ParcelId]) -> Bool {
     and @is_among(group.sorted().flat_map(id => parcels[id].patches))
 }
 
+// One and the same piece has both.
+pub spec fn has_one_with(parcels: [Parcel], group: [ParcelId], area: Acres, feet: Int) -> Bool {
+  opaque
+
+  any piece: Piece {
+    piece.is_of(parcels, group) and piece.acres >= area and piece.frontage >= feet
+  }
+}
+
 // They're the group's pieces, once each.
 pub spec fn are_those_of(listed: [Piece], parcels: [Parcel], group: [ParcelId]) -> Bool {
   listed.all_distinct(piece => piece)
@@ -63,6 +70,12 @@ pub spec fn are_those_of(listed: [Piece], parcels: [Parcel], group: [ParcelId]) 
 
 pub fn of(parcels: [Parcel], group: [ParcelId]) -> List<Piece> {
   claim are_those_of(result, parcels, group) and not result.is_empty()
+
+  // So a group whose totals fall short needn't have its pieces worked out.
+  claim every piece in result {
+    0 <= piece.acres <= group.sum(id => parcels[id].land.usable)
+      and 0 <= piece.frontage <= group.sum(id => parcels[id].frontage)
+  }
 
   gather(group.sorted().flat_map(id => parcels[id].patches))
 }
@@ -95,6 +108,30 @@ fn piece_with(all: [Patch], start: Patch) -> Piece {
     patches,
     acres: patches.sum(patch => patch.acres),
     frontage: patches.sum(patch => patch.frontage),
+  }
+}
+
+// The group's largest piece that has this much land and frontage.
+pub fn largest_with(parcels: [Parcel], group: [ParcelId], area: Acres, feet: Int) -> Piece? {
+  claim (result is not none) == has_one_with(parcels, group, area, feet)
+  claim if result is some(best) { best.is_largest_with(parcels, group, area, feet) }
+
+  largest(of(parcels, group).filter(piece => piece.acres >= area and piece.frontage >= feet))
+}
+
+pub spec fn Piece.is_largest_with(
+  self,
+  parcels: [Parcel],
+  group: [ParcelId],
+  area: Acres,
+  feet: Int,
+) -> Bool {
+  opaque
+
+  @is_of(parcels, group) and @acres >= area and @frontage >= feet and every other: Piece {
+    if other.is_of(parcels, group) and other.acres >= area and other.frontage >= feet {
+      @is_as_large(other)
+    }
   }
 }
 

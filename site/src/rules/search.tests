@@ -1,6 +1,6 @@
 import random
 import ../land/parcel { Acres }
-import ./grid { grid, lot, needing, random_needs, random_town, row }
+import ./grid { grid, in_one_piece, lot, needing, patched, random_needs, random_town, row }
 import ./slow_search
 
 fn sites(parcels: [Parcel], needs: Needs) -> List<Group> {
@@ -42,6 +42,17 @@ test "a parcel that's in the wrong zone or ruled out can't join two others" {
 test "with nothing asked for, each parcel is a site by itself" {
   expect sites(row([lot(0), lot(1)]), needing(0)) == [[0], [1]]
   expect sites([], needing(0)).is_empty()
+}
+
+test "in one piece, the acres and the frontage can't come from different pieces" {
+  town = [patched([(5, 0), (1, 100)])]
+  expect sites(town, needing(5, frontage: 100)) == [[0]]
+  expect sites(town, in_one_piece(needing(5, frontage: 100))).is_empty()
+}
+
+test "a parcel that's only enough in pieces doesn't rule out the group that joins them" {
+  town = row([patched([(3, 0), (2, 0)]), lot(0.01)])
+  expect sites(town, needing(5)) == [[0]] and sites(town, in_one_piece(needing(5))) == [[0, 1]]
 }
 
 test "the search agrees with trying every subset" (seed: u32) {

@@ -9,7 +9,7 @@ pub fn sites_among(parcels: [Parcel], needs: Needs, ids: [ParcelId]) -> List<Gro
   })
 }
 
-// The subsets that are all of a piece, whatever their figures.
+// The subsets that are connected, whatever their figures.
 pub fn groups_among(parcels: [Parcel], ids: [ParcelId]) -> List<Group> {
   subsets(ids).filter(group => is_connected(parcels, group))
 }
@@ -26,8 +26,13 @@ fn subsets(ids: [ParcelId]) -> List<Group> {
 }
 
 fn suits(parcels: [Parcel], needs: Needs, group: [ParcelId]) -> Bool {
-  group.sum(id => parcels[id].land.usable) >= needs.area
-    and group.sum(id => parcels[id].frontage) >= needs.frontage
+  counted: List<(Acres, Int)> = if needs.in_one_piece {
+    pieces_of(parcels, group)
+  } else {
+    [(group.sum(id => parcels[id].land.usable), group.sum(id => parcels[id].frontage))]
+  }
+
+  counted.any(((acres, feet)) => acres >= needs.area and feet >= needs.frontage)
     and group.all(id => needs.zones.has(parcels[id].deed.zone) and not needs.ruled_out.has(id))
     and Set.of(group.map(id => parcels[id].deed.owner)).size <= needs.max_owners
     and is_connected(parcels, group)

@@ -136,6 +136,7 @@ test "a search of the town agrees with trying every subset of each block" {
   needs = each(
     Needs { area: 5, frontage: 400, zones: [:residential, :civic], max_owners: 3 },
     Needs { area: 3, frontage: 1100, zones: Zone.all, max_owners: 2 },
+    Needs { area: 4, frontage: 700, zones: Zone.all, max_owners: 4, in_one_piece: true },
   )
   blocks = Set.of(ids.map(id => slow_search.reachable(parcels, id, ids))).keys()
   expected = blocks.flat_map(block => slow_search.sites_among(parcels, needs, block))

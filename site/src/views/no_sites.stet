@@ -42,5 +42,6 @@ fn label(offer: Concession) -> Text {
     :owners(count) => "Deal with {wording.owner_count(count)}"
     :zones(zones) => "Allow {zones.map(zone => zone.name).join(" and ")} land"
     :allow_all => "Allow the parcels that are ruled out"
+    :allow_pieces => "Allow land in pieces"
   }
 }

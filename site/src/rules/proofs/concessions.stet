@@ -28,4 +28,5 @@ spec fn Concession.answers(self, shortfall: Shortfall) -> Bool {
     | (:owners(_), :owners)
     | (:zones(_), :zoning)
     | (:allow_all, :ruled_out)
+    | (:area(_) | :frontage(_) | :allow_pieces, :no_piece(_, _))
 }
