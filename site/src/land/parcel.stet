@@ -20,10 +20,11 @@ pub table Zone | label: Str {
 // What the assessor has on file. `value` is in dollars.
 pub data Deed { address: Text, owner: Text, zone: Zone, value: Int }
 
-// Land that's both flooded and in a protected strip counts as flood land only.
-pub data Land { usable: Acres = 0, flood: Acres = 0, protected: Acres = 0 }
+// Land that's both flooded and in a protected strip counts as flood land only. `cut_off` is
+// for a site that has to be in one piece, and is what would be usable if it joined that piece.
+pub data Land { usable: Acres = 0, flood: Acres = 0, protected: Acres = 0, cut_off: Acres = 0 }
 
-pub fn Land.total(self) -> Acres { @usable + @flood + @protected }
+pub fn Land.total(self) -> Acres { @usable + @flood + @protected + @cut_off }
 
 // A parcel, and a place in its list of patches.
 pub type PatchId = (ParcelId, Size)

@@ -1,5 +1,6 @@
 // Puts the locations, and the sites in each, in the order that the planner has chosen.
 import ../land/parcel { Parcel, ParcelId }
+import ./groups { Needs }
 import ./locations { Location }
 import ./sites { Measure, Site }
 
@@ -9,27 +10,32 @@ pub data Place { parcels: List<ParcelId>, sites: List<Site> } where not sites.is
 pub fn Place.best(self) -> Site { @sites[0] }
 
 // It has just the location's parcels and sites.
-pub spec fn Place.shows(self, parcels: [Parcel], location: Location) -> Bool {
+pub spec fn Place.shows(self, parcels: [Parcel], needs: Needs, location: Location) -> Bool {
   opaque
 
   @parcels == location.parcels.sorted()
     and @sites.size == location.sites.size
     and (every group in location.sites {
-      any site in @sites { site.describes(parcels, group) }
+      any site in @sites { site.describes(parcels, needs, group) }
     })
     and every site in @sites {
-      any group in location.sites { site.describes(parcels, group) }
+      any group in location.sites { site.describes(parcels, needs, group) }
     }
 }
 
-pub fn best_first(parcels: [Parcel], locations: [Location], measure: Measure) -> List<Place> {
+pub fn best_first(
+  parcels: [Parcel],
+  needs: Needs,
+  locations: [Location],
+  measure: Measure,
+) -> List<Place> {
   claim result.size == locations.size
   claim every location in locations {
-    any place in result { place.shows(parcels, location) }
+    any place in result { place.shows(parcels, needs, location) }
   }
 
   claim every place in result {
-    any location in locations { place.shows(parcels, location) }
+    any location in locations { place.shows(parcels, needs, location) }
   }
 
   claim every place in result { sites.are_in_order(place.sites, measure) }
@@ -43,13 +49,13 @@ pub fn best_first(parcels: [Parcel], locations: [Location], measure: Measure) ->
   }
 
   locations
-    .map(location => place_of(parcels, location, measure))
+    .map(location => place_of(parcels, needs, location, measure))
     .sorted_by(place => place.best().rank(measure))
 }
 
-fn place_of(parcels: [Parcel], location: Location, measure: Measure) -> Place {
-  claim result.shows(parcels, location) and sites.are_in_order(result.sites, measure)
+fn place_of(parcels: [Parcel], needs: Needs, location: Location, measure: Measure) -> Place {
+  claim result.shows(parcels, needs, location) and sites.are_in_order(result.sites, measure)
 
-  described = location.sites.map(group => sites.describe(parcels, group))
+  described = location.sites.map(group => sites.describe(parcels, needs, group))
   Place { parcels: location.parcels.sorted(), sites: sites.best_first(described, measure) }
 }

@@ -1,4 +1,4 @@
-import ./grid { lot, row }
+import ./grid { lot, needing, row }
 import ./groups { Group }
 
 fn listed(measure: Measure) -> List<List<Group>> {
@@ -7,7 +7,8 @@ fn listed(measure: Measure) -> List<List<Group>> {
     lot(6, buildings: 0, value: 700), lot(6, buildings: 2, value: 100),
   ])
   gathered = locations.gather([[0, 1], [1, 2], [3], [4]])
-  best_first(town, gathered, measure).map(place => place.sites.map(site => site.parcels))
+  best_first(town, needing(5), gathered, measure)
+    .map(place => place.sites.map(site => site.parcels))
 }
 
 // Two locations tie on usable land, and two on buildings.
@@ -17,4 +18,4 @@ test "locations go by their best sites, and the other measures settle a tie" {
   expect listed(:value) == [[[4]], [[1, 2], [0, 1]], [[3]]]
 }
 
-expect best_first([], [], :value).is_empty()
+expect best_first([], needing(5), [], :value).is_empty()

@@ -1,10 +1,11 @@
 // A site's figures, and how sites compare.
 import ../land/parcel { Land, Parcel, ParcelId }
-import ./groups { Group }
+import ./groups { Group, Needs }
 import ./pieces { Piece }
 
 // `parcels` are in rising order, so that the same parcels always make the same Site. Every building
-// on them counts as displaced, since the whole of each parcel would be bought.
+// on them counts as displaced, since the whole of each parcel would be bought. `pieces` has all
+// that its usable land is in, and `piece` is the one that counts, if just one does.
 pub data Site {
   parcels: Group,
   land: Land,
@@ -13,39 +14,65 @@ pub data Site {
   buildings: Int,
   value: Int,
   pieces: List<Piece>,
+  piece: Piece?,
 }
 
-// Its figures are the totals of just these parcels.
-pub spec fn Site.describes(self, parcels: [Parcel], group: [ParcelId]) -> Bool {
+// Its figures are the totals of just these parcels. But if the needs are for one piece, and a piece
+// is enough, the largest that is gives its usable land and frontage, and the rest is cut off.
+pub spec fn Site.describes(self, parcels: [Parcel], needs: Needs, group: [ParcelId]) -> Bool {
   opaque
 
   (every id in group { id < parcels.size and @owners.has(parcels[id].deed.owner) })
     and not groups.has_owners_within(parcels, group, @owners.size - 1)
     and @parcels == group.sorted()
-    and @land.usable == group.sum(id => parcels[id].land.usable)
+    and @land.usable + @land.cut_off == group.sum(id => parcels[id].land.usable)
     and @land.flood == group.sum(id => parcels[id].land.flood)
     and @land.protected == group.sum(id => parcels[id].land.protected)
-    and @frontage == group.sum(id => parcels[id].frontage)
     and @buildings == group.sum(id => parcels[id].buildings)
     and @value == group.sum(id => parcels[id].deed.value)
     and pieces.are_those_of(@pieces, parcels, group)
+    and (@piece is not none)
+      == (needs.in_one_piece and pieces.has_one_with(parcels, group, needs.area, needs.frontage))
+    and match @piece {
+      some(piece) => piece.is_largest_with(parcels, group, needs.area, needs.frontage)
+        and @land.usable == piece.acres
+        and @frontage == piece.frontage
+      none => @land.cut_off == 0 and @frontage == group.sum(id => parcels[id].frontage)
+    }
 }
 
-pub fn describe(parcels: [Parcel], group: [ParcelId]) -> Site {
-  claim result.describes(parcels, group)
+pub fn describe(parcels: [Parcel], needs: Needs, group: [ParcelId]) -> Site {
+  claim result.describes(parcels, needs, group)
 
+  // No site shows less than was asked for, or more usable land than its parcels have.
+  claim if groups.meets(parcels, needs, group) {
+    result.land.usable >= needs.area and result.frontage >= needs.frontage
+  }
+
+  claim result.land.cut_off >= 0
+
+  total = groups.usable_area(parcels, group)
+  piece = if needs.in_one_piece {
+    pieces.largest_with(parcels, group, needs.area, needs.frontage)
+  } else {
+    none
+  }
+
+  usable = piece?.acres else total
   Site {
     parcels: group.sorted(),
     land: Land {
-      usable: groups.usable_area(parcels, group),
+      usable,
       flood: group.sum(id => parcels[id].land.flood),
       protected: group.sum(id => parcels[id].land.protected),
+      cut_off: total - usable,
     },
-    frontage: groups.frontage(parcels, group),
+    frontage: piece?.frontage else groups.frontage(parcels, group),
     owners: groups.owners(parcels, group),
     buildings: group.sum(id => parcels[id].buildings),
     value: group.sum(id => parcels[id].deed.value),
     pieces: pieces.of(parcels, group),
+    piece,
   }
 }
 

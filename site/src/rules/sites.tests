@@ -1,8 +1,8 @@
 import ../land/parcel { Acres }
-import ./grid { lot, row }
+import ./grid { in_one_piece, lot, needing, patched, row }
 
 fn site(usable: Acres, buildings: Int, value: Int) -> Site {
-  describe([lot(usable, buildings: buildings, value: value)], [0])
+  describe([lot(usable, buildings: buildings, value: value)], needing(0), [0])
 }
 
 test "a site adds up its own parcels, and names each owner once" {
@@ -17,7 +17,7 @@ test "a site adds up its own parcels, and names each owner once" {
     },
     lot(9, owner: "Bell", frontage: 999, buildings: 9, value: 9000),
   ])
-  expect describe(town, [1, 0]) == Site {
+  expect describe(town, needing(0), [1, 0]) == Site {
     parcels: [0, 1],
     land: Land { usable: 3.25, flood: 0.5, protected: 0.1 },
     frontage: 140,
@@ -25,7 +25,15 @@ test "a site adds up its own parcels, and names each owner once" {
     buildings: 3,
     value: 325,
     pieces: [Piece { patches: town[0].patches + town[1].patches, acres: 3.25, frontage: 140 }],
+    piece: none,
   }
+}
+
+test "a site's piece is the largest that has both, and the rest is cut off" {
+  town = [patched([(4, 50), (2, 900), (3, 100), (3, 120)])]
+  found = describe(town, in_one_piece(needing(2, frontage: 100)), [0])
+  expect found.land == Land { usable: 3, cut_off: 9 } and found.frontage == 120
+  expect found.land.total() == 12 and found.pieces.size == 4
 }
 
 test "each measure puts a different site first" {

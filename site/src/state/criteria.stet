@@ -32,12 +32,15 @@ pub live ruled_out = town.ids.filter(id => @needs.ruled_out.has(id))
 pub fn set_area(area: NeededArea) { @saved.change(it => it.area = area) }
 pub fn set_frontage(feet: NeededFeet) { @saved.change(it => it.frontage = feet) }
 pub fn set_max_owners(count: Int) { @saved.change(it => it.max_owners = count) }
+pub fn set_in_one_piece(is_on: Bool) { @saved.change(it => it.in_one_piece = is_on) }
 
-pub fn start_from(school: School) {
-  @saved.change(it => it = Needs { ..school.needs(), ruled_out: it.ruled_out })
+pub fn start_from(school: School) { @saved.change(it => it = school.applied_to(it)) }
+pub fn is_set_for(school: School) -> Bool { @needs == school.applied_to(@needs) }
+
+// A school has no say in which parcels are ruled out, or whether the land is in one piece.
+fn School.applied_to(self, current: Needs) -> Needs {
+  Needs { ..@needs(), ruled_out: current.ruled_out, in_one_piece: current.in_one_piece }
 }
-
-pub fn is_set_for(school: School) -> Bool { Needs { ..@needs, ruled_out: [] } == school.needs() }
 
 pub fn set_zone(zone: Zone, is_allowed: Bool) {
   @saved.change(it => {

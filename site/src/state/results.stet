@@ -12,7 +12,7 @@ pub var order = Measure.buildings
 pub live groups = search.find_sites(town.parcels, criteria.needs)
 live gathered = locations.gather(@groups)
 
-pub live places = places.best_first(town.parcels, @gathered, @order)
+pub live places = places.best_first(town.parcels, criteria.needs, @gathered, @order)
 
 pub fn set_order(measure: Measure) { @order = measure }
 

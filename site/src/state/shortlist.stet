@@ -53,7 +53,7 @@ fn finalist(entry: Entry) -> Finalist {
   Finalist {
     letter: roster.spelled(letter),
     name: name_of(group),
-    site: sites.describe(town.parcels, group),
+    site: sites.describe(town.parcels, criteria.needs, group),
     verdict: verdicts.of(town.parcels, criteria.needs, group),
   }
 }

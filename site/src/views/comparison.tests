@@ -49,6 +49,7 @@ test "the file has the same figures" {
     "5.42",
     "1.85",
     "0.00",
+    "0.00",
     "1",
     "1058000",
     "1277",
@@ -80,9 +81,9 @@ test "a finalist that's set aside beats nobody, and isn't in the file" {
   expect tab.texts(css(".best")) == ["6.38 ac", "1", "1", "$1,058,000"]
   tab.click("Download as CSV")
   expect csv.rows(tab.downloads()[0].text(), ',').map(row => row.join("|")) == [
-    "Finalist|Location|Parcels|Usable acres|Flood acres|Protected acres|Buildings displaced|Assessed dollars|Frontage feet|Owners",
-    "B|Willow St & Grove Ave, SW|Parcels 463 + 466 + 467|6.38|0.00|0.92|1|1304000|1968|Tansy County",
-    "C|Main St & Fir Ave, SW|Parcels 261 + 262 + 263 + 264|5.42|1.85|0.00|1|1058000|1277|Tansy County; Parks District",
+    "Finalist|Location|Parcels|Usable acres|Flood acres|Protected acres|Cut-off acres|Buildings displaced|Assessed dollars|Frontage feet|Owners",
+    "B|Willow St & Grove Ave, SW|Parcels 463 + 466 + 467|6.38|0.00|0.92|0.00|1|1304000|1968|Tansy County",
+    "C|Main St & Fir Ave, SW|Parcels 261 + 262 + 263 + 264|5.42|1.85|0.00|0.00|1|1058000|1277|Tansy County; Parks District",
   ]
 }
 

@@ -14,16 +14,16 @@ table Field | label: Str         | hint: Str {
 pub view NeedsBar() {
   // Only a phone folds the controls away.
   var is_open = false
-  live needs = criteria.needs
 
   <button class="toggle" aria-expanded={@is_open} on.click={@is_open = not @is_open}>
-    "Needs: {@needs.area} ac, {wording.feet(@needs.frontage)}, up to {wording.owner_count(@needs.max_owners)}"
+    "Needs: {wording.needs(criteria.needs)}"
     <Icon name={icons.sliders_horizontal}/>
   </button>
   <section class="needs" aria-label="What the site needs">
     <Schools/>
     <Area/>
     <Frontage/>
+    <InOnePiece/>
     <Owners/>
     <Zoning/>
   </section>
@@ -101,6 +101,17 @@ view Frontage() {
       on.change={criteria.set_frontage(value)}
     />
   </fieldset>
+}
+
+view InOnePiece() {
+  <label class="one-piece">
+    <span>"In one piece"</span>
+    <input
+      type="checkbox"
+      checked={criteria.needs.in_one_piece}
+      on.change={criteria.set_in_one_piece(checked)}
+    />
+  </label>
 }
 
 view Owners() {

@@ -1,5 +1,8 @@
 // Land in one piece, from the checkbox to the file. The expected figures are the planner's own.
-import test_tabs { css, open_tab }
+import csv
+import test_tabs { BrowserTab, css, open_tab }
+import ../map/paths
+import ../town/town
 import ./steps { star }
 
 with test_tabs
@@ -18,4 +21,220 @@ test "a site that's in pieces says so under its subtraction, on the map and on i
   tab.click("Finalists (2)")
   expect tab.texts(css("article :is(.finalist-letter, .in-pieces)"))
     == ["A", "B", "In 2 pieces, the largest 3.47 ac"]
+}
+
+fn headline(tab: BrowserTab) -> Text { tab.texts(css(".results h2")).join("") }
+
+fn enter(tab: BrowserTab, field: Str, typed: Str) {
+  tab.type(field, typed)
+  tab.press("enter")
+}
+
+// Opens the location that has this site, if it's listed, and chooses the site.
+fn choose(tab: BrowserTab, parcels: Str) -> Bool {
+  if tab.is_visible("All locations") { tab.click("All locations") }
+  for place in 1..=tab.count(css(".place")) {
+    tab.click(css("li:nth-child({place}) > .place"))
+    if tab.texts(css(".choice strong")).find("Parcels {parcels}") is some(row) {
+      tab.click(css(".choice:nth-child({row + 1}) > .plain"))
+      return true
+    }
+
+    tab.click("All locations")
+  }
+
+  false
+}
+
+fn star_site(tab: BrowserTab, parcels: Str) {
+  expect choose(tab, parcels)
+  tab.click("Star Parcels {parcels}")
+  tab.click("All locations")
+}
+
+// The chosen site's subtraction, with any warning, and then its owners and frontage.
+fn arithmetic(tab: BrowserTab) -> List<Text> { tab.texts(css("#chosen :is(dd, .details > p)")) }
+
+fn offers(tab: BrowserTab) -> List<Text> { tab.texts(css(".offers button")) }
+
+test "the checkbox drops the sites that are in pieces, and outlasts a school button and a reload" {
+  set_time_limit(120s)
+  tab = open_tab("/")
+  expect not tab.is_checked("In one piece") and headline(tab) == "33 sites in 9 locations"
+  before = tab.texts(css(".place strong"))
+  tab.click("In one piece")
+  expect headline(tab) == "26 sites in 7 locations"
+  expect before.filter(name => not tab.is_visible(name)).map(name => name.cut(',').0)
+    == ["Willow St & Grove Ave", "Main St & Hazel Ave"]
+  expect choose(tab, "89 + 90")
+  expect arithmetic(tab)[3..] == ["− 0.00 ac", "5.52 ac", "2 owners · 1,704 ft of street frontage"]
+  tab.click("All locations")
+  tab.click("Middle")
+  expect headline(tab) == "26 sites in 6 locations"
+  tab.reload()
+  for shown in [tab, open_tab("/")] {
+    expect shown.is_checked("In one piece") and shown.attribute("Middle", "aria-pressed") == "true"
+    expect headline(shown) == "26 sites in 6 locations"
+  }
+
+  tab.click("High")
+  expect headline(tab) == "26 sites in 4 locations"
+}
+
+test "a group that's no longer enough gives way to a larger one, whose subtraction adds up" {
+  set_time_limit(120s)
+  tab = open_tab("/")
+  tab.click("Middle")
+  expect choose(tab, "292 + 294 + 295") and not choose(tab, "478 + 480 + 481")
+  expect choose(tab, "478 + 480") and tab.is_visible("In 2 pieces, the largest 6.56 ac")
+  tab.click("In one piece")
+  expect not choose(tab, "478 + 480") and not choose(tab, "292 + 294 + 295")
+  expect choose(tab, "478 + 480 + 481")
+  expect tab.texts(css("#chosen dt"))
+    == ["All land", "Flood land", "Protected strips", "Cut off", "Usable"]
+  expect arithmetic(tab)[..5] == ["14.44 ac", "− 0.00 ac", "− 2.36 ac", "− 2.14 ac", "9.94 ac"]
+  expect arithmetic(tab)[5].ends_with("· 1,447 ft of street frontage")
+  expect tab.texts(css("#chosen .figures"))[0].starts_with("9.94 ac ·")
+
+  // The trail cuts parcel 480 in two, and its own figures are still its totals.
+  tab.click(css(".members li:nth-child(2) button"))
+  expect tab.texts(css(".parcel-card dt"))
+    == ["All land", "Flood land", "Protected strips", "Usable"]
+  expect tab.texts(css(".parcel-card .usable dd")) == ["{town.parcels[479].land.usable} ac"]
+}
+
+test "a site's piece needn't be its largest, and a finalist says when no piece is enough" {
+  set_time_limit(120s)
+  tab = open_tab("/")
+  for control in ["Residential", "Civic", "Farm", "In one piece"] { tab.click(control) }
+  enter(tab, "Usable acres", "2.50")
+  enter(tab, "Feet of frontage", "500")
+  expect choose(tab, "480 + 483")
+  expect arithmetic(tab)[3..5] == ["− 2.86 ac", "2.55 ac"]
+  expect arithmetic(tab)[5].ends_with("· 665 ft of street frontage")
+  tab.click("Star Parcels 480 + 483")
+  tab.click("Finalists (1)")
+  enter(tab, "Usable acres", "2.80")
+  expect tab.texts(css(".reason"))
+    == ["No one piece is enough. Its largest has 2.85 ac and 320 ft."]
+  tab.click("Farm")
+  expect tab.texts(css(".reason"))
+    == ["Its zoning isn't allowed. No one piece is enough. Its largest has 2.85 ac and 320 ft."]
+  tab.click("Farm")
+  enter(tab, "Usable acres", "5.50")
+  expect tab.texts(css(".reason")) == ["It's 0.09 ac too small."]
+}
+
+// The usable, flood, protected and cut-off acres, and the frontage, in a finalist's row of the
+// file.
+fn downloaded(tab: BrowserTab, letter: Str) -> List<Text> {
+  tab.click("Download as CSV")
+  files = tab.downloads()
+  row = csv.rows(files[files.size - 1].text(), ',').first_where(it => it[0] == letter)
+    else panic("it should be in the file")
+  row[3..7] + [row[9]]
+}
+
+fn with_most_land(tab: BrowserTab) -> List<Text> {
+  tab.texts(css("tr:has(td:nth-child(2) .best) .finalist-letter"))
+}
+
+test "the comparison and the file go by each finalist's piece, and back again" {
+  set_time_limit(120s)
+  tab = open_tab("/")
+  for parcels in ["89 + 90", "463 + 466 + 467", "36 + 37 + 41 + 42"] { star_site(tab, parcels) }
+  tab.click("Finalists (3)")
+  expect with_most_land(tab) == ["B"] and tab.is_visible("In 2 pieces, the largest 3.47 ac")
+  tab.click("In one piece")
+  expect tab.texts(css(".list :is(.finalist-letter, .reason)"))
+    == ["B", "No one piece is enough. Its largest has 3.47 ac and 1,144 ft."]
+  expect with_most_land(tab) == ["A"] and tab.count(css(".in-pieces")) == 0
+  expect tab.texts(css(".comparison td:last-child")) == ["1,704 ft", "901 ft"]
+  expect tab.texts(css("article:nth-child(2) dd"))
+    == ["5.90 ac", "− 0.00 ac", "− 0.70 ac", "− 0.02 ac", "5.18 ac"]
+  expect downloaded(tab, "C") == ["5.18", "0.00", "0.70", "0.02", "901"]
+  tab.click("In one piece")
+  expect tab.texts(css(".comparison .finalist-letter")) == ["A", "B", "C"]
+  expect with_most_land(tab) == ["B"]
+  expect downloaded(tab, "C") == ["5.20", "0.00", "0.70", "0.00", "1472"]
+}
+
+fn first_site(tab: BrowserTab) -> List<Text> {
+  tab.click(css("li:first-child > .place"))
+  shown = tab.texts(css("#chosen :is(strong, .usable dd)"))
+  tab.click("All locations")
+  shown
+}
+
+test "the order of the lists, and which finalist beats which, go by the pieces" {
+  set_time_limit(120s)
+  tab = open_tab("/")
+  tab.click("High")
+  tab.type("Order", "Most usable land first")
+  expect first_site(tab) == ["Parcels 2 + 3 + 4 + 7", "17.59 ac"]
+  for parcels in ["1 + 2 + 3 + 4", "2 + 3 + 4 + 7"] { star_site(tab, parcels) }
+  tab.click("Finalists (2)")
+  expect with_most_land(tab) == ["B"] and tab.count(css(".beaten")) == 0
+  tab.click("In one piece")
+  expect tab.texts(css("td:nth-child(2) .amount")) == ["17.28 ac", "14.76 ac"]
+  expect tab.texts(css(".name:has(.beaten) :is(.finalist-letter, .beaten)"))
+    == ["B", "A is as good or better on all three"]
+  tab.click("Map")
+  expect first_site(tab) == ["Parcels 435 + 437 + 439 + 440", "17.46 ac"]
+}
+
+test "the offers are the most that a piece has, and to allow pieces only if that would do" {
+  set_time_limit(120s)
+  tab = open_tab("/")
+  for control in ["At most 1 owner", "In one piece"] { tab.click(control) }
+  others: List<Text> = ["Deal with 2 owners", "Allow farm land", "Allow land in pieces"]
+  enter(tab, "Feet of frontage", "2000")
+  expect offers(tab) == ["Settle for 1,535 ft of frontage"] + others
+  enter(tab, "Feet of frontage", "400")
+  enter(tab, "Usable acres", "20")
+  expect offers(tab) == ["Settle for 6.17 acres"]
+  enter(tab, "Usable acres", "7")
+  expect headline(tab) == "No site meets these needs"
+  expect offers(tab) == ["Settle for 6.17 acres"] + others
+  tab.click("Allow land in pieces")
+  expect not tab.is_checked("In one piece") and headline(tab) == "1 site in 1 location"
+  expect first_site(tab)[0] == "Parcels 463 + 464 + 466 + 467"
+}
+
+test "a parcel with no patch is a site if nothing is asked for, but has no frontage in one piece" {
+  set_time_limit(120s)
+  tab = open_tab("/")
+  tab.click("High")
+  enter(tab, "Usable acres", "0")
+  for (feet, off, on) in [("0", 487, 487), ("1", 412, 391)] {
+    enter(tab, "Feet of frontage", feet)
+    for expected in [off, on] {
+      expect headline(tab).starts_with("{expected} sites in ")
+      tab.click("In one piece")
+    }
+  }
+}
+
+test "needs that were saved before there was a checkbox open as they were, with it off" {
+  tab = open_tab("/")
+  tab.store(
+    :local,
+    "needs",
+    `{"area":8.00,"frontage":700,"zones":["residential","civic","farm"],"max_owners":3,"ruled_out":[439]}`,
+  )
+  tab.reload()
+  expect tab.attribute("Middle", "aria-pressed") == "true" and not tab.is_checked("In one piece")
+  expect tab.attribute(css(".ruled-out"), "d") == paths.lots([439])
+}
+
+test "the needs fit on one row at 1280 px, and a phone's summary names the checkbox" {
+  set_time_limit(120s)
+  tab = open_tab("/")
+  tab.resize(1280, 800)
+  controls = tab.bounding_boxes(css(".needs > *"))
+  expect controls.size == 6 and controls.all(control => control.y == controls[0].y)
+  tab.click("In one piece")
+  tab.resize(390, 800)
+  tab.click("Needs: 5.00 ac, 400 ft, up to 2 owners, in one piece")
+  expect tab.is_checked("In one piece") and not tab.overflows_horizontally(css("html"))
 }

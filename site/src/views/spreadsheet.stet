@@ -8,7 +8,7 @@ pub fn download(finalists: [Finalist]) {
   var sheet = csv.Writer.for_people(',')
   sheet.write_row([
     "Finalist", "Location", "Parcels", "Usable acres", "Flood acres", "Protected acres",
-    "Buildings displaced", "Assessed dollars", "Frontage feet", "Owners",
+    "Cut-off acres", "Buildings displaced", "Assessed dollars", "Frontage feet", "Owners",
   ])
   for finalist in finalists { sheet.write_row(cells(finalist)) }
   Files.download(File([sheet.take_text()], "finalists.csv"))
@@ -18,7 +18,7 @@ fn cells(finalist: Finalist) -> List<Text> {
   site = finalist.site
   [
     finalist.letter, finalist.name, wording.parcel_numbers(site.parcels),
-    "{site.land.usable}", "{site.land.flood}", "{site.land.protected}",
+    "{site.land.usable}", "{site.land.flood}", "{site.land.protected}", "{site.land.cut_off}",
     "{site.buildings}", "{site.value}", "{site.frontage}", site.owners.join("; "),
   ]
 }

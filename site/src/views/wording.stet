@@ -1,5 +1,6 @@
 // How figures are written.
 import ../land/parcel { ParcelId }
+import ../rules/groups { Needs }
 import ../rules/roster { Letter }
 import ../rules/shortfalls { Shortfall }
 import ../rules/sites { Site }
@@ -14,6 +15,11 @@ pub fn owner_count(count: Int) -> Text { count.with_noun("owner", "owners") }
 pub fn parcel_numbers(ids: [ParcelId]) -> Text {
   noun = if ids.size == 1 { "Parcel" } else { "Parcels" }
   "{noun} {ids.map(id => "{parcel.number(id)}").join(" + ")}"
+}
+
+pub fn needs(asked: Needs) -> Text {
+  piece = if asked.in_one_piece { ", in one piece" } else { "" }
+  "{asked.area} ac, {feet(asked.frontage)}, up to {owner_count(asked.max_owners)}{piece}"
 }
 
 // Several notices can show at once, so each names what its Undo would bring back.
