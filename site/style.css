@@ -18,6 +18,7 @@
   --landmark-text: light-dark(#1f4d5e, #cfe6ee);
   --candidate: light-dark(#fbd277, #7d5c19);
   --chosen: light-dark(#f79a3e, #c06a1b);
+  --cut-off: light-dark(#fff6ea, #2e2620);
   --displaced: light-dark(#9c1620, #ffd0c8);
   --pointed: light-dark(#1c56c4, #8db8ff);
   --ink: light-dark(#35240f, #fff1d6);
@@ -47,12 +48,13 @@
 /* A swatch before some words, to tie them to a color on the map. */
 .key-candidate { --key: var(--candidate) }
 .key-chosen { --key: var(--chosen) }
+.key-cut-off { --key: radial-gradient(var(--chosen) 35%, var(--cut-off) 45%) 0 0 / 50% 50% }
 .key-displaced { --key: var(--displaced) }
 .key-flood { --key: var(--flood) }
 .key-ruled-out { --key: color-mix(in srgb, var(--ink) 55%, transparent) }
 .key-strip { --key: repeating-linear-gradient(-45deg, var(--strip) 0 3px, var(--strip-hatch) 0 4px) }
 
-:is(.key-candidate, .key-chosen, .key-displaced, .key-flood, .key-ruled-out, .key-strip)::before {
+:is(.key-candidate, .key-chosen, .key-cut-off, .key-displaced, .key-flood, .key-ruled-out, .key-strip)::before {
   content: "";
   display: inline-block;
   width: 0.9em;

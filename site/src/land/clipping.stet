@@ -66,6 +66,11 @@ pub fn Remainder.feet_along(self, segments: [Segment]) -> F64 {
   feet
 }
 
+// Its shards, to the nearest foot, for drawing.
+pub fn Remainder.outlines(self) -> List<Outline> {
+  @shards.map(shard => shard.map(side => side.from.nearest_point()))
+}
+
 fn share_an_edge(a: Shard, b: Shard) -> Bool {
   for i in 0..a.size {
     for j, side in b {
@@ -149,6 +154,10 @@ fn crossing(a: Segment, b: Segment) -> Vertex {
 fn vertex(point: Point) -> Vertex { Vertex { x: point.x, y: point.y, scale: 1 } }
 
 fn Vertex.feet(self) -> (F64, F64) { (F64(@x) / F64(@scale), F64(@y) / F64(@scale)) }
+
+fn Vertex.nearest_point(self) -> Point {
+  Point(Int((2 * @x + @scale).floor_div(2 * @scale)), Int((2 * @y + @scale).floor_div(2 * @scale)))
+}
 
 fn distance(a: Vertex, b: Vertex) -> F64 {
   ((ax, ay), (bx, by)) = (a.feet(), b.feet())

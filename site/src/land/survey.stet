@@ -18,8 +18,9 @@ pub data Plat {
   strips: List<Ribbon> = [],
 }
 
-// A plot's land, and the shape of each of its patches.
-data Ground { land: Land, patches: List<Remainder> }
+// A plot's land, and the shape of each of its patches. `is_split` counts the parts that are too small
+// to be patches too.
+data Ground { land: Land, patches: List<Remainder>, is_split: Bool }
 
 pub fn measure(plat: Plat) -> List<Parcel> {
   claim result.size == plat.plots.size
@@ -116,6 +117,17 @@ fn patches(
   })
 }
 
+// The shape of each patch that isn't all of its parcel's usable land.
+pub fn patch_outlines(plat: Plat) -> Map<PatchId, List<Outline>> {
+  var found = Map<PatchId, List<Outline>>()
+  for id, ground in grounds_of(plat) {
+    if not ground.is_split { continue }
+    for index, shape in ground.patches { found[(id, index)] = shape.outlines() }
+  }
+
+  found
+}
+
 fn grounds_of(plat: Plat) -> List<Ground> {
   floods = plat.floods.flat_map(flood => flood.triangles())
   strips = plat.strips.flat_map(strip => strip.triangles())
@@ -129,9 +141,11 @@ fn divide_land(outline: [Point], floods: [Triangle], strips: [Triangle]) -> Grou
   dry = acres(rest)
   rest.cut_out(strips)
   usable = acres(rest)
+  parts = rest.parts()
   Ground {
     land: Land { usable, flood: total - dry, protected: dry - usable },
-    patches: rest.parts().filter(part => acres(part) >= 0.01),
+    patches: parts.filter(part => acres(part) >= 0.01),
+    is_split: parts.size > 1,
   }
 }
 

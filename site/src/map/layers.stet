@@ -26,6 +26,10 @@ pub view Patterns() {
       <rect class="strip-ground" width="24" height="24"/>
       <path class="strip-hatch" d="M12 0v24"/>
     </pattern>
+    <pattern id="cut-off" width="20" height="20" patternUnits="userSpaceOnUse">
+      <rect class="cut-off-ground" width="20" height="20"/>
+      <circle class="cut-off-dot" cx="10" cy="10" r="3.5"/>
+    </pattern>
   </svg>
 }
 

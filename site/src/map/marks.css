@@ -1,4 +1,8 @@
 .site-fill { fill: var(--chosen) }
+
+/* The stroke closes the cracks that rounding leaves between a patch's shards. */
+.piece { stroke: var(--chosen); stroke-width: 1.5; stroke-linejoin: round }
+
 .site-border { stroke: var(--ink); stroke-width: calc(2 * var(--line)); stroke-linecap: round }
 .displaced { fill: var(--displaced) }
 

@@ -1,6 +1,6 @@
 // Turns the town's shapes into SVG's notation.
 import ../land/geometry { Bounds, Outline, Point, Segment, sides }
-import ../land/parcel { ParcelId }
+import ../land/parcel { ParcelId, Patch }
 import ../town/town
 
 pub fn polygon(outline: [Point]) -> Text {
@@ -10,6 +10,11 @@ pub fn polygon(outline: [Point]) -> Text {
 pub fn polygons(outlines: [Outline]) -> Text { outlines.map(outline => polygon(outline)).join("") }
 
 pub fn lots(ids: [ParcelId]) -> Text { polygons(ids.map(id => town.plat.plots[id].outline)) }
+
+// Floods and strips are drawn over these, so a patch that's all of a lot's usable land is its lot.
+pub fn patches(drawn: [Patch]) -> Text {
+  drawn.map(patch => town.patch_outlines.get(patch.id).map(it => polygons(it)) else lots([patch.id.0])).join("")
+}
 
 pub fn buildings(ids: [ParcelId]) -> Text {
   polygons(ids.flat_map(id => town.plat.plots[id].buildings))

@@ -1,6 +1,7 @@
 // A small map of one site.
 import ../land/geometry { Bounds }
 import ../land/parcel { ParcelId }
+import ../rules/sites { Site }
 import ../town/town
 import ./layers { Layers }
 import ./marks { ParcelNumbers, SiteFill, SiteOutline }
@@ -12,8 +13,8 @@ pub fn width_for(groups: [List<ParcelId>]) -> Int {
   areas.map(area => max(area.width(), area.height() * 3 / 2)).max() else 0
 }
 
-pub view SitePlan(ids: [ParcelId], width: Int, label: Str) {
-  live middle = town.bounds_of(ids).middle()
+pub view SitePlan(site: Site, width: Int, label: Str) {
+  live middle = town.bounds_of(site.parcels).middle()
   live frame = Bounds(
     @middle.x - width / 2,
     @middle.y - width / 3,
@@ -29,8 +30,8 @@ pub view SitePlan(ids: [ParcelId], width: Int, label: Str) {
     aria-label={label}
     style.--line="{F64(width) / 320.0}px"
   >
-    <Layers ids={@nearby}><SiteFill ids={ids}/></Layers>
-    <SiteOutline ids={ids}/>
-    <ParcelNumbers ids={ids}/>
+    <Layers ids={@nearby}><SiteFill site={site}/></Layers>
+    <SiteOutline ids={site.parcels}/>
+    <ParcelNumbers ids={site.parcels}/>
   </svg>
 }

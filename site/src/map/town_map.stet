@@ -77,7 +77,7 @@ view Fills() {
   for place in results.places key place.parcels[0] {
     <path class="candidate" d={paths.lots(place.parcels)}/>
   }
-  if exploring.site is some(site) { <SiteFill ids={site.parcels}/> }
+  if exploring.site is some(site) { <SiteFill site={site}/> }
 }
 
 // These are for the pointer. The lists reach the same parcels by the keyboard.
@@ -127,6 +127,7 @@ view Legend() {
     <li class="key-flood">"Flood land"</li>
     <li class="key-strip">"Protected strip"</li>
     <li class="key-chosen">"Chosen site's usable land"</li>
+    if criteria.needs.in_one_piece { <li class="key-cut-off">"Cut-off land"</li> }
     <li class="key-displaced">"Displaced building"</li>
     if not criteria.ruled_out.is_empty() { <li class="key-ruled-out">"Ruled out"</li> }
   </ul>

@@ -39,7 +39,7 @@ pub fn is_set_for(school: School) -> Bool { @needs == school.applied_to(@needs) 
 
 // A school has no say in which parcels are ruled out, or whether the land is in one piece.
 fn School.applied_to(self, current: Needs) -> Needs {
-  Needs { ..@needs(), ruled_out: current.ruled_out, in_one_piece: current.in_one_piece }
+  Needs { ..@needs(), ruled_out: copy current.ruled_out, in_one_piece: current.in_one_piece }
 }
 
 pub fn set_zone(zone: Zone, is_allowed: Bool) {

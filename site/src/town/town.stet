@@ -14,6 +14,7 @@ pub const name = "Tansy Ford"
 const invented = invent(7)
 pub const plat = invented.plat
 pub const parcels = survey.measure(plat)
+pub const patch_outlines = survey.patch_outlines(plat)
 pub const ids = List.filled_by(parcels.size, id => ParcelId(id))
 
 // The cells of each parcel's block.

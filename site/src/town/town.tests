@@ -91,12 +91,12 @@ fn divides(line: Segment, other: Segment) -> Bool {
   turns[0] * turns[1] < 0
 }
 
-// Those of one grid, twenty feet apart, that's a little off the whole feet so as to miss the edges.
-fn points_in(outline: [Point]) -> List<(Int, Int)> {
+// Those of one grid, `step` feet apart, that's a little off the whole feet so as to miss the edges.
+fn points_in(outline: [Point], step: Int = 20) -> List<(Int, Int)> {
   bounds = Bounds.around(outline)
   var inside = List<(Int, Int)>()
-  for x in bounds.left.floor_div(20) * 20..bounds.right by 20 {
-    for y in bounds.top.floor_div(20) * 20..bounds.bottom by 20 {
+  for x in bounds.left.floor_div(step) * step..bounds.right by step {
+    for y in bounds.top.floor_div(step) * step..bounds.bottom by step {
       if encloses(outline, F64(x) + 0.3183, F64(y) + 0.5772) { inside.push((x, y)) }
     }
   }
@@ -153,5 +153,23 @@ test "a parcel that nothing cuts is one patch, with its own figures and neighbor
     expect (patch.acres, patch.frontage) == (parcels[id].land.usable, parcels[id].frontage)
     expect patch.touches.filter(it => clear.has(it.0)).map(it => it.0)
       == parcels[id].neighbors.filter(other => clear.has(other))
+  }
+}
+
+// A patch is drawn as its outlines, or else as its lot, and floods and strips are drawn over that.
+test "each patch of a parcel that's cut is drawn with its acres, by a count of points" {
+  set_time_limit(120s)
+  barred = (plat.floods + plat.strips).map(ribbon => ribbon.outline())
+  cut = ids.filter(id => parcels[id].land.usable < parcels[id].land.total())
+  expect cut.count(id => parcels[id].patches.size == 2) == 36
+  for patch in cut.flat_map(id => parcels[id].patches) {
+    drawn = patch_outlines.get(patch.id) else [plat.plots[patch.id.0].outline]
+    points = Set.of(drawn.flat_map(outline => points_in(outline, step: 5)))
+      .keys()
+      .count(((x, y)) => {
+        not barred.any(area => encloses(area, F64(x) + 0.3183, F64(y) + 0.5772))
+      })
+
+    expect (F64(points) / 1742.4 - F64(patch.acres.units) / 100.0).abs() < 0.025
   }
 }

@@ -1,6 +1,7 @@
 // The screen of finalists.
 import icons { Icon }
 import ../map/site_plan { SitePlan }
+import ../state/criteria
 import ../state/exploring
 import ../state/shortlist { Finalist }
 import ./comparison { Comparison }
@@ -32,9 +33,10 @@ view Plans() {
     <h2>"Plans"</h2>
     <p class="muted">
       "All at one scale. "
-      <span class="key-chosen">"Usable land"</span> <span class="key-displaced">
-        "Displaced building"
-      </span>
+      <span class="key-chosen">"Usable land"</span>
+      " "
+      if criteria.needs.in_one_piece { <span class="key-cut-off">"Cut-off land"</span> " " }
+      <span class="key-displaced">"Displaced building"</span>
     </p>
     <div class="plans">
       for finalist in shortlist.compared { <PlanCard finalist={finalist} width={@width}/> }
@@ -46,7 +48,7 @@ view PlanCard(finalist: Finalist, width: Int) {
   live site = finalist.site
 
   <article>
-    <SitePlan ids={@site.parcels} width={width} label="Plan of finalist {finalist.letter}"/>
+    <SitePlan site={@site} width={width} label="Plan of finalist {finalist.letter}"/>
     <div class="about">
       <h3><span class="finalist-letter">{finalist.letter}</span>{finalist.name}</h3>
       <SiteLedger site={@site}/>

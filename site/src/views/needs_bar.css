@@ -28,6 +28,6 @@ legend, .one-piece span { margin-bottom: 0.2rem; padding: 0; font-size: 0.78rem;
 .toggle { display: none }
 
 @media (width < 52rem) {
-  .toggle { display: flex; justify-content: space-between; padding: 0.6rem 1rem; border-radius: 0 }
+  .toggle { display: flex; justify-content: space-between; padding: 0.6rem 1rem; border-radius: 0; white-space: normal; text-align: start }
   .toggle[aria-expanded="false"] + .needs { display: none }
 }

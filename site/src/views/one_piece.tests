@@ -1,6 +1,8 @@
 // Land in one piece, from the checkbox to the file. The expected figures are the planner's own.
 import csv
 import test_tabs { BrowserTab, css, open_tab }
+import ../land/geometry { Bounds, Outline, Point }
+import ../land/shapes { encloses }
 import ../map/paths
 import ../town/town
 import ./steps { star }
@@ -233,8 +235,57 @@ test "the needs fit on one row at 1280 px, and a phone's summary names the check
   tab.resize(1280, 800)
   controls = tab.bounding_boxes(css(".needs > *"))
   expect controls.size == 6 and controls.all(control => control.y == controls[0].y)
-  tab.click("In one piece")
+  for control in ["High", "In one piece"] { tab.click(control) }
   tab.resize(390, 800)
-  tab.click("Needs: 5.00 ac, 400 ft, up to 2 owners, in one piece")
-  expect tab.is_checked("In one piece") and not tab.overflows_horizontally(css("html"))
+  tab.click("Needs: 14.00 ac, 1,200 ft, up to 4 owners, in one piece")
+  expect tab.is_checked("In one piece")
+  for box in ["html", ".toggle"] { expect not tab.overflows_horizontally(css(box)) }
+}
+
+fn outlines_in(tab: BrowserTab, target: Str) -> List<Outline> {
+  path = tab.attribute(css(target), "d") else panic("it should be drawn")
+  path.replace("Z", "").split('M').list()[1..].map(corners => {
+    numbers = corners.words().list().map(word => word.to_int() else panic("it should be whole"))
+    List.filled_by(numbers.size / 2, i => Point(numbers[2 * i], numbers[2 * i + 1]))
+  })
+}
+
+// The acres that show as usable and as cut off, by a count of points ten feet apart.
+fn acres_drawn(tab: BrowserTab, drawing: Str) -> (F64, F64) {
+  piece = outlines_in(tab, "{drawing} .cut-off + .site-fill")
+  lots = outlines_in(tab, "{drawing} .cut-off")
+  barred = (town.plat.floods + town.plat.strips).map(ribbon => ribbon.outline())
+  bounds = Bounds.around(lots.flat_map(lot => lot))
+  var usable = 0, cut_off = 0
+  for left in bounds.left..bounds.right by 10 {
+    for top in bounds.top..bounds.bottom by 10 {
+      (x, y) = (F64(left) + 4.3183, F64(top) + 4.5772)
+      if barred.any(it => encloses(it, x, y)) { continue }
+      if piece.any(it => encloses(it, x, y)) {
+        usable += 1
+      } else if lots.any(it => encloses(it, x, y)) {
+        cut_off += 1
+      }
+    }
+  }
+
+  (F64(usable) / 435.6, F64(cut_off) / 435.6)
+}
+
+test "the map and the plan draw just the piece as usable, and their keys name the rest" {
+  set_time_limit(120s)
+  tab = open_tab("/")
+  tab.click("Middle")
+  expect choose(tab, "478 + 480") and tab.count(css(".cut-off, .key-cut-off")) == 0
+  tab.click("In one piece")
+  expect choose(tab, "478 + 480 + 481")
+  expect tab.texts(css(".legend .key-cut-off")) == ["Cut-off land"]
+  (usable, cut_off) = acres_drawn(tab, ".map")
+  expect (usable - 9.94).abs() < 0.05 and (cut_off - 2.14).abs() < 0.05
+  tab.click("Star Parcels 478 + 480 + 481")
+  tab.click("Finalists (1)")
+  expect tab.texts(css("p > .key-cut-off")) == ["Cut-off land"]
+  expect acres_drawn(tab, ".plan") == (usable, cut_off)
+  tab.click("In one piece")
+  expect tab.count(css(".cut-off, .key-cut-off")) == 0
 }
