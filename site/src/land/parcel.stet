@@ -29,8 +29,8 @@ pub fn Land.total(self) -> Acres { @usable + @flood + @protected + @cut_off }
 // A parcel, and a place in its list of patches.
 pub type PatchId = (ParcelId, Size)
 
-// An unbroken stretch of one parcel's usable land. `frontage` is the part of its edge that's along a
-// street, and `touches` has the other parcels' patches that share an edge with it.
+// An unbroken stretch of one parcel's usable land. `frontage` is the part of its edge that's along
+// a street, and `touches` has the other parcels' patches that share an edge with it.
 pub data Patch { id: PatchId, acres: Acres, frontage: Int, touches: List<PatchId> }
   where acres > 0 and frontage >= 0
 
@@ -42,8 +42,9 @@ pub data Parcel {
   buildings: Int,
   neighbors: List<ParcelId>,
   patches: List<Patch>,
-} where patches.sum(patch => patch.acres) <= land.usable
-  and patches.sum(patch => patch.frontage) <= frontage
+}
+  where patches.sum(patch => patch.acres) <= land.usable
+    and patches.sum(patch => patch.frontage) <= frontage
 
 // Each of a parcel's neighbors is another parcel of the town, which has it as a neighbor too.
 pub spec fn are_mutual(parcels: [Parcel]) -> Bool {

@@ -18,8 +18,8 @@ pub data Plat {
   strips: List<Ribbon> = [],
 }
 
-// A plot's land, and the shape of each of its patches. `is_split` counts the parts that are too small
-// to be patches too.
+// A plot's land, and the shape of each of its patches. `is_split` counts the parts that are too
+// small to be patches too.
 data Ground { land: Land, patches: List<Remainder>, is_split: Bool }
 
 pub fn measure(plat: Plat) -> List<Parcel> {

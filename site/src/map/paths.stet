@@ -13,7 +13,9 @@ pub fn lots(ids: [ParcelId]) -> Text { polygons(ids.map(id => town.plat.plots[id
 
 // Floods and strips are drawn over these, so a patch that's all of a lot's usable land is its lot.
 pub fn patches(drawn: [Patch]) -> Text {
-  drawn.map(patch => town.patch_outlines.get(patch.id).map(it => polygons(it)) else lots([patch.id.0])).join("")
+  drawn
+    .map(patch => town.patch_outlines.get(patch.id).map(it => polygons(it)) else lots([patch.id.0]))
+    .join("")
 }
 
 pub fn buildings(ids: [ParcelId]) -> Text {

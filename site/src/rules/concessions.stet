@@ -116,6 +116,7 @@ fn least_for(parcels: [Parcel], needs: Needs, group: Group) -> List<Concession> 
   }
 
   missed = shortfalls.of(parcels, needs, group)
+  proof pieces.none_exceeds_the_totals(parcels, group)
 
   // A concession changes one need, so a group that it lets in has just that shortfall.
   prove every other: Concession {
@@ -153,8 +154,35 @@ fn least_for(parcels: [Parcel], needs: Needs, group: Group) -> List<Concession> 
 
 // The acres of each piece that has the frontage, and the frontage of each that has the acres.
 fn settling_for_a_piece(parcels: [Parcel], needs: Needs, group: Group) -> List<Concession> {
+  claim every offer in result {
+    match offer {
+      :area(area) => pieces.has_one_with(parcels, group, area, needs.frontage)
+      :frontage(feet) => pieces.has_one_with(parcels, group, needs.area, feet)
+      else => false
+    }
+  }
+
+  claim every area: NeededArea {
+    if pieces.has_one_with(parcels, group, area, needs.frontage) {
+      any offer in result { offer.gives_no_more_than(:area(area)) }
+    }
+  }
+
+  claim every feet: NeededFeet {
+    if pieces.has_one_with(parcels, group, needs.area, feet) {
+      any offer in result { offer.gives_no_more_than(:frontage(feet)) }
+    }
+  }
+
+  proof pieces.none_exceeds_the_totals(parcels, group)
+  all = pieces.of(parcels, group)
   var found = List<Concession>()
-  for piece in pieces.of(parcels, group) {
+  for at, piece in all {
+    invariant every done in all[..at] {
+      (done.frontage < needs.frontage or found.has(:area(done.acres)))
+        and (done.acres < needs.area or found.has(:frontage(done.frontage)))
+    }
+
     if piece.frontage >= needs.frontage { found.push(:area(piece.acres)) }
     if piece.acres >= needs.area { found.push(:frontage(piece.frontage)) }
   }

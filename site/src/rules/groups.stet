@@ -131,6 +131,8 @@ pub proof fn order_is_ignored(parcels: [Parcel], needs: Needs, a: [ParcelId], b:
 pub fn Needs.are_met_by(self, parcels: [Parcel], group: [ParcelId]) -> Bool {
   claim result == meets(parcels, self, group)
 
+  // The totals are quicker to work out than the pieces, and rule out most groups.
+  proof pieces.none_exceeds_the_totals(parcels, group)
   usable_area(parcels, group) >= @area
     and frontage(parcels, group) >= @frontage
     and group.all(id => @allows(parcels, id))

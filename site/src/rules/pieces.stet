@@ -1,6 +1,8 @@
 // The unbroken pieces that a group's usable land is in.
 import ../land/parcel { Acres, Parcel, ParcelId, Patch }
 
+part proofs/pieces
+
 // Patches that are joined, and their sums.
 pub data Piece { patches: List<Patch>, acres: Acres, frontage: Int }
 
@@ -62,6 +64,19 @@ pub spec fn has_one_with(parcels: [Parcel], group: [ParcelId], area: Acres, feet
   }
 }
 
+// So asking for one piece never lets in a group whose totals fall short.
+pub proof fn none_exceeds_the_totals(parcels: [Parcel], group: [ParcelId]) {
+  claim every piece: Piece {
+    if piece.is_of(parcels, group) {
+      0 <= piece.acres <= group.sum(id => parcels[id].land.usable)
+        and 0 <= piece.frontage <= group.sum(id => parcels[id].frontage)
+    }
+  } by {
+    patches_fit_the_totals(parcels, group.sorted())
+    a_piece_fits_its_patches(group.sorted().flat_map(id => parcels[id].patches), piece)
+  }
+}
+
 // They're the group's pieces, once each.
 pub spec fn are_those_of(listed: [Piece], parcels: [Parcel], group: [ParcelId]) -> Bool {
   listed.all_distinct(piece => piece)
@@ -70,12 +85,6 @@ pub spec fn are_those_of(listed: [Piece], parcels: [Parcel], group: [ParcelId]) 
 
 pub fn of(parcels: [Parcel], group: [ParcelId]) -> List<Piece> {
   claim are_those_of(result, parcels, group) and not result.is_empty()
-
-  // So a group whose totals fall short needn't have its pieces worked out.
-  claim every piece in result {
-    0 <= piece.acres <= group.sum(id => parcels[id].land.usable)
-      and 0 <= piece.frontage <= group.sum(id => parcels[id].frontage)
-  }
 
   gather(group.sorted().flat_map(id => parcels[id].patches))
 }
@@ -86,8 +95,19 @@ fn gather(all: [Patch]) -> List<Piece> {
 
   if all.is_empty() { return [Piece { patches: [], acres: 0, frontage: 0 }] }
   var found = List<Piece>()
-  for start in all {
+  for at, start in all {
+    invariant found.all_distinct(piece => piece) and every piece in found { piece.is_among(all) }
+    invariant every patch in all[..at] {
+      any piece in found { piece.patches.has(patch) }
+    }
+
     if not found.any(piece => piece.patches.has(start)) { found.push(piece_with(all, start)) }
+  }
+
+  prove every piece: Piece {
+    if piece.is_among(all) { found.has(piece) }
+  } by {
+    no_piece_is_left_out(all, found, piece)
   }
 
   found
@@ -100,10 +120,16 @@ fn piece_with(all: [Patch], start: Patch) -> Piece {
   var reached: List<Patch> = [start]
   while all.first_where(it => not reached.has(it) and reached.any(known => are_joined(known, it)))
       is some(next) {
+    invariant reached.has(start) and every patch in reached { all.has(patch) }
+    invariant are_unbroken(reached)
+
+    proof a_joined_patch_breaks_nothing(reached, next)
     reached.push(next)
   }
 
   patches = all.filter(patch => reached.has(patch))
+  proof order_breaks_nothing(reached, patches)
+  proof filter_same(all, patch => reached.has(patch), patch => patches.has(patch))
   Piece {
     patches,
     acres: patches.sum(patch => patch.acres),

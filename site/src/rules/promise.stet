@@ -11,7 +11,7 @@ import ./search
 part proofs/promise
 
 // However it's divided in two, a shared edge crosses the division.
-spec fn is_in_one_piece(plots: [Plot], group: [ParcelId]) -> Bool {
+spec fn is_connected(plots: [Plot], group: [ParcelId]) -> Bool {
   opaque
 
   every side: Group {
@@ -30,7 +30,7 @@ spec fn suits(plots: [Plot], parcels: [Parcel], needs: Needs, group: [ParcelId])
 
   1 <= group.size <= 4
     and group.all_distinct(id => id)
-    and is_in_one_piece(plots, group)
+    and is_connected(plots, group)
     and meets(parcels, needs, group)
 }
 

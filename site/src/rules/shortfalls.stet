@@ -3,9 +3,15 @@ import ../land/parcel { Acres, Parcel, ParcelId }
 import ./groups { Needs, meets }
 import ./pieces { Piece }
 
-// An area or a frontage is how much is missing from the group's total. If both totals are enough but
-// no one piece is, `no_piece` has the acres and feet of the largest.
-pub type Shortfall = area(Acres) | frontage(Int) | owners | zoning | ruled_out | no_piece(Acres, Int)
+// An area or a frontage is how much is missing from the group's total. If both totals are enough
+// but no one piece is, `no_piece` has the acres and feet of the largest.
+pub type Shortfall =
+  | area(Acres)
+  | frontage(Int)
+  | owners
+  | zoning
+  | ruled_out
+  | no_piece(Acres, Int)
 
 pub spec fn Shortfall.is_true_of(self, parcels: [Parcel], needs: Needs, group: [ParcelId]) -> Bool {
   require every id in group { id < parcels.size }
@@ -18,13 +24,14 @@ pub spec fn Shortfall.is_true_of(self, parcels: [Parcel], needs: Needs, group: [
     :owners => not groups.has_owners_within(parcels, group, needs.max_owners)
     :zoning => any id in group { not needs.zones.has(parcels[id].deed.zone) }
     :ruled_out => any id in group { needs.ruled_out.has(id) }
-    :no_piece(acres, feet) =>
-      needs.in_one_piece
-        and groups.has_enough_in_all(parcels, needs, group)
-        and not pieces.has_one_with(parcels, group, needs.area, needs.frontage)
-        and any largest: Piece {
-          largest.is_largest_with(parcels, group, 0, 0) and largest.acres == acres and largest.frontage == feet
-        }
+    :no_piece(acres, feet) => needs.in_one_piece
+      and groups.has_enough_in_all(parcels, needs, group)
+      and not pieces.has_one_with(parcels, group, needs.area, needs.frontage)
+      and any largest: Piece {
+        largest.is_largest_with(parcels, group, 0, 0)
+          and largest.acres == acres
+          and largest.frontage == feet
+      }
   }
 }
 
@@ -39,6 +46,7 @@ pub fn of(parcels: [Parcel], needs: Needs, group: [ParcelId]) -> List<Shortfall>
 
   claim result.all_distinct(shortfall => shortfall)
 
+  proof pieces.none_exceeds_the_totals(parcels, group)
   var found = List<Shortfall>()
   (area, frontage) = (groups.usable_area(parcels, group), groups.frontage(parcels, group))
   if area < needs.area { found.push(:area(needs.area - area)) }
@@ -46,7 +54,9 @@ pub fn of(parcels: [Parcel], needs: Needs, group: [ParcelId]) -> List<Shortfall>
   if groups.owners(parcels, group).size > needs.max_owners { found.push(:owners) }
   if group.any(id => not needs.zones.has(parcels[id].deed.zone)) { found.push(:zoning) }
   if group.any(id => needs.ruled_out.has(id)) { found.push(:ruled_out) }
-  if needs.in_one_piece and area >= needs.area and frontage >= needs.frontage
+  if needs.in_one_piece
+      and area >= needs.area
+      and frontage >= needs.frontage
       and pieces.largest_with(parcels, group, needs.area, needs.frontage) is none {
     largest = pieces.largest_with(parcels, group, 0, 0) else panic("a group has a piece")
     found.push(:no_piece(largest.acres, largest.frontage))

@@ -51,6 +51,7 @@ pub fn describe(parcels: [Parcel], needs: Needs, group: [ParcelId]) -> Site {
 
   claim result.land.cut_off >= 0
 
+  proof pieces.none_exceeds_the_totals(parcels, group)
   total = groups.usable_area(parcels, group)
   piece = if needs.in_one_piece {
     pieces.largest_with(parcels, group, needs.area, needs.frontage)

@@ -15,7 +15,9 @@ pub view Ledger(land: Land, shows_cut_off: Bool = false) {
     <div><dt>"All land"</dt><dd>"{land.total()} ac"</dd></div>
     <div><dt class="key-flood">"Flood land"</dt><dd>"− {land.flood} ac"</dd></div>
     <div><dt class="key-strip">"Protected strips"</dt><dd>"− {land.protected} ac"</dd></div>
-    if shows_cut_off { <div><dt class="key-cut-off">"Cut off"</dt><dd>"− {land.cut_off} ac"</dd></div> }
+    if shows_cut_off {
+      <div><dt class="key-cut-off">"Cut off"</dt><dd>"− {land.cut_off} ac"</dd></div>
+    }
     <div class="usable"><dt>"Usable"</dt><dd>"{land.usable} ac"</dd></div>
   </dl>
 }

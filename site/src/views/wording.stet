@@ -55,7 +55,8 @@ fn shortfall(missing: Shortfall) -> Text {
     :owners => "It has too many owners."
     :zoning => "Its zoning isn't allowed."
     :ruled_out => "It has a parcel that's ruled out."
-    :no_piece(acres, length) => "No one piece is enough. Its largest has {acres} ac and {feet(length)}."
+    :no_piece(acres, length) =>
+      "No one piece is enough. Its largest has {acres} ac and {feet(length)}."
   }
 }
 

@@ -1,4 +1,4 @@
-// Why the groups that the search can join a parcel at a time are just those that are in one piece.
+// Why the groups that the search can join a parcel at a time are just those that are connected.
 part of promise
 
 // This is what `measure` claims.
@@ -32,13 +32,13 @@ proof fn a_joined_group_suits(
   claim suits(plots, parcels, needs, group)
 
   groups.order_is_ignored(parcels, needs, joined, group)
-  prove is_in_one_piece(plots, joined)
-  prove is_in_one_piece(plots, group)
+  prove is_connected(plots, joined)
+  prove is_connected(plots, group)
 }
 
 // Until `start` has the whole group, an edge leads from it to one more parcel.
 proof fn joining_can_go_on(plots: [Plot], parcels: [Parcel], group: Group, start: Group) {
-  require are_neighbors_as_drawn(plots, parcels) and is_in_one_piece(plots, group)
+  require are_neighbors_as_drawn(plots, parcels) and is_connected(plots, group)
   require group.all_distinct(id => id) and 1 <= start.size <= group.size <= 4
   require is_joined(parcels, start) and is_within(start, group)
   claim any joined: Group { is_joined(parcels, joined) and is_permutation(joined, group) }
