@@ -174,7 +174,6 @@ fn settling_for_a_piece(parcels: [Parcel], needs: Needs, group: Group) -> List<C
     }
   }
 
-  proof pieces.none_exceeds_the_totals(parcels, group)
   all = pieces.of(parcels, group)
   var found = List<Concession>()
   for at, piece in all {

@@ -96,7 +96,7 @@ fn gather(all: [Patch]) -> List<Piece> {
   if all.is_empty() { return [Piece { patches: [], acres: 0, frontage: 0 }] }
   var found = List<Piece>()
   for at, start in all {
-    invariant found.all_distinct(piece => piece) and every piece in found { piece.is_among(all) }
+    // Each patch so far is in a piece that's been found.
     invariant every patch in all[..at] {
       any piece in found { piece.patches.has(patch) }
     }

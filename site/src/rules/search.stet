@@ -149,8 +149,24 @@ fn grow_until_met(
       }
     }
 
+    // So whichever of them meets the needs qualifies.
+    prove every group in grown {
+      group.size == size + 1
+        and is_joined_from(parcels, pool, group)
+        and is_candidate(parcels, group)
+    }
+
     found.append(grown.filter(group => needs.are_met_by(parcels, group)))
     growing = grown.filter(group => not needs.are_met_by(parcels, group))
+
+    // So the start of a group that qualifies is either found, or still has parcels to add.
+    prove every group: Group {
+      if qualifies(parcels, needs, group) and size < group.size and grown.has(group[..size + 1]) {
+        found.has(group[..size + 1]) or (size + 1 < group.size and growing.has(group[..size + 1]))
+      }
+    } by {
+      prove if group.size == size + 1 { group[..size + 1] == group }
+    }
   }
 
   found

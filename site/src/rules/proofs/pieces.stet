@@ -5,25 +5,11 @@ part of pieces
 proof fn a_joined_patch_breaks_nothing(reached: List<Patch>, next: Patch) {
   require are_unbroken(reached) and any known in reached { are_joined(known, next) }
   claim are_unbroken(reached + [next])
-
-  prove every side: List<Patch> {
-    if is_clean_cut(reached + [next], side) {
-      every a in reached + [next] { side.has(a) == side.has(next) }
-    }
-  } by {
-    prove is_clean_cut(reached, side)
-    prove (reached + [next]).has(next)
-    prove any known in reached { side.has(known) == side.has(next) }
-  }
 }
 
 proof fn order_breaks_nothing(a: List<Patch>, b: List<Patch>) {
   require are_unbroken(a) and every patch: Patch { a.has(patch) == b.has(patch) }
   claim are_unbroken(b)
-
-  prove every side: List<Patch> {
-    if is_clean_cut(b, side) { is_clean_cut(a, side) }
-  }
 }
 
 // The edge of either piece is a clean cut of the other, which therefore lies all on one side of it.
@@ -34,8 +20,6 @@ proof fn a_patch_is_in_one_piece(all: [Patch], a: Piece, b: Piece, patch: Patch)
   prove every it in a.patches { all.has(it) }
   prove every it in b.patches { all.has(it) }
   prove is_clean_cut(a.patches, b.patches) and is_clean_cut(b.patches, a.patches)
-  prove every it in a.patches { b.patches.has(it) }
-  prove every it in b.patches { a.patches.has(it) }
 
   filter_same(all, it => a.patches.has(it), it => b.patches.has(it))
 }
@@ -50,7 +34,6 @@ proof fn no_piece_is_left_out(all: [Patch], found: [Piece], piece: Piece) {
   claim found.has(piece)
 
   first = piece.patches[0]
-  prove piece.patches.has(first) and all.has(first)
   prove every known in found {
     if known.patches.has(first) { known == piece }
   } by {
