@@ -156,6 +156,20 @@ test "a parcel that nothing cuts is one patch, with its own figures and neighbor
   }
 }
 
+test "of the 100 sites for the three schools, 23 have no one piece that's enough" {
+  schools = [
+    Needs { area: 5, frontage: 400, zones: [:residential, :civic], max_owners: 2 },
+    Needs { area: 8, frontage: 700, zones: [:residential, :civic, :farm], max_owners: 3 },
+    Needs { area: 14, frontage: 1200, zones: Zone.all, max_owners: 4 },
+  ]
+  kept = schools.flat_map(needs => {
+    stricter = Needs { ..needs, in_one_piece: true }
+    search.find_sites(parcels, needs).map(site => stricter.are_met_by(parcels, site))
+  })
+
+  expect kept.size == 100 and kept.count(is_kept => not is_kept) == 23
+}
+
 // A patch is drawn as its outlines, or else as its lot, and floods and strips are drawn over that.
 test "each patch of a parcel that's cut is drawn with its acres, by a count of points" {
   set_time_limit(120s)

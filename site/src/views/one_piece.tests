@@ -83,6 +83,18 @@ test "the checkbox drops the sites that are in pieces, and outlasts a school but
   expect headline(tab) == "26 sites in 4 locations"
 }
 
+test "two tabs keep each other's checkbox and needs, and so does starting again" {
+  set_time_limit(120s)
+  (one, other) = (open_tab("/"), open_tab("/"))
+  one.click("In one piece")
+  other.type("Acres slider", "20")
+  one.type("Frontage slider", "3000")
+  other.click("Start from an elementary school")
+  for tab in [one, other] {
+    expect tab.is_checked("In one piece") and headline(tab) == "26 sites in 7 locations"
+  }
+}
+
 test "a group that's no longer enough gives way to a larger one, whose subtraction adds up" {
   set_time_limit(120s)
   tab = open_tab("/")
