@@ -35,11 +35,11 @@ Flood land and protected strips may cut a parcel's usable land into **patches**.
 
 **A piece may have any shape, or a narrow neck.** Nothing checks that a school would fit on it, so look at its plan.
 
-The checkbox "In one piece" is off at first, and in needs that were saved without it. It's saved with the other needs, and the school buttons neither change it nor depend on it. While it's off, a site with several pieces says so under its subtraction, as in "In 2 pieces, the largest 3.23 ac". While it's on:
+The checkbox "In one piece" is off at first, and in needs that were saved without it. It's saved with the other needs, and the school buttons neither change it nor depend on it. A tab that still has the page without it turns it off by saving any need, so reload that tab. While it's off, a site with several pieces says so under its subtraction, as in "In 2 pieces, the largest 3.23 ac". While it's on:
 
 - **A group meets the needs** only if one and the same piece has both the acres and the frontage. Owners, zoning and ruled-out parcels count as ever. A smaller part only rules a group out if it qualifies in this way too, so new groups may appear.
 - **A site's piece** is the largest that has both, and of two that tie, the one with more frontage. Its acres and feet are the site's usable area and frontage in the lists, their order, the comparison and the file. Buildings and value are still those of the whole parcels, and a parcel's own figures don't change.
-- **The rest of the usable total is "Cut off",** which is a line of the subtraction, and has its own look on the map and the plans. The file always has a column for it, which is 0.00 while the checkbox is off.
+- **The rest of the usable total is "Cut off",** which is a line of the subtraction, and has its own look on the map and the plans. The file always has a column for it, which is 0.00 while the checkbox is off. Since each patch is rounded down, and a tiny one is ignored, a little may be cut off even from a site that has just one piece.
 - **If nothing qualifies,** "Settle for" offers the most that a piece has while the other needs are met. "Allow land in pieces" is offered just when turning the checkbox off would find something.
 - **A finalist whose totals are enough, but none of whose pieces is,** is set aside with its largest piece's figures, after any other reasons. If a total falls short, its pieces aren't mentioned.
 
@@ -58,28 +58,30 @@ Land that's both flooded and protected is subtracted once, as flood land.
 
 ## The rules, and what's proved
 
-These are proved for any town and any needs, for calls that return. Areas and frontages are the rounded figures that the page shows. Nothing proves that a call won't panic, as it would if a sum overflowed.
+These are proved for any town and any needs, for calls that return. That includes "In one piece" being on or off. Areas and frontages are the rounded figures that the page shows. Nothing proves that a call won't panic, as it would if a sum overflowed.
 
 | Rule | Where, in site/src |
 |-|-|
 | Two parcels are neighbors exactly when their outlines run together for more than a point. So a corner doesn't count, no shared edge is overlooked, and each is the other's neighbor. | land/geometry, land/survey |
-| A group meets the needs exactly when its usable areas and its frontages add up to enough, each parcel is in an allowed zone and isn't ruled out, and it has few enough owners. An owner of several parcels counts once. | rules/groups |
+| A group's pieces are exactly the unbroken sets of its own patches that no other of its patches joins, once each, with the sums of their acres and feet. A group with no patch has one empty piece. No piece has more than the group's totals. | rules/pieces |
+| A group meets the needs exactly when it has enough land, each parcel is in an allowed zone and isn't ruled out, and it has few enough owners. An owner of several parcels counts once. With "In one piece" on, enough land is one piece that has both the acres and the frontage. With it off, it's usable areas and frontages that add up to enough. | rules/groups |
 | The search returns exactly the groups of one to four parcels that shared edges in the drawing connect, that meet the needs, and that have no smaller part which does both. None is returned twice. | rules/promise, rules/search |
 | Any connected group of up to four that meets the needs is a site, or has one within it. So the search only finds nothing when nothing qualifies. | rules/promise |
 | Gathering loses no site and adds none. Two sites are in one location exactly when a chain of overlapping sites links them, and a location has just its sites' parcels. | rules/locations |
-| A site's land, frontage, buildings and value are the totals of its parcels', and it names each of their owners once. | rules/sites |
+| A site's land, frontage, buildings and value are the totals of its parcels', and it names each of their owners once. But in one piece, its usable land and frontage are those of its largest piece that has both, and the rest of its usable total is cut off. What's cut off is never negative, and a site never has less than was asked for. | rules/sites |
 | The sites in a location go by the chosen measure, and the locations by their best sites. Neither list loses anything, or has a site ahead of one that's better on one measure and worse on none. | rules/sites, rules/places |
 | A site is the best by a measure exactly when none that it's compared with is better by it. It beats another exactly when it's better on one measure and worse on none. | rules/sites |
 | Each change that's offered alters one need, and lets some group qualify. If changing one need would do, that's offered, and an area, a frontage, a number of owners or a choice of zones gives up no more than it has to. None is offered twice. | rules/concessions, rules/search |
-| The reasons why a group misses the needs are just the needs that it misses, with just the acres and feet that it lacks. | rules/shortfalls |
+| The reasons why a group misses the needs are just the needs that it misses, with just the acres and feet that it lacks. Its pieces are a reason just when one piece is asked for, both totals are enough and no piece is, and the figures given are its largest's. | rules/shortfalls |
 | Some starred parcels are judged to be a site exactly when the search lists them. Otherwise the reason is true: they aren't a connected group of up to four, or they miss just the needs that are named, or a smaller part of them qualifies. | rules/verdicts |
 | No two finalists have the same letter or the same parcels, and they're in the order of their letters. Adding or removing one leaves every other its letter. One that's added gets its former letter if that's free, and otherwise the one after the highest that's been used since there were none. | rules/roster |
 
 ### Where the proofs stop
 
-They start from each parcel's outline, deed and measured figures, and end at the values that rules/ returns. Owners are told apart by their names. The rest is only tested:
+They start from each parcel's outline, deed and measured figures, which include its patches and the patches that they touch, and end at the values that rules/ returns. Owners are told apart by their names. The rest is only tested:
 
 - **Measuring a parcel's land and frontage,** which uses floats. That includes the rounding, and subtracting flooded and protected land once. Both are checked on hand-worked shapes, and on the town by a second method. Land is also checked under random floods and strips.
+- **Finding a parcel's patches, their figures, and which of them share an edge.** The cuts are exact, so no tolerance decides what touches. They're checked on hand-worked shapes, and against a walk over squares under random floods and strips. On the town, their areas are checked by counting points.
 - **That no parcel overlaps another,** without which a site's total would count some land twice. The town is sampled every twenty feet, and no two of its boundaries cross.
 - **That the page gives the rules the right things,** such as the current needs, the chosen order, and all the groups when it looks for changes to offer.
 - **That the page compares just the finalists that are judged to be sites,** what a parcel's card says the search made of it, and the names of places.
@@ -91,9 +93,11 @@ They start from each parcel's outline, deed and measured figures, and end at the
 
 A needed area or frontage is never negative, whether it's typed, read from storage or offered. A listed location has a site.
 
+A parcel's patches never add up to more acres or feet than it has, which the proofs rely on. That's checked as the page is built. In another town, rounding each patch to the nearest square foot could very rarely break it, and the build would then stop.
+
 ## The code
 
-In site/src, land/ measures polygons, rules/ searches and compares, and town/ invents the town from a fixed seed as the page is built. None of those has a var or a view. rules/promise.stet states the spec's rule for a site, and only the prover reads it. The lemmas are in land/proofs/ and rules/proofs/. state/ has what the page remembers, and map/ and views/ draw it.
+In site/src, land/ cuts and measures polygons, rules/ searches and compares, and town/ invents the town from a fixed seed as the page is built. None of those has a var or a view. rules/promise.stet states the spec's rule for a site, and only the prover reads it. The lemmas are in land/proofs/ and rules/proofs/. state/ has what the page remembers, and map/ and views/ draw it.
 
 What's saved names parcels by their places in the town's list. If you change how the town is invented, change the storage keys in state/ too. A saved finalist is passed over if it names a parcel that the town doesn't have, or its parcels aren't in rising order.
 
