@@ -35,7 +35,7 @@ Flood land and protected strips may cut a parcel's usable land into **patches**.
 
 **A piece may have any shape, or a narrow neck.** Nothing checks that a school would fit on it, so look at its plan.
 
-The checkbox "In one piece" is off at first, and in needs that were saved without it. It's saved with the other needs, and the school buttons neither change it nor depend on it. A tab that still has the page without it turns it off by saving any need, so reload that tab. While it's off, a site with several pieces says so under its subtraction, as in "In 2 pieces, the largest 3.23 ac". While it's on:
+The checkbox "In one piece" is off at first, and in needs that were saved without it. It's saved with the other needs, a phone's summary names it, and the school buttons neither change it nor depend on it. A tab that still has the page without it turns it off by saving any need, so reload that tab. While it's off, a site with several pieces says so under its subtraction, as in "In 2 pieces, the largest 3.23 ac". While it's on:
 
 - **A group meets the needs** only if one and the same piece has both the acres and the frontage. Owners, zoning and ruled-out parcels count as ever. A smaller part only rules a group out if it qualifies in this way too, so new groups may appear.
 - **A site's piece** is the largest that has both, and of two that tie, the one with more frontage. Its acres and feet are the site's usable area and frontage in the lists, their order, the comparison and the file. Buildings and value are still those of the whole parcels, and a parcel's own figures don't change.
@@ -45,7 +45,7 @@ The checkbox "In one piece" is off at first, and in needs that were saved withou
 
 ## How sites are counted
 
-- **Each parcel is rounded down before the sum,** so that the figures add up by hand, and the error is on the safe side. Its area is taken to the nearest square foot and then down to a hundredth of an acre, and its frontage down to a foot. So a group can lose almost 0.04 acres or 4 feet. That changes nothing for the three schools. But for an elementary school with four owners it misses 8 of 283 sites, and lists 4 groups that have a parcel to spare. For one, 115 + 117 + 119 has 5.003 acres, and is only listed with a fourth parcel.
+- **Each parcel is rounded down before the sum,** so that the figures add up by hand, and the error is on the safe side. Its area is taken to the nearest square foot and then down to a hundredth of an acre, and its frontage down to a foot. So a group can lose almost 0.04 acres or 4 feet. With "In one piece" off, that changes nothing for the three schools. But for an elementary school with four owners it misses 8 of 283 sites, and lists 4 groups that have a parcel to spare. For one, 115 + 117 + 119 has 5.003 acres, and is only listed with a fourth parcel.
 - **Usable area is a total over the whole site,** unless "In one piece" is on. So 463 + 466 + 467 suits an elementary school with 6.38 acres, though its larger piece has 3.47.
 - **Frontage is then a total too,** of the whole boundary along streets, whether or not that's on usable land. So 292 + 294 + 295 suits a middle school, which needs 700 feet, though only 643 of its 838 are along its piece. Frontage never has to be continuous, or on one street.
 - **Every building on a site counts as displaced,** since the town would buy it. That includes the 45 that are wholly on flood land.
