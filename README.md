@@ -10,16 +10,26 @@ A page for finding a school site in Tansy Ford, a made-up town of 487 parcels. I
 
 1. **Set the needs** along the top: usable acres, street frontage, whether those have to be in one piece, the most owners, and zoning. Acres are 0 or more, with at most two decimals, and feet are 0 or more and whole. A number that's refused gets a notice that says so. If nothing qualifies, the page offers the single changes that would find something.
 2. **Open a location,** from the list or the map. A location gathers the sites that overlap, and each site shows how its usable area is worked out. Escape goes back.
-3. **Click a parcel** for its record and its neighbors, or to rule it out. The Parcels tab searches, filters and sorts them all.
+3. **Click a parcel** for its record and its neighbors, to rule it out, or to correct its owner. The Parcels tab searches, filters and sorts them all.
 4. **Star some sites.** The Finalists tab compares them by usable area, buildings displaced and assessed value, draws them at one scale, and downloads them as CSV.
 
-The needs, the ruled-out parcels and the finalists are kept in your browser. Removing a finalist, or allowing all the parcels again, can be undone for ten seconds. Each notice names what its Undo would bring back, as in "Removed A, Parcels 89 + 90".
+The needs, the ruled-out parcels, the corrected owners and the finalists are kept in your browser. Removing a finalist, or allowing all the parcels again, can be undone for ten seconds. Each notice names what its Undo would bring back, as in "Removed A, Parcels 89 + 90".
 
 A location is named for the nearest street corner on its block, so two on one block may share a name. A finalist has its location's name, and its own nearest corner's while it's set aside.
 
 ## A parcel's card
 
 A card that has just opened doesn't hide its own parcel, in any window from 390 px wide. It sits at the foot of the list, and never over the map. If the parcel is out of the map's frame or near its edge, the map moves or zooms out to show all of it, and a page that's taller than the window scrolls to the map. You can then drag or zoom the parcel out of view. In a low window the card leaves little or none of the list, and scrolls.
+
+## Correcting an owner
+
+The assessor's roll runs behind, so a parcel's card has a field, "Owner", for the buyer's name. Enter, or leaving the field, saves it. A blank name, or one of over 60 characters, is refused with "Enter a name of 1 to 60 characters.", and the owner stays as it was.
+
+- **The buyer is then the owner everywhere:** in the search, the offers, a site's parcels, the finalists and their reasons, the file and the Parcels tab. Nothing goes by the seller. That tab puts "(corrected)" after the name, and its search finds the word. The list of locations says how many parcels have corrected owners.
+- **A correction is for that one parcel,** and changes nothing else about it. The seller keeps any others.
+- **While the owner isn't the roll's,** the card says so, as in "On the roll: T. Pruitt", and "Restore" takes the correction away. So does entering the roll's own name. With no corrections, every answer goes by the roll.
+- **The buyer may be a stranger, or may already have land in town,** and then still counts once. Spaces around a name are dropped, and those within it become single, before its characters are counted. A name that differs only in capitals from one on the roll, or from another parcel's correction, takes that spelling. So "b. rossi" is B. Rossi, but "B Rossi" is someone else.
+- **Corrections are kept in your browser, and show in other tabs.** They're saved apart from the needs, so the school buttons, the offers and "Allow all" leave them alone, and what was saved before there were corrections opens with none.
 
 ## Finalists' letters
 
