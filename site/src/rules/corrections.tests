@@ -1,0 +1,71 @@
+import random
+import ./grid { lot, random_needs, random_town, row }
+import ./search
+import ./slow_search
+
+const street = row([lot(1, owner: "Ames"), lot(2, owner: "Ames"), lot(3, owner: "Bell")])
+
+// The street's owners, once these names have been entered.
+fn owners_after(entries: [(ParcelId, Name)]) -> List<Text> {
+  var made = Corrections()
+  for (id, name) in entries { made.enter(street, id, name) }
+  made.applied_to(street).map(it => it.deed.owner)
+}
+
+test "a name has 1 to 60 characters, not counting spare spaces" {
+  for blank in ["", "  ", "\t\u{a0}", "\u{200b} \u{200b}"] { expect name_from(blank) is none }
+  for letter in ["x", "é", "e\u{301}", "𠮷"] {
+    expect name_from(letter) == letter
+    expect name_from(" {letter.repeat(60)} ") == letter.repeat(60)
+    expect name_from(letter.repeat(61)) is none
+  }
+
+  expect name_from(" B. \u{a0} Rossi\t") == "B. Rossi"
+}
+
+test "a correction is for one parcel, and the seller keeps the others" {
+  expect owners_after([(0, "Cho")]) == ["Cho", "Ames", "Bell"]
+  expect owners_after([(0, "Cho"), (0, "Bell"), (2, "Ames")]) == ["Bell", "Ames", "Ames"]
+}
+
+test "a buyer who's known already keeps that spelling" {
+  expect owners_after([(0, "BELL")]) == ["Bell", "Ames", "Bell"]
+  expect owners_after([(0, "Peña"), (1, "pen\u{303}a"), (2, "Pena")]) == ["Peña", "Peña", "Pena"]
+}
+
+test "the capitals of a stranger's name can be mended" {
+  expect owners_after([(0, "cho"), (0, "Cho")]) == ["Cho", "Ames", "Bell"]
+}
+
+test "entering the roll's own name takes the correction away" {
+  var made = Corrections()
+  made.enter(street, 0, "Cho")
+  made.enter(street, 0, each("Ames", "ames"))
+  expect made == Corrections()
+}
+
+test "the search goes by the latest names, and by the roll once they're restored" (seed: u32) {
+  var rng = random.new(seed), made = Corrections()
+  (roll, needs) = (random_town(edit rng), random_needs(edit rng))
+  var sold = copy roll
+  for _ in 0..12 {
+    id = ParcelId(rng.below(9))
+    if rng.chance(0.25) {
+      made.restore(id)
+      sold[id] = roll[id]
+    } else {
+      // Owners 4 and 5 are strangers.
+      buyer = "Owner {rng.below(6)}"
+      made.enter(roll, id, buyer)
+      sold[id].deed.owner = buyer
+    }
+
+    expect made.applied_to(roll) == sold
+  }
+
+  expect json.decode<Corrections>(json.encode(made)) == made
+  expect search.find_sites(made.applied_to(roll), needs).map(it => it.sorted()).sorted()
+    == slow_search.sites_among(sold, needs, [0, 1, 2, 3, 4, 5, 6, 7, 8]).sorted()
+  for id in 0..9 { made.restore(id) }
+  expect made.applied_to(roll) == roll
+}
