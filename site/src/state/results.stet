@@ -4,15 +4,15 @@ import ../rules/locations
 import ../rules/places
 import ../rules/search
 import ../rules/sites { Measure, Site }
-import ../town/town
 import ./criteria
+import ./ownership
 
 pub var order = Measure.buildings
 
-pub live groups = search.find_sites(town.parcels, criteria.needs)
+pub live groups = search.find_sites(ownership.parcels, criteria.needs)
 live gathered = locations.gather(@groups)
 
-pub live places = places.best_first(town.parcels, criteria.needs, @gathered, @order)
+pub live places = places.best_first(ownership.parcels, criteria.needs, @gathered, @order)
 
 pub fn set_order(measure: Measure) { @order = measure }
 
@@ -26,7 +26,7 @@ pub type Standing = alone | in_groups(Int) | in_no_site | wrong_zone | ruled_out
 
 pub fn standing_of(id: ParcelId) -> Standing {
   if criteria.needs.ruled_out.has(id) { return :ruled_out }
-  if not criteria.needs.allows(town.parcels, id) { return :wrong_zone }
+  if not criteria.needs.allows(ownership.parcels, id) { return :wrong_zone }
   match @groups.filter(group => group.has(id)) {
     [] => :in_no_site
     [[_]] => :alone

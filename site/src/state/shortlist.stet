@@ -10,6 +10,7 @@ import ../town/crossings
 import ../town/town
 import ../views/wording
 import ./criteria
+import ./ownership
 import ./results
 
 // One that isn't a site under the current needs is left out of the comparison.
@@ -53,8 +54,8 @@ fn finalist(entry: Entry) -> Finalist {
   Finalist {
     letter: roster.spelled(letter),
     name: name_of(group),
-    site: sites.describe(town.parcels, criteria.needs, group),
-    verdict: verdicts.of(town.parcels, criteria.needs, group),
+    site: sites.describe(ownership.parcels, criteria.needs, group),
+    verdict: verdicts.of(ownership.parcels, criteria.needs, group),
   }
 }
 

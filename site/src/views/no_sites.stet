@@ -3,13 +3,15 @@ import icons { Icon }
 import ../rules/concessions { Concession }
 import ../rules/search
 import ../state/criteria
+import ../state/ownership
 import ../town/town
 import ./wording
 
+// Who owns a parcel has no bearing on these, so a correction doesn't work them out again.
 live candidates = search.all_groups(town.parcels)
 
 pub view NoSites() {
-  live offers = concessions.suggest(town.parcels, criteria.needs, @candidates)
+  live offers = concessions.suggest(ownership.parcels, criteria.needs, @candidates)
 
   <div class="empty">
     <Icon name={icons.search_x}/>

@@ -5,7 +5,7 @@ import ../land/geometry { Bounds, Outline, Point }
 import ../land/shapes { encloses }
 import ../map/paths
 import ../town/town
-import ./steps { star }
+import ./steps { choose, enter, headline, offers, star, star_site }
 
 with test_tabs
 
@@ -25,39 +25,8 @@ test "a site that's in pieces says so under its subtraction, on the map and on i
     == ["A", "B", "In 2 pieces, the largest 3.47 ac"]
 }
 
-fn headline(tab: BrowserTab) -> Text { tab.texts(css(".results h2")).join("") }
-
-fn enter(tab: BrowserTab, field: Str, typed: Str) {
-  tab.type(field, typed)
-  tab.press("enter")
-}
-
-// Opens the location that has this site, if it's listed, and chooses the site.
-fn choose(tab: BrowserTab, parcels: Str) -> Bool {
-  if tab.is_visible("All locations") { tab.click("All locations") }
-  for place in 1..=tab.count(css(".place")) {
-    tab.click(css("li:nth-child({place}) > .place"))
-    if tab.texts(css(".choice strong")).find("Parcels {parcels}") is some(row) {
-      tab.click(css(".choice:nth-child({row + 1}) > .plain"))
-      return true
-    }
-
-    tab.click("All locations")
-  }
-
-  false
-}
-
-fn star_site(tab: BrowserTab, parcels: Str) {
-  expect choose(tab, parcels)
-  tab.click("Star Parcels {parcels}")
-  tab.click("All locations")
-}
-
 // The chosen site's subtraction, with any warning, and then its owners and frontage.
 fn arithmetic(tab: BrowserTab) -> List<Text> { tab.texts(css("#chosen :is(dd, .details > p)")) }
-
-fn offers(tab: BrowserTab) -> List<Text> { tab.texts(css(".offers button")) }
 
 test "the checkbox drops the sites that are in pieces, and outlasts a school button and a reload" {
   set_time_limit(120s)

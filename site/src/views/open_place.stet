@@ -4,10 +4,10 @@ import ../land/parcel
 import ../rules/places { Place }
 import ../rules/sites { Site }
 import ../state/exploring
+import ../state/ownership
 import ../state/results
 import ../state/shortlist
 import ../town/crossings
-import ../town/town
 import ./ledger { SiteLedger }
 import ./wording
 
@@ -75,7 +75,7 @@ view Choice(site: Site, is_chosen: Bool) {
 view Members(site: Site) {
   <ul class="members">
     for id in site.parcels {
-      member = town.parcels[id]
+      member = ownership.parcels[id]
       <li>
         <button class="plain" on.click={exploring.inspect(id)}>
           <b>"{parcel.number(id)}"</b>

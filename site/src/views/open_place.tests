@@ -1,5 +1,6 @@
 import test_tabs { css, open_tab, wait }
 import ../map/paths
+import ../town/town
 
 with test_tabs
 

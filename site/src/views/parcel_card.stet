@@ -3,13 +3,13 @@ import icons { Icon }
 import ../land/parcel { ParcelId }
 import ../state/criteria
 import ../state/exploring
+import ../state/ownership
 import ../state/results
-import ../town/town
 import ./ledger { Ledger }
 import ./wording
 
 pub view ParcelCard(id: ParcelId) {
-  live shown = town.parcels[id]
+  live shown = ownership.parcels[id]
   live is_ruled_out = criteria.needs.ruled_out.has(id)
 
   <aside class="parcel-card" aria-label={wording.parcel_numbers([id])} tabindex="-1">
@@ -23,8 +23,9 @@ pub view ParcelCard(id: ParcelId) {
         <Icon name={icons.x}/>
       </button>
     </header>
+    <Owner id={id}/>
     <div class="muted">
-      <p>"{@shown.deed.owner} · {@shown.deed.zone.label} · {wording.dollars(@shown.deed.value)}"</p>
+      <p>"{@shown.deed.zone.label} · {wording.dollars(@shown.deed.value)}"</p>
       <p>
         "{wording.building_count(@shown.buildings)} · {wording.feet(@shown.frontage)} of frontage"
       </p>
@@ -38,6 +39,28 @@ pub view ParcelCard(id: ParcelId) {
       </button>
     </footer>
   </aside>
+}
+
+// The roll's name shares the label's line. If it made the card taller, that would move the button
+// that closes it, and spoil the click that had left the field.
+view Owner(id: ParcelId) {
+  <div class="owner">
+    <label for="owner">"Owner"</label>
+    <input
+      id="owner"
+      key={id}
+      autocomplete="off"
+      value={ownership.parcels[id].deed.owner}
+      on.change={ownership.correct(id, value)}
+    />
+    if ownership.is_corrected(id) {
+      <p class="roll">
+        <span class="muted">"On the roll: {ownership.on_the_roll(id)}"</span>
+        " "
+        <button class="link" on.click={ownership.restore(id)}>"Restore"</button>
+      </p>
+    }
+  </div>
 }
 
 // These take the keyboard where a click on the next lot takes the mouse.

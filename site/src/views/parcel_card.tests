@@ -9,10 +9,11 @@ test "a parcel's card has its record, and says what the search made of it" {
   tab.click(on_map(7))
   expect tab.texts(css(".parcel-card :is(h2, p)")) == [
     "Parcel 7, 239 Orchard St",
-    "Yoon Dairy · Farm · $135,000",
+    "Farm · $135,000",
     "0 buildings · 969 ft of frontage",
     "Adjoins 4 6",
   ]
+  expect tab.value("Owner") == "Yoon Dairy"
   expect tab.texts(css(".parcel-card dd")) == ["5.54 ac", "− 0.00 ac", "− 1.94 ac", "3.60 ac"]
   expect tab.is_visible("Its zoning isn't allowed")
   tab.click("Farm")

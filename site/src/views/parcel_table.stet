@@ -3,6 +3,7 @@ import fields
 import extra/data_table { DataTable }
 import ../land/parcel { Acres, ParcelId }
 import ../state/exploring
+import ../state/ownership
 import ../state/results
 import ../town/town
 import ./wording
@@ -27,7 +28,7 @@ data Row {
 Row is fields.Fields
 
 fn row_of(id: ParcelId) -> Row {
-  found = town.parcels[id]
+  found = ownership.parcels[id]
   standing = results.standing_of(id)
   Row {
     id,

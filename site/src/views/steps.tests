@@ -18,3 +18,34 @@ pub fn open_with_three_finalists() -> BrowserTab {
   tab.click("Finalists (3)")
   tab
 }
+
+pub fn headline(tab: BrowserTab) -> Text { tab.texts(css(".results h2")).join("") }
+
+pub fn enter(tab: BrowserTab, field: Str, typed: Str) {
+  tab.type(field, typed)
+  tab.press("enter")
+}
+
+// Opens the location that has this site, if it's listed, and chooses the site.
+pub fn choose(tab: BrowserTab, parcels: Str) -> Bool {
+  if tab.is_visible("All locations") { tab.click("All locations") }
+  for place in 1..=tab.count(css(".place")) {
+    tab.click(css("li:nth-child({place}) > .place"))
+    if tab.texts(css(".choice strong")).find("Parcels {parcels}") is some(row) {
+      tab.click(css(".choice:nth-child({row + 1}) > .plain"))
+      return true
+    }
+
+    tab.click("All locations")
+  }
+
+  false
+}
+
+pub fn star_site(tab: BrowserTab, parcels: Str) {
+  expect choose(tab, parcels)
+  tab.click("Star Parcels {parcels}")
+  tab.click("All locations")
+}
+
+pub fn offers(tab: BrowserTab) -> List<Text> { tab.texts(css(".offers button")) }

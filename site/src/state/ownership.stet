@@ -1,0 +1,23 @@
+// Who owns each parcel, by the planner's corrections to the roll. They're saved in the browser.
+import storage
+import widgets/toasts
+import ../land/parcel { ParcelId }
+import ../rules/corrections { Corrections }
+import ../town/town
+
+live saved = storage.slot("owners", Corrections())
+
+// Whatever depends on an owner has to read these, since `town.parcels` still has the sellers.
+pub live parcels = @saved.value.applied_to(town.parcels)
+
+pub fn on_the_roll(id: ParcelId) -> Text { town.parcels[id].deed.owner }
+pub fn is_corrected(id: ParcelId) -> Bool { @parcels[id].deed.owner != on_the_roll(id) }
+
+pub fn correct(id: ParcelId, typed: Str) {
+  match corrections.name_from(typed) {
+    some(name) => @saved.change(it => it.enter(town.parcels, id, name))
+    none => toasts.show("Enter a name of 1 to 60 characters.", kind: :error)
+  }
+}
+
+pub fn restore(id: ParcelId) { @saved.change(it => it.restore(id)) }

@@ -1,0 +1,124 @@
+// Corrected owners, from the card's field to the file. The expected figures are the planner's own.
+import csv
+import test_tabs { BrowserTab, css, open_tab, wait }
+import ./steps { choose, enter, headline, offers, on_map, star_site }
+
+with test_tabs
+
+const refusal = "Enter a name of 1 to 60 characters."
+
+fn show(tab: BrowserTab, screen: Str) { tab.click(css("[role=tab]", showing: screen)) }
+
+// The first click on a parcel of a site opens its location, which this closes again.
+fn open_card(tab: BrowserTab, number: Int) {
+  for _ in 0..2 { tab.fire_event(on_map(number), "click") }
+  expect tab.attribute(css(".parcel-card"), "aria-label") == "Parcel {number}"
+}
+
+fn correct(tab: BrowserTab, number: Int, name: Str) {
+  open_card(tab, number)
+  enter(tab, "Owner", name)
+}
+
+fn list_all(tab: BrowserTab) -> Text {
+  if tab.is_visible("All locations") { tab.click("All locations") }
+  headline(tab)
+}
+
+fn owners_in_the_file(tab: BrowserTab) -> List<Text> {
+  tab.click("Download as CSV")
+  file = tab.downloads().last() else panic("a file was downloaded")
+  csv.rows(file.text(), ',')[1..].map(row => row[10])
+}
+
+test "a buyer who owns the land next door makes new sites, until the roll's owner is restored" {
+  set_time_limit(120s)
+  tab = open_tab("/")
+  before = tab.texts(css(".results"))
+  correct(tab, 84, "B. Rossi")
+  expect tab.is_visible("On the roll: T. Pruitt") and tab.is_visible("Part of 3 sites")
+  expect headline(tab) == "36 sites in 10 locations"
+  tab.click(css("li:nth-child(5) > .place"))
+  expect tab.texts(css("#chosen :is(strong, .figures)"))
+    == ["Parcels 82 + 84 + 85 + 86", "5.05 ac · 2 buildings · $820,000"]
+  expect tab.texts(css(".facts"))[0].starts_with("2 owners")
+  expect tab.texts(css(".members .muted"))[1] == "· B. Rossi"
+  tab.click("In one piece")
+  expect list_all(tab) == "29 sites in 8 locations"
+  tab.click("In one piece")
+  open_card(tab, 84)
+  tab.click("Restore")
+  expect list_all(tab) == "33 sites in 9 locations" and tab.texts(css(".results")) == before
+  expect tab.value("Owner") == "T. Pruitt" and tab.count(css(".roll")) == 0
+}
+
+test "a finalist is set aside when a stranger buys part of it, and is back once it buys more" {
+  set_time_limit(120s)
+  tab = open_tab("/")
+  star_site(tab, "36 + 37 + 41 + 42")
+  correct(tab, 37, "Larkspur Homes")
+  open_card(tab, 36)
+  expect tab.value("Owner") == "M. Sandoval" and not tab.is_visible("Restore")
+  expect list_all(tab) == "32 sites in 8 locations"
+  show(tab, "Finalists")
+  expect tab.texts(css(".list :is(.finalist-letter, .reason)")) == ["A", "It has too many owners."]
+  show(tab, "Map")
+  correct(tab, 36, "Larkspur Homes")
+  expect list_all(tab) == "33 sites in 9 locations"
+  show(tab, "Finalists")
+  expect tab.texts(css("article :is(.finalist-letter, .owners)"))
+    == ["A", "Owned by Larkspur Homes, K. Dalton"]
+  expect owners_in_the_file(tab) == ["Larkspur Homes; K. Dalton"]
+}
+
+test "a sale moves a parcel from one owner's site to another's, and the roll's name moves it back" {
+  set_time_limit(120s)
+  tab = open_tab("/")
+  tab.click("At most 1 owner")
+  expect headline(tab) == "7 sites in 4 locations"
+  expect choose(tab, "90 + 91") and not choose(tab, "89 + 90")
+  correct(tab, 90, "Tansy County")
+  expect tab.is_visible("Restore") and list_all(tab) == "7 sites in 4 locations"
+  expect choose(tab, "89 + 90") and not choose(tab, "90 + 91")
+  correct(tab, 90, "Parks District")
+  expect not tab.is_visible("Restore") and choose(tab, "90 + 91")
+}
+
+test "the offers go by the buyer, and taking one keeps the correction" {
+  set_time_limit(120s)
+  tab = open_tab("/")
+  tab.click("At most 1 owner")
+  enter(tab, "Usable acres", "9.00")
+  tab.click("In one piece")
+  expect offers(tab) == ["Settle for 6.17 acres", "Allow farm land"]
+  correct(tab, 89, "Parks District")
+  expect offers(tab)[0] == "Settle for 8.62 acres"
+  tab.click("Settle for 8.62 acres")
+  expect headline(tab) == "1 site in 1 location"
+  expect tab.value("Owner") == "Parks District" and tab.is_visible("On the roll: Tansy County")
+  expect choose(tab, "89 + 90 + 91")
+}
+
+test "a blank name or one that's too long is refused, and the owner stays as it was" {
+  set_time_limit(120s)
+  (tab, key) = (open_tab("/"), each("enter", "tab"))
+  open_card(tab, 84)
+  for owner in ["T. Pruitt", "x".repeat(60)] {
+    enter(tab, "Owner", owner)
+    saved = tab.stored(:local, "owners")
+    for typed in ["", "   ", "y".repeat(61)] {
+      expect not tab.is_visible(refusal)
+      tab.type("Owner", typed)
+      tab.press(key)
+      expect tab.is_visible(refusal)
+      expect tab.value("Owner") == owner and tab.stored(:local, "owners") == saved
+      wait(10s)
+    }
+  }
+}
+
+test "a buyer counts once, whatever the capitals and the spaces" {
+  tab = open_tab("/")
+  correct(tab, 84, " b.  ROSSI ")
+  expect tab.value("Owner") == "B. Rossi" and headline(tab) == "36 sites in 10 locations"
+}
