@@ -9,6 +9,7 @@ live saved = storage.slot("owners", Corrections())
 
 // Whatever depends on an owner has to read these, since `town.parcels` still has the sellers.
 pub live parcels = @saved.value.applied_to(town.parcels)
+pub live corrected_count = town.ids.count(id => is_corrected(id))
 
 pub fn on_the_roll(id: ParcelId) -> Text { town.parcels[id].deed.owner }
 pub fn is_corrected(id: ParcelId) -> Bool { @parcels[id].deed.owner != on_the_roll(id) }

@@ -25,6 +25,16 @@ fn list_all(tab: BrowserTab) -> Text {
   headline(tab)
 }
 
+fn remarks(tab: BrowserTab) -> List<Text> { tab.texts(css(".results header > p")) }
+
+// The number and the owner of each row that the Parcels tab finds.
+fn search_for(tab: BrowserTab, words: Str) -> List<Text> {
+  show(tab, "Parcels")
+  tab.type("Search", words)
+  wait(1s)
+  tab.texts(css("tbody td:is(:nth-child(1), :nth-child(3))")).chunks(2).map(row => row.join(" "))
+}
+
 fn owners_in_the_file(tab: BrowserTab) -> List<Text> {
   tab.click("Download as CSV")
   file = tab.downloads().last() else panic("a file was downloaded")
@@ -38,6 +48,7 @@ test "a buyer who owns the land next door makes new sites, until the roll's owne
   correct(tab, 84, "B. Rossi")
   expect tab.is_visible("On the roll: T. Pruitt") and tab.is_visible("Part of 3 sites")
   expect headline(tab) == "36 sites in 10 locations"
+  expect remarks(tab) == ["1 parcel has a corrected owner."]
   tab.click(css("li:nth-child(5) > .place"))
   expect tab.texts(css("#chosen :is(strong, .figures)"))
     == ["Parcels 82 + 84 + 85 + 86", "5.05 ac · 2 buildings · $820,000"]
@@ -65,6 +76,7 @@ test "a finalist is set aside when a stranger buys part of it, and is back once 
   show(tab, "Map")
   correct(tab, 36, "Larkspur Homes")
   expect list_all(tab) == "33 sites in 9 locations"
+  expect remarks(tab) == ["2 parcels have corrected owners."]
   show(tab, "Finalists")
   expect tab.texts(css("article :is(.finalist-letter, .owners)"))
     == ["A", "Owned by Larkspur Homes, K. Dalton"]
@@ -121,4 +133,58 @@ test "a buyer counts once, whatever the capitals and the spaces" {
   tab = open_tab("/")
   correct(tab, 84, " b.  ROSSI ")
   expect tab.value("Owner") == "B. Rossi" and headline(tab) == "36 sites in 10 locations"
+}
+
+test "a correction outlasts the other buttons and a reload, and shows in other tabs" {
+  set_time_limit(120s)
+  (tab, already_open) = (open_tab("/"), open_tab("/"))
+  correct(tab, 84, "B. Rossi")
+  open_card(tab, 90)
+  tab.click("Rule out")
+  _ = list_all(tab)
+  expect remarks(tab) == ["1 parcel is ruled out. Allow all", "1 parcel has a corrected owner."]
+  for button in ["Allow all", "Middle", "Elementary"] { tab.click(button) }
+  expect headline(tab) == "36 sites in 10 locations"
+  tab.reload()
+  for shown in [tab, already_open, open_tab("/")] {
+    expect shown.attribute("Elementary", "aria-pressed") == "true"
+    expect headline(shown) == "36 sites in 10 locations"
+  }
+}
+
+test "the Parcels tab marks a corrected owner, and no longer finds the parcel by its seller" {
+  set_time_limit(120s)
+  tab = open_tab("/")
+  before = search_for(tab, "T. Pruitt")
+  expect before.has("84 T. Pruitt")
+  show(tab, "Map")
+  correct(tab, 84, "B. Rossi")
+  expect search_for(tab, "corrected") == ["84 B. Rossi (corrected)"]
+  expect search_for(tab, "T. Pruitt") == before.filter(row => row != "84 T. Pruitt")
+}
+
+test "what was saved before there were corrections opens as it was, with none" {
+  tab = open_tab("/")
+  tab.store(
+    :local,
+    "needs",
+    `{"area":5.00,"frontage":400,"zones":["residential","civic"],"max_owners":2,"ruled_out":[88],"in_one_piece":false}`,
+  )
+  tab.store(:local, "finalists", `{"groups":[[89,90]],"letters":[2],"highest":2}`)
+  tab.reload()
+  expect headline(tab) == "31 sites in 9 locations" and tab.is_visible("Finalists (1)")
+  expect remarks(tab) == ["1 parcel is ruled out. Allow all"]
+}
+
+test "a saved correction that names no parcel, or the roll's own owner, isn't counted" {
+  tab = open_tab("/")
+  tab.store(:local, "owners", `{"buyers":[[83,"B. Rossi"],[89,"Parks District"],[9999,"Ames"]]}`)
+  expect remarks(tab) == ["1 parcel has a corrected owner."]
+}
+
+test "saved corrections that make no sense give way to the roll" {
+  tab = open_tab("/")
+  tab.store(:local, "owners", each("[", `{"buyers":[[83," "]]}`))
+  tab.reload()
+  expect headline(tab) == "33 sites in 9 locations" and remarks(tab).is_empty()
 }

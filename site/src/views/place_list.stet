@@ -3,6 +3,7 @@ import ../rules/places { Place }
 import ../rules/sites { Measure }
 import ../state/criteria
 import ../state/exploring
+import ../state/ownership
 import ../state/results
 import ../town/crossings
 import ./no_sites { NoSites }
@@ -55,6 +56,11 @@ view Summary() {
       <p class="muted">
         "{criteria.ruled_out.size.with_noun("parcel is", "parcels are")} ruled out. "
         <button class="link" on.click={criteria.concede(:allow_all)}>"Allow all"</button>
+      </p>
+    }
+    if ownership.corrected_count > 0 {
+      <p class="muted">
+        "{ownership.corrected_count.with_noun("parcel has a corrected owner", "parcels have corrected owners")}."
       </p>
     }
   </header>
