@@ -7,3 +7,4 @@ article { display: grid; grid-template-rows: auto 1fr; overflow: hidden; border:
 h3 { display: flex; align-items: center; gap: 0.5rem; margin: 0; font-size: 0.92rem }
 footer { display: flex; justify-content: space-between; margin-top: auto }
 .about { display: flex; flex-direction: column; gap: 0.5rem; padding: 0.75rem; font-size: 0.85rem }
+.owners { overflow-wrap: anywhere }

@@ -11,6 +11,7 @@ ol, ul { margin: 0; padding: 0; list-style: none }
 
 .details { display: grid; gap: 0.4rem; padding: 0 1rem 0.9rem; font-size: 0.85rem }
 .members { padding-block: 0.4rem; border-block: 1px solid var(--border) }
+.members .muted { overflow-wrap: anywhere }
 .members button:hover { color: var(--pointed) }
 .members button { display: grid; width: 100%; min-height: 1.5rem; font-size: inherit; grid-template-columns: 1.8rem 1fr auto; gap: 0.4rem; font-variant-numeric: tabular-nums }
 

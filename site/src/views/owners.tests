@@ -188,3 +188,23 @@ test "saved corrections that make no sense give way to the roll" {
   tab.reload()
   expect headline(tab) == "33 sites in 9 locations" and remarks(tab).is_empty()
 }
+
+test "the widest name widens nothing, on a phone or a desktop" {
+  set_time_limit(180s)
+  (tab, width, name) = (open_tab("/"), each(390, 1280), "W".repeat(60))
+  tab.resize(width, 800)
+  tab.set_frame_rate(10)
+  tab.store(:local, "finalists", `{"groups":[[88,89]]}`)
+  correct(tab, 90, name)
+  expect tab.texts(css(".members .muted")) == ["· Tansy County", "· {name}"]
+  for part in ["html", ".results", ".parcel-card"] {
+    expect not tab.overflows_horizontally(css(part))
+  }
+
+  show(tab, "Finalists")
+  expect tab.texts(css(".owners")) == ["Owned by Tansy County, {name}"]
+  for part in ["html", "article"] { expect not tab.overflows_horizontally(css(part)) }
+  expect search_for(tab, "corrected") == ["90 {name} (corrected)"]
+  last = tab.bounding_box(css("tbody td:last-child"))
+  expect last.x + last.width <= F64(width) and not tab.overflows_horizontally(css("html"))
+}

@@ -17,6 +17,6 @@ p { margin: 0 }
 .neighbors { display: flex; flex-wrap: wrap; align-items: baseline; gap: 0 0.6rem }
 
 .owner { display: grid; grid-template: 1.5rem auto / auto 1fr; align-items: center; gap: 0 0.5rem }
-.owner label, .owner input { font-size: inherit }
+.owner label { font-size: inherit }
 .owner input { grid-column: span 2; min-height: 1.9rem; padding-block: 0 }
 .roll { grid-area: 1 / 2; text-align: end }

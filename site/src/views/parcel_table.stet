@@ -81,6 +81,7 @@ pub view ParcelTable() {
           "address" => <button class="link" on.click={exploring.visit_parcel(row.id)}>
             {row.address}
           </button>
+          "owner" => <span class.corrected={ownership.is_corrected(row.id)}>{row.owner}</span>
           "frontage" => "{row.feet}"
           "value" => "{row.dollars}"
           else => "{@table.cell_text(row, field)}"
