@@ -208,3 +208,19 @@ test "the widest name widens nothing, on a phone or a desktop" {
   last = tab.bounding_box(css("tbody td:last-child"))
   expect last.x + last.width <= F64(width) and not tab.overflows_horizontally(css("html"))
 }
+
+test "the file keeps a name's accents and quotes, and runs none as a formula" {
+  set_time_limit(120s)
+  tab = open_tab("/")
+  tab.store(:local, "finalists", `{"groups":[[88,89]]}`)
+  for (name, cell, is_marked) in [
+    (`=Bell, "Jr"`, `'=Bell, "Jr"; Parks District`, false),
+    ("R. Peña", "R. Peña; Parks District", true),
+  ] {
+    correct(tab, 89, name)
+    show(tab, "Finalists")
+    expect owners_in_the_file(tab) == [cell]
+    expect tab.downloads().last()?.body.starts_with("\u{feff}") == some(is_marked)
+    show(tab, "Map")
+  }
+}

@@ -11,7 +11,11 @@ pub fn download(finalists: [Finalist]) {
     "Cut-off acres", "Buildings displaced", "Assessed dollars", "Frontage feet", "Owners",
   ])
   for finalist in finalists { sheet.write_row(cells(finalist)) }
-  Files.download(File([sheet.take_text()], "finalists.csv"))
+  text = sheet.take_text()
+
+  // Without this mark, Excel garbles a typed name that isn't ASCII.
+  mark = if text.bytes.any(byte => byte > 127) { "\u{feff}" } else { "" }
+  Files.download(File([mark + text], "finalists.csv"))
 }
 
 fn cells(finalist: Finalist) -> List<Text> {
