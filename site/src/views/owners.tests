@@ -1,6 +1,10 @@
 // Corrected owners, from the card's field to the file. The expected figures are the planner's own.
 import csv
-import test_tabs { BrowserTab, css, open_tab, wait }
+import random
+import test_tabs { BrowserTab, css, open_blank_tab, open_tab, wait }
+import ../rules/slow_search
+import ../state/criteria { School }
+import ../town/town
 import ./steps { choose, enter, headline, offers, on_map, star_site }
 
 with test_tabs
@@ -222,5 +226,60 @@ test "the file keeps a name's accents and quotes, and runs none as a formula" {
     expect owners_in_the_file(tab) == [cell]
     expect tab.downloads().last()?.body.starts_with("\u{feff}") == some(is_marked)
     show(tab, "Map")
+  }
+}
+
+test "a press that leaves the field saves the name for its own parcel, and still counts" {
+  set_time_limit(180s)
+  (tab, is_touched) = (open_blank_tab(), each(false, true))
+  if is_touched { tab.add_touch_screen() }
+  tab.visit("/")
+  tab.set_frame_rate(10)
+  open_card(tab, 84)
+  for (number, target) in [(84, "Parcel 85"), (85, on_map(7)), (7, "Close the parcel")] {
+    wait(1s)
+    expect tab.attribute(css(".parcel-card"), "aria-label") == "Parcel {number}"
+    tab.type("Owner", "Buyer {number}")
+    if is_touched { tab.tap(target) } else { tab.click(target) }
+  }
+
+  expect tab.count(css(".parcel-card")) == 0
+  expect search_for(tab, "corrected")
+    == [7, 84, 85].map(number => "{number} Buyer {number} (corrected)")
+}
+
+// Parcels 89, 90 and 91 are a block of their own, so the slow search can try every part of it.
+test "whatever two tabs correct and restore, both go by the latest owners" {
+  set_time_limit(180s)
+  var rng = random.new(each(1..=2)), sold = copy town.parcels
+  tabs = [open_tab("/"), open_tab("/")]
+  tabs[0].click("At most 1 owner")
+  var needs = School.elementary.needs()
+  needs.max_owners = 1
+  for _ in 0..12 {
+    (tab, id) = (tabs[rng.below(2)], rng.between(88, 90))
+    if rng.chance(0.15) { tab.reload() }
+    open_card(tab, id + 1)
+    if sold[id] != town.parcels[id] and rng.chance(0.4) {
+      tab.click("Restore")
+      sold[id] = town.parcels[id]
+    } else {
+      buyer = ["Tansy County", "Parks District", "Larkspur Homes"][rng.below(3)]
+      enter(tab, "Owner", buyer)
+      sold[id].deed.owner = buyer
+    }
+
+    sites = slow_search.sites_among(sold, needs, [88, 89, 90])
+    corrected = town.ids.count(it => sold[it] != town.parcels[it])
+    for shown in tabs {
+      open_card(shown, id + 1)
+      expect shown.value("Owner") == sold[id].deed.owner
+      expect shown.is_visible("Restore") == (sold[id] != town.parcels[id])
+
+      // The rest of the town has six sites.
+      expect list_all(shown).cut(' ').0 == "{6 + sites.size}"
+      expect remarks(shown).map(text => text.cut(' ').0.to_int())
+        == if corrected == 0 { [] } else { [corrected] }
+    }
   }
 }
