@@ -1,8 +1,9 @@
-// The spec's rule for a site, from the town's drawing to the list that the search returns. It's
-// worded without the lists of neighbors, or the order in which the search joins parcels. Nothing
-// here runs.
+// The spec's rule for a site, from the town's drawing and any corrected owners to the list that the
+// search returns. It's worded without the lists of neighbors, or the order in which the search
+// joins parcels. Nothing here runs.
 import ../land/parcel { Parcel, ParcelId }
 import ../land/survey { Plat, Plot, share_an_edge }
+import ./corrections { Corrections }
 import ./groups {
   Group, Needs, adjoins, is_joined, is_listed, is_minimal, is_within, meets, qualifies,
 }
@@ -40,13 +41,16 @@ spec fn is_site(plots: [Plot], parcels: [Parcel], needs: Needs, group: [ParcelId
   }
 }
 
-pub proof fn just_the_sites_are_listed(plat: Plat, needs: Needs, group: Group) {
-  claim if survey.measure(plat) returns parcels
+pub proof fn just_the_sites_are_listed(plat: Plat, sales: Corrections, needs: Needs, group: Group) {
+  claim if survey.measure(plat) returns roll
+      and sales.applied_to(roll) returns parcels
       and search.find_sites(parcels, needs) returns sites {
     is_listed(group, sites) == is_site(plat.plots, parcels, needs, group)
   }
 
-  if survey.measure(plat) returns parcels and search.find_sites(parcels, needs) returns sites {
+  if survey.measure(plat) returns roll
+      and sales.applied_to(roll) returns parcels
+      and search.find_sites(parcels, needs) returns sites {
     prove every site in sites {
       if site.sorted() == group.sorted() { is_site(plat.plots, parcels, needs, group) }
     } by {
@@ -61,14 +65,21 @@ pub proof fn just_the_sites_are_listed(plat: Plat, needs: Needs, group: Group) {
 
 // Leaving out the larger groups never hides land that would do. So the planner is only told that
 // nothing qualifies when that's so.
-pub proof fn no_suitable_land_is_hidden(plat: Plat, needs: Needs, group: Group) {
-  claim if survey.measure(plat) returns parcels
+pub proof fn no_suitable_land_is_hidden(
+  plat: Plat,
+  sales: Corrections,
+  needs: Needs,
+  group: Group,
+) {
+  claim if survey.measure(plat) returns roll
+      and sales.applied_to(roll) returns parcels
       and search.find_sites(parcels, needs) returns sites
       and suits(plat.plots, parcels, needs, group) {
     any site in sites { is_within(site, group) }
   }
 
-  if survey.measure(plat) returns parcels
+  if survey.measure(plat) returns roll
+      and sales.applied_to(roll) returns parcels
       and search.find_sites(parcels, needs) returns sites
       and suits(plat.plots, parcels, needs, group) {
     some_part_is_listed(plat.plots, parcels, needs, sites, group)

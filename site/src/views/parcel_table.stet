@@ -34,7 +34,11 @@ fn row_of(id: ParcelId) -> Row {
     id,
     number: parcel.number(id),
     address: found.deed.address,
-    owner: if ownership.is_corrected(id) { "{found.deed.owner} (corrected)" } else { found.deed.owner },
+    owner: if ownership.is_corrected(id) {
+      "{found.deed.owner} (corrected)"
+    } else {
+      found.deed.owner
+    },
     zone: found.deed.zone.label,
     area: found.land.total(),
     usable: found.land.usable,
