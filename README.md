@@ -28,7 +28,8 @@ The assessor's roll runs behind, so a parcel's card has a field, "Owner", for th
 - **The buyer is then the owner everywhere:** in the search, the offers, a site's parcels, the finalists and their reasons, the file and the Parcels tab. Nothing goes by the seller. That tab puts "(corrected)" after the name, and its search finds the word. The list of locations says how many parcels have corrected owners.
 - **A correction is for that one parcel,** and changes nothing else about it. The seller keeps any others.
 - **While the owner isn't the roll's,** the card says so, as in "On the roll: T. Pruitt", and "Restore" takes the correction away. So does entering the roll's own name. With no corrections, every answer goes by the roll.
-- **The buyer may be a stranger, or may already have land in town,** and then still counts once. Spaces around a name are dropped, and those within it become single, before its characters are counted. A name that differs only in capitals from one on the roll, or from another parcel's correction, takes that spelling. So "b. rossi" is B. Rossi, but "B Rossi" is someone else.
+- **The buyer may be a stranger, or may already have land in town,** and then still counts once. Spaces around a name are dropped, and those within it become single, before its characters are counted. A name that differs only in capitals, or in how an accent was typed, from one on the roll, or from another parcel's correction, takes that spelling. So "b. rossi" is B. Rossi, but "B Rossi" is someone else.
+- **The file** starts with a byte-order mark if a name in it isn't ASCII, for Excel's sake, and puts a ' before a name that would run as a formula.
 - **Corrections are kept in your browser, and show in other tabs.** They're saved apart from the needs, so the school buttons, the offers and "Allow all" leave them alone, and what was saved before there were corrections opens with none.
 
 ## Finalists' letters
@@ -68,11 +69,13 @@ Land that's both flooded and protected is subtracted once, as flood land.
 
 ## The rules, and what's proved
 
-These are proved for any town and any needs, for calls that return. That includes "In one piece" being on or off. Areas and frontages are the rounded figures that the page shows. Nothing proves that a call won't panic, as it would if a sum overflowed.
+These are proved for any town and any needs, for calls that return. That includes "In one piece" being on or off, and any corrected owners. Areas and frontages are the rounded figures that the page shows. Nothing proves that a call won't panic, as it would if a sum overflowed.
 
 | Rule | Where, in site/src |
 |-|-|
 | Two parcels are neighbors exactly when their outlines run together for more than a point. So a corner doesn't count, no shared edge is overlooked, and each is the other's neighbor. | land/geometry, land/survey |
+| In the corrected town, a parcel that has a correction is the buyer's, and any other is the roll's owner's. Nothing else about a parcel changes, and with no corrections it's the same town. | rules/corrections |
+| Entering a name makes that the parcel's owner, give or take its capitals and how its accents were typed. The parcel then has a correction just if that isn't the roll's name, and after a restore it has none. Neither touches another parcel's correction. If no owner was spelled in two such ways, entering a name keeps it so. | rules/corrections |
 | A group's pieces are exactly the unbroken sets of its own patches that no other of its patches joins, once each, with the sums of their acres and feet. A group with no patch has one empty piece. No piece has more than the group's totals. | rules/pieces |
 | A group meets the needs exactly when it has enough land, each parcel is in an allowed zone and isn't ruled out, and it has few enough owners. An owner of several parcels counts once. With "In one piece" on, enough land is one piece that has both the acres and the frontage. With it off, it's usable areas and frontages that add up to enough. | rules/groups |
 | The search returns exactly the groups of one to four parcels that shared edges in the drawing connect, that meet the needs, and that have no smaller part which does both. None is returned twice. | rules/promise, rules/search |
@@ -94,6 +97,7 @@ They start from each parcel's outline, deed and measured figures, which include 
 - **Finding a parcel's patches, their figures, and which of them share an edge.** The cuts are exact, so no tolerance decides what touches. They're checked on hand-worked shapes, and against a walk over squares under random floods and strips. On the town, their areas are checked by counting points.
 - **That no parcel overlaps another,** without which a site's total would count some land twice. The town is sampled every twenty feet, and no two of its boundaries cross.
 - **That the page gives the rules the right things,** such as the current needs, the chosen order, and all the groups when it looks for changes to offer.
+- **That each list, figure, offer and file is given the corrected town,** and that corrections are saved, counted and marked. Two tabs correct, restore and reload at random, beside the slow search. Dropping a name's spare spaces, and which names are refused, are only tested too.
 - **That the page compares just the finalists that are judged to be sites,** what a parcel's card says the search made of it, and the names of places.
 - **That a finalist's letter is spelled, saved and read back rightly,** and that Undo passes on the letter that it had. Two tabs star, remove, undo and reload at random, beside a plain model.
 - **That a parcel is in sight when its card opens.** Every parcel is tried against the map's arithmetic, and each way of opening a card is measured in Chromium, in windows from 390 to 2,200 px wide.
@@ -101,19 +105,20 @@ They start from each parcel's outline, deed and measured figures, which include 
 
 ### Checked at run time
 
-A needed area or frontage is never negative, whether it's typed, read from storage or offered. A listed location has a site.
+A needed area or frontage is never negative, whether it's typed, read from storage or offered. A listed location has a site. A buyer's name is never blank or over 60 characters, whether it's typed or read from storage.
 
 A parcel's patches never add up to more acres or feet than it has, which the proofs rely on. That's checked as the page is built. In another town, rounding each patch to the nearest square foot could very rarely break it, and the build would then stop.
 
 ## The code
 
-In site/src, land/ cuts and measures polygons, rules/ searches and compares, and town/ invents the town from a fixed seed as the page is built. None of those has a var or a view. rules/promise.stet states the spec's rule for a site, and only the prover reads it. The lemmas are in land/proofs/ and rules/proofs/. state/ has what the page remembers, and map/ and views/ draw it.
+In site/src, land/ cuts and measures polygons, rules/ searches and compares, and town/ invents the town from a fixed seed as the page is built. None of those has a var or a view. rules/promise.stet states the spec's rule for a site, and only the prover reads it. The lemmas are in land/proofs/ and rules/proofs/. state/ has what the page remembers, and map/ and views/ draw it. `town.parcels` is the roll, so whatever depends on an owner has to read `ownership.parcels`.
 
-What's saved names parcels by their places in the town's list. If you change how the town is invented, change the storage keys in state/ too. A saved finalist is passed over if it names a parcel that the town doesn't have, or its parcels aren't in rising order.
+What's saved names parcels by their places in the town's list. If you change how the town is invented, change the storage keys in state/ too. A saved finalist is passed over if it names a parcel that the town doesn't have, or its parcels aren't in rising order. So is a correction for a parcel that the town doesn't have.
 
 The page uses Stet's look, data_table, zoomable, tabs, toasts, tooltips and icons. It leaves these, which might have fitted:
 
 - **combobox's MultiSelect,** since five checkboxes fit in view, and double as the key to the map's zones.
+- **combobox** for the Owner field, since it's meant to be a plain text field, and a buyer may be on no list.
 - **tree_view,** since one location is open at a time, and its chosen site unfolds into a card and not into more rows.
 - **panes,** since the list needs just one width, and goes under the map on a phone.
 - **sortable,** since finalists are ordered by the table's headers.

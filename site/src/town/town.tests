@@ -1,11 +1,19 @@
+import unicode
 import ../land/geometry { Point, Segment, sides }
 import ../land/shapes { encloses }
+import ../rules/corrections
 import ../rules/groups { Needs }
 import ../rules/search
 import ../rules/slow_search
 
 test "no two parcels have the same address" {
   expect Set.of(parcels.map(parcel => parcel.deed.address)).size == parcels.size
+}
+
+test "each owner on the roll can be typed as a buyer, and no two differ only in capitals" {
+  names = Set.of(parcels.map(parcel => parcel.deed.owner)).keys()
+  for owner in names { expect corrections.name_from(owner) == owner }
+  expect Set.of(names.map(owner => unicode.name_key(owner))).size == names.size
 }
 
 test "every building stands inside its own parcel" {
