@@ -69,37 +69,40 @@ Land that's both flooded and protected is subtracted once, as flood land.
 
 ## The rules, and what's proved
 
-These are proved for any town and any needs, for calls that return. That includes "In one piece" being on or off, and any corrected owners. Areas and frontages are the rounded figures that the page shows. Nothing proves that a call won't panic, as it would if a sum overflowed.
+These are proved for any town, any needs and any corrected owners, with "In one piece" on or off. Areas and frontages are the rounded figures that the page shows. The proofs say that an answer is right, and not that there always is one: a sum that overflowed would stop with an error.
+
+**In all of them, an owner is a name.** Two people with the same name count as one. One person counts as two if their names differ in punctuation, or by a pasted character that can't be seen.
 
 | Rule | Where, in site/src |
 |-|-|
 | Two parcels are neighbors exactly when their outlines run together for more than a point. So a corner doesn't count, no shared edge is overlooked, and each is the other's neighbor. | land/geometry, land/survey |
-| In the corrected town, a parcel that has a correction is the buyer's, and any other is the roll's owner's. Nothing else about a parcel changes, and with no corrections it's the same town. | rules/corrections |
-| Entering a name makes that the parcel's owner, give or take its capitals and how its accents were typed. The parcel then has a correction just if that isn't the roll's name, and after a restore it has none. Neither touches another parcel's correction. If no owner was spelled in two such ways, entering a name keeps it so. | rules/corrections |
-| A group's pieces are exactly the unbroken sets of its own patches that no other of its patches joins, once each, with the sums of their acres and feet. A group with no patch has one empty piece. No piece has more than the group's totals. | rules/pieces |
+| A corrected parcel is the buyer's, and any other keeps its owner on the roll. Nothing else about a parcel changes, so with no corrections the town is as the roll has it. | rules/corrections |
+| Entering a name makes that the parcel's owner, give or take its capitals. Entering the roll's own name takes the correction away, as Restore does. Neither touches another parcel's correction. | rules/corrections |
+| If a name is on the roll or in another parcel's correction, apart from its capitals or how an accent was typed, it takes that spelling. | rules/corrections |
+| A group's pieces are its own patches, joined as far as they touch. No piece is missed or counted twice. Each has the sums of its patches' acres and feet, and never more than the group's totals. A group with no patch has one empty piece. | rules/pieces |
 | A group meets the needs exactly when it has enough land, each parcel is in an allowed zone and isn't ruled out, and it has few enough owners. An owner of several parcels counts once. With "In one piece" on, enough land is one piece that has both the acres and the frontage. With it off, it's usable areas and frontages that add up to enough. | rules/groups |
-| The search returns exactly the groups of one to four parcels that shared edges in the drawing connect, that meet the needs, and that have no smaller part which does both. None is returned twice. | rules/promise, rules/search |
+| The search lists a group exactly when it has one to four parcels, they're connected by shared edges, and it meets the needs, but no smaller connected part of it does. None is listed twice. | rules/promise, rules/search |
 | Any connected group of up to four that meets the needs is a site, or has one within it. So the search only finds nothing when nothing qualifies. | rules/promise |
 | Gathering loses no site and adds none. Two sites are in one location exactly when a chain of overlapping sites links them, and a location has just its sites' parcels. | rules/locations |
 | A site's land, frontage, buildings and value are the totals of its parcels', and it names each of their owners once. But in one piece, its usable land and frontage are those of its largest piece that has both, and the rest of its usable total is cut off. What's cut off is never negative, and a site never has less than was asked for. | rules/sites |
-| The sites in a location go by the chosen measure, and the locations by their best sites. Neither list loses anything, or has a site ahead of one that's better on one measure and worse on none. | rules/sites, rules/places |
-| A site is the best by a measure exactly when none that it's compared with is better by it. It beats another exactly when it's better on one measure and worse on none. | rules/sites |
+| The sites in a location go by the chosen measure, and the locations by their best sites. Neither list loses anything, or puts a row above one that beats it. | rules/sites, rules/places |
+| A site is the best by a measure exactly when none that it's compared with is better by it. It beats another exactly when it's better on at least one of the three measures, and worse on none. | rules/sites |
 | Each change that's offered alters one need, and lets some group qualify. If changing one need would do, that's offered, and an area, a frontage, a number of owners or a choice of zones gives up no more than it has to. None is offered twice. | rules/concessions, rules/search |
-| The reasons why a group misses the needs are just the needs that it misses, with just the acres and feet that it lacks. Its pieces are a reason just when one piece is asked for, both totals are enough and no piece is, and the figures given are its largest's. | rules/shortfalls |
-| Some starred parcels are judged to be a site exactly when the search lists them. Otherwise the reason is true: they aren't a connected group of up to four, or they miss just the needs that are named, or a smaller part of them qualifies. | rules/verdicts |
-| No two finalists have the same letter or the same parcels, and they're in the order of their letters. Adding or removing one leaves every other its letter. One that's added gets its former letter if that's free, and otherwise the one after the highest that's been used since there were none. | rules/roster |
+| The reasons why a group misses the needs are true, and none is left out. But the acres and feet that it lacks are counted from its totals, even with "In one piece" on, so its largest piece may lack far more. Its pieces are only given as a reason when both totals are enough and no piece is, and the figures are then its largest piece's. | rules/shortfalls |
+| A finalist counts as a site exactly when the search lists it. Otherwise the reason that it's set aside is true: it isn't a connected group of up to four, or it misses the needs that are named, or a smaller part of it qualifies. | rules/verdicts |
+| No two finalists have the same letter or the same parcels, and they're in the order of their letters. Adding or removing one leaves every other its letter. One that Undo brings back gets its former letter, if that's free. Any other, even one that's starred again, gets the letter after the highest that's been used since there were no finalists. | rules/roster |
 
 ### Where the proofs stop
 
-They start from each parcel's outline, deed and measured figures, which include its patches and the patches that they touch, and end at the values that rules/ returns. Owners are told apart by their names. The rest is only tested:
+They start from each parcel's outline, deed and measured figures, which include its patches and the patches that they touch, and end at the values that rules/ returns. The rest is only tested:
 
 - **Measuring a parcel's land and frontage,** which uses floats. That includes the rounding, and subtracting flooded and protected land once. Both are checked on hand-worked shapes, and on the town by a second method. Land is also checked under random floods and strips.
 - **Finding a parcel's patches, their figures, and which of them share an edge.** The cuts are exact, so no tolerance decides what touches. They're checked on hand-worked shapes, and against a walk over squares under random floods and strips. On the town, their areas are checked by counting points.
 - **That no parcel overlaps another,** without which a site's total would count some land twice. The town is sampled every twenty feet, and no two of its boundaries cross.
 - **That the page gives the rules the right things,** such as the current needs, the chosen order, and all the groups when it looks for changes to offer.
-- **That each list, figure, offer and file is given the corrected town,** and that corrections are saved, counted and marked. Two tabs correct, restore and reload at random, beside the slow search. Dropping a name's spare spaces, and which names are refused, are only tested too.
+- **That each list, figure, offer and file is given the corrected town,** and that corrections are saved, counted and marked. Two tabs correct, restore and reload at random, beside the slow search. Also only tested are dropping a name's spare spaces, which names are refused, and that the roll spells each owner one way.
 - **That the page compares just the finalists that are judged to be sites,** what a parcel's card says the search made of it, and the names of places.
-- **That a finalist's letter is spelled, saved and read back rightly,** and that Undo passes on the letter that it had. Two tabs star, remove, undo and reload at random, beside a plain model.
+- **That a finalist's letter is spelled, saved and read back rightly,** and that only Undo asks for the letter that it had. Two tabs star, remove, undo and reload at random, beside a plain model.
 - **That a parcel is in sight when its card opens.** Every parcel is tried against the map's arithmetic, and each way of opening a card is measured in Chromium, in windows from 390 to 2,200 px wide.
 - **All that the page draws, words, saves and downloads.** Page tests read back its figures, lists, drawings and file, and try two tabs at once.
 
