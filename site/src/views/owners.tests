@@ -122,7 +122,7 @@ test "a blank name or one that's too long is refused, and the owner stays as it 
   for owner in ["T. Pruitt", "x".repeat(60)] {
     enter(tab, "Owner", owner)
     saved = tab.stored(:local, "owners")
-    for typed in ["", "   ", "y".repeat(61)] {
+    for typed in ["", "   ", "\u{2800}", "\u{1}", "?", "y".repeat(61)] {
       expect not tab.is_visible(refusal)
       tab.type("Owner", typed)
       tab.press(key)
@@ -282,4 +282,55 @@ test "whatever two tabs correct and restore, both go by the latest owners" {
         == if corrected == 0 { [] } else { [corrected] }
     }
   }
+}
+
+test "a known owner counts once, whatever the punctuation and the characters that can't be seen" {
+  set_time_limit(120s)
+  tab = open_tab("/")
+  for typed in [
+    "B. Rossi\u{200b}",
+    "B. Ros\u{ad}si",
+    "\u{202a}B. Rossi\u{202c}",
+    "B.Rossi",
+    "b rossi",
+  ] {
+    correct(tab, 84, typed)
+    expect tab.value("Owner") == "B. Rossi" and list_all(tab) == "36 sites in 10 locations"
+    correct(tab, 84, "T. Pruitt\u{200e}")
+    expect not tab.is_visible("Restore") and list_all(tab) == "33 sites in 9 locations"
+  }
+}
+
+test "a stranger counts once with either apostrophe, but accents make another owner" {
+  (first, second, kept, found) = each(
+    ("O'Brien Homes", "O’Brien Homes", "O'Brien Homes", "33 sites in 9 locations"),
+    ("Núñez Homes", "Nunez Homes", "Nunez Homes", "32 sites in 8 locations"),
+  )
+  tab = open_tab("/")
+  correct(tab, 36, first)
+  correct(tab, 37, second)
+  expect tab.value("Owner") == kept and list_all(tab) == found
+}
+
+test "corrections that were saved in several spellings open as one, and a blank one is passed over" {
+  set_time_limit(120s)
+  tab = open_tab("/")
+  tab.store(
+    :local,
+    "owners",
+    `{"buyers":[[83,"B.Rossi"],[35,"O'Brien Homes"],[36,"O’Brien Homes"],[59,"?"]]}`,
+  )
+  tab.reload()
+  expect headline(tab) == "36 sites in 10 locations"
+  expect remarks(tab) == ["3 parcels have corrected owners."]
+  open_card(tab, 60)
+  expect tab.value("Owner") == "Patel Farms" and not tab.is_visible("Restore")
+
+  // The next save keeps them.
+  correct(tab, 7, "Cho")
+  tab.reload()
+  expect search_for(tab, "corrected")
+    == ["7 Cho", "36 O'Brien Homes", "37 O'Brien Homes", "84 B. Rossi"].map(
+      it => "{it} (corrected)"
+    )
 }
