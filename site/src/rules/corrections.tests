@@ -69,3 +69,77 @@ test "the search goes by the latest names, and by the roll once they're restored
   for id in 0..9 { made.restore(id) }
   expect made.applied_to(roll) == roll
 }
+
+// Spaces, punctuation and symbols, and then what can't be seen, though Unicode calls some of it
+// letters or accents.
+const clutter = [
+  " ",
+  "\u{a0}",
+  "\u{3000}",
+  ".",
+  ",",
+  "'",
+  "’",
+  "\u{2bc}",
+  "-",
+  "–",
+  "&",
+  "?",
+  "_",
+  "≠",
+  "❤\u{fe0f}",
+  " \u{301}",
+  "\u{1}",
+  "\u{ad}",
+  "\u{200b}",
+  "\u{200d}",
+  "\u{200e}",
+  "\u{202a}",
+  "\u{2060}",
+  "\u{2800}",
+  "\u{feff}",
+  "\u{34f}",
+  "\u{fe0f}",
+  "\u{3164}",
+  "\u{115f}",
+  "\u{e0041}",
+]
+
+// Different people, most of whom are just an accent, a letter or a digit from another.
+const people = [
+  "Ames", "Ame", "Bell", "Núñez", "Nunez", "Núnez", "Fund2", "Fund3", "FundⅡ", "FundⅢ", "Lot½",
+  "Lot¼", "Οδός", "山田", "山本", "राम", "रमा", "7",
+]
+
+// The same letters and digits, in any capitals and among any clutter.
+pub fn disguised(name: Str, edit rng: random.Rng) -> Text {
+  var typed = ""
+  for letter in unicode.graphemes(name) {
+    while rng.chance(0.3) { typed.add(clutter[rng.below(clutter.size)]) }
+    cased = if rng.chance(0.5) { unicode.upper(letter) } else { unicode.lower(letter) }
+    typed.add(if rng.chance(0.5) { unicode.nfd(cased) } else { cased })
+  }
+
+  while rng.chance(0.3) { typed.add(clutter[rng.below(clutter.size)]) }
+  typed
+}
+
+test "two parcels have one owner just when one person has both, however that's typed" (seed: u32) {
+  var rng = random.new(seed), made = Corrections(), truth: List<Text> = ["Ames", "Ames", "Bell"]
+  for _ in 0..12 {
+    (id, buyer) = (ParcelId(rng.below(3)), rng.below(people.size))
+    truth[id] = if rng.chance(0.5) { copy truth[rng.below(3)] } else { people[buyer] }
+    made.enter(street, id, name_from(disguised(truth[id], edit rng)) else panic("it's a name"))
+    owners = made.applied_to(street).map(it => it.deed.owner)
+    for a in 0..3 {
+      for b in 0..3 { expect (owners[a] == owners[b]) == (truth[a] == truth[b]) }
+      if truth[a] is "Ames" | "Bell" { expect owners[a] == truth[a] }
+    }
+  }
+}
+
+test "a name with no letter or digit that can be seen is blank" {
+  for first in clutter {
+    for second in clutter { expect name_from("{first}{second}") is none }
+  }
+}

@@ -1,7 +1,9 @@
 // Corrected owners, from the card's field to the file. The expected figures are the planner's own.
 import csv
+import json
 import random
 import test_tabs { BrowserTab, css, open_blank_tab, open_tab, wait }
+import ../rules/corrections
 import ../rules/slow_search
 import ../state/criteria { School }
 import ../town/town
@@ -333,4 +335,27 @@ test "corrections that were saved in several spellings open as one, and a blank 
     == ["7 Cho", "36 O'Brien Homes", "37 O'Brien Homes", "84 B. Rossi"].map(
       it => "{it} (corrected)"
     )
+}
+
+test "however the saved corrections are spelled, each person is one owner" {
+  set_time_limit(120s)
+  var rng = random.new(each(1..=3))
+  people = ["B. Rossi", "Núñez Homes", "Nunez Homes", ""]
+  truth = List.filled_by(20, _ => people[rng.below(people.size)])
+  saved = town.ids[..20].map(id => (id, corrections.disguised(truth[id], edit rng) + "?"))
+  tab = open_tab("/")
+  tab.store(:local, "owners", "\{\"buyers\":{json.encode(saved)}}")
+  show(tab, "Parcels")
+  owners = tab.texts(css("tbody td:nth-child(3)"))
+  for id, person in truth {
+    if person == "" {
+      expect owners[id] == town.parcels[id].deed.owner
+    } else {
+      for other in 0..20 {
+        expect (owners[id] == owners[other]) == (person == truth[other])
+      }
+
+      if person == "B. Rossi" { expect owners[id] == "B. Rossi (corrected)" }
+    }
+  }
 }
