@@ -23,14 +23,15 @@ A card that has just opened doesn't hide its own parcel, in any window from 390 
 
 ## Correcting an owner
 
-The assessor's roll runs behind, so a parcel's card has a field, "Owner", for the buyer's name. Enter, or leaving the field, saves it. A blank name, or one of over 60 characters, is refused with "Enter a name of 1 to 60 characters.", and the owner stays as it was.
+The assessor's roll runs behind, so a parcel's card has a field, "Owner", for the buyer's name. Enter, or leaving the field, saves it. A name with no letter or digit that can be seen is blank. A blank name, or one of over 60 characters, is refused with "Enter a name of 1 to 60 characters.", and the owner stays as it was.
 
 - **The buyer is then the owner everywhere:** in the search, the offers, a site's parcels, the finalists and their reasons, the file and the Parcels tab. Nothing goes by the seller. That tab puts "(corrected)" after the name, and its search finds the word. The list of locations says how many parcels have corrected owners.
 - **A correction is for that one parcel,** and changes nothing else about it. The seller keeps any others.
 - **While the owner isn't the roll's,** the card says so, as in "On the roll: T. Pruitt", and "Restore" takes the correction away. So does entering the roll's own name. With no corrections, every answer goes by the roll.
-- **The buyer may be a stranger, or may already have land in town,** and then still counts once. Spaces around a name are dropped, and those within it become single, before its characters are counted. A name that differs only in capitals, or in how an accent was typed, from one on the roll, or from another parcel's correction, takes that spelling. So "b. rossi" is B. Rossi, but "B Rossi" is someone else.
+- **The buyer may be a stranger, or may already have land in town,** and then still counts once. Spaces around a name are dropped, and those within it become single, before its characters are counted.
+- **Names are the same owner when the letters and digits that can be seen in them are the same,** apart from capitals. Accents count, however they were typed, and every kind of apostrophe is punctuation. A name that matches one on the roll, or another parcel's correction, takes that spelling. So "b rossi" is B. Rossi, but Núñez isn't Nunez.
 - **The file** starts with a byte-order mark if a name in it isn't ASCII, for Excel's sake, and puts a ' before a name that would run as a formula.
-- **Corrections are kept in your browser, and show in other tabs.** They're saved apart from the needs, so the school buttons, the offers and "Allow all" leave them alone, and what was saved before there were corrections opens with none.
+- **Corrections are kept in your browser, and show in other tabs.** They're saved apart from the needs, so the school buttons, the offers and "Allow all" leave them alone, and what was saved before there were corrections opens with none. Saved names open by the rules above, as if they'd been entered in turn. One that would be refused is passed over, and the others are kept.
 
 ## Finalists' letters
 
@@ -67,18 +68,27 @@ The checkbox "In one piece" is off at first, and in needs that were saved withou
 
 Land that's both flooded and protected is subtracted once, as flood land.
 
+## Limits
+
+- **Owners are matched by their letters and digits alone.** So "Tanaka and Sons" isn't "Tanaka & Sons", and "J. Ames" is "James". A letter that only looks like another is a different one, as is Turkish's ı or İ beside I.
+- **A spelling can't be mended while two corrections share it,** since each takes the other's. Restore one of them first.
+- **Restore has no Undo.**
+- **A finalist's name can change with the needs,** since it's its location's. Its letter and its parcels don't.
+- **The file doesn't mention pieces while "In one piece" is off.**
+
 ## The rules, and what's proved
 
 These are proved for any town, any needs and any corrected owners, with "In one piece" on or off. Areas and frontages are the rounded figures that the page shows. The proofs say that an answer is right, and not that there always is one: a sum that overflowed would stop with an error.
 
-**In all of them, an owner is a name.** Two people with the same name count as one. One person counts as two if their names differ in punctuation, or by a pasted character that can't be seen.
+**In all of them, an owner is a name.** Two people with the same name count as one. Which names are the same owner is only tested, and the proofs go by that rule's answers.
 
 | Rule | Where, in site/src |
 |-|-|
 | Two parcels are neighbors exactly when their outlines run together for more than a point. So a corner doesn't count, no shared edge is overlooked, and each is the other's neighbor. | land/geometry, land/survey |
 | A corrected parcel is the buyer's, and any other keeps its owner on the roll. Nothing else about a parcel changes, so with no corrections the town is as the roll has it. | rules/corrections |
-| Entering a name makes that the parcel's owner, give or take its capitals. Entering the roll's own name takes the correction away, as Restore does. Neither touches another parcel's correction. | rules/corrections |
-| If a name is on the roll or in another parcel's correction, apart from its capitals or how an accent was typed, it takes that spelling. | rules/corrections |
+| Entering a name makes that the parcel's owner, in some spelling. Entering the roll's own name takes the correction away, as Restore does. Neither touches another parcel's correction. | rules/corrections |
+| If the roll spells each owner one way, so does the corrected town, whatever names were saved or are entered. So no owner is counted twice for a spelling. | rules/corrections |
+| Each saved name opens as its parcel's owner, in some spelling. One that would be refused is passed over, and costs no other its correction. | rules/corrections |
 | A group's pieces are its own patches, joined as far as they touch. No piece is missed or counted twice. Each has the sums of its patches' acres and feet, and never more than the group's totals. A group with no patch has one empty piece. | rules/pieces |
 | A group meets the needs exactly when it has enough land, each parcel is in an allowed zone and isn't ruled out, and it has few enough owners. An owner of several parcels counts once. With "In one piece" on, enough land is one piece that has both the acres and the frontage. With it off, it's usable areas and frontages that add up to enough. | rules/groups |
 | The search lists a group exactly when it has one to four parcels, they're connected by shared edges, and it meets the needs, but no smaller connected part of it does. None is listed twice. | rules/promise, rules/search |
@@ -101,6 +111,7 @@ They start from each parcel's outline, deed and measured figures, which include 
 - **That no parcel overlaps another,** without which a site's total would count some land twice. The town is sampled every twenty feet, and no two of its boundaries cross.
 - **That the page gives the rules the right things,** such as the current needs, the chosen order, and all the groups when it looks for changes to offer.
 - **That each list, figure, offer and file is given the corrected town,** and that corrections are saved, counted and marked. Two tabs correct, restore and reload at random, beside the slow search. Also only tested are dropping a name's spare spaces, which names are refused, and that the roll spells each owner one way.
+- **Which names are the same owner.** Names in several scripts are typed and saved in random capitals, among random punctuation and unseen characters.
 - **That the page compares just the finalists that are judged to be sites,** what a parcel's card says the search made of it, and the names of places.
 - **That a finalist's letter is spelled, saved and read back rightly,** and that only Undo asks for the letter that it had. Two tabs star, remove, undo and reload at random, beside a plain model.
 - **That a parcel is in sight when its card opens.** Every parcel is tried against the map's arithmetic, and each way of opening a card is measured in Chromium, in windows from 390 to 2,200 px wide.

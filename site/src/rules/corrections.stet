@@ -1,20 +1,39 @@
 // The planner's corrections to the owners on the assessor's roll.
-import json { Json }
-import unicode { name_key }
+import unicode
 import ../land/parcel { Deed, Parcel, ParcelId }
 
-// A letter and its accents are one character, and a name that can't be seen is blank.
-pub type Name = Text
-  where unicode.grapheme_count(it) <= 60
-    and it.chars.any(letter => not letter.is_space() and not unicode.is_default_ignorable(letter))
+// Names are the same owner just when they have the same key.
+pub fn key_of(name: Str) -> Text { unicode.name_key(letters_and_digits(name)) }
 
-// Spare spaces don't show on the page, so they'd make two owners who look like one.
+// Those that can be seen, with their accents.
+fn letters_and_digits(name: Str) -> Text {
+  var kept = "", is_on_letter = false
+  for character in name.chars {
+    if unicode.is_default_ignorable(character) { continue }
+
+    // An accent is kept or dropped with whatever it's on.
+    if unicode.mark_category(character) is none { is_on_letter = is_letter_or_digit(character) }
+    if is_on_letter { kept.push_char(character) }
+  }
+
+  kept
+}
+
+fn is_letter_or_digit(character: Char) -> Bool {
+  // Unicode counts these as letters, but on the page they're apostrophes.
+  if character is '\u{2b9}'..='\u{2bf}' { return false }
+  unicode.is_letter(character)
+    or unicode.category(character) is :decimal_number | :letter_number | :other_number
+}
+
+// A letter and its accents are one character.
+pub type Name = Text
+  where unicode.grapheme_count(it) <= 60 and not letters_and_digits(it).is_empty()
+
+// Spare spaces don't show on the page, so they aren't kept or counted.
 pub fn name_from(typed: Str) -> Name? { Name.of(unicode.words(typed).join(" ")) }
 
-// What's saved may have been written by hand, and name a parcel that isn't there.
-pub type Corrections { buyers: Map<ParcelId, Name> = Map() }
-
-pub Corrections is Json
+pub type Corrections { pub readonly buyers: Map<ParcelId, Name> = Map() }
 
 pub fn Corrections.new() -> Corrections {
   claim result.buyers.is_empty()
@@ -35,6 +54,13 @@ pub fn Corrections.applied_to(self, roll: [Parcel]) -> List<Parcel> {
   }
 
   claim if @buyers.is_empty() { result == roll }
+
+  // The other rules compare owners by their spelling, and that counts nobody twice.
+  claim if are_spelled_one_way(roll, @buyers) {
+    every a in result {
+      every b in result { spelled_alike(a.deed.owner, b.deed.owner) }
+    }
+  }
 
   List.filled_by(roll.size, id => match @buyers.get(id) {
     some(owner) => Parcel { ..roll[id], deed: Deed { ..roll[id].deed, owner } }
@@ -60,22 +86,22 @@ spec fn are_spelled_one_way(roll: [Parcel], buyers: Map<ParcelId, Name>) -> Bool
     }
 }
 
-spec fn spelled_alike(a: Str, b: Str) -> Bool { a == b or name_key(a) != name_key(b) }
+spec fn spelled_alike(a: Str, b: Str) -> Bool { a == b or key_of(a) != key_of(b) }
 
 // Owners are told apart by their names, so one who's known already keeps that spelling. The
-// parcel's own correction goes first, so that its capitals can be mended.
+// parcel's own correction goes first, so that its spelling can be mended.
 pub fn Corrections.enter(edit self, roll: [Parcel], id: ParcelId, name: Name) {
   require id < roll.size
-  claim name_key(@buyers.get(id) else roll[id].deed.owner) == name_key(name)
-  claim @buyers.has(id) == (name_key(name) != name_key(roll[id].deed.owner))
+  claim key_of(@buyers.get(id) else roll[id].deed.owner) == key_of(name)
+  claim @buyers.has(id) == (key_of(name) != key_of(roll[id].deed.owner))
   claim every other: ParcelId { other == id or @buyers.get(other) == old @buyers.get(other) }
   claim if are_spelled_one_way(roll, old @buyers) { are_spelled_one_way(roll, @buyers) }
 
   @restore(id)
-  key = name_key(name)
-  if key == name_key(roll[id].deed.owner) { return }
+  key = key_of(name)
+  if key == key_of(roll[id].deed.owner) { return }
   known = roll.map(it => it.deed.owner) + @buyers.values()
-  spelling = known.first_where(other => name_key(other) == key) else name
+  spelling = known.first_where(other => key_of(other) == key) else name
   prove every listed in roll { known.has(listed.deed.owner) }
   prove every _, buyer in @buyers { known.has(buyer) }
   prove if are_spelled_one_way(roll, old @buyers) { are_spelled_one_way(roll, @buyers) }
@@ -84,4 +110,59 @@ pub fn Corrections.enter(edit self, roll: [Parcel], id: ParcelId, name: Name) {
   }
 
   @buyers[id] = spelling
+}
+
+// A saved name is its parcel's owner, in some spelling. A text that isn't a name is passed over.
+spec fn is_read(roll: [Parcel], buyers: Map<ParcelId, Name>, id: ParcelId, text: Str) -> Bool {
+  id >= roll.size or match name_from(text) {
+    some(name) => key_of(buyers.get(id) else roll[id].deed.owner) == key_of(name)
+    none => not buyers.has(id)
+  }
+}
+
+spec fn is_known(spellings: Map<Text, Text>, owner: Str) -> Bool {
+  spellings.get(key_of(owner)) == owner
+}
+
+// What's saved may have been written by hand or by an earlier page. So it may spell one owner in
+// several ways, have a name that's blank, or name a parcel that isn't there.
+pub fn from_saved(roll: [Parcel], saved: Map<ParcelId, Text>) -> Corrections {
+  claim if are_spelled_one_way(roll, Map()) { are_spelled_one_way(roll, result.buyers) }
+  claim every id, _ in result.buyers { id < roll.size and saved.has(id) }
+  claim every id, text in saved { is_read(roll, result.buyers, id, text) }
+
+  // To enter the names one by one would take seconds, if every parcel had one.
+  var spellings = Map<Text, Text>(), buyers = Map<ParcelId, Name>()
+  for at, listed in roll {
+    invariant every key, spelling in spellings { key_of(spelling) == key }
+    invariant if are_spelled_one_way(roll, Map()) {
+      every i in 0..at { is_known(spellings, roll[i].deed.owner) }
+    }
+
+    spellings[key_of(listed.deed.owner)] = listed.deed.owner
+  }
+
+  for id, text in saved {
+    invariant every key, spelling in spellings { key_of(spelling) == key }
+    invariant if are_spelled_one_way(roll, Map()) {
+      every listed in roll { is_known(spellings, listed.deed.owner) }
+    }
+
+    invariant every _, buyer in buyers { is_known(spellings, buyer) }
+    invariant every done, _ in buyers {
+      done < roll.size and saved.has(done) and not _rest.has(done)
+    }
+
+    invariant every done, written in saved {
+      _rest.has(done) or is_read(roll, buyers, done, written)
+    }
+
+    name = name_from(text) else continue
+    key = key_of(name)
+    if id < roll.size and key != key_of(roll[id].deed.owner) {
+      buyers[id] = spellings.get_or_insert(key, name)
+    }
+  }
+
+  Corrections { buyers }
 }

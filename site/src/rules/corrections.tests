@@ -33,7 +33,14 @@ test "a buyer who's known already keeps that spelling" {
   expect owners_after([(0, "Peña"), (1, "pen\u{303}a"), (2, "Pena")]) == ["Peña", "Peña", "Pena"]
 }
 
-test "the capitals of a stranger's name can be mended" {
+test "a word for a sign makes another owner, and a space or a full stop doesn't" {
+  expect key_of("Tanaka and Sons") != key_of("Tanaka & Sons")
+  expect key_of("J. Ames") == key_of("James")
+}
+
+test "the spelling of a stranger's name can be mended, unless two corrections share it" {
+  expect owners_after([(0, "A.Cho"), (0, "A. Cho")]) == ["A. Cho", "Ames", "Bell"]
+  expect owners_after([(0, "cho"), (1, "cho"), (0, "Cho")]) == ["cho", "cho", "Bell"]
   expect owners_after([(0, "cho"), (0, "Cho")]) == ["Cho", "Ames", "Bell"]
 }
 
@@ -63,7 +70,7 @@ test "the search goes by the latest names, and by the roll once they're restored
     expect made.applied_to(roll) == sold
   }
 
-  expect json.decode<Corrections>(json.encode(made)) == made
+  expect from_saved(roll, Map.of(made.buyers.keys(), id => (id, made.buyers[id]))) == made
   expect search.find_sites(made.applied_to(roll), needs).map(it => it.sorted()).sorted()
     == slow_search.sites_among(sold, needs, [0, 1, 2, 3, 4, 5, 6, 7, 8]).sorted()
   for id in 0..9 { made.restore(id) }
@@ -142,4 +149,18 @@ test "a name with no letter or digit that can be seen is blank" {
   for first in clutter {
     for second in clutter { expect name_from("{first}{second}") is none }
   }
+}
+
+test "saved names open as if they'd been entered in turn" (seed: u32) {
+  var rng = random.new(seed), saved = Map<ParcelId, Text>(), made = Corrections()
+  for _ in 0..5 {
+    person = ["Ames", "Bell", "Cho", "", "x".repeat(61)][rng.below(5)]
+    saved[ParcelId(rng.below(4))] = disguised(person, edit rng)
+  }
+
+  for id, text in saved {
+    if id < street.size and name_from(text) is some(name) { made.enter(street, id, name) }
+  }
+
+  expect from_saved(street, saved) == made
 }

@@ -1,14 +1,27 @@
 // Who owns each parcel, by the planner's corrections to the roll. They're saved in the browser.
+import json { Json }
 import storage
 import widgets/toasts
 import ../land/parcel { ParcelId }
 import ../rules/corrections { Corrections }
 import ../town/town
 
-live saved = storage.slot("owners", Corrections())
+// These are plain texts, so that one that isn't a name doesn't make them all unreadable.
+data Saved { buyers: Map<ParcelId, Text> = Map() }
+Saved is Json
+
+fn Saved.read(self) -> Corrections { corrections.from_saved(town.parcels, @buyers) }
+
+fn Saved.revise(edit self, change: fn(edit Corrections)) {
+  var newest = @read()
+  change(edit newest)
+  @buyers = Map.of(newest.buyers.keys(), id => (id, newest.buyers[id]))
+}
+
+live saved = storage.slot("owners", Saved {})
 
 // Whatever depends on an owner has to read these, since `town.parcels` still has the sellers.
-pub live parcels = @saved.value.applied_to(town.parcels)
+pub live parcels = @saved.value.read().applied_to(town.parcels)
 pub live corrected_count = town.ids.count(id => is_corrected(id))
 
 pub fn on_the_roll(id: ParcelId) -> Text { town.parcels[id].deed.owner }
@@ -16,9 +29,9 @@ pub fn is_corrected(id: ParcelId) -> Bool { @parcels[id].deed.owner != on_the_ro
 
 pub fn correct(id: ParcelId, typed: Str) {
   match corrections.name_from(typed) {
-    some(name) => @saved.change(it => it.enter(town.parcels, id, name))
+    some(name) => @saved.change(it => it.revise(made => made.enter(town.parcels, id, name)))
     none => toasts.show("Enter a name of 1 to 60 characters.", kind: :error)
   }
 }
 
-pub fn restore(id: ParcelId) { @saved.change(it => it.restore(id)) }
+pub fn restore(id: ParcelId) { @saved.change(it => it.revise(made => made.restore(id))) }

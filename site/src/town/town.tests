@@ -1,4 +1,3 @@
-import unicode
 import ../land/geometry { Point, Segment, sides }
 import ../land/shapes { encloses }
 import ../rules/corrections
@@ -10,10 +9,10 @@ test "no two parcels have the same address" {
   expect Set.of(parcels.map(parcel => parcel.deed.address)).size == parcels.size
 }
 
-test "each owner on the roll can be typed as a buyer, and no two differ only in capitals" {
+test "each owner on the roll can be typed as a buyer, and no two are the same owner" {
   names = Set.of(parcels.map(parcel => parcel.deed.owner)).keys()
   for owner in names { expect corrections.name_from(owner) == owner }
-  expect Set.of(names.map(owner => unicode.name_key(owner))).size == names.size
+  expect Set.of(names.map(owner => corrections.key_of(owner))).size == names.size
 }
 
 test "every building stands inside its own parcel" {
