@@ -7,19 +7,13 @@ import ../rules/corrections
 import ../rules/slow_search
 import ../state/criteria { School }
 import ../town/town
-import ./steps { choose, enter, headline, offers, on_map, star_site }
+import ./steps { choose, enter, headline, offers, on_map, open_card, star_site }
 
 with test_tabs
 
 const refusal = "Enter a name of 1 to 60 characters."
 
 fn show(tab: BrowserTab, screen: Str) { tab.click(css("[role=tab]", showing: screen)) }
-
-// The first click on a parcel of a site opens its location, which this closes again.
-fn open_card(tab: BrowserTab, number: Int) {
-  for _ in 0..2 { tab.fire_event(on_map(number), "click") }
-  expect tab.attribute(css(".parcel-card"), "aria-label") == "Parcel {number}"
-}
 
 fn correct(tab: BrowserTab, number: Int, name: Str) {
   open_card(tab, number)

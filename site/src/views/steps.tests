@@ -49,3 +49,9 @@ pub fn star_site(tab: BrowserTab, parcels: Str) {
 }
 
 pub fn offers(tab: BrowserTab) -> List<Text> { tab.texts(css(".offers button")) }
+
+// The first click on a parcel of a site opens its location, which this closes again.
+pub fn open_card(tab: BrowserTab, number: Int) {
+  for _ in 0..2 { tab.fire_event(on_map(number), "click") }
+  expect tab.attribute(css(".parcel-card"), "aria-label") == "Parcel {number}"
+}
