@@ -1,6 +1,8 @@
 // A click that leaves a field saves what was typed, so the page changes while a control is held.
 import json
+import random
 import test_tabs { BrowserTab, css, open_blank_tab, wait }
+import ../land/parcel { Acres }
 import ../rules/groups { Needs }
 import ./steps { enter, headline, offers, open_card }
 
@@ -78,4 +80,84 @@ test "a tap takes no offer but its own, if another tab changes the offers while 
   expect offers(tab)[1] == "Deal with 2 owners"
   tab.finger_up()
   expect needs_in(tab).max_owners == 1
+}
+
+// `steps` are clicked to get there, and `controls` selects the words of each control that's tried.
+data Scene { acres: Text, owners: Int, steps: List<Text> = [], controls: Text }
+
+const scenes = [
+  Scene { acres: "7", owners: 1, controls: ".offers button" },
+  Scene { acres: "9", owners: 1, controls: ".offers button" },
+  Scene { acres: "4", owners: 2, controls: "li:nth-child(-n + 9) > .place strong" },
+  Scene { acres: "4", owners: 2, steps: ["li:nth-child(2) > .place"], controls: ".choice strong" },
+  Scene { acres: "4", owners: 2, steps: ["li:nth-child(2) > .place"], controls: ".members b" },
+  Scene { acres: "5", owners: 2, steps: ["[role=tab]:last-child"], controls: "article .ghost" },
+  Scene { acres: "5", owners: 2, steps: ["[role=tab]:nth-child(2)"], controls: "tbody .link" },
+]
+
+fn set_up(tab: BrowserTab, scene: Scene) {
+  needs = Needs {
+    area: Acres.read(scene.acres) else panic("it's a number"),
+    frontage: 400,
+    zones: [:residential, :civic],
+    max_owners: scene.owners,
+    in_one_piece: scene.owners == 1,
+  }
+
+  tab.store(:local, "needs", json.encode(needs))
+  tab.store(:local, "finalists", `{"groups":[[260,261,262,263],[88,89],[462,465,466]]}`)
+  tab.reload()
+  for step in scene.steps { tab.click(css(step)) }
+
+  // The Parcels tab then has just the rows that the needs pick out.
+  if tab.count(css("input[type=search]")) > 0 {
+    tab.type("Search", "group")
+    wait(1s)
+  }
+}
+
+// Each control, as a target that finds it by what it says.
+fn controls_in(tab: BrowserTab, scene: Scene) -> List<Text> {
+  if scene.controls == "article .ghost" {
+    return tab.texts(css("article .finalist-letter")).map(letter => "Remove {letter}")
+  }
+
+  words = tab.texts(css(scene.controls))
+  words
+    .filter(it => words.count(other => other == it) == 1)
+    .map(it => css(scene.controls, text: it))
+}
+
+fn outcome(tab: BrowserTab) -> (Needs, Text?, List<Text>) {
+  opened = tab.texts(css(".results h2, #chosen strong, .parcel-card h2"))
+  (needs_in(tab), tab.stored(:local, "finalists"), opened)
+}
+
+// What a control says it does is found by pressing Enter first, and then clicking the same words.
+test "whatever is typed, a press does what its control said, or nothing if that has moved or gone" {
+  set_time_limit(240s)
+  (scene, is_touched) = (scenes[each(0..scenes.size)], each(false, true))
+  var rng = random.new(if is_touched { 1 } else { 2 })
+  tab = open_for(is_touched)
+  for typed in ["5.5", "7", "9"].filter(it => it != scene.acres)[..2] {
+    set_up(tab, scene)
+    controls = controls_in(tab, scene)
+    control = controls[rng.below(min(controls.size, 5))]
+    pressed_at = tab.bounding_box(control)
+    tab.type("Usable acres", typed)
+    hit(tab, control, is_touched)
+    found = outcome(tab)
+
+    set_up(tab, scene)
+    enter(tab, "Usable acres", typed)
+    untouched = outcome(tab)
+    if tab.count(control) == 0 {
+      expect found == untouched
+      continue
+    }
+
+    has_moved = tab.bounding_box(control) != pressed_at
+    tab.click(control)
+    expect found == outcome(tab) or (has_moved and found == untouched)
+  }
 }
