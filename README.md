@@ -15,6 +15,8 @@ A page for finding a school site in Tansy Ford, a made-up town of 487 parcels. I
 
 The needs, the ruled-out parcels, the corrected owners and the finalists are kept in your browser. Removing a finalist, or allowing all the parcels again, can be undone for ten seconds. Each notice names what its Undo would bring back, as in "Removed A, Parcels 89 + 90".
 
+A click or a tap that leaves a field saves what was typed, and then does what its control said when it was pressed. If that control has moved or gone by the time it's let go, it may do nothing, but it never does what another said.
+
 A location is named for the nearest street corner on its block, so two on one block may share a name. A finalist has its location's name, and its own nearest corner's while it's set aside.
 
 ## A parcel's card
@@ -115,6 +117,7 @@ They start from each parcel's outline, deed and measured figures, which include 
 - **That the page compares just the finalists that are judged to be sites,** what a parcel's card says the search made of it, and the names of places.
 - **That a finalist's letter is spelled, saved and read back rightly,** and that only Undo asks for the letter that it had. Two tabs star, remove, undo and reload at random, beside a plain model.
 - **That a parcel is in sight when its card opens.** Every parcel is tried against the map's arithmetic, and each way of opening a card is measured in Chromium, in windows from 390 to 2,200 px wide.
+- **That a click does what its control said.** Offers, locations, sites, their parcels, Remove and the Parcels tab's rows are pressed straight from a field, by mouse and by touch, and compared with pressing Enter first.
 - **All that the page draws, words, saves and downloads.** Page tests read back its figures, lists, drawings and file, and try two tabs at once.
 
 ### Checked at run time
@@ -125,7 +128,7 @@ A parcel's patches never add up to more acres or feet than it has, which the pro
 
 ## The code
 
-In site/src, land/ cuts and measures polygons, rules/ searches and compares, and town/ invents the town from a fixed seed as the page is built. None of those has a var or a view. rules/promise.stet states the spec's rule for a site, and only the prover reads it. The lemmas are in land/proofs/ and rules/proofs/. state/ has what the page remembers, and map/ and views/ draw it. `town.parcels` is the roll, so whatever depends on an owner has to read `ownership.parcels`.
+In site/src, land/ cuts and measures polygons, rules/ searches and compares, and town/ invents the town from a fixed seed as the page is built. None of those has a var or a view. rules/promise.stet states the spec's rule for a site, and only the prover reads it. The lemmas are in land/proofs/ and rules/proofs/. state/ has what the page remembers, and map/ and views/ draw it. `town.parcels` is the roll, so whatever depends on an owner has to read `ownership.parcels`. A list of controls has to be keyed by what they say, and never by their places, since the page can change while one is held.
 
 What's saved names parcels by their places in the town's list. If you change how the town is invented, change the storage keys in state/ too. A saved finalist is passed over if it names a parcel that the town doesn't have, or its parcels aren't in rising order. So is a correction for a parcel that the town doesn't have.
 

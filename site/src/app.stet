@@ -12,10 +12,12 @@ import ./views/needs_bar { NeedsBar }
 import ./views/parcel_card { ParcelCard }
 import ./views/parcel_table { ParcelTable }
 import ./views/place_list { Results }
+import ./views/presses
 
 view Page() {
   <div
     class="app"
+    on.mount={presses.watch()}
     on.keydown.escape={
       if exploring.screen == :map and not event.in_text_field { exploring.go_back() }
     }

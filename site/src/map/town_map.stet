@@ -105,8 +105,9 @@ view Outlines() {
   if exploring.place is some(place) { <ParcelNumbers ids={place.parcels}/> }
 }
 
+// A pin goes by where it is, so a press on it counts even if its location is reshaped meanwhile.
 view Pins() {
-  for index, place in results.places key place.parcels[0] {
+  for index, place in results.places key town.heart_of(place.parcels) {
     if exploring.place_index == index { continue }
     at = town.heart_of(place.parcels)
     <g

@@ -22,7 +22,8 @@ pub view NoSites() {
     } else {
       <p>"Any of these changes would be enough."</p>
       <div class="stack offers" style.--gap="0.5rem">
-        for i, offer in @offers key i {
+        // A button that was pressed as one offer must never be let go as another.
+        for offer in @offers key label(offer) {
           <button
             on.click={
               criteria.concede(offer)

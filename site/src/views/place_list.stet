@@ -10,6 +10,15 @@ import ./no_sites { NoSites }
 import ./open_place { OpenPlace }
 import ./wording
 
+live names = results.places.map(place => crossings.name_of(place.parcels))
+
+// A row goes by its name, so a press on it counts for as long as it says the same. Only locations
+// that share a name are told apart by a parcel.
+live row_keys = List.filled_by(@names.size, i => {
+  is_shared = @names.count(name => name == @names[i]) > 1
+  if is_shared { "{@names[i]} {results.places[i].parcels[0]}" } else { @names[i] }
+})
+
 pub view Results() {
   // The key starts each list scrolled to its top.
   <section
@@ -26,7 +35,7 @@ pub view Results() {
     } else {
       <Summary/>
       <ol>
-        for index, place in results.places key place.parcels[0] {
+        for index, place in results.places key @row_keys[index] {
           <li><PlaceRow number={index + 1} place={place}/></li>
         }
       </ol>

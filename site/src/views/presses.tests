@@ -16,8 +16,17 @@ fn open_for(is_touched: Bool) -> BrowserTab {
   tab
 }
 
+// `click` and `tap` would fail the test if the target moved away.
 fn hit(tab: BrowserTab, target: Str, is_touched: Bool) {
-  if is_touched { tab.tap(target) } else { tab.click(target) }
+  if is_touched {
+    box = tab.bounding_box(target)
+    tab.finger_down(target, box.width / 2.0, box.height / 2.0)
+    tab.finger_up()
+  } else {
+    tab.hover(target)
+    tab.pointer_down()
+    tab.pointer_up()
+  }
 }
 
 fn ask_for_one_owner_and_one_piece(tab: BrowserTab, acres: Str) {
@@ -68,6 +77,15 @@ test "a location that loses a parcel, but keeps its name and its row, still open
   expect headline(tab).ends_with("Chapel St & Birch Ave, NW")
 }
 
+test "a pin that stays where it is still opens its location" {
+  set_time_limit(120s)
+  (is_touched, pin) = (each(false, true), css(".pin", text: "7"))
+  tab = open_for(is_touched)
+  tab.type("Usable acres", "5.2")
+  if is_touched { tab.tap(pin) } else { tab.click(pin) }
+  expect needs_in(tab).area == 5.2 and tab.texts(css("h2 .place-number")) == ["7"]
+}
+
 // A finger's tap goes to whatever is under it as it's lifted.
 test "a tap takes no offer but its own, if another tab changes the offers while the finger is down" {
   set_time_limit(120s)
@@ -83,16 +101,30 @@ test "a tap takes no offer but its own, if another tab changes the offers while 
 }
 
 // `steps` are clicked to get there, and `controls` selects the words of each control that's tried.
-data Scene { acres: Text, owners: Int, steps: List<Text> = [], controls: Text }
+data Scene {
+  acres: Text,
+  owners: Int = 2,
+  steps: List<Text> = [],
+  controls: Text,
+  typed: List<Text> = ["5.5", "7"],
+}
+
+const second_location = "li:nth-child(2) > .place"
 
 const scenes = [
-  Scene { acres: "7", owners: 1, controls: ".offers button" },
+  Scene { acres: "7", owners: 1, controls: ".offers button", typed: ["5.5", "9"] },
   Scene { acres: "9", owners: 1, controls: ".offers button" },
-  Scene { acres: "4", owners: 2, controls: "li:nth-child(-n + 9) > .place strong" },
-  Scene { acres: "4", owners: 2, steps: ["li:nth-child(2) > .place"], controls: ".choice strong" },
-  Scene { acres: "4", owners: 2, steps: ["li:nth-child(2) > .place"], controls: ".members b" },
-  Scene { acres: "5", owners: 2, steps: ["[role=tab]:last-child"], controls: "article .ghost" },
-  Scene { acres: "5", owners: 2, steps: ["[role=tab]:nth-child(2)"], controls: "tbody .link" },
+  Scene { acres: "4", controls: "li:nth-child(-n + 9) > .place strong" },
+  Scene { acres: "4", steps: [second_location], controls: ".choice strong" },
+  // A site's parcels go with it, even if the site that takes its place has some of them too.
+  Scene {
+    acres: "4",
+    steps: [second_location],
+    controls: "[aria-label='Star Parcels 448 + 450 + 452'] + .details .members b",
+    typed: ["4.01", "5.5", "7"],
+  },
+  Scene { acres: "5", steps: ["[role=tab]:last-child"], controls: "article .ghost" },
+  Scene { acres: "5", steps: ["[role=tab]:nth-child(2)"], controls: "tbody .link" },
 ]
 
 fn set_up(tab: BrowserTab, scene: Scene) {
@@ -139,7 +171,7 @@ test "whatever is typed, a press does what its control said, or nothing if that 
   (scene, is_touched) = (scenes[each(0..scenes.size)], each(false, true))
   var rng = random.new(if is_touched { 1 } else { 2 })
   tab = open_for(is_touched)
-  for typed in ["5.5", "7", "9"].filter(it => it != scene.acres)[..2] {
+  for typed in scene.typed {
     set_up(tab, scene)
     controls = controls_in(tab, scene)
     control = controls[rng.below(min(controls.size, 5))]
