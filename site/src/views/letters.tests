@@ -144,3 +144,33 @@ test "each notice names the finalist that its Undo brings back" {
   tab.click("Undo")
   expect rows(tab) == [a, b, c]
 }
+
+fn notices(tab: BrowserTab) -> List<Text> { tab.texts(css(".toast > :first-child")) }
+
+fn open_the_first_location(tab: BrowserTab) {
+  show(tab, "Map")
+  tab.click(css("li:first-child > .place"))
+}
+
+test "a finalist's star removes it with an Undo, whether it's clicked once or twice" {
+  set_time_limit(120s)
+  tab = open_with_three_finalists()
+  open_the_first_location(tab)
+  if each(false, true) {
+    tab.double_click("Star Parcels 89 + 90")
+  } else {
+    tab.click("Star Parcels 89 + 90")
+  }
+
+  expect notices(tab) == ["Removed A, Parcels 89 + 90"] and rows(tab) == [b, c]
+  tab.click("Undo")
+  expect rows(tab) == [a, b, c]
+}
+
+test "a double click on a site's star makes it a finalist" {
+  set_time_limit(120s)
+  tab = open_with_three_finalists()
+  open_the_first_location(tab)
+  tab.double_click("Star Parcels 89 + 91")
+  expect notices(tab).is_empty() and rows(tab) == [a, b, c, "D Parcels 89 + 91"]
+}
