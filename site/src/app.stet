@@ -4,6 +4,7 @@ import widgets/toasts
 import widgets/tooltips
 import ./map/layers { Patterns }
 import ./map/town_map { TownMap }
+import ./rules/roster { Roster }
 import ./state/exploring { Screen }
 import ./state/shortlist
 import ./town/town
@@ -13,6 +14,9 @@ import ./views/parcel_card { ParcelCard }
 import ./views/parcel_table { ParcelTable }
 import ./views/place_list { Results }
 import ./views/presses
+
+// However a finalist is removed, the planner is offered an Undo.
+claim never uses Roster.remove except [shortlist.remove_with_undo]
 
 view Page() {
   <div

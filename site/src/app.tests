@@ -103,7 +103,7 @@ fn begin_with_choices(tab: BrowserTab, acres: Int, labels: [Str]) {
   }
 
   tab.store(:local, "needs", json.encode(needs))
-  tab.store(:local, "finalists", `{"groups":[[88,89],[89,90]]}`)
+  tab.store(:local, "finalists", `{"groups":[[88,89],[89,90]],"letters":[1,2],"highest":2}`)
   tab.reload()
   for label in labels { tab.click(label) }
 }
@@ -135,6 +135,7 @@ test "whatever a control takes from the planner's choices, Undo or a second pres
     tab.focus(css(".panel"))
     for _ in 0..tab_presses { tab.press("tab") }
     if tab.count(css("main :focus")) == 0 { break }
+    finalists = tab.stored(:local, "finalists")
     tab.press("enter")
     lost = lost_choices(tab)
     if lost.is_empty() { continue }
@@ -145,10 +146,12 @@ test "whatever a control takes from the planner's choices, Undo or a second pres
       for name in lost { expect tab.has_text(css(".toast"), name) }
       tab.click("Undo")
     } else {
+      // A second press can rule a parcel out again, but it can't give a finalist its letter back.
+      expect tab.stored(:local, "finalists") == finalists
       tab.press("enter")
     }
 
-    expect lost_choices(tab).is_empty()
+    expect lost_choices(tab).is_empty() and tab.stored(:local, "finalists") == finalists
   }
 
   expect taken > 0

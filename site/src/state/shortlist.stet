@@ -76,6 +76,7 @@ pub fn toggle(group: Group) {
 
 pub action remove_with_undo(group: Group) {
   overlap if running
+  claim after remove(_) returned some(_) { toasts.show_with_button(button: "Undo") called }
 
   letter = remove(group) else return
   if await toasts.show_with_button(wording.removed(letter, group), "Undo") {

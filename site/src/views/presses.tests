@@ -193,3 +193,22 @@ test "whatever is typed, a press does what its control said, or nothing if that 
     expect found == outcome(tab) or (has_moved and found == untouched)
   }
 }
+
+// On a phone, the notice can come up over the very control that was clicked.
+test "wherever a finalist's star or Remove is, a double click removes just it, and leaves its Undo" {
+  set_time_limit(180s)
+  (is_star, height) = (each(true, false), each(560, 640, 800))
+  tab = open_for(false)
+  tab.resize(390, height)
+  tab.set_reduced_motion(true)
+  starred = `{"groups":[[88,89],[88,90],[89,90]],"letters":[1,2,3],"highest":3}`
+  tab.store(:local, "finalists", starred)
+  tab.click(css(if is_star { "li:first-child > .place" } else { "[role=tab]:last-child" }))
+  for (letter, parcels) in [("A", "89 + 90"), ("B", "89 + 91"), ("C", "90 + 91")] {
+    tab.double_click(if is_star { "Star Parcels {parcels}" } else { "Remove {letter}" })
+    expect tab.texts(css(".toast > :first-child")) == ["Removed {letter}, Parcels {parcels}"]
+    expect tab.is_visible("Finalists (2)")
+    tab.click("Undo")
+    expect tab.stored(:local, "finalists") == starred
+  }
+}
