@@ -13,7 +13,7 @@ A page for finding a school site in Tansy Ford, a made-up town of 487 parcels. I
 3. **Click a parcel** for its record and its neighbors, to rule it out, or to correct its owner. The Parcels tab searches, filters and sorts them all.
 4. **Star some sites.** The Finalists tab compares them by usable area, buildings displaced and assessed value, draws them at one scale, and downloads them as CSV.
 
-The needs, the ruled-out parcels, the corrected owners and the finalists are kept in your browser. Removing a finalist, or allowing all the parcels again, can be undone for ten seconds. Each notice names what its Undo would bring back, as in "Removed A, Parcels 89 + 90".
+The needs, the ruled-out parcels, the corrected owners and the finalists are kept in your browser. Removing a finalist, by Remove or by its star, or allowing all the parcels again, can be undone for ten seconds. A double click on a star or on Remove counts as one click. Each notice names what its Undo would bring back, as in "Removed A, Parcels 89 + 90".
 
 A click or a tap that leaves a field saves what was typed, and then does what its control said when it was pressed. If that control has moved or gone by the time it's let go, it may do nothing, but it never does what another said.
 
@@ -116,6 +116,7 @@ They start from each parcel's outline, deed and measured figures, which include 
 - **Which names are the same owner.** Names in several scripts are typed and saved in random capitals, among random punctuation and unseen characters.
 - **That the page compares just the finalists that are judged to be sites,** what a parcel's card says the search made of it, and the names of places.
 - **That a finalist's letter is spelled, saved and read back rightly,** and that only Undo asks for the letter that it had. Two tabs star, remove, undo and reload at random, beside a plain model.
+- **That removing a finalist offers an Undo.** The compiler checks that just one action can remove one. That it offers the Undo is tested, by pressing every control on the screens that show a finalist.
 - **That a parcel is in sight when its card opens.** Every parcel is tried against the map's arithmetic, and each way of opening a card is measured in Chromium, in windows from 390 to 2,200 px wide.
 - **That a click does what its control said.** Offers, locations, sites, their parcels, Remove and the Parcels tab's rows are pressed straight from a field, by mouse and by touch, and compared with pressing Enter first.
 - **All that the page draws, words, saves and downloads.** Page tests read back its figures, lists, drawings and file, and try two tabs at once.

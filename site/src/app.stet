@@ -15,7 +15,7 @@ import ./views/parcel_table { ParcelTable }
 import ./views/place_list { Results }
 import ./views/presses
 
-// However a finalist is removed, the planner is offered an Undo.
+// A finalist can only be removed by the one action, which offers an Undo.
 claim never uses Roster.remove except [shortlist.remove_with_undo]
 
 view Page() {

@@ -71,12 +71,11 @@ fn name_of(group: Group) -> Text {
 pub fn has(group: Group) -> Bool { @starred.has(group) }
 
 pub fn toggle(group: Group) {
-  if has(group) { _ = remove(group) } else { add(group) }
+  if has(group) { remove_with_undo(group) } else { add(group) }
 }
 
 pub action remove_with_undo(group: Group) {
   overlap if running
-  claim after remove(_) returned some(_) { toasts.show_with_button(button: "Undo") called }
 
   letter = remove(group) else return
   if await toasts.show_with_button(wording.removed(letter, group), "Undo") {

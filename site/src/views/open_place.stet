@@ -90,12 +90,13 @@ view Members(site: Site) {
 view Star(site: Site) {
   live is_starred = shortlist.has(site.parcels)
 
+  // A double click would take a finalist's letter away, and give it another.
   <button
     class="star ghost icon"
     aria-label="Star {wording.parcel_numbers(site.parcels)}"
     aria-pressed={@is_starred}
     data-tip={if @is_starred { "Remove from the finalists" } else { "Add to the finalists" }}
-    on.click={shortlist.toggle(site.parcels)}
+    on.click={if event.click_count < 2 { shortlist.toggle(site.parcels) }}
   >
     <Icon name={icons.star}/>
   </button>

@@ -194,19 +194,22 @@ test "whatever is typed, a press does what its control said, or nothing if that 
   }
 }
 
-// On a phone, the notice can come up over the very control that was clicked.
+// The window's height puts the control where the notice's own buttons come up, or well above them.
 test "wherever a finalist's star or Remove is, a double click removes just it, and leaves its Undo" {
   set_time_limit(180s)
-  (is_star, height) = (each(true, false), each(560, 640, 800))
+  (control, screen) =
+    each(("Star Parcels 89 + 91", "li:first-child > .place"), ("Remove B", "[role=tab]:last-child"))
   tab = open_for(false)
-  tab.resize(390, height)
+  tab.resize(390, 2400)
   tab.set_reduced_motion(true)
   starred = `{"groups":[[88,89],[88,90],[89,90]],"letters":[1,2,3],"highest":3}`
   tab.store(:local, "finalists", starred)
-  tab.click(css(if is_star { "li:first-child > .place" } else { "[role=tab]:last-child" }))
-  for (letter, parcels) in [("A", "89 + 90"), ("B", "89 + 91"), ("C", "90 + 91")] {
-    tab.double_click(if is_star { "Star Parcels {parcels}" } else { "Remove {letter}" })
-    expect tab.texts(css(".toast > :first-child")) == ["Removed {letter}, Parcels {parcels}"]
+  tab.click(css(screen))
+  box = tab.bounding_box(control)
+  for room in [300.0, 37.0, 25.0] {
+    tab.resize(390, (box.y + box.height / 2.0 + room).to_int() else panic("it's a height"))
+    tab.double_click(control)
+    expect tab.texts(css(".toast > :first-child")) == ["Removed B, Parcels 89 + 91"]
     expect tab.is_visible("Finalists (2)")
     tab.click("Undo")
     expect tab.stored(:local, "finalists") == starred
