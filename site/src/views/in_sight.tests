@@ -1,5 +1,5 @@
 import random
-import test_tabs { BoundingBox, BrowserTab, css, open_tab, role, wait }
+import test_tabs { BoundingBox, BrowserTab, css, open_blank_tab, open_tab, role, wait }
 import ../map/paths
 import ../town/town
 import ./steps { on_map }
@@ -144,4 +144,33 @@ test "however a card is opened, in any window, wherever the map was left, its pa
   listed = town.ids[rng.below(town.ids.size)]
   open_from_the_table(tab, town.parcels[listed].deed.address)
   expect_in_sight(tab, size, listed + 1)
+}
+
+fn open_on_a_phone() -> BrowserTab {
+  tab = open_blank_tab()
+  tab.add_touch_screen()
+  tab.resize(390, 800)
+  tab.visit("/")
+  tab.set_frame_rate(10)
+  tab
+}
+
+test "on a phone, the zoom buttons don't cover a neighbor in the town's corner" {
+  set_time_limit(120s)
+  (tab, (first, neighbor)) = (open_on_a_phone(), each((474, 477), (485, 486)))
+  tab.fire_event(on_map(first), "click")
+  tab.tap(role(:button, "Parcel {neighbor}"))
+  expect_in_sight(tab, (390, 800), neighbor)
+  expect not tab.bounding_box(css(".inspected"))
+    .overlaps(tab.bounding_box(css(".zoomable-buttons")))
+}
+
+test "on a phone, a pin in the town's corner can be tapped" {
+  set_time_limit(120s)
+  tab = open_on_a_phone()
+  for target in [css(".toggle"), "Middle", css(".toggle"), css(".pin", text: "4")] {
+    tab.tap(target)
+  }
+
+  expect tab.texts(css(".results h2")) == ["4 Meadow Rd & Hazel Ave, NE"]
 }
