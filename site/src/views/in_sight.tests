@@ -20,6 +20,7 @@ fn expect_in_sight(tab: BrowserTab, size: (Int, Int), number: Int) {
   window = BoundingBox { x: 0.0, y: 0.0, width: F64(size.0), height: F64(size.1) }
   (outline, card) = (tab.bounding_box(css(".inspected")), tab.bounding_box(css(".parcel-card")))
   expect not outline.overlaps(card)
+  expect not outline.overlaps(tab.bounding_box(css(".zoomable-buttons")))
   expect is_within(outline, tab.bounding_box(css(".zoomable-frame")))
   expect is_within(outline, window) and is_within(card, window)
 }
@@ -161,8 +162,6 @@ test "on a phone, the zoom buttons don't cover a neighbor in the town's corner" 
   tab.fire_event(on_map(first), "click")
   tab.tap(role(:button, "Parcel {neighbor}"))
   expect_in_sight(tab, (390, 800), neighbor)
-  expect not tab.bounding_box(css(".inspected"))
-    .overlaps(tab.bounding_box(css(".zoomable-buttons")))
 }
 
 test "on a phone, a pin in the town's corner can be tapped" {
@@ -173,4 +172,34 @@ test "on a phone, a pin in the town's corner can be tapped" {
   }
 
   expect tab.texts(css(".results h2")) == ["4 Meadow Rd & Hazel Ave, NE"]
+}
+
+// A parcel or a pin can be anywhere in the frame, so that's the only way to keep them all clear.
+test "in any window, the map's buttons are clear of its frame and of its legend" {
+  set_time_limit(180s)
+  tab = open_blank_tab()
+  if each(false, true) { tab.add_touch_screen() }
+  tab.visit("/")
+  tab.set_frame_rate(10)
+  var rng = random.new(1)
+  sizes = [(390, 800), (390, 560), (667, 375), (831, 700), (832, 700), (844, 300), (2200, 600)]
+    + List.filled_by(10, _ => (rng.between(390, 1600), rng.between(300, 1200)))
+  for has_long_legend in [false, true] {
+    if has_long_legend {
+      tab.resize(1280, 800)
+      tab.click("In one piece")
+      tab.fire_event(on_map(7), "click")
+      tab.click("Rule out")
+    }
+
+    for (width, height) in sizes {
+      tab.resize(width, height)
+      (map, frame) = (tab.bounding_box(css(".map")), tab.bounding_box(css(".zoomable-frame")))
+      keys = tab.bounding_boxes(css(".legend li"))
+      for button in tab.bounding_boxes(css(".map button")) {
+        expect is_within(button, map) and not button.overlaps(frame)
+        expect not keys.any(key => key.overlaps(button))
+      }
+    }
+  }
 }
