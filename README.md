@@ -21,7 +21,7 @@ A location is named for the nearest street corner on its block, so two on one bl
 
 ## A parcel's card
 
-A card that has just opened doesn't hide its own parcel, in any window from 390 px wide. It sits at the foot of the list, and never over the map. If the parcel is out of the map's frame or near its edge, the map moves or zooms out to show all of it, and a page that's taller than the window scrolls to the map. You can then drag or zoom the parcel out of view. In a low window the card leaves little or none of the list, and scrolls.
+A card that has just opened doesn't hide its own parcel, in any window from 390 px wide. It sits at the foot of the list, and never over the map. The zoom buttons are beside the legend, so they cover no parcel and no pin either. If the parcel is out of the map's frame or near its edge, the map moves or zooms out to show all of it, and a page that's taller than the window scrolls to the map. You can then drag or zoom the parcel out of view. In a low window the card leaves little or none of the list, and scrolls.
 
 ## Correcting an owner
 
@@ -117,7 +117,7 @@ They start from each parcel's outline, deed and measured figures, which include 
 - **That the page compares just the finalists that are judged to be sites,** what a parcel's card says the search made of it, and the names of places.
 - **That a finalist's letter is spelled, saved and read back rightly,** and that only Undo asks for the letter that it had. Two tabs star, remove, undo and reload at random, beside a plain model.
 - **That removing a finalist offers an Undo.** The compiler checks that just one action can remove one. That it offers the Undo is tested, by pressing every control on the screens that show a finalist.
-- **That a parcel is in sight when its card opens.** Every parcel is tried against the map's arithmetic, and each way of opening a card is measured in Chromium, in windows from 390 to 2,200 px wide.
+- **That a parcel is in sight when its card opens.** Every parcel is tried against the map's arithmetic, and each way of opening a card is measured in Chromium, in windows from 390 to 2,200 px wide. So is that the zoom buttons are outside the map's frame.
 - **That a click does what its control said.** Offers, locations, sites, their parcels, Remove and the Parcels tab's rows are pressed straight from a field, by mouse and by touch, and compared with pressing Enter first.
 - **All that the page draws, words, saves and downloads.** Page tests read back its figures, lists, drawings and file, and try two tabs at once.
 

@@ -1,5 +1,10 @@
-.map { grid-row: span 2; display: grid; grid-template: minmax(0, 1fr) auto / minmax(0, 1fr); min-height: 0; background: var(--country) }
-.map :global(.zoomable-frame) { container-type: size; background: none; border: 0; border-radius: 0 }
+.map { grid-row: span 2; display: grid; grid-template: minmax(0, 1fr) auto / minmax(0, 1fr) auto; min-height: 0; background: var(--country) }
+.map :global(.zoomable-frame) { grid-column: span 2; container-type: size; background: none; border: 0; border-radius: 0 }
+
+/* The zoom buttons go beside the legend, since anywhere in the frame they'd hide a parcel or a pin. */
+.map :global(.zoomable) { display: contents }
+.map :global(.zoomable-buttons) { position: static; grid-area: 2 / 2; align-items: center; padding: 0.15rem 0.5rem 0.15rem 0 }
+.legend, .map :global(.zoomable-buttons) { border-top: 1px solid var(--border); background: var(--background) }
 
 /* The zoom is measured on the box round the drawing, so that box has to have the town's shape. */
 .map :global(:has(> .town)) { width: min(100cqw, 100cqh * var(--shape)); margin: auto }
@@ -18,13 +23,13 @@ svg { --line: calc(var(--unit) * 1px); overflow: visible; user-select: none; poi
 .pin text { fill: var(--street); font-size: 11px; font-weight: 700; text-anchor: middle; dominant-baseline: central }
 
 .legend {
+  grid-area: 2 / 1;
   display: flex;
   flex-wrap: wrap;
+  align-content: center;
   gap: 0.1rem 1.1rem;
   margin: 0;
-  padding: 0.4rem 1rem;
-  border-top: 1px solid var(--border);
-  background: var(--background);
+  padding: 0.4rem 0.25rem 0.4rem 1rem;
   font-size: 0.78rem;
   list-style: none;
 }

@@ -159,7 +159,7 @@ fn open_on_a_phone() -> BrowserTab {
 test "on a phone, the zoom buttons don't cover a neighbor in the town's corner" {
   set_time_limit(120s)
   (tab, (first, neighbor)) = (open_on_a_phone(), each((474, 477), (485, 486)))
-  tab.fire_event(on_map(first), "click")
+  tab.tap(on_map(first))
   tab.tap(role(:button, "Parcel {neighbor}"))
   expect_in_sight(tab, (390, 800), neighbor)
 }
