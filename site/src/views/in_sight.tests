@@ -2,16 +2,9 @@ import random
 import test_tabs { BoundingBox, BrowserTab, css, open_blank_tab, open_tab, role, wait }
 import ../map/paths
 import ../town/town
-import ./steps { on_map }
+import ./steps { is_within, on_map }
 
 with test_tabs
-
-fn is_within(inner: BoundingBox, outer: BoundingBox) -> Bool {
-  outer.x <= inner.x + 0.5
-    and outer.y <= inner.y + 0.5
-    and inner.x + inner.width <= outer.x + outer.width + 0.5
-    and inner.y + inner.height <= outer.y + outer.height + 0.5
-}
 
 // Once the map is at rest, all of the parcel and its card are in the window, and they're apart.
 fn expect_in_sight(tab: BrowserTab, size: (Int, Int), number: Int) {

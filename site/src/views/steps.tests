@@ -1,5 +1,5 @@
 // Steps that several files' page tests take.
-import test_tabs { BrowserTab, css, open_tab }
+import test_tabs { BoundingBox, BrowserTab, css, open_tab }
 
 pub fn on_map(number: Int) -> Text { css(".parcel-target:nth-of-type({number})") }
 
@@ -54,4 +54,11 @@ pub fn offers(tab: BrowserTab) -> List<Text> { tab.texts(css(".offers button")) 
 pub fn open_card(tab: BrowserTab, number: Int) {
   for _ in 0..2 { tab.fire_event(on_map(number), "click") }
   expect tab.attribute(css(".parcel-card"), "aria-label") == "Parcel {number}"
+}
+
+pub fn is_within(inner: BoundingBox, outer: BoundingBox) -> Bool {
+  outer.x <= inner.x + 0.5
+    and outer.y <= inner.y + 0.5
+    and inner.x + inner.width <= outer.x + outer.width + 0.5
+    and inner.y + inner.height <= outer.y + outer.height + 0.5
 }
