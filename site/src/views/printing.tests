@@ -1,5 +1,10 @@
 // The Finalists tab on paper. A test has the print styles, but isn't split into sheets.
+import json
+import random
 import test_tabs { BrowserTab, css, open_tab }
+import ../rules/search
+import ../state/criteria { School }
+import ../town/town
 import ./steps { enter, is_within, open_with_three_finalists }
 
 with test_tabs
@@ -51,4 +56,56 @@ test "all 33 sites are printed, and so are those that are set aside" {
   expect count_printed(tab, "tbody tr") == plans and count_printed(tab, ".list li") == 33 - plans
   expect tab.texts(css(".list :is(.finalist-letter, .reason)"))[..2]
     == ["C", "It's 0.08 ac too small."]
+}
+
+// The sheets are letter either way up, and A4, less their margins.
+test "whatever the finalists and the sheet, all that the tab says is printed, and none is cut off" {
+  set_time_limit(180s)
+  (school, sheet) =
+    each((School.elementary, (720, 960)), (School.middle, (960, 720)), (School.high, (698, 1026)))
+  var rng = random.new(sheet.0), needs = school.needs()
+  groups =
+    search.find_sites(town.parcels, needs).filter(_ => rng.chance(0.6)).map(it => it.sorted())
+
+  // These set some of them aside.
+  needs.in_one_piece = school == :middle
+  needs.ruled_out = [groups[0][0]]
+  tab = open_tab("/")
+  tab.store(:local, "needs", json.encode(needs))
+  tab.store(:local, "finalists", "\{\"groups\":{json.encode(groups)}}")
+  tab.click("Finalists ({groups.size})")
+  words = css(".about > :not(footer), .list li > :not(button)")
+  on_screen = tab.texts(words)
+  (plans, set_aside) = (tab.count(css("article")), tab.count(css(".list li")))
+  expect plans > 0 and set_aside > 0 and plans + set_aside == groups.size
+
+  tab.resize(sheet.0, sheet.1)
+  tab.set_printing(true)
+  expect tab.texts(words) == on_screen
+  expect count_printed(tab, "td") == 6 * plans and count_printed(tab, ".plan") == plans
+  expect count_printed(tab, ".about") == plans and count_printed(tab, ".list li") == set_aside
+  for part in ["html", ".screen", ".data-table"] {
+    expect not tab.overflows_horizontally(css(part))
+  }
+}
+
+test "the printout has all of the needs in words, and the screen's controls and notices stay off it" {
+  set_time_limit(120s)
+  tab = open_with_three_finalists()
+  tab.click("In one piece")
+  tab.click("Farm")
+  tab.click("Show A on the map")
+  tab.click(css(".members b", text: "90"))
+  tab.click("Rule out")
+  tab.click("Finalists (3)")
+  tab.click("Remove B")
+  (needs, controls) = (css(".printed-needs p"), css("button:not(th button), input, .toast"))
+  expect tab.texts(needs).is_empty() and tab.is_visible(controls)
+  print_on_letter(tab)
+  expect tab.texts(needs) == [
+    "Needs: 5.00 ac, 400 ft, up to 2 owners, in one piece",
+    "Zoning: Residential, Civic, Farm",
+    "Ruled out: 90",
+  ]
+  expect not tab.is_visible(controls)
 }
