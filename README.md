@@ -12,6 +12,7 @@ A page for finding a school site in Tansy Ford, a made-up town of 487 parcels. I
 2. **Open a location,** from the list or the map. A location gathers the sites that overlap, and each site shows how its usable area is worked out. Escape goes back.
 3. **Click a parcel** for its record and its neighbors, to rule it out, or to correct its owner. The Parcels tab searches, filters and sorts them all.
 4. **Star some sites.** The Finalists tab compares them by usable area, buildings displaced and assessed value, draws them at one scale, and downloads them as CSV.
+5. **Print the Finalists tab** for the needs in words, with the zoning and any ruled-out parcels, the whole comparison, every plan with its figures, and those set aside. It takes as many sheets as it needs, and no plan is split between two.
 
 The needs, the ruled-out parcels, the corrected owners and the finalists are kept in your browser. Removing a finalist, by Remove or by its star, or allowing all the parcels again, can be undone for ten seconds. A double click on a star or on Remove counts as one click. Each notice names what its Undo would bring back, as in "Removed A, Parcels 89 + 90".
 
@@ -119,6 +120,7 @@ They start from each parcel's outline, deed and measured figures, which include 
 - **That removing a finalist offers an Undo.** The compiler checks that just one action can remove one. That it offers the Undo is tested, by pressing every control on the screens that show a finalist.
 - **That a parcel is in sight when its card opens.** Every parcel is tried against the map's arithmetic, and each way of opening a card is measured in Chromium, in windows from 390 to 2,200 px wide. So is that the zoom buttons are outside the map's frame.
 - **That a click does what its control said.** Offers, locations, sites, their parcels, Remove and the Parcels tab's rows are pressed straight from a field, by mouse and by touch, and compared with pressing Enter first.
+- **That the printout leaves nothing out.** It's measured in Chromium's print styles, at the widths of letter and A4. A test has no sheets, so that no plan is split between two has only been seen by eye, in Chromium's PDFs.
 - **All that the page draws, words, saves and downloads.** Page tests read back its figures, lists, drawings and file, and try two tabs at once.
 
 ### Checked at run time

@@ -18,3 +18,10 @@ main { flex: 1 0 min(26rem, 100dvh); min-height: 0 }
   .screens { flex-basis: 100% }
   .explorer { grid-template: min(20rem, 50%) minmax(0, 1fr) minmax(0, auto) / minmax(0, 1fr) }
 }
+
+/* The finalists run on over as many sheets as they need, with no controls or notices. */
+@media print {
+  .app:has(:global(.finalists)) { display: block; height: auto }
+  .app:has(:global(.finalists)) .panel { display: block; height: auto }
+  .app:has(:global(.finalists)) > :global(:not(header, main, svg)), .app:has(:global(.finalists)) .screens { display: none }
+}

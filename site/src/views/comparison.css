@@ -11,3 +11,9 @@ p { margin: 0 }
 .bar { display: block; height: 100%; background: var(--building) }
 .best { color: light-dark(#1d6b3c, #7fd6a0); font-weight: 700 }
 .best .bar { background: currentColor }
+
+@media print {
+  button { display: none }
+  .measure { min-width: 0 }
+  .comparison :global(tr) { break-inside: avoid }
+}

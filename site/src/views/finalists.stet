@@ -1,5 +1,6 @@
 // The screen of finalists.
 import icons { Icon }
+import ../land/parcel
 import ../map/site_plan { SitePlan }
 import ../state/criteria
 import ../state/exploring
@@ -9,7 +10,8 @@ import ./ledger { SiteLedger }
 import ./wording
 
 pub view Finalists() {
-  <div class="screen" tabindex="-1">
+  <div class="screen finalists" tabindex="-1">
+    <PrintedNeeds/>
     if shortlist.finalists.is_empty() {
       <div class="empty">
         <Icon name={icons.star}/>
@@ -24,6 +26,19 @@ pub view Finalists() {
     }
     if not shortlist.set_aside.is_empty() { <SetAside/> }
   </div>
+}
+
+// On paper these take the place of the controls.
+view PrintedNeeds() {
+  live zones = criteria.needs.zones.map(zone => Text(zone.label))
+
+  <section class="printed-needs">
+    <p>"Needs: {wording.needs(criteria.needs)}"</p>
+    <p>"Zoning: {if @zones.is_empty() { "none" } else { @zones.join(", ") }}"</p>
+    if not criteria.ruled_out.is_empty() {
+      <p>"Ruled out: {criteria.ruled_out.map(id => "{parcel.number(id)}").join(", ")}"</p>
+    }
+  </section>
 }
 
 view Plans() {
