@@ -10,14 +10,21 @@ import ./no_sites { NoSites }
 import ./open_place { OpenPlace }
 import ./wording
 
-live names = results.places.map(place => crossings.name_of(place.parcels))
+// A row is keyed by its name, so a press on it counts for as long as it says the same. Only
+// locations that share a name are told apart by a parcel.
+data Listing { key id: Text, name: Text, place: Place }
 
-// A row goes by its name, so a press on it counts for as long as it says the same. Only locations
-// that share a name are told apart by a parcel.
-live row_keys = List.filled_by(@names.size, i => {
-  is_shared = @names.count(name => name == @names[i]) > 1
-  if is_shared { "{@names[i]} {results.places[i].parcels[0]}" } else { @names[i] }
-})
+live listings = listings_of(results.places)
+
+fn listings_of(found: [Place]) -> List<Listing> {
+  names = found.map(place => crossings.name_of(place.parcels))
+  var uses = Map<Text, Int>()
+  for name in names { uses.get_or_insert(name, 0) += 1 }
+  List.filled_by(found.size, i => {
+    (name, place) = (names[i], found[i])
+    Listing { id: if uses[name] > 1 { "{name} {place.parcels[0]}" } else { name }, name, place }
+  })
+}
 
 pub view Results() {
   // The key starts each list scrolled to its top.
@@ -35,8 +42,8 @@ pub view Results() {
     } else {
       <Summary/>
       <ol>
-        for index, place in results.places key @row_keys[index] {
-          <li><PlaceRow number={index + 1} place={place}/></li>
+        for index, listing in @listings {
+          <li><PlaceRow number={index + 1} name={listing.name} place={listing.place}/></li>
         }
       </ol>
     }
@@ -75,7 +82,7 @@ view Summary() {
   </header>
 }
 
-view PlaceRow(number: Int, place: Place) {
+view PlaceRow(number: Int, name: Str, place: Place) {
   <button
     class="place plain"
     on.click={
@@ -86,7 +93,7 @@ view PlaceRow(number: Int, place: Place) {
     on.pointerleave={exploring.point_at([])}
   >
     <span class="place-number">"{number}"</span>
-    <strong>{crossings.name_of(place.parcels)}</strong>
+    <strong>{name}</strong>
     <small class="count muted">
       if place.sites.size == 1 { "1 site" } else { "best of {place.sites.size}" }
     </small>

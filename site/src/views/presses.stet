@@ -1,4 +1,4 @@
-// Keeps a click from going to a control that the planner didn't aim at.
+// Keeps a tap from going to a control that has come under the finger since it was put down.
 import browser
 
 data Touch { control: Element, place: (F64, F64) }
@@ -8,10 +8,10 @@ var touched: Touch? = none
 
 pub fn watch() {
   document.on_pointerdown(event => @touched = touch_of(event), capture: true)
-  document.on_click(event => screen(event), capture: true)
+  document.on_click(event => vet(event), capture: true)
 }
 
-fn screen(click: browser.PointerEvent) {
+fn vet(click: browser.PointerEvent) {
   if has_slipped(click) {
     click.stop_propagation()
     click.prevent_default()
