@@ -32,7 +32,7 @@ The assessor's roll runs behind, so a parcel's card has a field, "Owner", for th
 - **A correction is for that one parcel,** and changes nothing else about it. The seller keeps any others.
 - **While the owner isn't the roll's,** the card says so, as in "On the roll: T. Pruitt", and "Restore" takes the correction away. So does entering the roll's own name. With no corrections, every answer goes by the roll.
 - **The buyer may be a stranger, or may already have land in town,** and then still counts once. Spaces around a name are dropped, and those within it become single, before its characters are counted.
-- **Names are the same owner when the letters and digits that can be seen in them are the same,** apart from capitals. Accents count, however they were typed, and every kind of apostrophe is punctuation. A name that matches one on the roll, or another parcel's correction, takes that spelling. So "b rossi" is B. Rossi, but Núñez isn't Nunez.
+- **Names are the same owner when the letters and digits that can be seen in them are the same,** apart from capitals. Accents count, however they were typed, and an apostrophe is punctuation, even the ʼ that Unicode calls a letter. A name that matches one on the roll, or another parcel's correction, takes that spelling. So "b rossi" is B. Rossi, but Núñez isn't Nunez.
 - **The file** starts with a byte-order mark if a name in it isn't ASCII, for Excel's sake, and puts a ' before a name that would run as a formula.
 - **Corrections are kept in your browser, and show in other tabs.** They're saved apart from the needs, so the school buttons, the offers and "Allow all" leave them alone, and what was saved before there were corrections opens with none. Saved names open by the rules above, as if they'd been entered in turn. One that would be refused is passed over, and the others are kept.
 
@@ -90,7 +90,7 @@ These are proved for any town, any needs and any corrected owners, with "In one 
 | Two parcels are neighbors exactly when their outlines run together for more than a point. So a corner doesn't count, no shared edge is overlooked, and each is the other's neighbor. | land/geometry, land/survey |
 | A corrected parcel is the buyer's, and any other keeps its owner on the roll. Nothing else about a parcel changes, so with no corrections the town is as the roll has it. | rules/corrections |
 | Entering a name makes that the parcel's owner, in some spelling. Entering the roll's own name takes the correction away, as Restore does. Neither touches another parcel's correction. | rules/corrections |
-| If the roll spells each owner one way, so does the corrected town, whatever names were saved or are entered. So no owner is counted twice for a spelling. | rules/corrections |
+| If the roll spells each owner one way, so does the corrected town, whatever names were saved or are entered. So names that are the same owner count once. | rules/corrections |
 | Each saved name opens as its parcel's owner, in some spelling. One that would be refused is passed over, and costs no other its correction. | rules/corrections |
 | A group's pieces are its own patches, joined as far as they touch. No piece is missed or counted twice. Each has the sums of its patches' acres and feet, and never more than the group's totals. A group with no patch has one empty piece. | rules/pieces |
 | A group meets the needs exactly when it has enough land, each parcel is in an allowed zone and isn't ruled out, and it has few enough owners. An owner of several parcels counts once. With "In one piece" on, enough land is one piece that has both the acres and the frontage. With it off, it's usable areas and frontages that add up to enough. | rules/groups |
@@ -117,7 +117,7 @@ They start from each parcel's outline, deed and measured figures, which include 
 - **Which names are the same owner.** Names in several scripts are typed and saved in random capitals, among random punctuation and unseen characters.
 - **That the page compares just the finalists that are judged to be sites,** what a parcel's card says the search made of it, and the names of places.
 - **That a finalist's letter is spelled, saved and read back rightly,** and that only Undo asks for the letter that it had. Two tabs star, remove, undo and reload at random, beside a plain model.
-- **That removing a finalist offers an Undo.** The compiler checks that just one action can remove one. That it offers the Undo is tested, by pressing every control on the screens that show a finalist.
+- **That removing a finalist offers an Undo.** The compiler checks that just one action calls the rule that removes one. That it offers the Undo is tested, by pressing each control of an open location and of the Finalists tab.
 - **That a parcel is in sight when its card opens.** Every parcel is tried against the map's arithmetic, and each way of opening a card is measured in Chromium, in windows from 390 to 2,200 px wide. So is that the zoom buttons are outside the map's frame.
 - **That a click does what its control said.** Offers, locations, sites, their parcels, Remove and the Parcels tab's rows are pressed straight from a field, by mouse and by touch, and compared with pressing Enter first.
 - **That the printout leaves nothing out.** It's measured in Chromium's print styles, at the widths of letter and A4. A test has no sheets, so that no plan is split between two has only been seen by eye, in Chromium's PDFs.
