@@ -6,7 +6,7 @@ import ./map/paths
 import ./rules/groups { Needs }
 import ./state/criteria { School }
 import ./town/terrain
-import ./views/steps { on_map, open_with_three_finalists }
+import ./views/steps { on_map, open_location, open_with_three_finalists, remarks, show }
 
 with test_tabs
 
@@ -46,7 +46,7 @@ test "every screen fits a phone, where the needs are behind a button" {
   tab.click("Needs: 5.00 ac, 400 ft, up to 2 owners")
   expect tab.is_visible("Usable acres")
   for screen in ["Map", "Parcels", "Finalists (3)"] {
-    tab.click(css("[role=tab]", text: screen))
+    show(tab, screen)
     expect not tab.overflows_horizontally(css("html"))
   }
 }
@@ -54,7 +54,7 @@ test "every screen fits a phone, where the needs are behind a button" {
 test "on a phone, a location that's opened from far down the list isn't hidden by the map" {
   tab = open_tab("/")
   tab.resize(390, 700)
-  tab.click(css(".place", showing: "Main St & Hazel Ave"))
+  open_location(tab, "Main St & Hazel Ave")
   wait(1s)
   map = tab.bounding_box(css(".map"))
   expect tab.bounding_box("All locations").y >= map.y + map.height
@@ -168,7 +168,7 @@ test "whatever parcels are saved, the page counts each one that the town has onc
     tab.store(:local, "needs", json.encode(Needs { ..School.elementary.needs(), ruled_out: ids }))
     tab.store(:local, "finalists", "\{\"groups\": [{ids.map(id => "[{id}]").join(",")}]}")
     expect tab.is_visible("Finalists ({known})")
-    expect tab.texts(css(".results header > p")).map(text => text.cut(' ').0.to_int())
+    expect remarks(tab).map(text => text.cut(' ').0.to_int())
       == if known == 0 { [] } else { [known] }
   }
 }

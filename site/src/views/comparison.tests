@@ -1,7 +1,6 @@
-import csv
 import test_tabs { css, open_tab }
 import ../town/town
-import ./steps { open_with_three_finalists, star }
+import ./steps { download, open_with_three_finalists, rows_of, show, star }
 
 with test_tabs
 
@@ -40,9 +39,8 @@ test "a header sorts by number, and a finalist that's set aside can't be the bes
 test "the file has the same figures" {
   tab = open_tab("/")
   star(tab, "Main St & Fir Ave", "261 + 262 + 263 + 264")
-  tab.click("Finalists (1)")
-  tab.click("Download as CSV")
-  expect csv.rows(tab.downloads()[0].text(), ',')[1] == [
+  show(tab, "Finalists (1)")
+  expect rows_of(download(tab))[1] == [
     "A",
     "Main St & Fir Ave, SW",
     "Parcels 261 + 262 + 263 + 264",
@@ -76,11 +74,10 @@ test "a finalist that's set aside beats nobody, and isn't in the file" {
   tab.click("Show A on the map")
   tab.click(css(".members button", showing: "406 Orchard St"))
   tab.click("Rule out")
-  tab.click("Finalists (3)")
+  show(tab, "Finalists (3)")
   expect tab.count(css(".beaten")) == 0
   expect tab.texts(css(".best")) == ["6.38 ac", "1", "1", "$1,058,000"]
-  tab.click("Download as CSV")
-  expect csv.rows(tab.downloads()[0].text(), ',').map(row => row.join("|")) == [
+  expect rows_of(download(tab)).map(row => row.join("|")) == [
     "Finalist|Location|Parcels|Usable acres|Flood acres|Protected acres|Cut-off acres|Buildings displaced|Assessed dollars|Frontage feet|Owners",
     "B|Willow St & Grove Ave, SW|Parcels 463 + 466 + 467|6.38|0.00|0.92|0.00|1|1304000|1968|Tansy County",
     "C|Main St & Fir Ave, SW|Parcels 261 + 262 + 263 + 264|5.42|1.85|0.00|0.00|1|1058000|1277|Tansy County; Parks District",
@@ -93,7 +90,7 @@ test "finalists sort by letter as they were starred, with AA after Z" {
   tab.type("Frontage slider", "0")
   groups = town.ids[7..35].map(id => "[{id}]").join(",")
   tab.store(:local, "finalists", "\{\"groups\": [{groups}]}")
-  tab.click("Finalists (28)")
+  show(tab, "Finalists (28)")
   tab.click("Finalist")
   expect tab.texts(css(".comparison .finalist-letter"))[24..] == ["Y", "Z", "AA", "AB"]
 }

@@ -1,21 +1,20 @@
-import csv
 import test_tabs { css, open_tab }
 import ../map/paths
-import ./steps { open_with_three_finalists, star }
+import ./steps { download, open_with_three_finalists, rows_of, show, star, star_every_site }
 
 with test_tabs
 
 test "starring a site twice leaves no finalists" {
   tab = open_tab("/")
   for _ in 0..2 { star(tab, "Orchard St & Dogwood Ave", "89 + 90") }
-  tab.click("Finalists (0)")
+  show(tab, "Finalists (0)")
   expect tab.is_visible("No finalists yet")
 }
 
 test "each finalist has its plan and its arithmetic, even after a reload" {
   tab = open_with_three_finalists()
   tab.reload()
-  tab.click("Finalists (3)")
+  show(tab, "Finalists (3)")
   expect tab.attribute(css("article:nth-child(2) .site-fill"), "d") == paths.lots([462, 465, 466])
   expect tab.texts(css("article:nth-child(2) dd"))
     == ["7.30 ac", "− 0.00 ac", "− 0.92 ac", "6.38 ac"]
@@ -28,7 +27,7 @@ test "each finalist has its plan and its arithmetic, even after a reload" {
 test "a finalist has the name of the location that it was starred in" {
   tab = open_tab("/")
   star(tab, "Willow St & Grove Ave, SW", "463 + 464 + 466")
-  tab.click("Finalists (1)")
+  show(tab, "Finalists (1)")
   expect tab.texts(css(".comparison .name strong")) == ["Willow St & Grove Ave, SW"]
 }
 
@@ -69,7 +68,7 @@ test "Undo doesn't repeat a finalist that another tab has starred meanwhile" {
 test "saved finalists that the town doesn't have are passed over" {
   tab = open_tab("/")
   tab.store(:local, "finalists", `{"groups": [[], [9999], [88, 89]]}`)
-  tab.click("Finalists (1)")
+  show(tab, "Finalists (1)")
   expect tab.count(css(".plan")) == 1
 }
 
@@ -78,7 +77,7 @@ test "a finalist says when its zoning or a ruled-out parcel has set it aside" {
   tab.click("Show A on the map")
   tab.click(css(".members button", showing: "406 Orchard St"))
   tab.click("Rule out")
-  tab.click("Finalists (3)")
+  show(tab, "Finalists (3)")
   expect tab.texts(css(".reason")) == ["It has a parcel that's ruled out."]
   tab.click("Civic")
   expect tab.texts(css(".reason"))[1] == "Its zoning isn't allowed."
@@ -88,7 +87,7 @@ test "every plan has the scale that the largest site needs" {
   tab = open_tab("/")
   tab.click("Middle")
   tab.store(:local, "finalists", `{"groups": [[88, 89, 90], [3, 6]]}`)
-  tab.click("Finalists (2)")
+  show(tab, "Finalists (2)")
   frames = [1, 2].map(n => tab.attribute(css("article:nth-child({n}) .plan"), "viewBox") else "")
   widest = max(site_plan.width_for([[88, 89, 90]]), site_plan.width_for([[3, 6]]))
   expect frames.all(frame => frame.words().list()[2] == "{widest / 2 * 2}")
@@ -102,24 +101,11 @@ test "every plan has the scale that the largest site needs" {
 test "every site that's listed can be a finalist, under its location's name" {
   set_time_limit(120s)
   tab = open_tab("/")
-  locations = tab.texts(css(".place strong"))
-  var names = List<Text>()
-  for place in 1..=9 {
-    tab.click(css("li:nth-child({place}) > .place"))
-    for row in 1..=tab.count(css(".choice")) {
-      tab.click(css(".choice:nth-child({row}) .star"))
-      expect tab.count(css(".star[aria-pressed=true]")) == row
-      names.push(locations[place - 1])
-    }
-
-    tab.click("All locations")
-  }
-
-  tab.click("Finalists (33)")
+  names = star_every_site(tab)
+  show(tab, "Finalists (33)")
   expect tab.count(css(".plan")) == 33 and tab.count(css(".reason")) == 0
   expect tab.texts(css(".comparison .name strong")) == names
-  tab.click("Download as CSV")
-  expect csv.rows(tab.downloads()[0].text(), ',')[1..].map(row => row[1]) == names
+  expect rows_of(download(tab))[1..].map(row => row[1]) == names
 }
 
 // These are a site with a parcel to spare, parcels that are far apart, and one parcel counted
@@ -131,14 +117,14 @@ test "a saved group that breaks a rule is never compared" {
     "finalists",
     `{"groups": [[88, 89, 90], [88, 259], [88, 88], [89, 88], [88, 90]]}`,
   )
-  tab.click("Finalists (4)")
+  show(tab, "Finalists (4)")
   expect tab.texts(css(".comparison .name .muted")) == ["Parcels 89 + 91"]
 }
 
 test "a saved group that's apart, or has a parcel twice, is set aside for that reason" {
   tab = open_tab("/")
   tab.store(:local, "finalists", `{"groups": [[88, 259], [88, 88], [89, 89]]}`)
-  tab.click("Finalists (3)")
+  show(tab, "Finalists (3)")
   expect tab.texts(css(".reason"))
     == List.filled(3, "It isn't a group of up to four adjoining parcels.")
 }
@@ -146,7 +132,7 @@ test "a saved group that's apart, or has a parcel twice, is set aside for that r
 test "a site that was saved twice is one finalist" {
   tab = open_tab("/")
   tab.store(:local, "finalists", `{"groups": [[88, 89], [88, 89]]}`)
-  tab.click("Finalists (1)")
+  show(tab, "Finalists (1)")
   expect tab.texts(css(".comparison .name .muted")) == ["Parcels 89 + 90"]
   tab.click("Remove A")
   expect tab.is_visible("No finalists yet")
@@ -160,7 +146,7 @@ test "two tabs keep each other's finalists and needs" {
   one.type("Acres slider", "6")
   other.type("Frontage slider", "1800")
   for tab in [one, other] {
-    tab.click("Finalists (2)")
+    show(tab, "Finalists (2)")
     expect tab.texts(css(".reason")) == ["It's 0.48 ac too small. It lacks 96 ft of frontage."]
   }
 }

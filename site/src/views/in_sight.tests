@@ -1,8 +1,8 @@
 import random
-import test_tabs { BoundingBox, BrowserTab, css, open_blank_tab, open_tab, role, wait }
+import test_tabs { BoundingBox, BrowserTab, css, role, wait }
 import ../map/paths
 import ../town/town
-import ./steps { is_within, on_map }
+import ./steps { Pointer, is_within, on_map, open_for, open_location, open_nth_location, show }
 
 with test_tabs
 
@@ -18,22 +18,15 @@ fn expect_in_sight(tab: BrowserTab, size: (Int, Int), number: Int) {
   expect is_within(outline, window) and is_within(card, window)
 }
 
-fn open_at(size: (Int, Int)) -> BrowserTab {
-  tab = open_tab("/")
-  tab.resize(size.0, size.1)
-  tab.set_frame_rate(10)
-  tab
-}
-
 fn open_from_the_table(tab: BrowserTab, address: Str) {
-  tab.click(css("[role=tab]", text: "Parcels"))
+  show(tab, "Parcels")
   tab.type("Search", address)
   wait(1s)
   tab.click(address)
 }
 
 test "a parcel that's clicked on the whole town's map is in sight" {
-  tab = open_at((1280, 800))
+  tab = open_for(:mouse, window: (1280, 800))
   for number in [60, 130] {
     tab.click(on_map(number))
     expect_in_sight(tab, (1280, 800), number)
@@ -42,8 +35,8 @@ test "a parcel that's clicked on the whole town's map is in sight" {
 }
 
 test "a site's parcel, and then its neighbor, is in sight in a small window" {
-  tab = open_at((850, 700))
-  tab.click(css(".place", showing: "Orchard St & Dogwood Ave"))
+  tab = open_for(:mouse, window: (850, 700))
+  open_location(tab, "Orchard St & Dogwood Ave")
   tab.click(css(".members b", text: "90"))
   expect_in_sight(tab, (850, 700), 90)
   tab.click(role(:button, "Parcel 89"))
@@ -51,20 +44,20 @@ test "a site's parcel, and then its neighbor, is in sight in a small window" {
 }
 
 test "a site's parcel is in sight on a tablet" {
-  tab = open_at((1024, 768))
-  tab.click(css(".place", showing: "Chapel St & Alder Ave"))
+  tab = open_for(:mouse, window: (1024, 768))
+  open_location(tab, "Chapel St & Alder Ave")
   tab.click(css(".members b", text: "138"))
   expect_in_sight(tab, (1024, 768), 138)
 }
 
 test "a parcel from the table is in sight on a phone" {
-  tab = open_at((390, 800))
+  tab = open_for(:mouse, window: (390, 800))
   open_from_the_table(tab, "910 Ridge Rd")
   expect_in_sight(tab, (390, 800), 60)
 }
 
 test "the map can still be zoomed away from an open card's parcel, and stays where it's left" {
-  tab = open_at((1280, 800))
+  tab = open_for(:mouse, window: (1280, 800))
   whole_town = tab.bounding_box(css(".town"))
   tab.double_click(on_map(60))
   expect_in_sight(tab, (1280, 800), 60)
@@ -76,8 +69,8 @@ test "the map can still be zoomed away from an open card's parcel, and stays whe
 }
 
 test "a card that's opened in mid-flight, or outlasts its location's shape, keeps its parcel in sight" {
-  tab = open_at((850, 700))
-  tab.click(css(".place", showing: "Orchard St & Dogwood Ave"))
+  tab = open_for(:mouse, window: (850, 700))
+  open_location(tab, "Orchard St & Dogwood Ave")
   tab.fire_event(on_map(7), "click")
   expect_in_sight(tab, (850, 700), 7)
   before = tab.texts(css(".choice strong"))
@@ -110,12 +103,12 @@ test "however a card is opened, in any window, wherever the map was left, its pa
   set_time_limit(180s)
   size = each((390, 560), (667, 375), (831, 700), (832, 700), (844, 300), (900, 1400), (2200, 600))
   var rng = random.new(size.0)
-  tab = open_at(size)
+  tab = open_for(:mouse, window: size)
 
   // On a phone, the unfolded needs push the map down the page.
   if tab.is_visible(css(".toggle")) { tab.click(css(".toggle")) }
 
-  tab.click(css(".results li:nth-child({rng.between(1, 9)}) > .place"))
+  open_nth_location(tab, rng.between(1, 9))
   member = press_any(tab, ".members b", edit rng)
   expect_in_sight(tab, size, member)
   wander(tab, edit rng)
@@ -132,7 +125,7 @@ test "however a card is opened, in any window, wherever the map was left, its pa
   wander(tab, edit rng)
   tab.fire_event(on_map(clicked), "click")
   expect_in_sight(tab, size, clicked)
-  for screen in ["Finalists (0)", "Map"] { tab.click(css("[role=tab]", text: screen)) }
+  for screen in ["Finalists (0)", "Map"] { show(tab, screen) }
   expect_in_sight(tab, size, clicked)
 
   listed = town.ids[rng.below(town.ids.size)]
@@ -140,18 +133,10 @@ test "however a card is opened, in any window, wherever the map was left, its pa
   expect_in_sight(tab, size, listed + 1)
 }
 
-fn open_on_a_phone() -> BrowserTab {
-  tab = open_blank_tab()
-  tab.add_touch_screen()
-  tab.resize(390, 800)
-  tab.visit("/")
-  tab.set_frame_rate(10)
-  tab
-}
-
 test "on a phone, the zoom buttons don't cover a neighbor in the town's corner" {
   set_time_limit(120s)
-  (tab, (first, neighbor)) = (open_on_a_phone(), each((474, 477), (485, 486)))
+  (first, neighbor) = each((474, 477), (485, 486))
+  tab = open_for(:finger, window: (390, 800))
   tab.tap(on_map(first))
   tab.tap(role(:button, "Parcel {neighbor}"))
   expect_in_sight(tab, (390, 800), neighbor)
@@ -159,7 +144,7 @@ test "on a phone, the zoom buttons don't cover a neighbor in the town's corner" 
 
 test "on a phone, a pin in the town's corner can be tapped" {
   set_time_limit(120s)
-  tab = open_on_a_phone()
+  tab = open_for(:finger, window: (390, 800))
   for target in [css(".toggle"), "Middle", css(".toggle"), css(".pin", text: "4")] {
     tab.tap(target)
   }
@@ -170,10 +155,7 @@ test "on a phone, a pin in the town's corner can be tapped" {
 // A parcel or a pin can be anywhere in the frame, so that's the only way to keep them all clear.
 test "in any window, the map's buttons are clear of its frame and of its legend" {
   set_time_limit(180s)
-  tab = open_blank_tab()
-  if each(false, true) { tab.add_touch_screen() }
-  tab.visit("/")
-  tab.set_frame_rate(10)
+  tab = open_for(each(Pointer.mouse, Pointer.finger))
   var rng = random.new(1)
   sizes = [(390, 800), (390, 560), (667, 375), (831, 700), (832, 700), (844, 300), (2200, 600)]
     + List.filled_by(10, _ => (rng.between(390, 1600), rng.between(300, 1200)))

@@ -1,15 +1,15 @@
-import csv
 import random
 import test_tabs { BrowserTab, css, open_tab }
-import ./steps { open_with_three_finalists, star }
+import ./steps {
+  download, notices, open_location, open_nth_location, open_with_three_finalists, rows_of, show,
+  star,
+}
 
 with test_tabs
 
 const a = "A Parcels 89 + 90"
 const b = "B Parcels 463 + 466 + 467"
 const c = "C Parcels 261 + 262 + 263 + 264"
-
-fn show(tab: BrowserTab, screen: Str) { tab.click(css("[role=tab]", showing: screen)) }
 
 fn star_a_fourth(tab: BrowserTab) {
   show(tab, "Map")
@@ -32,9 +32,7 @@ test "removing a finalist leaves the others their letters, wherever they're show
   for tab in [first, open_tab("/")] {
     expect rows(tab) == [b, c]
     expect tab.texts(css("article .finalist-letter")) == ["B", "C"]
-    tab.click("Download as CSV")
-    file = tab.downloads().last() else panic("a file was downloaded")
-    expect csv.rows(file.text(), ',')[1..].map(row => "{row[0]} {row[2]}") == [b, c]
+    expect rows_of(download(tab))[1..].map(row => "{row[0]} {row[2]}") == [b, c]
   }
 
   first.type("Acres slider", "5.5")
@@ -102,8 +100,8 @@ test "whatever two tabs star, remove and undo, the letters follow their rules" {
   set_time_limit(180s)
   var rng = random.new(each(1..=3)), model = Model {}, undoable = List<Held>()
   (starring, removing) = (open_tab("/"), open_tab("/"))
-  location = css(".place", showing: "Orchard St & Dogwood Ave")
-  starring.click(location)
+  location = "Orchard St & Dogwood Ave"
+  open_location(starring, location)
   sites = starring.texts(css(".choice strong"))
   show(removing, "Finalists")
   for _ in 0..25 {
@@ -121,7 +119,7 @@ test "whatever two tabs star, remove and undo, the letters follow their rules" {
     } else {
       if rng.chance(0.15) {
         starring.reload()
-        starring.click(location)
+        open_location(starring, location)
       }
 
       starring.click("Star {parcels}")
@@ -137,19 +135,16 @@ test "each notice names the finalist that its Undo brings back" {
   tab = open_with_three_finalists()
   tab.click("Remove A")
   tab.click("Remove B")
-  expect tab.texts(css(".toast > :first-child"))
-    == ["Removed B, Parcels 463 + 466 + 467", "Removed A, Parcels 89 + 90"]
+  expect notices(tab) == ["Removed B, Parcels 463 + 466 + 467", "Removed A, Parcels 89 + 90"]
   tab.click(css(".toast:first-child button", text: "Undo"))
   expect rows(tab) == [b, c]
   tab.click("Undo")
   expect rows(tab) == [a, b, c]
 }
 
-fn notices(tab: BrowserTab) -> List<Text> { tab.texts(css(".toast > :first-child")) }
-
 fn open_the_first_location(tab: BrowserTab) {
   show(tab, "Map")
-  tab.click(css("li:first-child > .place"))
+  open_nth_location(tab, 1)
 }
 
 test "a finalist's star removes it with an Undo, whether it's clicked once or twice" {

@@ -1,12 +1,11 @@
 // The expected figures were worked out from the parcels' records, without the page's search.
 import json
-import test_tabs { BrowserTab, css, open_blank_tab, open_tab, role }
+import test_tabs { css, open_blank_tab, open_tab, role }
 import ../map/paths
 import ../rules/groups { Needs }
+import ./steps { enter, headline }
 
 with test_tabs
-
-fn headline(tab: BrowserTab) -> Text { tab.texts(css(".results h2")).join("") }
 
 test "the first screen lists and draws the sites for an elementary school" {
   tab = open_tab("/")
@@ -37,12 +36,7 @@ test "each need changes what's found" {
     ("High", "", "35 sites in 5 locations"),
   )
   tab = open_tab("/")
-  if typed.is_empty() {
-    tab.click(control)
-  } else {
-    tab.type(control, typed)
-    tab.press("enter")
-  }
+  if typed.is_empty() { tab.click(control) } else { enter(tab, control, typed) }
 
   expect headline(tab) == expected
   tab.reload()
@@ -69,14 +63,12 @@ test "a refused number says what to enter" {
     ("Usable acres", "five", acres_hint),
     ("Feet of frontage", "400.5", feet_hint),
   ] {
-    tab.type(field, typed)
-    tab.press("enter")
+    enter(tab, field, typed)
     expect tab.has_text(role(:alert), hint)
     expect headline(tab) == "33 sites in 9 locations"
   }
 
-  tab.type("Feet of frontage", "1,200")
-  tab.press("enter")
+  enter(tab, "Feet of frontage", "1,200")
   expect headline(tab) == "23 sites in 8 locations"
 }
 
@@ -125,8 +117,7 @@ test "an entry that could be two numbers in the planner's language says so" {
   tab = open_blank_tab()
   tab.set_language("de")
   tab.visit("/")
-  tab.type("Feet of frontage", "1.200")
-  tab.press("enter")
+  enter(tab, "Feet of frontage", "1.200")
   expect tab.has_text(role(:alert), "That could be two numbers.")
 }
 

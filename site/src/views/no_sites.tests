@@ -1,4 +1,5 @@
 import test_tabs { css, open_tab }
+import ./steps { enter, offers }
 
 with test_tabs
 
@@ -6,7 +7,7 @@ test "with no sites, the page offers the least that would find one" {
   tab = open_tab("/")
   tab.type("Acres slider", "9")
   expect tab.count(css(".pin")) == 0
-  expect tab.texts(css(".offers button")) == ["Settle for 8.62 acres", "Allow farm land"]
+  expect offers(tab) == ["Settle for 8.62 acres", "Allow farm land"]
   tab.click("Settle for 8.62 acres")
   expect tab.is_visible("1 site in 1 location") and tab.value("Usable acres") == "8.62"
 }
@@ -61,7 +62,6 @@ test "the largest needs that can be typed get the same offers" {
     ("Feet of frontage", "9223372036854775807", "Settle for 2,527 ft of frontage"),
   )
   tab = open_tab("/")
-  tab.type(field, typed)
-  tab.press("enter")
-  expect tab.texts(css(".offers button")) == [offer]
+  enter(tab, field, typed)
+  expect offers(tab) == [offer]
 }

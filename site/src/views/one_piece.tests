@@ -1,26 +1,27 @@
 // Land in one piece, from the checkbox to the file. The expected figures are the planner's own.
-import csv
 import test_tabs { BrowserTab, css, open_tab }
 import ../land/geometry { Bounds, Outline, Point }
 import ../land/shapes { encloses }
 import ../map/paths
 import ../town/town
-import ./steps { choose, enter, headline, offers, star, star_site }
+import ./steps {
+  choose, download, enter, headline, offers, open_location, open_nth_location, rows_of, show, star,
+}
 
 with test_tabs
 
 test "a site that's in pieces says so under its subtraction, on the map and on its plan" {
   tab = open_tab("/")
-  tab.click(css(".place", showing: "Willow St & Grove Ave"))
+  open_location(tab, "Willow St & Grove Ave")
   expect tab.texts(css("#chosen :is(strong, .usable dd, .ledger + p)"))
     == ["Parcels 463 + 464 + 466", "5.57 ac", "In 2 pieces, the largest 3.23 ac"]
   tab.click("All locations")
-  tab.click(css(".place", showing: "Orchard St & Dogwood Ave"))
+  open_location(tab, "Orchard St & Dogwood Ave")
   expect tab.texts(css("#chosen :is(strong, .in-pieces)")) == ["Parcels 89 + 90"]
   tab.click("Star Parcels 89 + 90")
   tab.click("All locations")
   star(tab, "Willow St & Grove Ave", "463 + 466 + 467")
-  tab.click("Finalists (2)")
+  show(tab, "Finalists (2)")
   expect tab.texts(css("article :is(.finalist-letter, .in-pieces)"))
     == ["A", "B", "In 2 pieces, the largest 3.47 ac"]
 }
@@ -96,7 +97,7 @@ test "a site's piece needn't be its largest, and a finalist says when no piece i
   expect arithmetic(tab)[3..5] == ["− 2.86 ac", "2.55 ac"]
   expect arithmetic(tab)[5].ends_with("· 665 ft of street frontage")
   tab.click("Star Parcels 480 + 483")
-  tab.click("Finalists (1)")
+  show(tab, "Finalists (1)")
   enter(tab, "Usable acres", "2.80")
   expect tab.texts(css(".reason"))
     == ["No one piece is enough. Its largest has 2.85 ac and 320 ft."]
@@ -111,9 +112,7 @@ test "a site's piece needn't be its largest, and a finalist says when no piece i
 // The usable, flood, protected and cut-off acres, and the frontage, in a finalist's row of the
 // file.
 fn downloaded(tab: BrowserTab, letter: Str) -> List<Text> {
-  tab.click("Download as CSV")
-  files = tab.downloads()
-  row = csv.rows(files[files.size - 1].text(), ',').first_where(it => it[0] == letter)
+  row = rows_of(download(tab)).first_where(it => it[0] == letter)
     else panic("it should be in the file")
   row[3..7] + [row[9]]
 }
@@ -125,8 +124,10 @@ fn with_most_land(tab: BrowserTab) -> List<Text> {
 test "the comparison and the file go by each finalist's piece, and back again" {
   set_time_limit(120s)
   tab = open_tab("/")
-  for parcels in ["89 + 90", "463 + 466 + 467", "36 + 37 + 41 + 42"] { star_site(tab, parcels) }
-  tab.click("Finalists (3)")
+  star(tab, "Orchard St & Dogwood Ave", "89 + 90")
+  star(tab, "Willow St & Grove Ave", "463 + 466 + 467")
+  star(tab, "Ridge Rd & Grove Ave", "36 + 37 + 41 + 42")
+  show(tab, "Finalists (3)")
   expect with_most_land(tab) == ["B"] and tab.is_visible("In 2 pieces, the largest 3.47 ac")
   tab.click("In one piece")
   expect tab.texts(css(".list :is(.finalist-letter, .reason)"))
@@ -143,7 +144,7 @@ test "the comparison and the file go by each finalist's piece, and back again" {
 }
 
 fn first_site(tab: BrowserTab) -> List<Text> {
-  tab.click(css("li:first-child > .place"))
+  open_nth_location(tab, 1)
   shown = tab.texts(css("#chosen :is(strong, .usable dd)"))
   tab.click("All locations")
   shown
@@ -155,14 +156,14 @@ test "the order of the lists, and which finalist beats which, go by the pieces" 
   tab.click("High")
   tab.type("Order", "Most usable land first")
   expect first_site(tab) == ["Parcels 2 + 3 + 4 + 7", "17.59 ac"]
-  for parcels in ["1 + 2 + 3 + 4", "2 + 3 + 4 + 7"] { star_site(tab, parcels) }
-  tab.click("Finalists (2)")
+  for parcels in ["1 + 2 + 3 + 4", "2 + 3 + 4 + 7"] { star(tab, "Orchard St & Birch Ave", parcels) }
+  show(tab, "Finalists (2)")
   expect with_most_land(tab) == ["B"] and tab.count(css(".beaten")) == 0
   tab.click("In one piece")
   expect tab.texts(css("td:nth-child(2) .amount")) == ["17.28 ac", "14.76 ac"]
   expect tab.texts(css(".name:has(.beaten) :is(.finalist-letter, .beaten)"))
     == ["B", "A is as good or better on all three"]
-  tab.click("Map")
+  show(tab, "Map")
   expect first_site(tab) == ["Parcels 435 + 437 + 439 + 440", "17.46 ac"]
 }
 
@@ -264,7 +265,7 @@ test "the map and the plan draw just the piece as usable, and their keys name th
   (usable, cut_off) = acres_drawn(tab, ".map")
   expect (usable - 9.94).abs() < 0.05 and (cut_off - 2.14).abs() < 0.05
   tab.click("Star Parcels 478 + 480 + 481")
-  tab.click("Finalists (1)")
+  show(tab, "Finalists (1)")
   expect tab.texts(css("p > .key-cut-off")) == ["Cut-off land"]
   expect acres_drawn(tab, ".plan") == (usable, cut_off)
   tab.click("In one piece")

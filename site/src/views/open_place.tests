@@ -1,12 +1,13 @@
 import test_tabs { css, open_tab, wait }
 import ../map/paths
 import ../town/town
+import ./steps { open_location }
 
 with test_tabs
 
 test "a location lists its sites, and shows the best one's arithmetic" {
   tab = open_tab("/")
-  tab.click(css(".place", showing: "Main St & Fir Ave"))
+  open_location(tab, "Main St & Fir Ave")
   expect tab.texts(css(".choice strong")) == [
     "Parcels 261 + 262 + 263 + 264",
     "Parcels 260 + 261 + 264",
@@ -54,7 +55,7 @@ test "the map flies to a location, and back even if the flight is cut short" {
   expect frame.y < site.y and site.y + site.height < frame.y + frame.height
 
   tab.click("All locations")
-  tab.click(css(".place", showing: "Main St & Fir Ave"))
+  open_location(tab, "Main St & Fir Ave")
   wait(200ms)
   tab.click("All locations")
   wait(1s)

@@ -1,19 +1,19 @@
 // Corrected owners, from the card's field to the file. The expected figures are the planner's own.
-import csv
 import json
 import random
-import test_tabs { BrowserTab, css, open_blank_tab, open_tab, wait }
+import test_tabs { BrowserTab, css, open_tab, wait }
 import ../rules/corrections
 import ../rules/slow_search
 import ../state/criteria { School }
 import ../town/town
-import ./steps { choose, enter, headline, offers, on_map, open_card, star_site }
+import ./steps {
+  Pointer, choose, download, enter, headline, offers, on_map, open_card, open_for,
+  open_nth_location, remarks, rows_of, show, star,
+}
 
 with test_tabs
 
 const refusal = "Enter a name of 1 to 60 characters."
-
-fn show(tab: BrowserTab, screen: Str) { tab.click(css("[role=tab]", showing: screen)) }
 
 fn correct(tab: BrowserTab, number: Int, name: Str) {
   open_card(tab, number)
@@ -25,20 +25,12 @@ fn list_all(tab: BrowserTab) -> Text {
   headline(tab)
 }
 
-fn remarks(tab: BrowserTab) -> List<Text> { tab.texts(css(".results header > p")) }
-
 // The number and the owner of each row that the Parcels tab finds.
 fn search_for(tab: BrowserTab, words: Str) -> List<Text> {
   show(tab, "Parcels")
   tab.type("Search", words)
   wait(1s)
   tab.texts(css("tbody td:is(:nth-child(1), :nth-child(3))")).chunks(2).map(row => row.join(" "))
-}
-
-fn owners_in_the_file(tab: BrowserTab) -> List<Text> {
-  tab.click("Download as CSV")
-  file = tab.downloads().last() else panic("a file was downloaded")
-  csv.rows(file.text(), ',')[1..].map(row => row[10])
 }
 
 test "a buyer who owns the land next door makes new sites, until the roll's owner is restored" {
@@ -49,7 +41,7 @@ test "a buyer who owns the land next door makes new sites, until the roll's owne
   expect tab.is_visible("On the roll: T. Pruitt") and tab.is_visible("Part of 3 sites")
   expect headline(tab) == "36 sites in 10 locations"
   expect remarks(tab) == ["1 parcel has a corrected owner."]
-  tab.click(css("li:nth-child(5) > .place"))
+  open_nth_location(tab, 5)
   expect tab.texts(css("#chosen :is(strong, .figures)"))
     == ["Parcels 82 + 84 + 85 + 86", "5.05 ac · 2 buildings · $820,000"]
   expect tab.texts(css(".facts"))[0].starts_with("2 owners")
@@ -66,7 +58,7 @@ test "a buyer who owns the land next door makes new sites, until the roll's owne
 test "a finalist is set aside when a stranger buys part of it, and is back once it buys more" {
   set_time_limit(120s)
   tab = open_tab("/")
-  star_site(tab, "36 + 37 + 41 + 42")
+  star(tab, "Ridge Rd & Grove Ave", "36 + 37 + 41 + 42")
   correct(tab, 37, "Larkspur Homes")
   open_card(tab, 36)
   expect tab.value("Owner") == "M. Sandoval" and not tab.is_visible("Restore")
@@ -80,7 +72,7 @@ test "a finalist is set aside when a stranger buys part of it, and is back once 
   show(tab, "Finalists")
   expect tab.texts(css("article :is(.finalist-letter, .owners)"))
     == ["A", "Owned by Larkspur Homes, K. Dalton"]
-  expect owners_in_the_file(tab) == ["Larkspur Homes; K. Dalton"]
+  expect rows_of(download(tab))[1..].map(row => row[10]) == ["Larkspur Homes; K. Dalton"]
 }
 
 test "a sale moves a parcel from one owner's site to another's, and the roll's name moves it back" {
@@ -219,24 +211,23 @@ test "the file keeps a name's accents and quotes, and runs none as a formula" {
   ] {
     correct(tab, 89, name)
     show(tab, "Finalists")
-    expect owners_in_the_file(tab) == [cell]
-    expect tab.downloads().last()?.body.starts_with("\u{feff}") == some(is_marked)
+    file = download(tab)
+    expect rows_of(file)[1..].map(row => row[10]) == [cell]
+    expect file.body.starts_with("\u{feff}") == is_marked
     show(tab, "Map")
   }
 }
 
 test "a press that leaves the field saves the name for its own parcel, and still counts" {
   set_time_limit(180s)
-  (tab, is_touched) = (open_blank_tab(), each(false, true))
-  if is_touched { tab.add_touch_screen() }
-  tab.visit("/")
-  tab.set_frame_rate(10)
+  pointer = each(Pointer.mouse, Pointer.finger)
+  tab = open_for(pointer)
   open_card(tab, 84)
   for (number, target) in [(84, "Parcel 85"), (85, on_map(7)), (7, "Close the parcel")] {
     wait(1s)
     expect tab.attribute(css(".parcel-card"), "aria-label") == "Parcel {number}"
     tab.type("Owner", "Buyer {number}")
-    if is_touched { tab.tap(target) } else { tab.click(target) }
+    if pointer == :finger { tab.tap(target) } else { tab.click(target) }
   }
 
   expect tab.count(css(".parcel-card")) == 0

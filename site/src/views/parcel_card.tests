@@ -1,6 +1,6 @@
 import test_tabs { css, open_tab, role }
 import ../map/paths
-import ./steps { on_map }
+import ./steps { notices, on_map, open_location, remarks }
 
 with test_tabs
 
@@ -68,12 +68,12 @@ test "a ruled-out parcel that was saved twice is counted once" {
     "needs",
     `{"area":5,"frontage":400,"zones":["civic"],"max_owners":2,"ruled_out":[88,88]}`,
   )
-  expect tab.texts(css(".results header > p")) == ["1 parcel is ruled out. Allow all"]
+  expect remarks(tab) == ["1 parcel is ruled out. Allow all"]
 }
 
 test "two parcels can be ruled out, and one of them allowed again" {
   tab = open_tab("/")
-  tab.click(css(".place", showing: "Main St & Fir Ave"))
+  open_location(tab, "Main St & Fir Ave")
   for number in [261, 262] {
     tab.click(css(".members b", text: "{number}"))
     tab.click("Rule out")
@@ -82,7 +82,7 @@ test "two parcels can be ruled out, and one of them allowed again" {
 
   expect tab.attribute(css(".ruled-out"), "d") == paths.lots([260, 261])
   expect tab.is_visible("28 sites in 8 locations")
-  expect tab.texts(css(".results header > p")) == ["2 parcels are ruled out. Allow all"]
+  expect remarks(tab) == ["2 parcels are ruled out. Allow all"]
   expect tab.attribute("Elementary", "aria-pressed") == "true"
   tab.click("Allow again")
   expect tab.attribute(css(".ruled-out"), "d") == paths.lots([260])
@@ -91,7 +91,7 @@ test "two parcels can be ruled out, and one of them allowed again" {
 
 test "allowing all the parcels again can be undone" {
   tab = open_tab("/")
-  tab.click(css(".place", showing: "Main St & Fir Ave"))
+  open_location(tab, "Main St & Fir Ave")
   for number in [261, 262] {
     tab.click(css(".members b", text: "{number}"))
     tab.click("Rule out")
@@ -116,7 +116,7 @@ test "each notice names the parcels that its Undo rules out again" {
     tab.click("Allow all")
   }
 
-  expect tab.texts(css(".toast > :first-child"))
+  expect notices(tab)
     == ["No parcels are ruled out now. Allowed 1, 60", "No parcels are ruled out now. Allowed 7"]
   tab.click(css(".toast:last-child button", text: "Undo"))
   expect tab.attribute(css(".ruled-out"), "d") == paths.lots([6])
@@ -134,7 +134,7 @@ test "Undo keeps what another tab has ruled out or asked for meanwhile" {
 
   other.click("Farm")
   tab.click("Undo")
-  expect tab.texts(css(".results header > p")) == ["2 parcels are ruled out. Allow all"]
+  expect remarks(tab) == ["2 parcels are ruled out. Allow all"]
   expect tab.is_checked("Farm")
 }
 

@@ -1,11 +1,12 @@
 import test_tabs { css, open_tab, wait }
 import ../map/paths
+import ./steps { show }
 
 with test_tabs
 
 test "a parcel's row follows the needs, and leads to the map and back" {
   tab = open_tab("/")
-  tab.click(css("[role=tab]", text: "Parcels"))
+  show(tab, "Parcels")
   tab.type("Search", "394 Elm Ave")
   wait(1s)
   expect tab.texts(css("tbody td")).join("|")
@@ -16,14 +17,14 @@ test "a parcel's row follows the needs, and leads to the map and back" {
   tab.click("394 Elm Ave")
   expect tab.is_visible("Parcel 262, 394 Elm Ave")
   expect tab.attribute(css(".inspected"), "d") == paths.lots([261])
-  tab.click(css("[role=tab]", text: "Parcels"))
+  show(tab, "Parcels")
   expect tab.value("Search") == "394 Elm Ave"
 }
 
 test "a parcel is brought into view, wherever the map was left" {
   tab = open_tab("/")
   for _ in 0..2 { tab.click("Zoom in") }
-  tab.click(css("[role=tab]", text: "Parcels"))
+  show(tab, "Parcels")
   tab.click("106 Ridge Rd")
   wait(1s)
   outline = tab.bounding_box(css(".inspected"))
@@ -34,7 +35,7 @@ test "a parcel is brought into view, wherever the map was left" {
 test "the table filters by zone, and sorts by a figure" {
   set_time_limit(120s)
   tab = open_tab("/")
-  tab.click(css("[role=tab]", text: "Parcels"))
+  show(tab, "Parcels")
   tab.click("Filter by Zone")
   tab.click(css("[popover] label", showing: "Civic"))
   tab.click("Frontage")
@@ -47,7 +48,7 @@ test "the table filters by zone, and sorts by a figure" {
 test "a parcel is found by each of its cells, as that's written" {
   set_time_limit(120s)
   tab = open_tab("/")
-  tab.click(css("[role=tab]", text: "Parcels"))
+  show(tab, "Parcels")
   for cell in tab.texts(css("tbody tr:first-child td")) {
     tab.type("Search", cell)
     wait(1s)
@@ -58,12 +59,12 @@ test "a parcel is found by each of its cells, as that's written" {
 test "a column that's hidden stays so after a look at the map" {
   set_time_limit(120s)
   tab = open_tab("/")
-  tab.click(css("[role=tab]", text: "Parcels"))
+  show(tab, "Parcels")
   expect tab.texts(css("thead th")).has("Owner")
   tab.click("Columns")
   tab.click(css("[popover] label", showing: "Owner"))
   tab.press("escape")
   tab.click("106 Ridge Rd")
-  tab.click(css("[role=tab]", text: "Parcels"))
+  show(tab, "Parcels")
   expect tab.texts(css("thead th"))[..3] == ["Parcel", "Address", "Zone"]
 }

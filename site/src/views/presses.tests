@@ -1,24 +1,16 @@
 // A click that leaves a field saves what was typed, so the page changes while a control is held.
 import json
 import random
-import test_tabs { BrowserTab, css, open_blank_tab, wait }
+import test_tabs { BrowserTab, css, wait }
 import ../land/parcel { Acres }
 import ../rules/groups { Needs }
-import ./steps { enter, headline, offers, open_card }
+import ./steps { Pointer, enter, headline, notices, offers, open_card, open_for }
 
 with test_tabs
 
-fn open_for(is_touched: Bool) -> BrowserTab {
-  tab = open_blank_tab()
-  if is_touched { tab.add_touch_screen() }
-  tab.visit("/")
-  tab.set_frame_rate(10)
-  tab
-}
-
 // `click` and `tap` would fail the test if the target moved away.
-fn hit(tab: BrowserTab, target: Str, is_touched: Bool) {
-  if is_touched {
+fn hit(tab: BrowserTab, target: Str, pointer: Pointer) {
+  if pointer == :finger {
     box = tab.bounding_box(target)
     tab.finger_down(target, box.width / 2.0, box.height / 2.0)
     tab.finger_up()
@@ -39,11 +31,11 @@ fn needs_in(tab: BrowserTab) -> Needs { json.decode<Needs>(tab.stored(:local, "n
 
 test "a click that leaves the acres takes no offer but its own" {
   set_time_limit(120s)
-  is_touched = each(false, true)
-  tab = open_for(is_touched)
+  pointer = each(Pointer.mouse, Pointer.finger)
+  tab = open_for(pointer)
   ask_for_one_owner_and_one_piece(tab, "9")
   tab.type("Usable acres", "7")
-  hit(tab, "Allow farm land", is_touched)
+  hit(tab, "Allow farm land", pointer)
   expect needs_in(tab).area == 7 and needs_in(tab).max_owners == 1
 
   // The offer has moved down, so the click may have done nothing.
@@ -52,44 +44,44 @@ test "a click that leaves the acres takes no offer but its own" {
 
   tab.click("Farm")
   tab.type("Usable acres", "9")
-  hit(tab, "Deal with 2 owners", is_touched)
+  hit(tab, "Deal with 2 owners", pointer)
   expect needs_in(tab).area == 9 and not tab.is_checked("Farm")
 }
 
 test "a click that leaves the Owner field takes no offer but its own" {
   set_time_limit(120s)
-  is_touched = each(false, true)
-  tab = open_for(is_touched)
+  pointer = each(Pointer.mouse, Pointer.finger)
+  tab = open_for(pointer)
   ask_for_one_owner_and_one_piece(tab, "8")
   open_card(tab, 91)
   tab.type("Owner", "Larkspur Homes")
-  hit(tab, "Deal with 2 owners", is_touched)
+  hit(tab, "Deal with 2 owners", pointer)
   expect tab.value("Owner") == "Larkspur Homes" and tab.is_visible("Restore")
   expect needs_in(tab).max_owners is 1 | 2
 }
 
 test "a location that loses a parcel, but keeps its name and its row, still opens" {
   set_time_limit(120s)
-  is_touched = each(false, true)
-  tab = open_for(is_touched)
+  pointer = each(Pointer.mouse, Pointer.finger)
+  tab = open_for(pointer)
   tab.type("Usable acres", "5.2")
-  hit(tab, css(".place strong", text: "Chapel St & Birch Ave, NW"), is_touched)
+  hit(tab, css(".place strong", text: "Chapel St & Birch Ave, NW"), pointer)
   expect headline(tab).ends_with("Chapel St & Birch Ave, NW")
 }
 
 test "a pin that stays where it is still opens its location" {
   set_time_limit(120s)
-  (is_touched, pin) = (each(false, true), css(".pin", text: "7"))
-  tab = open_for(is_touched)
+  (pointer, pin) = (each(Pointer.mouse, Pointer.finger), css(".pin", text: "7"))
+  tab = open_for(pointer)
   tab.type("Usable acres", "5.2")
-  if is_touched { tab.tap(pin) } else { tab.click(pin) }
+  if pointer == :finger { tab.tap(pin) } else { tab.click(pin) }
   expect needs_in(tab).area == 5.2 and tab.texts(css("h2 .place-number")) == ["7"]
 }
 
 // A finger's tap goes to whatever is under it as it's lifted.
 test "a tap takes no offer but its own, if another tab changes the offers while the finger is down" {
   set_time_limit(120s)
-  tab = open_for(true)
+  tab = open_for(:finger)
   ask_for_one_owner_and_one_piece(tab, "7")
   seven = tab.stored(:local, "needs") else panic("the needs were saved")
   enter(tab, "Usable acres", "9")
@@ -168,16 +160,16 @@ fn outcome(tab: BrowserTab) -> (Needs, Text?, List<Text>) {
 // What a control says it does is found by pressing Enter first, and then clicking the same words.
 test "whatever is typed, a press does what its control said, or nothing if that has moved or gone" {
   set_time_limit(240s)
-  (scene, is_touched) = (scenes[each(0..scenes.size)], each(false, true))
-  var rng = random.new(if is_touched { 1 } else { 2 })
-  tab = open_for(is_touched)
+  (scene, pointer) = (scenes[each(0..scenes.size)], each(Pointer.mouse, Pointer.finger))
+  var rng = random.new(if pointer == :finger { 1 } else { 2 })
+  tab = open_for(pointer)
   for typed in scene.typed {
     set_up(tab, scene)
     controls = controls_in(tab, scene)
     control = controls[rng.below(min(controls.size, 5))]
     pressed_at = tab.bounding_box(control)
     tab.type("Usable acres", typed)
-    hit(tab, control, is_touched)
+    hit(tab, control, pointer)
     found = outcome(tab)
 
     set_up(tab, scene)
@@ -199,7 +191,7 @@ test "wherever a finalist's star or Remove is, a double click removes just it, a
   set_time_limit(180s)
   (control, screen) =
     each(("Star Parcels 89 + 91", "li:first-child > .place"), ("Remove B", "[role=tab]:last-child"))
-  tab = open_for(false)
+  tab = open_for(:mouse)
   tab.resize(390, 2400)
   tab.set_reduced_motion(true)
   starred = `{"groups":[[88,89],[88,90],[89,90]],"letters":[1,2,3],"highest":3}`
@@ -209,7 +201,7 @@ test "wherever a finalist's star or Remove is, a double click removes just it, a
   for room in [300.0, 37.0, 25.0] {
     tab.resize(390, (box.y + box.height / 2.0 + room).to_int() else panic("it's a height"))
     tab.double_click(control)
-    expect tab.texts(css(".toast > :first-child")) == ["Removed B, Parcels 89 + 91"]
+    expect notices(tab) == ["Removed B, Parcels 89 + 91"]
     expect tab.is_visible("Finalists (2)")
     tab.click("Undo")
     expect tab.stored(:local, "finalists") == starred

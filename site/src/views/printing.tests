@@ -5,7 +5,7 @@ import test_tabs { BrowserTab, css, open_tab }
 import ../rules/search
 import ../state/criteria { School }
 import ../town/town
-import ./steps { enter, is_within, open_with_three_finalists }
+import ./steps { enter, is_within, open_with_three_finalists, show, star_every_site }
 
 with test_tabs
 
@@ -33,18 +33,9 @@ test "three finalists are printed with the needs, their rows and their plans" {
 test "all 33 sites are printed, and so are those that are set aside" {
   set_time_limit(180s)
   tab = open_with_three_finalists()
-  tab.click("Map")
-  for place in 1..=9 {
-    tab.click(css("li:nth-child({place}) > .place"))
-    for row in 1..=tab.count(css(".choice")) {
-      star = css(".choice:nth-child({row}) .star")
-      if tab.attribute(star, "aria-pressed") == "false" { tab.click(star) }
-    }
-
-    tab.click("All locations")
-  }
-
-  tab.click("Finalists (33)")
+  show(tab, "Map")
+  _ = star_every_site(tab)
+  show(tab, "Finalists (33)")
   print_on_letter(tab)
   expect count_printed(tab, "tbody tr") == 33 and count_printed(tab, "article") == 33
 
@@ -73,7 +64,7 @@ test "whatever the finalists and the sheet, all that the tab says is printed, an
   tab = open_tab("/")
   tab.store(:local, "needs", json.encode(needs))
   tab.store(:local, "finalists", "\{\"groups\":{json.encode(groups)}}")
-  tab.click("Finalists ({groups.size})")
+  show(tab, "Finalists ({groups.size})")
   words = css(".about > :not(footer), .list li > :not(button)")
   on_screen = tab.texts(words)
   (plans, set_aside) = (tab.count(css("article")), tab.count(css(".list li")))
@@ -97,7 +88,7 @@ test "the printout has all of the needs in words, and the screen's controls and 
   tab.click("Show A on the map")
   tab.click(css(".members b", text: "90"))
   tab.click("Rule out")
-  tab.click("Finalists (3)")
+  show(tab, "Finalists (3)")
   tab.click("Remove B")
   (needs, controls) = (css(".printed-needs p"), css("button:not(th button), input, .toast"))
   expect tab.texts(needs).is_empty() and tab.is_visible(controls)

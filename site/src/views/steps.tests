@@ -1,12 +1,17 @@
 // Steps that several files' page tests take.
-import test_tabs { BoundingBox, BrowserTab, css, open_tab }
+import csv
+import test_tabs { BoundingBox, BrowserTab, TestFile, css, open_blank_tab, open_tab }
 
-pub fn on_map(number: Int) -> Text { css(".parcel-target:nth-of-type({number})") }
+pub type Pointer = mouse | finger
 
-pub fn star(tab: BrowserTab, location: Str, parcels: Str) {
-  tab.click(css(".place", showing: location))
-  tab.click("Star Parcels {parcels}")
-  tab.click("All locations")
+// It draws few frames, so that a test in Chromium needn't wait for the map's flights.
+pub fn open_for(pointer: Pointer, window: (Int, Int)? = none) -> BrowserTab {
+  tab = open_blank_tab()
+  if pointer == :finger { tab.add_touch_screen() }
+  if window is some((width, height)) { tab.resize(width, height) }
+  tab.visit("/")
+  tab.set_frame_rate(10)
+  tab
 }
 
 // A has the lowest value, B the most land, and C is worse than A in every way.
@@ -15,22 +20,31 @@ pub fn open_with_three_finalists() -> BrowserTab {
   star(tab, "Orchard St & Dogwood Ave", "89 + 90")
   star(tab, "Willow St & Grove Ave", "463 + 466 + 467")
   star(tab, "Main St & Fir Ave", "261 + 262 + 263 + 264")
-  tab.click("Finalists (3)")
+  show(tab, "Finalists (3)")
   tab
 }
 
-pub fn headline(tab: BrowserTab) -> Text { tab.texts(css(".results h2")).join("") }
+// "Finalists" will do for that tab, but "Finalists (3)" checks its count too.
+pub fn show(tab: BrowserTab, screen: Str) { tab.click(css("[role=tab]", showing: screen)) }
 
 pub fn enter(tab: BrowserTab, field: Str, typed: Str) {
   tab.type(field, typed)
   tab.press("enter")
 }
 
+pub fn on_map(number: Int) -> Text { css(".parcel-target:nth-of-type({number})") }
+
+pub fn open_location(tab: BrowserTab, name: Str) { tab.click(css(".place", showing: name)) }
+
+pub fn open_nth_location(tab: BrowserTab, number: Int) {
+  tab.click(css("li:nth-child({number}) > .place"))
+}
+
 // Opens the location that has this site, if it's listed, and chooses the site.
 pub fn choose(tab: BrowserTab, parcels: Str) -> Bool {
   if tab.is_visible("All locations") { tab.click("All locations") }
-  for place in 1..=tab.count(css(".place")) {
-    tab.click(css("li:nth-child({place}) > .place"))
+  for number in 1..=tab.count(css(".place")) {
+    open_nth_location(tab, number)
     if tab.texts(css(".choice strong")).find("Parcels {parcels}") is some(row) {
       tab.click(css(".choice:nth-child({row + 1}) > .plain"))
       return true
@@ -42,19 +56,55 @@ pub fn choose(tab: BrowserTab, parcels: Str) -> Bool {
   false
 }
 
-pub fn star_site(tab: BrowserTab, parcels: Str) {
-  expect choose(tab, parcels)
-  tab.click("Star Parcels {parcels}")
-  tab.click("All locations")
-}
-
-pub fn offers(tab: BrowserTab) -> List<Text> { tab.texts(css(".offers button")) }
-
 // The first click on a parcel of a site opens its location, which this closes again.
 pub fn open_card(tab: BrowserTab, number: Int) {
   for _ in 0..2 { tab.fire_event(on_map(number), "click") }
   expect tab.attribute(css(".parcel-card"), "aria-label") == "Parcel {number}"
 }
+
+pub fn star(tab: BrowserTab, location: Str, parcels: Str) {
+  open_location(tab, location)
+  tab.click("Star Parcels {parcels}")
+  tab.click("All locations")
+}
+
+// Stars each site that isn't a finalist yet, and returns the name of each one's location.
+pub fn star_every_site(tab: BrowserTab) -> List<Text> {
+  var names = List<Text>()
+  lit = css(".star[aria-pressed=true]")
+  for index, name in tab.texts(css(".place strong")) {
+    open_nth_location(tab, index + 1)
+    for row in 1..=tab.count(css(".choice")) {
+      (button, before) = (css(".choice:nth-child({row}) .star"), tab.count(lit))
+      if tab.attribute(button, "aria-pressed") == "true" { continue }
+      tab.click(button)
+      expect tab.count(lit) == before + 1
+      names.push(name)
+    }
+
+    tab.click("All locations")
+  }
+
+  names
+}
+
+pub fn download(tab: BrowserTab) -> TestFile {
+  before = tab.downloads().size
+  tab.click("Download as CSV")
+  tab.downloads()[before]
+}
+
+// The first row has the headings.
+pub fn rows_of(file: TestFile) -> List<List<Text>> { csv.rows(file.text(), ',') }
+
+pub fn headline(tab: BrowserTab) -> Text { tab.texts(css(".results h2")).join("") }
+pub fn offers(tab: BrowserTab) -> List<Text> { tab.texts(css(".offers button")) }
+
+// What the list of locations says of ruled-out parcels and corrected owners.
+pub fn remarks(tab: BrowserTab) -> List<Text> { tab.texts(css(".results header > p")) }
+
+// The newest is first.
+pub fn notices(tab: BrowserTab) -> List<Text> { tab.texts(css(".toast > :first-child")) }
 
 pub fn is_within(inner: BoundingBox, outer: BoundingBox) -> Bool {
   outer.x <= inner.x + 0.5
