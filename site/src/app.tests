@@ -6,7 +6,10 @@ import ./map/paths
 import ./rules/groups { Needs }
 import ./state/criteria { School }
 import ./town/terrain
-import ./views/steps { on_map, open_location, open_with_three_finalists, remarks, show }
+import ./views/steps {
+  ids_of, on_map, open_location, open_with_three_finalists, remarks, show, store_finalists,
+  store_groups, store_needs, stored_needs,
+}
 
 with test_tabs
 
@@ -99,25 +102,22 @@ fn begin_with_choices(tab: BrowserTab, acres: Int, labels: [Str]) {
     frontage: 400,
     zones: [:civic],
     max_owners: 1,
-    ruled_out: [88, 261],
+    ruled_out: ids_of("89 + 262"),
   }
 
-  tab.store(:local, "needs", json.encode(needs))
-  tab.store(:local, "finalists", `{"groups":[[88,89],[89,90]],"letters":[1,2],"highest":2}`)
+  store_needs(tab, needs)
+  store_finalists(tab, ["89 + 90", "90 + 91"], letters: "AB")
   tab.reload()
   for label in labels { tab.click(label) }
 }
 
 // The parcels that are no longer ruled out, and the finalists that have gone, by their numbers.
 fn lost_choices(tab: BrowserTab) -> List<Text> {
-  needs = json.decode<Needs>(tab.stored(:local, "needs") else "")
+  needs = stored_needs(tab)
   finalists = tab.stored(:local, "finalists") else ""
-  [
-    ("89", needs.ruled_out.has(88)),
-    ("262", needs.ruled_out.has(261)),
-    ("89 + 90", finalists.contains("[88,89]")),
-    ("90 + 91", finalists.contains("[89,90]")),
-  ].filter_map(((name, is_kept)) => if is_kept { none } else { some(Text(name)) })
+  (parcels, sites): (List<Text>, List<Text>) = (["89", "262"], ["89 + 90", "90 + 91"])
+  parcels.filter(it => not needs.ruled_out.has(ids_of(it)[0]))
+    + sites.filter(it => not finalists.contains(json.encode(ids_of(it))))
 }
 
 test "whatever a control takes from the planner's choices, Undo or a second press brings back" {
@@ -165,8 +165,8 @@ test "whatever parcels are saved, the page counts each one that the town has onc
     // The town's last parcel is at 486.
     ids = List.filled_by(rng.below(6), _ => ParcelId(rng.between(484, 488)))
     known = [484, 485, 486].count(id => ids.has(id))
-    tab.store(:local, "needs", json.encode(Needs { ..School.elementary.needs(), ruled_out: ids }))
-    tab.store(:local, "finalists", "\{\"groups\": [{ids.map(id => "[{id}]").join(",")}]}")
+    store_needs(tab, Needs { ..School.elementary.needs(), ruled_out: ids })
+    store_groups(tab, ids.map(id => [id]))
     expect tab.is_visible("Finalists ({known})")
     expect remarks(tab).map(text => text.cut(' ').0.to_int())
       == if known == 0 { [] } else { [known] }

@@ -1,6 +1,6 @@
 import test_tabs { css, open_tab }
 import ../town/town
-import ./steps { download, open_with_three_finalists, rows_of, show, star }
+import ./steps { download, open_with_three_finalists, rows_of, show, star, store_groups }
 
 with test_tabs
 
@@ -88,8 +88,7 @@ test "finalists sort by letter as they were starred, with AA after Z" {
   tab = open_tab("/")
   tab.type("Acres slider", "0")
   tab.type("Frontage slider", "0")
-  groups = town.ids[7..35].map(id => "[{id}]").join(",")
-  tab.store(:local, "finalists", "\{\"groups\": [{groups}]}")
+  store_groups(tab, town.ids[7..35].map(id => [id]))
   show(tab, "Finalists (28)")
   tab.click("Finalist")
   expect tab.texts(css(".comparison .finalist-letter"))[24..] == ["Y", "Z", "AA", "AB"]

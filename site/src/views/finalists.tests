@@ -1,6 +1,9 @@
 import test_tabs { css, open_tab }
 import ../map/paths
-import ./steps { download, open_with_three_finalists, rows_of, show, star, star_every_site }
+import ./steps {
+  download, ids_of, open_with_three_finalists, rows_of, show, star, star_every_site,
+  store_finalists,
+}
 
 with test_tabs
 
@@ -15,7 +18,8 @@ test "each finalist has its plan and its arithmetic, even after a reload" {
   tab = open_with_three_finalists()
   tab.reload()
   show(tab, "Finalists (3)")
-  expect tab.attribute(css("article:nth-child(2) .site-fill"), "d") == paths.lots([462, 465, 466])
+  expect tab.attribute(css("article:nth-child(2) .site-fill"), "d")
+    == paths.lots(ids_of("463 + 466 + 467"))
   expect tab.texts(css("article:nth-child(2) dd"))
     == ["7.30 ac", "− 0.00 ac", "− 0.92 ac", "6.38 ac"]
   expect tab.texts(css(".owners"))[1..]
@@ -67,7 +71,7 @@ test "Undo doesn't repeat a finalist that another tab has starred meanwhile" {
 
 test "saved finalists that the town doesn't have are passed over" {
   tab = open_tab("/")
-  tab.store(:local, "finalists", `{"groups": [[], [9999], [88, 89]]}`)
+  store_finalists(tab, ["", "10000", "89 + 90"])
   show(tab, "Finalists (1)")
   expect tab.count(css(".plan")) == 1
 }
@@ -86,10 +90,11 @@ test "a finalist says when its zoning or a ruled-out parcel has set it aside" {
 test "every plan has the scale that the largest site needs" {
   tab = open_tab("/")
   tab.click("Middle")
-  tab.store(:local, "finalists", `{"groups": [[88, 89, 90], [3, 6]]}`)
+  store_finalists(tab, ["89 + 90 + 91", "4 + 7"])
   show(tab, "Finalists (2)")
   frames = [1, 2].map(n => tab.attribute(css("article:nth-child({n}) .plan"), "viewBox") else "")
-  widest = max(site_plan.width_for([[88, 89, 90]]), site_plan.width_for([[3, 6]]))
+  widest =
+    max(site_plan.width_for([ids_of("89 + 90 + 91")]), site_plan.width_for([ids_of("4 + 7")]))
   expect frames.all(frame => frame.words().list()[2] == "{widest / 2 * 2}")
   (plans, sites) = (tab.bounding_boxes(css(".plan")), tab.bounding_boxes(css(".site-fill")))
   for i, plan in plans {
@@ -112,18 +117,14 @@ test "every site that's listed can be a finalist, under its location's name" {
 // twice.
 test "a saved group that breaks a rule is never compared" {
   tab = open_tab("/")
-  tab.store(
-    :local,
-    "finalists",
-    `{"groups": [[88, 89, 90], [88, 259], [88, 88], [89, 88], [88, 90]]}`,
-  )
+  store_finalists(tab, ["89 + 90 + 91", "89 + 260", "89 + 89", "90 + 89", "89 + 91"])
   show(tab, "Finalists (4)")
   expect tab.texts(css(".comparison .name .muted")) == ["Parcels 89 + 91"]
 }
 
 test "a saved group that's apart, or has a parcel twice, is set aside for that reason" {
   tab = open_tab("/")
-  tab.store(:local, "finalists", `{"groups": [[88, 259], [88, 88], [89, 89]]}`)
+  store_finalists(tab, ["89 + 260", "89 + 89", "90 + 90"])
   show(tab, "Finalists (3)")
   expect tab.texts(css(".reason"))
     == List.filled(3, "It isn't a group of up to four adjoining parcels.")
@@ -131,7 +132,7 @@ test "a saved group that's apart, or has a parcel twice, is set aside for that r
 
 test "a site that was saved twice is one finalist" {
   tab = open_tab("/")
-  tab.store(:local, "finalists", `{"groups": [[88, 89], [88, 89]]}`)
+  store_finalists(tab, ["89 + 90", "89 + 90"])
   show(tab, "Finalists (1)")
   expect tab.texts(css(".comparison .name .muted")) == ["Parcels 89 + 90"]
   tab.click("Remove A")

@@ -2,7 +2,7 @@ import random
 import test_tabs { BrowserTab, css, open_tab }
 import ./steps {
   download, notices, open_location, open_nth_location, open_with_three_finalists, rows_of, show,
-  star,
+  star, store_finalists,
 }
 
 with test_tabs
@@ -62,11 +62,11 @@ test "the letters start again once there are no finalists, and Undo doesn't take
 
 test "finalists that were saved without letters are lettered by their places, and then keep them" {
   tab = open_tab("/")
-  saved = each(
-    `{"groups":[[88,89],[462,465,466],[260,261,262,263]]}`,
-    `{"groups":[[9999],[88,89],[88,89],[462,465,466],[],[260,261,262,263],[89,88]]}`,
+  saved: List<Text> = each(
+    ["89 + 90", "463 + 466 + 467", "261 + 262 + 263 + 264"],
+    ["10000", "89 + 90", "89 + 90", "463 + 466 + 467", "", "261 + 262 + 263 + 264", "90 + 89"],
   )
-  tab.store(:local, "finalists", saved)
+  store_finalists(tab, saved)
   expect rows(tab) == [a, b, c]
   tab.click("Remove B")
   tab.reload()

@@ -1,9 +1,7 @@
 // The expected figures were worked out from the parcels' records, without the page's search.
-import json
 import test_tabs { css, open_blank_tab, open_tab, role }
 import ../map/paths
-import ../rules/groups { Needs }
-import ./steps { enter, headline }
+import ./steps { enter, headline, ids_of, stored_needs }
 
 with test_tabs
 
@@ -19,7 +17,7 @@ test "the first screen lists and draws the sites for an elementary school" {
     "5.62 ac · 1 building · $654,000",
   ]
   expect tab.count(css(".pin")) == 9
-  expect tab.attribute(css(".zone + .candidate"), "d") == paths.lots([88, 89, 90])
+  expect tab.attribute(css(".zone + .candidate"), "d") == paths.lots(ids_of("89 + 90 + 91"))
 }
 
 test "each need changes what's found" {
@@ -107,7 +105,7 @@ test "however an entry is ended, it's either saved or refused with its own field
     tab.press(key)
     accepted = if is_area { hundredths } else { feet }
     if accepted is not none { saved = accepted }
-    needs = json.decode<Needs>(tab.stored(:local, "needs") else "")
+    needs = stored_needs(tab)
     expect saved == some(if is_area { needs.area.units } else { needs.frontage })
     expect tab.texts(role(:alert)) == if accepted is none { ["{hint} Dismiss"] } else { [] }
   }

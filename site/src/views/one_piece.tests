@@ -5,7 +5,8 @@ import ../land/shapes { encloses }
 import ../map/paths
 import ../town/town
 import ./steps {
-  choose, download, enter, headline, offers, open_location, open_nth_location, rows_of, show, star,
+  choose, download, enter, headline, ids_of, offers, open_location, open_nth_location, rows_of,
+  show, star,
 }
 
 with test_tabs
@@ -208,7 +209,7 @@ test "needs that were saved before there was a checkbox open as they were, with 
   )
   tab.reload()
   expect tab.attribute("Middle", "aria-pressed") == "true" and not tab.is_checked("In one piece")
-  expect tab.attribute(css(".ruled-out"), "d") == paths.lots([439])
+  expect tab.attribute(css(".ruled-out"), "d") == paths.lots(ids_of("440"))
 }
 
 test "the needs fit on one row at 1280 px, and a phone's summary names the checkbox" {

@@ -1,7 +1,7 @@
 import test_tabs { css, open_tab, wait }
 import ../map/paths
 import ../town/town
-import ./steps { open_location }
+import ./steps { ids_of, open_location }
 
 with test_tabs
 
@@ -27,9 +27,9 @@ test "the map draws the site that's chosen, and outlines the one that's pointed 
   tab.click(css(".pin", text: "1"))
   expect tab.attribute(css(".displaced"), "d") == ""
   tab.hover(css(".choice > .plain", showing: "Parcels 89 + 91"))
-  expect tab.attribute(css(".pointed"), "d") == paths.border([88, 90])
+  expect tab.attribute(css(".pointed"), "d") == paths.border(ids_of("89 + 91"))
   tab.click(css(".choice > .plain", showing: "Parcels 89 + 91"))
-  expect tab.attribute(css(".site-fill"), "d") == paths.lots([88, 90])
+  expect tab.attribute(css(".site-fill"), "d") == paths.lots(ids_of("89 + 91"))
   expect tab.attribute(css(".displaced"), "d") == paths.polygons(town.plat.plots[90].buildings)
   expect tab.texts(css(".parcel-number")) == ["89", "90", "91"]
 }
@@ -65,10 +65,10 @@ test "the map flies to a location, and back even if the flight is cut short" {
 test "the map outlines all of a location and its chosen site, and a row only while it's pointed at" {
   tab = open_tab("/")
   tab.hover(css(".place", showing: "Orchard St & Dogwood Ave"))
-  expect tab.attribute(css(".pointed"), "d") == paths.border([88, 89, 90])
+  expect tab.attribute(css(".pointed"), "d") == paths.border(ids_of("89 + 90 + 91"))
   tab.hover(css("h1"))
   expect tab.attribute(css(".pointed"), "d") == ""
   tab.click(css(".pin", text: "1"))
-  expect tab.attribute(css(".ruled-out + .border"), "d") == paths.border([88, 89, 90])
-  expect tab.attribute(css(".site-border"), "d") == paths.border([88, 89])
+  expect tab.attribute(css(".ruled-out + .border"), "d") == paths.border(ids_of("89 + 90 + 91"))
+  expect tab.attribute(css(".site-border"), "d") == paths.border(ids_of("89 + 90"))
 }

@@ -8,7 +8,7 @@ import ../state/criteria { School }
 import ../town/town
 import ./steps {
   Pointer, choose, download, enter, headline, offers, on_map, open_card, open_for,
-  open_nth_location, remarks, rows_of, show, star,
+  open_nth_location, remarks, rows_of, show, star, store_finalists,
 }
 
 with test_tabs
@@ -162,7 +162,7 @@ test "what was saved before there were corrections opens as it was, with none" {
     "needs",
     `{"area":5.00,"frontage":400,"zones":["residential","civic"],"max_owners":2,"ruled_out":[88],"in_one_piece":false}`,
   )
-  tab.store(:local, "finalists", `{"groups":[[89,90]],"letters":[2],"highest":2}`)
+  store_finalists(tab, ["90 + 91"], letters: "B")
   tab.reload()
   expect headline(tab) == "31 sites in 9 locations" and tab.is_visible("Finalists (1)")
   expect remarks(tab) == ["1 parcel is ruled out. Allow all"]
@@ -186,7 +186,7 @@ test "the widest name widens nothing, on a phone or a desktop" {
   (tab, width, name) = (open_tab("/"), each(390, 1280), "W".repeat(60))
   tab.resize(width, 800)
   tab.set_frame_rate(10)
-  tab.store(:local, "finalists", `{"groups":[[88,89]]}`)
+  store_finalists(tab, ["89 + 90"])
   correct(tab, 90, name)
   expect tab.texts(css(".members .muted")) == ["· Tansy County", "· {name}"]
   for part in ["html", ".results", ".parcel-card"] {
@@ -204,7 +204,7 @@ test "the widest name widens nothing, on a phone or a desktop" {
 test "the file keeps a name's accents and quotes, and runs none as a formula" {
   set_time_limit(120s)
   tab = open_tab("/")
-  tab.store(:local, "finalists", `{"groups":[[88,89]]}`)
+  store_finalists(tab, ["89 + 90"])
   for (name, cell, is_marked) in [
     (`=Bell, "Jr"`, `'=Bell, "Jr"; Parks District`, false),
     ("R. Peña", "R. Peña; Parks District", true),

@@ -1,6 +1,6 @@
 import test_tabs { css, open_tab, role }
 import ../map/paths
-import ./steps { notices, on_map, open_location, remarks }
+import ./steps { ids_of, notices, on_map, open_location, remarks }
 
 with test_tabs
 
@@ -42,7 +42,7 @@ test "a parcel that's ruled out leaves every site, until it's allowed again" {
   tab.click(css(".members button", showing: "406 Orchard St"))
   tab.click("Rule out")
   expect tab.texts(css(".choice strong")) == ["Parcels 90 + 91"]
-  expect tab.attribute(css(".ruled-out"), "d") == paths.lots([88])
+  expect tab.attribute(css(".ruled-out"), "d") == paths.lots(ids_of("89"))
 
   tab.reload()
   tab.click("Elementary")
@@ -58,7 +58,7 @@ test "a saved parcel that the town doesn't have is passed over" {
     "needs",
     `{"area":5,"frontage":400,"zones":["civic"],"max_owners":2,"ruled_out":[88,9999]}`,
   )
-  expect tab.attribute(css(".ruled-out"), "d") == paths.lots([88])
+  expect tab.attribute(css(".ruled-out"), "d") == paths.lots(ids_of("89"))
 }
 
 test "a ruled-out parcel that was saved twice is counted once" {
@@ -80,12 +80,12 @@ test "two parcels can be ruled out, and one of them allowed again" {
     expect tab.texts(css(".standing")) == ["Ruled out"]
   }
 
-  expect tab.attribute(css(".ruled-out"), "d") == paths.lots([260, 261])
+  expect tab.attribute(css(".ruled-out"), "d") == paths.lots(ids_of("261 + 262"))
   expect tab.is_visible("28 sites in 8 locations")
   expect remarks(tab) == ["2 parcels are ruled out. Allow all"]
   expect tab.attribute("Elementary", "aria-pressed") == "true"
   tab.click("Allow again")
-  expect tab.attribute(css(".ruled-out"), "d") == paths.lots([260])
+  expect tab.attribute(css(".ruled-out"), "d") == paths.lots(ids_of("261"))
   expect tab.is_visible("29 sites in 9 locations") and tab.is_visible("Part of 1 site")
 }
 
@@ -100,7 +100,7 @@ test "allowing all the parcels again can be undone" {
   tab.click("Allow all")
   expect tab.is_visible("33 sites in 9 locations")
   tab.click("Undo")
-  expect tab.attribute(css(".ruled-out"), "d") == paths.lots([260, 261])
+  expect tab.attribute(css(".ruled-out"), "d") == paths.lots(ids_of("261 + 262"))
   expect tab.is_visible("28 sites in 8 locations")
 }
 
@@ -119,7 +119,7 @@ test "each notice names the parcels that its Undo rules out again" {
   expect notices(tab)
     == ["No parcels are ruled out now. Allowed 1, 60", "No parcels are ruled out now. Allowed 7"]
   tab.click(css(".toast:last-child button", text: "Undo"))
-  expect tab.attribute(css(".ruled-out"), "d") == paths.lots([6])
+  expect tab.attribute(css(".ruled-out"), "d") == paths.lots(ids_of("7"))
 }
 
 test "Undo keeps what another tab has ruled out or asked for meanwhile" {
@@ -145,7 +145,7 @@ test "the keyboard can find out which parcels adjoin one, and open them" {
   tab.press_in(css(".members button", showing: "394 Elm Ave"), "enter")
   expect tab.texts(css(".neighbors button")) == ["260", "261", "264"]
   tab.press_in(role(:button, "Parcel 260"), "enter")
-  expect tab.attribute(css(".inspected"), "d") == paths.lots([259])
+  expect tab.attribute(css(".inspected"), "d") == paths.lots(ids_of("260"))
   expect tab.texts(css(".neighbors button")) == ["261", "262"]
   expect tab.is_focused(css(".parcel-card"))
 }

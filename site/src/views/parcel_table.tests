@@ -1,6 +1,6 @@
 import test_tabs { css, open_tab, wait }
 import ../map/paths
-import ./steps { show }
+import ./steps { ids_of, show }
 
 with test_tabs
 
@@ -16,7 +16,7 @@ test "a parcel's row follows the needs, and leads to the map and back" {
 
   tab.click("394 Elm Ave")
   expect tab.is_visible("Parcel 262, 394 Elm Ave")
-  expect tab.attribute(css(".inspected"), "d") == paths.lots([261])
+  expect tab.attribute(css(".inspected"), "d") == paths.lots(ids_of("262"))
   show(tab, "Parcels")
   expect tab.value("Search") == "394 Elm Ave"
 }

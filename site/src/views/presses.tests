@@ -1,10 +1,12 @@
 // A click that leaves a field saves what was typed, so the page changes while a control is held.
-import json
 import random
 import test_tabs { BrowserTab, css, wait }
 import ../land/parcel { Acres }
 import ../rules/groups { Needs }
-import ./steps { Pointer, enter, headline, notices, offers, open_card, open_for }
+import ./steps {
+  Pointer, enter, headline, notices, offers, open_card, open_for, open_nth_location, show,
+  store_finalists, store_needs, stored_needs,
+}
 
 with test_tabs
 
@@ -27,8 +29,6 @@ fn ask_for_one_owner_and_one_piece(tab: BrowserTab, acres: Str) {
   enter(tab, "Usable acres", acres)
 }
 
-fn needs_in(tab: BrowserTab) -> Needs { json.decode<Needs>(tab.stored(:local, "needs") else "") }
-
 test "a click that leaves the acres takes no offer but its own" {
   set_time_limit(120s)
   pointer = each(Pointer.mouse, Pointer.finger)
@@ -36,7 +36,7 @@ test "a click that leaves the acres takes no offer but its own" {
   ask_for_one_owner_and_one_piece(tab, "9")
   tab.type("Usable acres", "7")
   hit(tab, "Allow farm land", pointer)
-  expect needs_in(tab).area == 7 and needs_in(tab).max_owners == 1
+  expect stored_needs(tab).area == 7 and stored_needs(tab).max_owners == 1
 
   // The offer has moved down, so the click may have done nothing.
   if not tab.is_checked("Farm") { tab.click("Allow farm land") }
@@ -45,7 +45,7 @@ test "a click that leaves the acres takes no offer but its own" {
   tab.click("Farm")
   tab.type("Usable acres", "9")
   hit(tab, "Deal with 2 owners", pointer)
-  expect needs_in(tab).area == 9 and not tab.is_checked("Farm")
+  expect stored_needs(tab).area == 9 and not tab.is_checked("Farm")
 }
 
 test "a click that leaves the Owner field takes no offer but its own" {
@@ -57,7 +57,7 @@ test "a click that leaves the Owner field takes no offer but its own" {
   tab.type("Owner", "Larkspur Homes")
   hit(tab, "Deal with 2 owners", pointer)
   expect tab.value("Owner") == "Larkspur Homes" and tab.is_visible("Restore")
-  expect needs_in(tab).max_owners is 1 | 2
+  expect stored_needs(tab).max_owners is 1 | 2
 }
 
 test "a location that loses a parcel, but keeps its name and its row, still opens" {
@@ -75,7 +75,7 @@ test "a pin that stays where it is still opens its location" {
   tab = open_for(pointer)
   tab.type("Usable acres", "5.2")
   if pointer == :finger { tab.tap(pin) } else { tab.click(pin) }
-  expect needs_in(tab).area == 5.2 and tab.texts(css("h2 .place-number")) == ["7"]
+  expect stored_needs(tab).area == 5.2 and tab.texts(css("h2 .place-number")) == ["7"]
 }
 
 // A finger's tap goes to whatever is under it as it's lifted.
@@ -89,7 +89,7 @@ test "a tap takes no offer but its own, if another tab changes the offers while 
   tab.store(:local, "needs", seven)
   expect offers(tab)[1] == "Deal with 2 owners"
   tab.finger_up()
-  expect needs_in(tab).max_owners == 1
+  expect stored_needs(tab).max_owners == 1
 }
 
 // `steps` are clicked to get there, and `controls` selects the words of each control that's tried.
@@ -128,8 +128,8 @@ fn set_up(tab: BrowserTab, scene: Scene) {
     in_one_piece: scene.owners == 1,
   }
 
-  tab.store(:local, "needs", json.encode(needs))
-  tab.store(:local, "finalists", `{"groups":[[260,261,262,263],[88,89],[462,465,466]]}`)
+  store_needs(tab, needs)
+  store_finalists(tab, ["261 + 262 + 263 + 264", "89 + 90", "463 + 466 + 467"])
   tab.reload()
   for step in scene.steps { tab.click(css(step)) }
 
@@ -154,7 +154,7 @@ fn controls_in(tab: BrowserTab, scene: Scene) -> List<Text> {
 
 fn outcome(tab: BrowserTab) -> (Needs, Text?, List<Text>) {
   opened = tab.texts(css(".results h2, #chosen strong, .parcel-card h2"))
-  (needs_in(tab), tab.stored(:local, "finalists"), opened)
+  (stored_needs(tab), tab.stored(:local, "finalists"), opened)
 }
 
 // What a control says it does is found by pressing Enter first, and then clicking the same words.
@@ -189,14 +189,13 @@ test "whatever is typed, a press does what its control said, or nothing if that 
 // The window's height puts the control where the notice's own buttons come up, or well above them.
 test "wherever a finalist's star or Remove is, a double click removes just it, and leaves its Undo" {
   set_time_limit(180s)
-  (control, screen) =
-    each(("Star Parcels 89 + 91", "li:first-child > .place"), ("Remove B", "[role=tab]:last-child"))
+  (control, is_by_star) = each(("Star Parcels 89 + 91", true), ("Remove B", false))
   tab = open_for(:mouse)
   tab.resize(390, 2400)
   tab.set_reduced_motion(true)
-  starred = `{"groups":[[88,89],[88,90],[89,90]],"letters":[1,2,3],"highest":3}`
-  tab.store(:local, "finalists", starred)
-  tab.click(css(screen))
+  store_finalists(tab, ["89 + 90", "89 + 91", "90 + 91"], letters: "ABC")
+  starred = tab.stored(:local, "finalists")
+  if is_by_star { open_nth_location(tab, 1) } else { show(tab, "Finalists") }
   box = tab.bounding_box(control)
   for room in [300.0, 37.0, 25.0] {
     tab.resize(390, (box.y + box.height / 2.0 + room).to_int() else panic("it's a height"))

@@ -1,11 +1,12 @@
 // The Finalists tab on paper. A test has the print styles, but isn't split into sheets.
-import json
 import random
 import test_tabs { BrowserTab, css, open_tab }
 import ../rules/search
 import ../state/criteria { School }
 import ../town/town
-import ./steps { enter, is_within, open_with_three_finalists, show, star_every_site }
+import ./steps {
+  enter, is_within, open_with_three_finalists, show, star_every_site, store_groups, store_needs,
+}
 
 with test_tabs
 
@@ -62,8 +63,8 @@ test "whatever the finalists and the sheet, all that the tab says is printed, an
   needs.in_one_piece = school == :middle
   needs.ruled_out = [groups[0][0]]
   tab = open_tab("/")
-  tab.store(:local, "needs", json.encode(needs))
-  tab.store(:local, "finalists", "\{\"groups\":{json.encode(groups)}}")
+  store_needs(tab, needs)
+  store_groups(tab, groups)
   show(tab, "Finalists ({groups.size})")
   words = css(".about > :not(footer), .list li > :not(button)")
   on_screen = tab.texts(words)

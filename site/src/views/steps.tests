@@ -1,6 +1,9 @@
 // Steps that several files' page tests take.
 import csv
+import json
 import test_tabs { BoundingBox, BrowserTab, TestFile, css, open_blank_tab, open_tab }
+import ../land/parcel { ParcelId }
+import ../rules/groups { Group, Needs }
 
 pub type Pointer = mouse | finger
 
@@ -86,6 +89,35 @@ pub fn star_every_site(tab: BrowserTab) -> List<Text> {
   }
 
   names
+}
+
+// Tests name parcels as the page does, as in "89 + 90". Their ids are one less.
+pub fn ids_of(parcels: Str) -> Group {
+  if parcels.is_empty() { return [] }
+  parcels.split('+')
+    .list()
+    .map(it => ParcelId((it.trim().to_int() else panic("it's a number")) - 1))
+}
+
+// With no letters, it's what a page from before there were letters saved.
+pub fn store_finalists(tab: BrowserTab, sites: [Text], letters: Str = "") {
+  store_groups(tab, sites.map(parcels => ids_of(parcels)), letters: letters)
+}
+
+pub fn store_groups(tab: BrowserTab, groups: List<Group>, letters: Str = "") {
+  numbers = letters.bytes.map(letter => Int(letter - 'A') + 1)
+  lettering = match numbers.max() {
+    some(highest) => ",\"letters\":{json.encode(numbers)},\"highest\":{highest}"
+    none => ""
+  }
+
+  tab.store(:local, "finalists", "\{\"groups\":{json.encode(groups)}{lettering}}")
+}
+
+pub fn store_needs(tab: BrowserTab, needs: Needs) { tab.store(:local, "needs", json.encode(needs)) }
+
+pub fn stored_needs(tab: BrowserTab) -> Needs {
+  json.decode<Needs>(tab.stored(:local, "needs") else "")
 }
 
 pub fn download(tab: BrowserTab) -> TestFile {
