@@ -6,10 +6,7 @@ import ./map/paths
 import ./rules/groups { Needs }
 import ./state/criteria { School }
 import ./town/terrain
-import ./views/steps {
-  ids_of, on_map, open_location, open_with_three_finalists, remarks, show, store_finalists,
-  store_groups, store_needs, stored_needs,
-}
+import ./views/steps { ids_of, on_map, open_location, open_with_three_finalists, remarks, show, store_finalists, store_groups, store_needs, stored_needs }
 
 with test_tabs
 

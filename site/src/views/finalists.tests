@@ -1,9 +1,6 @@
 import test_tabs { css, open_tab }
 import ../map/paths
-import ./steps {
-  download, ids_of, open_with_three_finalists, rows_of, show, star, star_every_site,
-  store_finalists,
-}
+import ./steps { download, ids_of, open_with_three_finalists, rows_of, show, star, star_every_site, store_finalists }
 
 with test_tabs
 

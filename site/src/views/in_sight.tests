@@ -2,7 +2,9 @@ import random
 import test_tabs { BoundingBox, BrowserTab, css, role, wait }
 import ../map/paths
 import ../town/town
-import ./steps { Pointer, is_within, on_map, open_for, open_location, open_nth_location, show }
+import ./steps {
+  Pointer, is_within, on_map, open_for, open_location, open_nth_location, search_parcels, show,
+}
 
 with test_tabs
 
@@ -19,9 +21,7 @@ fn expect_in_sight(tab: BrowserTab, size: (Int, Int), number: Int) {
 }
 
 fn open_from_the_table(tab: BrowserTab, address: Str) {
-  show(tab, "Parcels")
-  tab.type("Search", address)
-  wait(1s)
+  search_parcels(tab, address)
   tab.click(address)
 }
 

@@ -1,9 +1,6 @@
 import random
 import test_tabs { BrowserTab, css, open_tab }
-import ./steps {
-  download, notices, open_location, open_nth_location, open_with_three_finalists, rows_of, show,
-  star, store_finalists,
-}
+import ./steps { download, notices, open_location, open_nth_location, open_with_three_finalists, rows_of, show, star, store_finalists }
 
 with test_tabs
 

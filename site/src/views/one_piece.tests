@@ -4,10 +4,7 @@ import ../land/geometry { Bounds, Outline, Point }
 import ../land/shapes { encloses }
 import ../map/paths
 import ../town/town
-import ./steps {
-  choose, download, enter, headline, ids_of, offers, open_location, open_nth_location, rows_of,
-  show, star,
-}
+import ./steps { choose, download, enter, headline, ids_of, offers, open_location, open_nth_location, rows_of, show, star }
 
 with test_tabs
 

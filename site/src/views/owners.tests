@@ -8,7 +8,7 @@ import ../state/criteria { School }
 import ../town/town
 import ./steps {
   Pointer, choose, download, enter, headline, offers, on_map, open_card, open_for,
-  open_nth_location, remarks, rows_of, show, star, store_finalists,
+  open_nth_location, remarks, rows_of, search_parcels, show, star, store_finalists,
 }
 
 with test_tabs
@@ -27,9 +27,7 @@ fn list_all(tab: BrowserTab) -> Text {
 
 // The number and the owner of each row that the Parcels tab finds.
 fn search_for(tab: BrowserTab, words: Str) -> List<Text> {
-  show(tab, "Parcels")
-  tab.type("Search", words)
-  wait(1s)
+  search_parcels(tab, words)
   tab.texts(css("tbody td:is(:nth-child(1), :nth-child(3))")).chunks(2).map(row => row.join(" "))
 }
 

@@ -1,14 +1,12 @@
 import test_tabs { css, open_tab, wait }
 import ../map/paths
-import ./steps { ids_of, show }
+import ./steps { ids_of, search_parcels, show }
 
 with test_tabs
 
 test "a parcel's row follows the needs, and leads to the map and back" {
   tab = open_tab("/")
-  show(tab, "Parcels")
-  tab.type("Search", "394 Elm Ave")
-  wait(1s)
+  search_parcels(tab, "394 Elm Ave")
   expect tab.texts(css("tbody td")).join("|")
     == "262|394 Elm Ave|Tansy County|Civic|2.10|1.01|193 ft|0|$134,000|Part of a group"
   tab.click(css(".zoning .zone-civic input"))

@@ -1,11 +1,11 @@
 // A click that leaves a field saves what was typed, so the page changes while a control is held.
 import random
-import test_tabs { BrowserTab, css, wait }
+import test_tabs { BrowserTab, css }
 import ../land/parcel { Acres }
 import ../rules/groups { Needs }
 import ./steps {
-  Pointer, enter, headline, notices, offers, open_card, open_for, open_nth_location, show,
-  store_finalists, store_needs, stored_needs,
+  Pointer, enter, headline, notices, offers, open_card, open_for, open_nth_location, search_parcels,
+  show, store_finalists, store_needs, stored_needs,
 }
 
 with test_tabs
@@ -92,64 +92,72 @@ test "a tap takes no offer but its own, if another tab changes the offers while 
   expect stored_needs(tab).max_owners == 1
 }
 
-// `steps` are clicked to get there, and `controls` selects the words of each control that's tried.
+// `grouped_parcels` is the Parcels tab, with just the rows that the needs pick out.
+type Shown = list | second_location | finalists | grouped_parcels
+
+// `saying` selects the words of each control that's tried. Every Remove button says the same, so
+// those go by their finalists' letters.
+type Controls = saying(Text) | remove_buttons
+
 data Scene {
-  acres: Text,
+  acres: Acres,
   owners: Int = 2,
-  steps: List<Text> = [],
-  controls: Text,
+  in_one_piece: Bool = false,
+  shown: Shown = :list,
+  controls: Controls,
   typed: List<Text> = ["5.5", "7"],
 }
 
-const second_location = "li:nth-child(2) > .place"
-
 const scenes = [
-  Scene { acres: "7", owners: 1, controls: ".offers button", typed: ["5.5", "9"] },
-  Scene { acres: "9", owners: 1, controls: ".offers button" },
-  Scene { acres: "4", controls: "li:nth-child(-n + 9) > .place strong" },
-  Scene { acres: "4", steps: [second_location], controls: ".choice strong" },
+  Scene {
+    acres: 7,
+    owners: 1,
+    in_one_piece: true,
+    controls: :saying(".offers button"),
+    typed: ["5.5", "9"],
+  },
+  Scene { acres: 9, owners: 1, in_one_piece: true, controls: :saying(".offers button") },
+  Scene { acres: 4, controls: :saying("li:nth-child(-n + 9) > .place strong") },
+  Scene { acres: 4, shown: :second_location, controls: :saying(".choice strong") },
   // A site's parcels go with it, even if the site that takes its place has some of them too.
   Scene {
-    acres: "4",
-    steps: [second_location],
-    controls: "[aria-label='Star Parcels 448 + 450 + 452'] + .details .members b",
+    acres: 4,
+    shown: :second_location,
+    controls: :saying("[aria-label='Star Parcels 448 + 450 + 452'] + .details .members b"),
     typed: ["4.01", "5.5", "7"],
   },
-  Scene { acres: "5", steps: ["[role=tab]:last-child"], controls: "article .ghost" },
-  Scene { acres: "5", steps: ["[role=tab]:nth-child(2)"], controls: "tbody .link" },
+  Scene { acres: 5, shown: :finalists, controls: :remove_buttons },
+  Scene { acres: 5, shown: :grouped_parcels, controls: :saying("tbody .link") },
 ]
 
 fn set_up(tab: BrowserTab, scene: Scene) {
-  needs = Needs {
-    area: Acres.read(scene.acres) else panic("it's a number"),
+  store_needs(tab, Needs {
+    area: scene.acres,
     frontage: 400,
     zones: [:residential, :civic],
     max_owners: scene.owners,
-    in_one_piece: scene.owners == 1,
-  }
+    in_one_piece: scene.in_one_piece,
+  })
 
-  store_needs(tab, needs)
   store_finalists(tab, ["261 + 262 + 263 + 264", "89 + 90", "463 + 466 + 467"])
   tab.reload()
-  for step in scene.steps { tab.click(css(step)) }
-
-  // The Parcels tab then has just the rows that the needs pick out.
-  if tab.count(css("input[type=search]")) > 0 {
-    tab.type("Search", "group")
-    wait(1s)
+  match scene.shown {
+    :list => {}
+    :second_location => open_nth_location(tab, 2)
+    :finalists => show(tab, "Finalists")
+    :grouped_parcels => search_parcels(tab, "group")
   }
 }
 
 // Each control, as a target that finds it by what it says.
-fn controls_in(tab: BrowserTab, scene: Scene) -> List<Text> {
-  if scene.controls == "article .ghost" {
-    return tab.texts(css("article .finalist-letter")).map(letter => "Remove {letter}")
+fn targets_of(tab: BrowserTab, controls: Controls) -> List<Text> {
+  match controls {
+    :saying(selector) => {
+      words = tab.texts(css(selector))
+      words.filter(it => words.count(other => other == it) == 1).map(it => css(selector, text: it))
+    }
+    :remove_buttons => tab.texts(css("article .finalist-letter")).map(letter => "Remove {letter}")
   }
-
-  words = tab.texts(css(scene.controls))
-  words
-    .filter(it => words.count(other => other == it) == 1)
-    .map(it => css(scene.controls, text: it))
 }
 
 fn outcome(tab: BrowserTab) -> (Needs, Text?, List<Text>) {
@@ -165,7 +173,7 @@ test "whatever is typed, a press does what its control said, or nothing if that 
   tab = open_for(pointer)
   for typed in scene.typed {
     set_up(tab, scene)
-    controls = controls_in(tab, scene)
+    controls = targets_of(tab, scene.controls)
     control = controls[rng.below(min(controls.size, 5))]
     pressed_at = tab.bounding_box(control)
     tab.type("Usable acres", typed)

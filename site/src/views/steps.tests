@@ -1,7 +1,7 @@
 // Steps that several files' page tests take.
 import csv
 import json
-import test_tabs { BoundingBox, BrowserTab, TestFile, css, open_blank_tab, open_tab }
+import test_tabs { BoundingBox, BrowserTab, TestFile, css, open_blank_tab, open_tab, wait }
 import ../land/parcel { ParcelId }
 import ../rules/groups { Group, Needs }
 
@@ -33,6 +33,12 @@ pub fn show(tab: BrowserTab, screen: Str) { tab.click(css("[role=tab]", showing:
 pub fn enter(tab: BrowserTab, field: Str, typed: Str) {
   tab.type(field, typed)
   tab.press("enter")
+}
+
+pub fn search_parcels(tab: BrowserTab, words: Str) {
+  show(tab, "Parcels")
+  tab.type("Search", words)
+  wait(1s)
 }
 
 pub fn on_map(number: Int) -> Text { css(".parcel-target:nth-of-type({number})") }
