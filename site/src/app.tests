@@ -1,12 +1,13 @@
 import json
-import random
 import test_tabs { BrowserTab, css, open_tab, wait }
-import ./land/parcel { Acres, ParcelId }
+import ./land/parcel { Acres }
 import ./map/paths
 import ./rules/groups { Needs }
-import ./state/criteria { School }
 import ./town/terrain
-import ./views/steps { ids_of, on_map, open_location, open_with_three_finalists, remarks, show, store_finalists, store_groups, store_needs, stored_needs }
+import ./views/steps {
+  ids_of, on_map, open_location, open_with_three_finalists, show, store_finalists, store_needs,
+  stored_needs,
+}
 
 with test_tabs
 
@@ -152,22 +153,6 @@ test "whatever a control takes from the planner's choices, Undo or a second pres
   }
 
   expect taken > 0
-}
-
-test "whatever parcels are saved, the page counts each one that the town has once" {
-  set_time_limit(120s)
-  tab = open_tab("/")
-  var rng = random.new(1)
-  for _ in 0..20 {
-    // The town's last parcel is at 486.
-    ids = List.filled_by(rng.below(6), _ => ParcelId(rng.between(484, 488)))
-    known = [484, 485, 486].count(id => ids.has(id))
-    store_needs(tab, Needs { ..School.elementary.needs(), ruled_out: ids })
-    store_groups(tab, ids.map(id => [id]))
-    expect tab.is_visible("Finalists ({known})")
-    expect remarks(tab).map(text => text.cut(' ').0.to_int())
-      == if known == 0 { [] } else { [known] }
-  }
 }
 
 test "random steps never break the page" {

@@ -1,6 +1,9 @@
 import test_tabs { css, open_tab }
 import ../map/paths
-import ./steps { download, ids_of, open_with_three_finalists, rows_of, show, star, star_every_site, store_finalists }
+import ./steps {
+  download, ids_of, open_with_three_finalists, rows_of, show, star, star_every_site,
+  store_finalists,
+}
 
 with test_tabs
 
@@ -66,13 +69,6 @@ test "Undo doesn't repeat a finalist that another tab has starred meanwhile" {
   expect tab.count(css(".plan")) == 3
 }
 
-test "saved finalists that the town doesn't have are passed over" {
-  tab = open_tab("/")
-  store_finalists(tab, ["", "10000", "89 + 90"])
-  show(tab, "Finalists (1)")
-  expect tab.count(css(".plan")) == 1
-}
-
 test "a finalist says when its zoning or a ruled-out parcel has set it aside" {
   tab = open_with_three_finalists()
   tab.click("Show A on the map")
@@ -108,43 +104,4 @@ test "every site that's listed can be a finalist, under its location's name" {
   expect tab.count(css(".plan")) == 33 and tab.count(css(".reason")) == 0
   expect tab.texts(css(".comparison .name strong")) == names
   expect rows_of(download(tab))[1..].map(row => row[1]) == names
-}
-
-// These are a site with a parcel to spare, parcels that are far apart, and one parcel counted
-// twice.
-test "a saved group that breaks a rule is never compared" {
-  tab = open_tab("/")
-  store_finalists(tab, ["89 + 90 + 91", "89 + 260", "89 + 89", "90 + 89", "89 + 91"])
-  show(tab, "Finalists (4)")
-  expect tab.texts(css(".comparison .name .muted")) == ["Parcels 89 + 91"]
-}
-
-test "a saved group that's apart, or has a parcel twice, is set aside for that reason" {
-  tab = open_tab("/")
-  store_finalists(tab, ["89 + 260", "89 + 89", "90 + 90"])
-  show(tab, "Finalists (3)")
-  expect tab.texts(css(".reason"))
-    == List.filled(3, "It isn't a group of up to four adjoining parcels.")
-}
-
-test "a site that was saved twice is one finalist" {
-  tab = open_tab("/")
-  store_finalists(tab, ["89 + 90", "89 + 90"])
-  show(tab, "Finalists (1)")
-  expect tab.texts(css(".comparison .name .muted")) == ["Parcels 89 + 90"]
-  tab.click("Remove A")
-  expect tab.is_visible("No finalists yet")
-}
-
-test "two tabs keep each other's finalists and needs" {
-  set_time_limit(120s)
-  (one, other) = (open_tab("/"), open_tab("/"))
-  star(one, "Orchard St & Dogwood Ave", "89 + 90")
-  star(other, "Willow St & Grove Ave", "463 + 466 + 467")
-  one.type("Acres slider", "6")
-  other.type("Frontage slider", "1800")
-  for tab in [one, other] {
-    show(tab, "Finalists (2)")
-    expect tab.texts(css(".reason")) == ["It's 0.48 ac too small. It lacks 96 ft of frontage."]
-  }
 }

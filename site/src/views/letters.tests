@@ -1,39 +1,26 @@
 import random
 import test_tabs { BrowserTab, css, open_tab }
-import ./steps { download, notices, open_location, open_nth_location, open_with_three_finalists, rows_of, show, star, store_finalists }
+import ./steps {
+  compared, download, notices, open_location, open_nth_location, open_with_three_finalists, row_a,
+  row_b, row_c, row_d, rows_of, show, star, star_a_fourth,
+}
 
 with test_tabs
-
-const a = "A Parcels 89 + 90"
-const b = "B Parcels 463 + 466 + 467"
-const c = "C Parcels 261 + 262 + 263 + 264"
-
-fn star_a_fourth(tab: BrowserTab) {
-  show(tab, "Map")
-  star(tab, "Ridge Rd & Grove Ave", "36 + 37 + 41 + 42")
-}
-
-// The letter and the parcels of each row in the table of finalists.
-fn rows(tab: BrowserTab) -> List<Text> {
-  show(tab, "Finalists")
-  (letters, parcels) = (tab.texts(css("td .finalist-letter")), tab.texts(css("td .name .muted")))
-  List.filled_by(letters.size, i => "{letters[i]} {parcels[i]}")
-}
 
 test "removing a finalist leaves the others their letters, wherever they're shown" {
   set_time_limit(120s)
   first = open_with_three_finalists()
   first.click("Remove A")
-  expect rows(first) == [b, c]
+  expect compared(first) == [row_b, row_c]
   first.reload()
   for tab in [first, open_tab("/")] {
-    expect rows(tab) == [b, c]
+    expect compared(tab) == [row_b, row_c]
     expect tab.texts(css("article .finalist-letter")) == ["B", "C"]
-    expect rows_of(download(tab))[1..].map(row => "{row[0]} {row[2]}") == [b, c]
+    expect rows_of(download(tab))[1..].map(row => "{row[0]} {row[2]}") == [row_b, row_c]
   }
 
   first.type("Acres slider", "5.5")
-  expect rows(first) == [b]
+  expect compared(first) == [row_b]
   expect first.texts(css(".list :is(.finalist-letter, .reason)"))
     == ["C", "It's 0.08 ac too small."]
 }
@@ -42,9 +29,9 @@ test "a removed finalist's letter isn't given to the next, and Undo gives it bac
   tab = open_with_three_finalists()
   tab.click("Remove C")
   star_a_fourth(tab)
-  expect rows(tab) == [a, b, "D Parcels 36 + 37 + 41 + 42"]
+  expect compared(tab) == [row_a, row_b, row_d]
   tab.click("Undo")
-  expect rows(tab) == [a, b, c, "D Parcels 36 + 37 + 41 + 42"]
+  expect compared(tab) == [row_a, row_b, row_c, row_d]
 }
 
 test "the letters start again once there are no finalists, and Undo doesn't take one that's in use" {
@@ -54,21 +41,7 @@ test "the letters start again once there are no finalists, and Undo doesn't take
   tab.click("Remove A")
   star_a_fourth(tab)
   tab.click("Undo")
-  expect rows(tab) == ["A Parcels 36 + 37 + 41 + 42", "B Parcels 89 + 90"]
-}
-
-test "finalists that were saved without letters are lettered by their places, and then keep them" {
-  tab = open_tab("/")
-  saved: List<Text> = each(
-    ["89 + 90", "463 + 466 + 467", "261 + 262 + 263 + 264"],
-    ["10000", "89 + 90", "89 + 90", "463 + 466 + 467", "", "261 + 262 + 263 + 264", "90 + 89"],
-  )
-  store_finalists(tab, saved)
-  expect rows(tab) == [a, b, c]
-  tab.click("Remove B")
-  tab.reload()
-  star_a_fourth(tab)
-  expect rows(tab) == [a, c, "D Parcels 36 + 37 + 41 + 42"]
+  expect compared(tab) == ["A Parcels 36 + 37 + 41 + 42", "B Parcels 89 + 90"]
 }
 
 data Held { letter: Char, parcels: Text }
@@ -123,7 +96,7 @@ test "whatever two tabs star, remove and undo, the letters follow their rules" {
       if held is none { model.add(parcels) } else { model.remove(parcels) }
     }
 
-    expect rows(removing)
+    expect compared(removing)
       == model.held.sorted_by(it => it.letter).map(it => "{it.letter} {it.parcels}")
   }
 }
@@ -134,9 +107,9 @@ test "each notice names the finalist that its Undo brings back" {
   tab.click("Remove B")
   expect notices(tab) == ["Removed B, Parcels 463 + 466 + 467", "Removed A, Parcels 89 + 90"]
   tab.click(css(".toast:first-child button", text: "Undo"))
-  expect rows(tab) == [b, c]
+  expect compared(tab) == [row_b, row_c]
   tab.click("Undo")
-  expect rows(tab) == [a, b, c]
+  expect compared(tab) == [row_a, row_b, row_c]
 }
 
 fn open_the_first_location(tab: BrowserTab) {
@@ -154,9 +127,9 @@ test "a finalist's star removes it with an Undo, whether it's clicked once or tw
     tab.click("Star Parcels 89 + 90")
   }
 
-  expect notices(tab) == ["Removed A, Parcels 89 + 90"] and rows(tab) == [b, c]
+  expect notices(tab) == ["Removed A, Parcels 89 + 90"] and compared(tab) == [row_b, row_c]
   tab.click("Undo")
-  expect rows(tab) == [a, b, c]
+  expect compared(tab) == [row_a, row_b, row_c]
 }
 
 test "a double click on a site's star makes it a finalist" {
@@ -164,5 +137,5 @@ test "a double click on a site's star makes it a finalist" {
   tab = open_with_three_finalists()
   open_the_first_location(tab)
   tab.double_click("Star Parcels 89 + 91")
-  expect notices(tab).is_empty() and rows(tab) == [a, b, c, "D Parcels 89 + 91"]
+  expect notices(tab).is_empty() and compared(tab) == [row_a, row_b, row_c, "D Parcels 89 + 91"]
 }

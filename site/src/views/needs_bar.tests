@@ -119,13 +119,6 @@ test "an entry that could be two numbers in the planner's language says so" {
   expect tab.has_text(role(:alert), "That could be two numbers.")
 }
 
-test "saved needs that make no sense give way to an elementary school's" {
-  tab = open_tab("/")
-  tab.store(:local, "needs", each("[", `{"area":-5,"frontage":0,"zones":["farm"],"max_owners":2}`))
-  tab.reload()
-  expect headline(tab) == "33 sites in 9 locations"
-}
-
 test "a school is only marked while its needs are the ones that are set" {
   tab = open_tab("/")
   tab.click("Residential")

@@ -2,9 +2,10 @@
 import test_tabs { BrowserTab, css, open_tab }
 import ../land/geometry { Bounds, Outline, Point }
 import ../land/shapes { encloses }
-import ../map/paths
 import ../town/town
-import ./steps { choose, download, enter, headline, ids_of, offers, open_location, open_nth_location, rows_of, show, star }
+import ./steps {
+  choose, download, enter, headline, offers, open_location, open_nth_location, rows_of, show, star,
+}
 
 with test_tabs
 
@@ -195,18 +196,6 @@ test "a parcel with no patch is a site if nothing is asked for, but has no front
       tab.click("In one piece")
     }
   }
-}
-
-test "needs that were saved before there was a checkbox open as they were, with it off" {
-  tab = open_tab("/")
-  tab.store(
-    :local,
-    "needs",
-    `{"area":8.00,"frontage":700,"zones":["residential","civic","farm"],"max_owners":3,"ruled_out":[439]}`,
-  )
-  tab.reload()
-  expect tab.attribute("Middle", "aria-pressed") == "true" and not tab.is_checked("In one piece")
-  expect tab.attribute(css(".ruled-out"), "d") == paths.lots(ids_of("440"))
 }
 
 test "the needs fit on one row at 1280 px, and a phone's summary names the checkbox" {

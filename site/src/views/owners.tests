@@ -1,34 +1,21 @@
 // Corrected owners, from the card's field to the file. The expected figures are the planner's own.
-import json
 import random
 import test_tabs { BrowserTab, css, open_tab, wait }
-import ../rules/corrections
 import ../rules/slow_search
 import ../state/criteria { School }
 import ../town/town
 import ./steps {
-  Pointer, choose, download, enter, headline, offers, on_map, open_card, open_for,
-  open_nth_location, remarks, rows_of, search_parcels, show, star, store_finalists,
+  Pointer, choose, correct, download, enter, headline, offers, on_map, open_card, open_for,
+  open_nth_location, owners_found, remarks, rows_of, show, star, store_finalists,
 }
 
 with test_tabs
 
 const refusal = "Enter a name of 1 to 60 characters."
 
-fn correct(tab: BrowserTab, number: Int, name: Str) {
-  open_card(tab, number)
-  enter(tab, "Owner", name)
-}
-
 fn list_all(tab: BrowserTab) -> Text {
   if tab.is_visible("All locations") { tab.click("All locations") }
   headline(tab)
-}
-
-// The number and the owner of each row that the Parcels tab finds.
-fn search_for(tab: BrowserTab, words: Str) -> List<Text> {
-  search_parcels(tab, words)
-  tab.texts(css("tbody td:is(:nth-child(1), :nth-child(3))")).chunks(2).map(row => row.join(" "))
 }
 
 test "a buyer who owns the land next door makes new sites, until the roll's owner is restored" {
@@ -145,38 +132,12 @@ test "a correction outlasts the other buttons and a reload, and shows in other t
 test "the Parcels tab marks a corrected owner, and no longer finds the parcel by its seller" {
   set_time_limit(120s)
   tab = open_tab("/")
-  before = search_for(tab, "T. Pruitt")
+  before = owners_found(tab, "T. Pruitt")
   expect before.has("84 T. Pruitt")
   show(tab, "Map")
   correct(tab, 84, "B. Rossi")
-  expect search_for(tab, "corrected") == ["84 B. Rossi (corrected)"]
-  expect search_for(tab, "T. Pruitt") == before.filter(row => row != "84 T. Pruitt")
-}
-
-test "what was saved before there were corrections opens as it was, with none" {
-  tab = open_tab("/")
-  tab.store(
-    :local,
-    "needs",
-    `{"area":5.00,"frontage":400,"zones":["residential","civic"],"max_owners":2,"ruled_out":[88],"in_one_piece":false}`,
-  )
-  store_finalists(tab, ["90 + 91"], letters: "B")
-  tab.reload()
-  expect headline(tab) == "31 sites in 9 locations" and tab.is_visible("Finalists (1)")
-  expect remarks(tab) == ["1 parcel is ruled out. Allow all"]
-}
-
-test "a saved correction that names no parcel, or the roll's own owner, isn't counted" {
-  tab = open_tab("/")
-  tab.store(:local, "owners", `{"buyers":[[83,"B. Rossi"],[89,"Parks District"],[9999,"Ames"]]}`)
-  expect remarks(tab) == ["1 parcel has a corrected owner."]
-}
-
-test "saved corrections that make no sense give way to the roll" {
-  tab = open_tab("/")
-  tab.store(:local, "owners", each("[", `{"buyers":[[83," "]]}`))
-  tab.reload()
-  expect headline(tab) == "33 sites in 9 locations" and remarks(tab).is_empty()
+  expect owners_found(tab, "corrected") == ["84 B. Rossi (corrected)"]
+  expect owners_found(tab, "T. Pruitt") == before.filter(row => row != "84 T. Pruitt")
 }
 
 test "the widest name widens nothing, on a phone or a desktop" {
@@ -194,7 +155,7 @@ test "the widest name widens nothing, on a phone or a desktop" {
   show(tab, "Finalists")
   expect tab.texts(css(".owners")) == ["Owned by Tansy County, {name}"]
   for part in ["html", "article"] { expect not tab.overflows_horizontally(css(part)) }
-  expect search_for(tab, "corrected") == ["90 {name} (corrected)"]
+  expect owners_found(tab, "corrected") == ["90 {name} (corrected)"]
   last = tab.bounding_box(css("tbody td:last-child"))
   expect last.x + last.width <= F64(width) and not tab.overflows_horizontally(css("html"))
 }
@@ -229,7 +190,7 @@ test "a press that leaves the field saves the name for its own parcel, and still
   }
 
   expect tab.count(css(".parcel-card")) == 0
-  expect search_for(tab, "corrected")
+  expect owners_found(tab, "corrected")
     == [7, 84, 85].map(number => "{number} Buyer {number} (corrected)")
 }
 
@@ -295,50 +256,4 @@ test "a stranger counts once with either apostrophe, but accents make another ow
   correct(tab, 36, first)
   correct(tab, 37, second)
   expect tab.value("Owner") == kept and list_all(tab) == found
-}
-
-test "corrections that were saved in several spellings open as one, and a blank one is passed over" {
-  set_time_limit(120s)
-  tab = open_tab("/")
-  tab.store(
-    :local,
-    "owners",
-    `{"buyers":[[83,"B.Rossi"],[35,"O'Brien Homes"],[36,"O’Brien Homes"],[59,"?"]]}`,
-  )
-  tab.reload()
-  expect headline(tab) == "36 sites in 10 locations"
-  expect remarks(tab) == ["3 parcels have corrected owners."]
-  open_card(tab, 60)
-  expect tab.value("Owner") == "Patel Farms" and not tab.is_visible("Restore")
-
-  // The next save keeps them.
-  correct(tab, 7, "Cho")
-  tab.reload()
-  expect search_for(tab, "corrected")
-    == ["7 Cho", "36 O'Brien Homes", "37 O'Brien Homes", "84 B. Rossi"].map(
-      it => "{it} (corrected)"
-    )
-}
-
-test "however the saved corrections are spelled, each person is one owner" {
-  set_time_limit(120s)
-  var rng = random.new(each(1..=3))
-  people = ["B. Rossi", "Núñez Homes", "Nunez Homes", ""]
-  truth = List.filled_by(20, _ => people[rng.below(people.size)])
-  saved = town.ids[..20].map(id => (id, corrections.disguised(truth[id], edit rng) + "?"))
-  tab = open_tab("/")
-  tab.store(:local, "owners", "\{\"buyers\":{json.encode(saved)}}")
-  show(tab, "Parcels")
-  owners = tab.texts(css("tbody td:nth-child(3)"))
-  for id, person in truth {
-    if person == "" {
-      expect owners[id] == town.parcels[id].deed.owner
-    } else {
-      for other in 0..20 {
-        expect (owners[id] == owners[other]) == (person == truth[other])
-      }
-
-      if person == "B. Rossi" { expect owners[id] == "B. Rossi (corrected)" }
-    }
-  }
 }

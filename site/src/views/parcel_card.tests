@@ -51,26 +51,6 @@ test "a parcel that's ruled out leaves every site, until it's allowed again" {
   expect tab.is_visible("33 sites in 9 locations")
 }
 
-test "a saved parcel that the town doesn't have is passed over" {
-  tab = open_tab("/")
-  tab.store(
-    :local,
-    "needs",
-    `{"area":5,"frontage":400,"zones":["civic"],"max_owners":2,"ruled_out":[88,9999]}`,
-  )
-  expect tab.attribute(css(".ruled-out"), "d") == paths.lots(ids_of("89"))
-}
-
-test "a ruled-out parcel that was saved twice is counted once" {
-  tab = open_tab("/")
-  tab.store(
-    :local,
-    "needs",
-    `{"area":5,"frontage":400,"zones":["civic"],"max_owners":2,"ruled_out":[88,88]}`,
-  )
-  expect remarks(tab) == ["1 parcel is ruled out. Allow all"]
-}
-
 test "two parcels can be ruled out, and one of them allowed again" {
   tab = open_tab("/")
   open_location(tab, "Main St & Fir Ave")

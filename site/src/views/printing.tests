@@ -4,7 +4,9 @@ import test_tabs { BrowserTab, css, open_tab }
 import ../rules/search
 import ../state/criteria { School }
 import ../town/town
-import ./steps { enter, is_within, open_with_three_finalists, show, star_every_site, store_groups, store_needs }
+import ./steps {
+  enter, is_within, open_with_three_finalists, show, star_every_site, store_groups, store_needs,
+}
 
 with test_tabs
 

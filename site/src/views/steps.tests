@@ -17,6 +17,12 @@ pub fn open_for(pointer: Pointer, window: (Int, Int)? = none) -> BrowserTab {
   tab
 }
 
+// The rows that `open_with_three_finalists` and `star_a_fourth` make, as `compared` reads them.
+pub const row_a = "A Parcels 89 + 90"
+pub const row_b = "B Parcels 463 + 466 + 467"
+pub const row_c = "C Parcels 261 + 262 + 263 + 264"
+pub const row_d = "D Parcels 36 + 37 + 41 + 42"
+
 // A has the lowest value, B the most land, and C is worse than A in every way.
 pub fn open_with_three_finalists() -> BrowserTab {
   tab = open_tab("/")
@@ -25,6 +31,11 @@ pub fn open_with_three_finalists() -> BrowserTab {
   star(tab, "Main St & Fir Ave", "261 + 262 + 263 + 264")
   show(tab, "Finalists (3)")
   tab
+}
+
+pub fn star_a_fourth(tab: BrowserTab) {
+  show(tab, "Map")
+  star(tab, "Ridge Rd & Grove Ave", "36 + 37 + 41 + 42")
 }
 
 // "Finalists" will do for that tab, but "Finalists (3)" checks its count too.
@@ -69,6 +80,11 @@ pub fn choose(tab: BrowserTab, parcels: Str) -> Bool {
 pub fn open_card(tab: BrowserTab, number: Int) {
   for _ in 0..2 { tab.fire_event(on_map(number), "click") }
   expect tab.attribute(css(".parcel-card"), "aria-label") == "Parcel {number}"
+}
+
+pub fn correct(tab: BrowserTab, number: Int, name: Str) {
+  open_card(tab, number)
+  enter(tab, "Owner", name)
 }
 
 pub fn star(tab: BrowserTab, location: Str, parcels: Str) {
@@ -134,6 +150,19 @@ pub fn download(tab: BrowserTab) -> TestFile {
 
 // The first row has the headings.
 pub fn rows_of(file: TestFile) -> List<List<Text>> { csv.rows(file.text(), ',') }
+
+// The letter and the parcels of each row in the table of finalists.
+pub fn compared(tab: BrowserTab) -> List<Text> {
+  show(tab, "Finalists")
+  (letters, parcels) = (tab.texts(css("td .finalist-letter")), tab.texts(css("td .name .muted")))
+  List.filled_by(letters.size, i => "{letters[i]} {parcels[i]}")
+}
+
+// The number and the owner of each row that the Parcels tab finds.
+pub fn owners_found(tab: BrowserTab, words: Str) -> List<Text> {
+  search_parcels(tab, words)
+  tab.texts(css("tbody td:is(:nth-child(1), :nth-child(3))")).chunks(2).map(row => row.join(" "))
+}
 
 pub fn headline(tab: BrowserTab) -> Text { tab.texts(css(".results h2")).join("") }
 pub fn offers(tab: BrowserTab) -> List<Text> { tab.texts(css(".offers button")) }
