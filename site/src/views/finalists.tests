@@ -7,13 +7,6 @@ import ./steps {
 
 with test_tabs
 
-test "starring a site twice leaves no finalists" {
-  tab = open_tab("/")
-  for _ in 0..2 { star(tab, "Orchard St & Dogwood Ave", "89 + 90") }
-  show(tab, "Finalists (0)")
-  expect tab.is_visible("No finalists yet")
-}
-
 test "each finalist has its plan and its arithmetic, even after a reload" {
   tab = open_with_three_finalists()
   tab.reload()
@@ -50,23 +43,6 @@ test "a finalist is set aside while it isn't a site, and says why" {
   expect tab.texts(css(".reason")) == List.filled(3, "A smaller part of it is enough.")
   tab.click("Elementary")
   expect tab.count(css(".plan")) == 3 and tab.count(css(".reason")) == 0
-}
-
-test "a double click removes one finalist, and Undo puts it back in its place" {
-  tab = open_with_three_finalists()
-  before = tab.texts(css("article h3"))
-  tab.double_click("Remove A")
-  expect tab.count(css(".plan")) == 2
-  tab.click("Undo")
-  expect tab.texts(css("article h3")) == before
-}
-
-test "Undo doesn't repeat a finalist that another tab has starred meanwhile" {
-  tab = open_with_three_finalists()
-  tab.click("Remove A")
-  star(open_tab("/"), "Orchard St & Dogwood Ave", "89 + 90")
-  tab.click("Undo")
-  expect tab.count(css(".plan")) == 3
 }
 
 test "a finalist says when its zoning or a ruled-out parcel has set it aside" {

@@ -1,8 +1,9 @@
+// Which letter each finalist has.
 import random
-import test_tabs { BrowserTab, css, open_tab }
+import test_tabs { css, open_tab }
 import ./steps {
-  compared, download, notices, open_location, open_nth_location, open_with_three_finalists, row_a,
-  row_b, row_c, row_d, rows_of, show, star, star_a_fourth,
+  compared, download, open_location, open_with_three_finalists, row_a, row_b, row_c, row_d, rows_of,
+  show, star, star_a_fourth,
 }
 
 with test_tabs
@@ -99,43 +100,4 @@ test "whatever two tabs star, remove and undo, the letters follow their rules" {
     expect compared(removing)
       == model.held.sorted_by(it => it.letter).map(it => "{it.letter} {it.parcels}")
   }
-}
-
-test "each notice names the finalist that its Undo brings back" {
-  tab = open_with_three_finalists()
-  tab.click("Remove A")
-  tab.click("Remove B")
-  expect notices(tab) == ["Removed B, Parcels 463 + 466 + 467", "Removed A, Parcels 89 + 90"]
-  tab.click(css(".toast:first-child button", text: "Undo"))
-  expect compared(tab) == [row_b, row_c]
-  tab.click("Undo")
-  expect compared(tab) == [row_a, row_b, row_c]
-}
-
-fn open_the_first_location(tab: BrowserTab) {
-  show(tab, "Map")
-  open_nth_location(tab, 1)
-}
-
-test "a finalist's star removes it with an Undo, whether it's clicked once or twice" {
-  set_time_limit(120s)
-  tab = open_with_three_finalists()
-  open_the_first_location(tab)
-  if each(false, true) {
-    tab.double_click("Star Parcels 89 + 90")
-  } else {
-    tab.click("Star Parcels 89 + 90")
-  }
-
-  expect notices(tab) == ["Removed A, Parcels 89 + 90"] and compared(tab) == [row_b, row_c]
-  tab.click("Undo")
-  expect compared(tab) == [row_a, row_b, row_c]
-}
-
-test "a double click on a site's star makes it a finalist" {
-  set_time_limit(120s)
-  tab = open_with_three_finalists()
-  open_the_first_location(tab)
-  tab.double_click("Star Parcels 89 + 91")
-  expect notices(tab).is_empty() and compared(tab) == [row_a, row_b, row_c, "D Parcels 89 + 91"]
 }

@@ -5,8 +5,8 @@ import ../rules/slow_search
 import ../state/criteria { School }
 import ../town/town
 import ./steps {
-  Pointer, choose, correct, download, enter, headline, offers, on_map, open_card, open_for,
-  open_nth_location, owners_found, remarks, rows_of, show, star, store_finalists,
+  choose, correct, download, enter, headline, offers, open_card, open_nth_location, owners_found,
+  remarks, rows_of, show, star, store_finalists,
 }
 
 with test_tabs
@@ -175,23 +175,6 @@ test "the file keeps a name's accents and quotes, and runs none as a formula" {
     expect file.body.starts_with("\u{feff}") == is_marked
     show(tab, "Map")
   }
-}
-
-test "a press that leaves the field saves the name for its own parcel, and still counts" {
-  set_time_limit(180s)
-  pointer = each(Pointer.mouse, Pointer.finger)
-  tab = open_for(pointer)
-  open_card(tab, 84)
-  for (number, target) in [(84, "Parcel 85"), (85, on_map(7)), (7, "Close the parcel")] {
-    wait(1s)
-    expect tab.attribute(css(".parcel-card"), "aria-label") == "Parcel {number}"
-    tab.type("Owner", "Buyer {number}")
-    if pointer == :finger { tab.tap(target) } else { tab.click(target) }
-  }
-
-  expect tab.count(css(".parcel-card")) == 0
-  expect owners_found(tab, "corrected")
-    == [7, 84, 85].map(number => "{number} Buyer {number} (corrected)")
 }
 
 // Parcels 89, 90 and 91 are a block of their own, so the slow search can try every part of it.

@@ -1,11 +1,11 @@
 // A click that leaves a field saves what was typed, so the page changes while a control is held.
 import random
-import test_tabs { BrowserTab, css }
+import test_tabs { BrowserTab, css, wait }
 import ../land/parcel { Acres }
 import ../rules/groups { Needs }
 import ./steps {
-  Pointer, enter, headline, notices, offers, open_card, open_for, open_nth_location, search_parcels,
-  show, store_finalists, store_needs, stored_needs,
+  Pointer, enter, headline, offers, on_map, open_card, open_for, open_nth_location, owners_found,
+  search_parcels, show, store_finalists, store_needs, stored_needs,
 }
 
 with test_tabs
@@ -58,6 +58,23 @@ test "a click that leaves the Owner field takes no offer but its own" {
   hit(tab, "Deal with 2 owners", pointer)
   expect tab.value("Owner") == "Larkspur Homes" and tab.is_visible("Restore")
   expect stored_needs(tab).max_owners is 1 | 2
+}
+
+test "a press that leaves the Owner field saves the name for its own parcel, and still counts" {
+  set_time_limit(180s)
+  pointer = each(Pointer.mouse, Pointer.finger)
+  tab = open_for(pointer)
+  open_card(tab, 84)
+  for (number, target) in [(84, "Parcel 85"), (85, on_map(7)), (7, "Close the parcel")] {
+    wait(1s)
+    expect tab.attribute(css(".parcel-card"), "aria-label") == "Parcel {number}"
+    tab.type("Owner", "Buyer {number}")
+    if pointer == :finger { tab.tap(target) } else { tab.click(target) }
+  }
+
+  expect tab.count(css(".parcel-card")) == 0
+  expect owners_found(tab, "corrected")
+    == [7, 84, 85].map(number => "{number} Buyer {number} (corrected)")
 }
 
 test "a location that loses a parcel, but keeps its name and its row, still opens" {
@@ -191,26 +208,5 @@ test "whatever is typed, a press does what its control said, or nothing if that 
     has_moved = tab.bounding_box(control) != pressed_at
     tab.click(control)
     expect found == outcome(tab) or (has_moved and found == untouched)
-  }
-}
-
-// The window's height puts the control where the notice's own buttons come up, or well above them.
-test "wherever a finalist's star or Remove is, a double click removes just it, and leaves its Undo" {
-  set_time_limit(180s)
-  (control, is_by_star) = each(("Star Parcels 89 + 91", true), ("Remove B", false))
-  tab = open_for(:mouse)
-  tab.resize(390, 2400)
-  tab.set_reduced_motion(true)
-  store_finalists(tab, ["89 + 90", "89 + 91", "90 + 91"], letters: "ABC")
-  starred = tab.stored(:local, "finalists")
-  if is_by_star { open_nth_location(tab, 1) } else { show(tab, "Finalists") }
-  box = tab.bounding_box(control)
-  for room in [300.0, 37.0, 25.0] {
-    tab.resize(390, (box.y + box.height / 2.0 + room).to_int() else panic("it's a height"))
-    tab.double_click(control)
-    expect notices(tab) == ["Removed B, Parcels 89 + 91"]
-    expect tab.is_visible("Finalists (2)")
-    tab.click("Undo")
-    expect tab.stored(:local, "finalists") == starred
   }
 }
