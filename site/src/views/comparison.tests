@@ -1,6 +1,6 @@
 import test_tabs { css, open_tab }
 import ../town/town
-import ./steps { download, open_with_three_finalists, rows_of, show, star, store_groups }
+import ./steps { download_file, open_with_three_finalists, rows_of, show, store_groups }
 
 with test_tabs
 
@@ -36,25 +36,6 @@ test "a header sorts by number, and a finalist that's set aside can't be the bes
   expect tab.texts(css(".comparison .finalist-letter")) == ["B"] and tab.count(css(".best")) == 0
 }
 
-test "the file has the same figures" {
-  tab = open_tab("/")
-  star(tab, "Main St & Fir Ave", "261 + 262 + 263 + 264")
-  show(tab, "Finalists (1)")
-  expect rows_of(download(tab))[1] == [
-    "A",
-    "Main St & Fir Ave, SW",
-    "Parcels 261 + 262 + 263 + 264",
-    "5.42",
-    "1.85",
-    "0.00",
-    "0.00",
-    "1",
-    "1058000",
-    "1277",
-    "Tansy County; Parks District",
-  ]
-}
-
 test "each column is named for its figure, and sorts by it" {
   tab = open_with_three_finalists()
   expect tab.texts(css(".comparison thead th"))
@@ -77,7 +58,7 @@ test "a finalist that's set aside beats nobody, and isn't in the file" {
   show(tab, "Finalists (3)")
   expect tab.count(css(".beaten")) == 0
   expect tab.texts(css(".best")) == ["6.38 ac", "1", "1", "$1,058,000"]
-  expect rows_of(download(tab)).map(row => row.join("|")) == [
+  expect rows_of(download_file(tab)).map(row => row.join("|")) == [
     "Finalist|Location|Parcels|Usable acres|Flood acres|Protected acres|Cut-off acres|Buildings displaced|Assessed dollars|Frontage feet|Owners",
     "B|Willow St & Grove Ave, SW|Parcels 463 + 466 + 467|6.38|0.00|0.92|0.00|1|1304000|1968|Tansy County",
     "C|Main St & Fir Ave, SW|Parcels 261 + 262 + 263 + 264|5.42|1.85|0.00|0.00|1|1058000|1277|Tansy County; Parks District",

@@ -1,7 +1,7 @@
 import test_tabs { css, open_tab }
 import ../map/paths
 import ./steps {
-  download, ids_of, open_with_three_finalists, rows_of, show, star, star_every_site,
+  download_file, ids_of, open_with_three_finalists, rows_of, show, star, star_every_site,
   store_finalists,
 }
 
@@ -79,5 +79,5 @@ test "every site that's listed can be a finalist, under its location's name" {
   show(tab, "Finalists (33)")
   expect tab.count(css(".plan")) == 33 and tab.count(css(".reason")) == 0
   expect tab.texts(css(".comparison .name strong")) == names
-  expect rows_of(download(tab))[1..].map(row => row[1]) == names
+  expect rows_of(download_file(tab))[1..].map(row => row[1]) == names
 }

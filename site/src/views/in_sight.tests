@@ -1,5 +1,6 @@
+// That nothing hides a parcel whose card has just opened, or a pin, in any window.
 import random
-import test_tabs { BoundingBox, BrowserTab, css, role, wait }
+import test_tabs { BoundingBox, BrowserTab, css, open_tab, role, wait }
 import ../map/paths
 import ../town/town
 import ./steps {
@@ -54,6 +55,17 @@ test "a parcel from the table is in sight on a phone" {
   tab = open_for(:mouse, window: (390, 800))
   open_from_the_table(tab, "910 Ridge Rd")
   expect_in_sight(tab, (390, 800), 60)
+}
+
+test "a parcel is brought into view, wherever the map was left" {
+  tab = open_tab("/")
+  for _ in 0..2 { tab.click("Zoom in") }
+  show(tab, "Parcels")
+  tab.click("106 Ridge Rd")
+  wait(1s)
+  outline = tab.bounding_box(css(".inspected"))
+  expect outline.overlaps(tab.bounding_box(css(".map")))
+  expect not outline.overlaps(tab.bounding_box(css(".parcel-card")))
 }
 
 test "the map can still be zoomed away from an open card's parcel, and stays where it's left" {

@@ -2,8 +2,8 @@
 import random
 import test_tabs { css, open_tab }
 import ./steps {
-  compared, download, open_location, open_with_three_finalists, row_a, row_b, row_c, row_d, rows_of,
-  show, star, star_a_fourth,
+  compared, download_file, open_location, open_with_three_finalists, row_a, row_b, row_c, row_d,
+  rows_of, show, star, star_a_fourth,
 }
 
 with test_tabs
@@ -17,7 +17,7 @@ test "removing a finalist leaves the others their letters, wherever they're show
   for tab in [first, open_tab("/")] {
     expect compared(tab) == [row_b, row_c]
     expect tab.texts(css("article .finalist-letter")) == ["B", "C"]
-    expect rows_of(download(tab))[1..].map(row => "{row[0]} {row[2]}") == [row_b, row_c]
+    expect rows_of(download_file(tab))[1..].map(row => "{row[0]} {row[2]}") == [row_b, row_c]
   }
 
   first.type("Acres slider", "5.5")

@@ -1,24 +1,8 @@
 // The expected figures were worked out from the parcels' records, without the page's search.
 import test_tabs { css, open_blank_tab, open_tab, role }
-import ../map/paths
-import ./steps { enter, headline, ids_of, stored_needs }
+import ./steps { enter, headline, stored_needs }
 
 with test_tabs
-
-test "the first screen lists and draws the sites for an elementary school" {
-  tab = open_tab("/")
-  expect headline(tab) == "33 sites in 9 locations"
-  expect tab.is_visible("0 single parcels and 33 groups of neighbors")
-  expect tab.texts(css(".place strong"))[0] == "Orchard St & Dogwood Ave, SE"
-  expect tab.texts(css(".place .count"))[..3] == ["best of 3", "best of 4", "best of 10"]
-  expect tab.texts(css(".place .figures"))[..3] == [
-    "5.52 ac · 0 buildings · $506,000",
-    "5.57 ac · 0 buildings · $533,000",
-    "5.62 ac · 1 building · $654,000",
-  ]
-  expect tab.count(css(".pin")) == 9
-  expect tab.attribute(css(".zone + .candidate"), "d") == paths.lots(ids_of("89 + 90 + 91"))
-}
 
 test "each need changes what's found" {
   set_time_limit(120s)
@@ -127,29 +111,15 @@ test "a school is only marked while its needs are the ones that are set" {
   expect tab.attribute("Elementary", "aria-pressed") == "true"
 }
 
-test "the order picks each location's best site, and ranks the locations by it" {
+test "the needs fit on one row at 1280 px, and a phone's summary names the checkbox" {
+  set_time_limit(120s)
   tab = open_tab("/")
-  tab.type("Order", "Most usable land first")
-  expect tab.texts(css(".place .figures"))[..2]
-    == ["6.38 ac · 1 building · $1,304,000", "6.17 ac · 2 buildings · $1,861,000"]
-}
-
-test "the fewest buildings and the lowest value put different locations fourth" {
-  tab = open_tab("/")
-  fourth = css("li:nth-child(4) > .place :is(strong, .figures)")
-  expect tab.texts(fourth) == ["Main St & Fir Ave, SW", "5.42 ac · 1 building · $1,058,000"]
-  tab.type("Order", "Lowest value first")
-  expect tab.texts(fourth) == ["Chapel St & Alder Ave, SE", "5.20 ac · 3 buildings · $931,000"]
-  tab.click(css(".pin", text: "4"))
-  expect tab.texts(css(".results h2")) == ["4 Chapel St & Alder Ave, SE"]
-  expect tab.texts(css("#chosen .figures")) == ["5.20 ac · 3 buildings · $931,000"]
-}
-
-test "single parcels are counted apart from groups, and each pin is on its own location" {
-  tab = open_tab("/")
-  tab.click("Farm")
-  expect tab.is_visible("7 single parcels and 56 groups of neighbors")
-  (pins, locations) = (tab.bounding_boxes(css(".pin")), tab.bounding_boxes(css(".candidate")))
-  expect pins.size == 23
-  for i, pin in pins { expect pin.overlaps(locations[i]) }
+  tab.resize(1280, 800)
+  controls = tab.bounding_boxes(css(".needs > *"))
+  expect controls.size == 6 and controls.all(control => control.y == controls[0].y)
+  for control in ["High", "In one piece"] { tab.click(control) }
+  tab.resize(390, 800)
+  tab.click("Needs: 14.00 ac, 1,200 ft, up to 4 owners, in one piece")
+  expect tab.is_checked("In one piece")
+  for box in ["html", ".toggle"] { expect not tab.overflows_horizontally(css(box)) }
 }

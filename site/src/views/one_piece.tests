@@ -4,7 +4,8 @@ import ../land/geometry { Bounds, Outline, Point }
 import ../land/shapes { encloses }
 import ../town/town
 import ./steps {
-  choose, download, enter, headline, offers, open_location, open_nth_location, rows_of, show, star,
+  choose, download_file, enter, headline, offers, open_location, open_nth_location, rows_of, show,
+  star,
 }
 
 with test_tabs
@@ -111,7 +112,7 @@ test "a site's piece needn't be its largest, and a finalist says when no piece i
 // The usable, flood, protected and cut-off acres, and the frontage, in a finalist's row of the
 // file.
 fn downloaded(tab: BrowserTab, letter: Str) -> List<Text> {
-  row = rows_of(download(tab)).first_where(it => it[0] == letter)
+  row = rows_of(download_file(tab)).first_where(it => it[0] == letter)
     else panic("it should be in the file")
   row[3..7] + [row[9]]
 }
@@ -196,19 +197,6 @@ test "a parcel with no patch is a site if nothing is asked for, but has no front
       tab.click("In one piece")
     }
   }
-}
-
-test "the needs fit on one row at 1280 px, and a phone's summary names the checkbox" {
-  set_time_limit(120s)
-  tab = open_tab("/")
-  tab.resize(1280, 800)
-  controls = tab.bounding_boxes(css(".needs > *"))
-  expect controls.size == 6 and controls.all(control => control.y == controls[0].y)
-  for control in ["High", "In one piece"] { tab.click(control) }
-  tab.resize(390, 800)
-  tab.click("Needs: 14.00 ac, 1,200 ft, up to 4 owners, in one piece")
-  expect tab.is_checked("In one piece")
-  for box in ["html", ".toggle"] { expect not tab.overflows_horizontally(css(box)) }
 }
 
 fn outlines_in(tab: BrowserTab, target: Str) -> List<Outline> {

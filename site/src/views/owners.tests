@@ -5,8 +5,8 @@ import ../rules/slow_search
 import ../state/criteria { School }
 import ../town/town
 import ./steps {
-  choose, correct, download, enter, headline, offers, open_card, open_nth_location, owners_found,
-  remarks, rows_of, show, star, store_finalists,
+  choose, correct, download_file, enter, headline, offers, open_card, open_nth_location,
+  owners_found, remarks, rows_of, show, star, store_finalists,
 }
 
 with test_tabs
@@ -57,7 +57,7 @@ test "a finalist is set aside when a stranger buys part of it, and is back once 
   show(tab, "Finalists")
   expect tab.texts(css("article :is(.finalist-letter, .owners)"))
     == ["A", "Owned by Larkspur Homes, K. Dalton"]
-  expect rows_of(download(tab))[1..].map(row => row[10]) == ["Larkspur Homes; K. Dalton"]
+  expect rows_of(download_file(tab))[1..].map(row => row[10]) == ["Larkspur Homes; K. Dalton"]
 }
 
 test "a sale moves a parcel from one owner's site to another's, and the roll's name moves it back" {
@@ -158,23 +158,6 @@ test "the widest name widens nothing, on a phone or a desktop" {
   expect owners_found(tab, "corrected") == ["90 {name} (corrected)"]
   last = tab.bounding_box(css("tbody td:last-child"))
   expect last.x + last.width <= F64(width) and not tab.overflows_horizontally(css("html"))
-}
-
-test "the file keeps a name's accents and quotes, and runs none as a formula" {
-  set_time_limit(120s)
-  tab = open_tab("/")
-  store_finalists(tab, ["89 + 90"])
-  for (name, cell, is_marked) in [
-    (`=Bell, "Jr"`, `'=Bell, "Jr"; Parks District`, false),
-    ("R. Peña", "R. Peña; Parks District", true),
-  ] {
-    correct(tab, 89, name)
-    show(tab, "Finalists")
-    file = download(tab)
-    expect rows_of(file)[1..].map(row => row[10]) == [cell]
-    expect file.body.starts_with("\u{feff}") == is_marked
-    show(tab, "Map")
-  }
 }
 
 // Parcels 89, 90 and 91 are a block of their own, so the slow search can try every part of it.

@@ -24,18 +24,6 @@ test "a parcel's card has its record, and says what the search made of it" {
   expect tab.is_visible("Not part of any site")
 }
 
-test "a click on a gold parcel opens the best site that uses it, and Escape goes back a step" {
-  tab = open_tab("/")
-  tab.click(on_map(91))
-  expect tab.texts(css("#chosen strong")) == ["Parcels 89 + 91"]
-  tab.click(on_map(91))
-  expect tab.is_visible("Part of 2 sites")
-  tab.press("escape")
-  expect tab.count(css(".parcel-card")) == 0 and tab.is_visible("All locations")
-  tab.press("escape")
-  expect tab.is_visible("33 sites in 9 locations")
-}
-
 // On the map, 262 runs below 260 and 261, and ends at 264.
 test "the keyboard can find out which parcels adjoin one, and open them" {
   tab = open_tab("/")

@@ -19,17 +19,6 @@ test "a parcel's row follows the needs, and leads to the map and back" {
   expect tab.value("Search") == "394 Elm Ave"
 }
 
-test "a parcel is brought into view, wherever the map was left" {
-  tab = open_tab("/")
-  for _ in 0..2 { tab.click("Zoom in") }
-  show(tab, "Parcels")
-  tab.click("106 Ridge Rd")
-  wait(1s)
-  outline = tab.bounding_box(css(".inspected"))
-  expect outline.overlaps(tab.bounding_box(css(".map")))
-  expect not outline.overlaps(tab.bounding_box(css(".parcel-card")))
-}
-
 test "the table filters by zone, and sorts by a figure" {
   set_time_limit(120s)
   tab = open_tab("/")

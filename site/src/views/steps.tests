@@ -142,7 +142,7 @@ pub fn stored_needs(tab: BrowserTab) -> Needs {
   json.decode<Needs>(tab.stored(:local, "needs") else "")
 }
 
-pub fn download(tab: BrowserTab) -> TestFile {
+pub fn download_file(tab: BrowserTab) -> TestFile {
   before = tab.downloads().size
   tab.click("Download as CSV")
   tab.downloads()[before]
