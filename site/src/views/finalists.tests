@@ -1,8 +1,8 @@
 import test_tabs { css, open_tab }
 import ../map/paths
 import ./steps {
-  download_file, ids_of, open_with_three_finalists, rows_of, show, star, star_every_site,
-  store_finalists,
+  download_file, enter, headline, ids_of, on_map, open_with_three_finalists, rows_of, set_aside,
+  show, star, star_every_site, store_finalists,
 }
 
 with test_tabs
@@ -80,4 +80,41 @@ test "every site that's listed can be a finalist, under its location's name" {
   expect tab.count(css(".plan")) == 33 and tab.count(css(".reason")) == 0
   expect tab.texts(css(".comparison .name strong")) == names
   expect rows_of(download_file(tab))[1..].map(row => row[1]) == names
+}
+
+test "a finalist's name follows its location's, and is its own corner's while it's set aside" {
+  set_time_limit(120s)
+  tab = open_tab("/")
+  star(tab, "Ridge Rd & Grove Ave", "36 + 37 + 41 + 42")
+  show(tab, "Finalists (1)")
+  for (owners, name) in [(2, "Ridge Rd & Grove Ave, SW"), (3, "Orchard St & Fir Ave, NE")] {
+    tab.click("At most {owners} owners")
+    expect tab.is_visible("Star another site to compare with this one.")
+    expect tab.count(css(".best, [aria-label=Best]")) == 0
+    expect tab.texts(css(".name :is(.finalist-letter, strong)")) == ["A", name]
+    expect tab.texts(css("article h3")) == ["A {name}"]
+    expect rows_of(download_file(tab))[1..].map(row => "{row[0]} {row[1]}") == ["A {name}"]
+  }
+
+  tab.click("At most 1 owner")
+  expect set_aside(tab)
+    == ["A", "Ridge Rd & Grove Ave, SW · Parcels 36 + 37 + 41 + 42 It has too many owners."]
+}
+
+// Before its parcels are rounded down, this group has 5.003 acres.
+test "a finalist that's a hundredth of an acre short is set aside" {
+  set_time_limit(120s)
+  tab = open_tab("/")
+  tab.click("At most 4 owners")
+  enter(tab, "Usable acres", "4.99")
+  expect headline(tab) == "281 sites in 22 locations"
+  tab.fire_event(on_map(115), "click")
+  tab.click("Star Parcels 115 + 117 + 119")
+  tab.click("All locations")
+  show(tab, "Finalists (1)")
+  expect tab.texts(css("article .usable dd")) == ["4.99 ac"]
+  enter(tab, "Usable acres", "5.00")
+  expect tab.count(css("article")) == 0 and tab.texts(css(".reason")) == ["It's 0.01 ac too small."]
+  show(tab, "Map")
+  expect headline(tab) == "279 sites in 21 locations"
 }

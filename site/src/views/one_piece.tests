@@ -109,6 +109,19 @@ test "a site's piece needn't be its largest, and a finalist says when no piece i
   expect tab.texts(css(".reason")) == ["It's 0.09 ac too small."]
 }
 
+test "a finalist's pieces are only given as its reason while its total is enough" {
+  set_time_limit(120s)
+  tab = open_tab("/")
+  star(tab, "Willow St & Grove Ave", "463 + 466 + 467")
+  tab.click("In one piece")
+  show(tab, "Finalists (1)")
+  enter(tab, "Usable acres", "6.38")
+  expect tab.texts(css(".reason"))
+    == ["No one piece is enough. Its largest has 3.47 ac and 1,144 ft."]
+  enter(tab, "Usable acres", "6.40")
+  expect tab.texts(css(".reason")) == ["It's 0.02 ac too small."]
+}
+
 // The usable, flood, protected and cut-off acres, and the frontage, in a finalist's row of the
 // file.
 fn downloaded(tab: BrowserTab, letter: Str) -> List<Text> {

@@ -106,6 +106,19 @@ test "a blank name or one that's too long is refused, and the owner stays as it 
   }
 }
 
+test "Escape in the field neither saves a name nor drops it, and closes nothing" {
+  tab = open_tab("/")
+  open_nth_location(tab, 1)
+  tab.click(css(".members b", text: "90"))
+  tab.type("Owner", "Tansy County")
+  tab.press("escape")
+  expect tab.attribute(css(".parcel-card"), "aria-label") == "Parcel 90"
+  expect headline(tab) == "1 Orchard St & Dogwood Ave, SE"
+  expect tab.value("Owner") == "Tansy County" and not tab.is_visible("Restore")
+  tab.press("enter")
+  expect tab.is_visible("On the roll: Parks District") and tab.is_visible("Restore")
+}
+
 test "a buyer counts once, whatever the capitals and the spaces" {
   tab = open_tab("/")
   correct(tab, 84, " b.  ROSSI ")

@@ -2,7 +2,7 @@
 // parcels' records, without the page's search.
 import test_tabs { css, open_tab }
 import ../map/paths
-import ./steps { headline, ids_of }
+import ./steps { enter, headline, ids_of, open_nth_location }
 
 with test_tabs
 
@@ -57,4 +57,20 @@ test "the widest searches still answer" {
   expect tab.is_visible("778 sites in 62 locations")
   tab.type("Acres slider", "3")
   expect tab.is_visible("970 sites in 76 locations")
+}
+
+test "two locations may share a name, and each row opens its own" {
+  set_time_limit(120s)
+  tab = open_tab("/")
+  tab.click("At most 1 owner")
+  enter(tab, "Usable acres", "2.50")
+  expect headline(tab) == "37 sites in 21 locations"
+  for (number, parcels) in [(2, "Parcels 261 + 262"), (6, "Parcel 260")] {
+    expect tab.texts(css(".place strong"))[number - 1] == "Main St & Elm Ave, SE"
+    open_nth_location(tab, number)
+    expect headline(tab) == "{number} Main St & Elm Ave, SE"
+    expect tab.texts(css("#chosen strong")) == [parcels]
+    expect tab.is_visible("There's one site here. Star it to compare it with others.")
+    tab.click("All locations")
+  }
 }

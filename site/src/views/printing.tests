@@ -5,7 +5,8 @@ import ../rules/search
 import ../state/criteria { School }
 import ../town/town
 import ./steps {
-  enter, is_within, open_with_three_finalists, show, star_every_site, store_groups, store_needs,
+  enter, headline, is_within, offers, open_with_three_finalists, set_aside, show, star,
+  star_every_site, store_groups, store_needs,
 }
 
 with test_tabs
@@ -68,14 +69,14 @@ test "whatever the finalists and the sheet, all that the tab says is printed, an
   show(tab, "Finalists ({groups.size})")
   words = css(".about > :not(footer), .list li > :not(button)")
   on_screen = tab.texts(words)
-  (plans, set_aside) = (tab.count(css("article")), tab.count(css(".list li")))
-  expect plans > 0 and set_aside > 0 and plans + set_aside == groups.size
+  (plans, listed) = (tab.count(css("article")), tab.count(css(".list li")))
+  expect plans > 0 and listed > 0 and plans + listed == groups.size
 
   tab.resize(sheet.0, sheet.1)
   tab.set_printing(true)
   expect tab.texts(words) == on_screen
   expect count_printed(tab, "td") == 6 * plans and count_printed(tab, ".plan") == plans
-  expect count_printed(tab, ".about") == plans and count_printed(tab, ".list li") == set_aside
+  expect count_printed(tab, ".about") == plans and count_printed(tab, ".list li") == listed
   for part in ["html", ".screen", ".data-table"] {
     expect not tab.overflows_horizontally(css(part))
   }
@@ -100,4 +101,24 @@ test "the printout has all of the needs in words, and the screen's controls and 
     "Ruled out: 90",
   ]
   expect not tab.is_visible(controls)
+}
+
+test "with no zone allowed, the printout says so and has no plan, and the map offers four zones" {
+  set_time_limit(120s)
+  tab = open_tab("/")
+  star(tab, "Orchard St & Dogwood Ave", "89 + 90")
+  for zone in ["Residential", "Civic"] { tab.click(zone) }
+  show(tab, "Finalists (1)")
+  print_on_letter(tab)
+  expect tab.is_visible("Zoning: none") and tab.count(css(".plan")) == 0
+  expect count_printed(tab, ".list li") == 1
+  expect set_aside(tab)
+    == ["A", "Orchard St & Dogwood Ave, SE · Parcels 89 + 90 Its zoning isn't allowed."]
+
+  tab.set_printing(false)
+  show(tab, "Map")
+  expect offers(tab)
+    == ["Allow farm land", "Allow civic land", "Allow industrial land", "Allow residential land"]
+  tab.click("Allow civic land")
+  expect headline(tab) == "12 sites in 3 locations"
 }

@@ -1,6 +1,6 @@
 // Removing a finalist, by Remove or by its star, with its Undo and with double clicks. The letter
 // that an Undo gives is in letters.tests.
-import test_tabs { BrowserTab, css, open_tab }
+import test_tabs { BrowserTab, css, open_tab, wait }
 import ./steps {
   compared, notices, open_for, open_nth_location, open_with_three_finalists, row_a, row_b, row_c,
   show, star, store_finalists,
@@ -44,6 +44,23 @@ test "each notice names the finalist that its Undo brings back" {
   expect compared(tab) == [row_b, row_c]
   tab.click("Undo")
   expect compared(tab) == [row_a, row_b, row_c]
+}
+
+test "an Undo lasts for ten seconds, and a site that's starred after that gets a new letter" {
+  set_time_limit(120s)
+  tab = open_tab("/")
+  star(tab, "Orchard St & Dogwood Ave", "89 + 90")
+  star(tab, "Willow St & Grove Ave", "463 + 466 + 467")
+  show(tab, "Finalists (2)")
+  tab.click("Remove A")
+  tab.hover(css("h1"))
+  wait(9s)
+  expect notices(tab) == ["Removed A, Parcels 89 + 90"] and tab.is_visible("Undo")
+  wait(2s)
+  expect notices(tab).is_empty() and not tab.is_visible("Undo")
+  show(tab, "Map")
+  star(tab, "Orchard St & Dogwood Ave", "89 + 90")
+  expect compared(tab) == [row_b, "C Parcels 89 + 90"]
 }
 
 test "Undo doesn't repeat a finalist that another tab has starred meanwhile" {

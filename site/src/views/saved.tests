@@ -16,6 +16,39 @@ import ./steps {
 
 with test_tabs
 
+const all_that_is_saved = [
+  ("finalists", `{"groups":[[88,89]],"letters":[1],"highest":1}`),
+  (
+    "needs",
+    `{"area":5.00,"frontage":400,"zones":["residential","civic"],"max_owners":2,"ruled_out":[6],"in_one_piece":true}`,
+  ),
+  ("owners", `{"buyers":[[83,"B. Rossi"]]}`),
+]
+
+test "just the needs, the finalists and the owners are saved, and open another browser the same" {
+  set_time_limit(120s)
+  tab = open_tab("/")
+  star(tab, "Orchard St & Dogwood Ave", "89 + 90")
+  correct(tab, 84, "b rossi")
+  open_card(tab, 7)
+  for control in ["Rule out", "Close the parcel", "In one piece"] { tab.click(control) }
+  expect headline(tab) == "29 sites in 8 locations"
+  expect tab.stored_keys(:local).sorted() == ["finalists", "needs", "owners"]
+
+  other = open_tab("/", browser: "other")
+  for (key, text) in all_that_is_saved {
+    expect tab.stored(:local, key) == text
+    other.store(:local, key, text)
+  }
+
+  other.reload()
+  expect headline(other) == "29 sites in 8 locations" and other.is_checked("In one piece")
+  expect remarks(other) == ["1 parcel is ruled out. Allow all", "1 parcel has a corrected owner."]
+  expect other.texts(css(".results")) == tab.texts(css(".results"))
+  expect compared(other) == [row_a]
+    and owners_found(other, "corrected") == ["84 B. Rossi (corrected)"]
+}
+
 test "two tabs keep each other's finalists and needs" {
   set_time_limit(120s)
   (one, other) = (open_tab("/"), open_tab("/"))

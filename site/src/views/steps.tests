@@ -170,6 +170,9 @@ pub fn offers(tab: BrowserTab) -> List<Text> { tab.texts(css(".offers button")) 
 // What the list of locations says of ruled-out parcels and corrected owners.
 pub fn remarks(tab: BrowserTab) -> List<Text> { tab.texts(css(".results header > p")) }
 
+// Each finalist that's set aside, as its letter, its name and parcels, and its reason.
+pub fn set_aside(tab: BrowserTab) -> List<Text> { tab.texts(css(".list li > :not(button)")) }
+
 // The newest is first.
 pub fn notices(tab: BrowserTab) -> List<Text> { tab.texts(css(".toast > :first-child")) }
 
