@@ -3,7 +3,7 @@
 // Areas are kept as they're shown, so the figures on the page add up to what the search used.
 pub type Acres = Decimal(2)
 
-// A parcel's place in the town's list.
+// A parcel's index in the town's list.
 pub type ParcelId = Size
 
 // People count parcels from 1.
@@ -26,7 +26,7 @@ pub data Land { usable: Acres = 0, flood: Acres = 0, protected: Acres = 0, cut_o
 
 pub fn Land.total(self) -> Acres { @usable + @flood + @protected + @cut_off }
 
-// A parcel, and a place in its list of patches.
+// A parcel, and an index in its list of patches.
 pub type PatchId = (ParcelId, Size)
 
 // An unbroken stretch of one parcel's usable land. `frontage` is the part of its edge that's along

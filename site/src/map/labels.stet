@@ -2,27 +2,27 @@
 import math { pi }
 import ../land/geometry { Point }
 import ../town/streets { Street }
-import ../town/terrain { place }
+import ../town/terrain { map_point }
 
 data Label { text: Text, at: Point, degrees: F64 }
 
 const street_names = streets.streets().flat_map(street => names_of(street))
 
 const landmarks = [
-  between("Tansy River", place(107.0, 55.5), place(117.0, 55.5)),
-  between("Tansy River", place(42.0, 55.5), place(52.0, 55.5)),
-  between("Mill Creek", place(8.0, -1.8), place(14.0, -1.8)),
+  between("Tansy River", map_point(107.0, 55.5), map_point(117.0, 55.5)),
+  between("Tansy River", map_point(42.0, 55.5), map_point(52.0, 55.5)),
+  between("Mill Creek", map_point(8.0, -1.8), map_point(14.0, -1.8)),
   between("Gas pipeline", Point(4590, 0), Point(4964, 800)),
-  between("Rail trail", place(112.0, 94.0), place(124.0, 94.0)),
+  between("Rail trail", map_point(112.0, 94.0), map_point(124.0, 94.0)),
 ]
 
 // A street is named twice, and an avenue on two of its pieces.
 fn names_of(street: Street) -> List<Label> {
   (x, y) = (F64(street.cells.left) + 0.5, F64(street.cells.top) + 0.5)
   if street.runs_east {
-    [4.0, 97.0].map(from => between(street.name, place(from, y), place(from + 10.0, y)))
+    [4.0, 97.0].map(from => between(street.name, map_point(from, y), map_point(from + 10.0, y)))
   } else if street.cells.top is 28 | 73 {
-    [between(street.name, place(x, y + 10.0), place(x, y))]
+    [between(street.name, map_point(x, y + 10.0), map_point(x, y))]
   } else {
     []
   }

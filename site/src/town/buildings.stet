@@ -3,7 +3,7 @@ import random { Rng }
 import ../land/geometry { Bounds, Outline }
 import ./character { Character }
 import ./streets { Street }
-import ./terrain { place }
+import ./terrain { map_point }
 
 pub fn build(yard: Bounds, street: Street, character: Character, edit rng: Rng) -> List<Outline> {
   if rng.chance(character.vacancy) { return [] }
@@ -29,7 +29,7 @@ pub fn build(yard: Bounds, street: Street, character: Character, edit rng: Rng) 
     }
 
     corners = [(left, top), (left + width, top), (left + width, top + depth), (left, top + depth)]
-    corners.map(((x, y)) => if street.runs_east { place(x, y) } else { place(y, x) })
+    corners.map(((x, y)) => if street.runs_east { map_point(x, y) } else { map_point(y, x) })
   })
 }
 

@@ -1,4 +1,4 @@
-// Names a place after the nearest street corner on its block.
+// Names a group of parcels after the nearest street corner on its block.
 import ../land/geometry { Bounds, Point }
 import ../land/parcel { ParcelId }
 import ./streets { Street }
@@ -41,5 +41,5 @@ fn name_at(point: Point, block: Bounds) -> Text {
   "{nearest.name}, {north_south}{if is_west { "W" } else { "E" }}"
 }
 
-expect name_at(terrain.place(4.0, 4.0), Bounds(1, 1, 34, 14)) == "Ridge Rd & Alder Ave, SE"
-expect name_at(terrain.place(62.0, 80.0), Bounds(51, 73, 65, 84)) == "Willow St & Elm Ave, NW"
+expect name_at(terrain.map_point(4.0, 4.0), Bounds(1, 1, 34, 14)) == "Ridge Rd & Alder Ave, SE"
+expect name_at(terrain.map_point(62.0, 80.0), Bounds(51, 73, 65, 84)) == "Willow St & Elm Ave, NW"

@@ -11,8 +11,8 @@ pub const south_bank = 58
 
 const river_row = F64(north_bank + south_bank) / 2.0
 
-// Where a place on the grid is on the map.
-pub fn place(x: F64, y: F64) -> Point {
+// Where a point of the grid is on the map.
+pub fn map_point(x: F64, y: F64) -> Point {
   meander = 250.0 * (x / 15.0 + 0.9).sin() + 45.0 * (x / 6.5).sin()
   distance = (y - river_row) / 36.0
   east = x * F64(cell_feet) + 110.0 * (y / 17.0 + 0.6).sin() + 60.0 * (x / 19.0 + y / 14.0).sin()
@@ -21,7 +21,7 @@ pub fn place(x: F64, y: F64) -> Point {
 }
 
 pub fn middle_of(cells: Bounds) -> Point {
-  place(F64(cells.left + cells.right) / 2.0, F64(cells.top + cells.bottom) / 2.0)
+  map_point(F64(cells.left + cells.right) / 2.0, F64(cells.top + cells.bottom) / 2.0)
 }
 
 fn nearest_foot(feet: F64) -> Int { feet.round().to_int() else panic("the town is finite") }
@@ -33,7 +33,7 @@ pub fn trace_outline(corners: [Point]) -> Outline {
     steps = max(across.abs(), down.abs())
     List.filled_by(
       steps,
-      i => place(F64(side.from.x + across * i / steps), F64(side.from.y + down * i / steps)),
+      i => map_point(F64(side.from.x + across * i / steps), F64(side.from.y + down * i / steps)),
     )
   })
 }
@@ -55,7 +55,7 @@ fn along_river(north: fn(F64) -> F64, south: fn(F64) -> F64) -> Ribbon {
   Ribbon {
     rungs: List.filled_by(220, i => {
       x = F64(i) * 1.5 - 90.0
-      Segment { from: place(x, river_row - north(x)), to: place(x, river_row + south(x)) }
+      Segment { from: map_point(x, river_row - north(x)), to: map_point(x, river_row + south(x)) }
     }),
   }
 }
@@ -66,7 +66,7 @@ pub fn creek(reach: F64) -> Ribbon {
     rungs: List.filled_by(100, i => {
       y = river_row - F64(i)
       x = 21.0 + y * 0.36 + 2.6 * (y / 5.0).sin() + 0.6 * (y / 1.9).sin()
-      Segment { from: place(x - reach, y), to: place(x + reach, y) }
+      Segment { from: map_point(x - reach, y), to: map_point(x + reach, y) }
     }),
   }
 }
@@ -85,7 +85,7 @@ pub fn rail_trail() -> Ribbon {
     rungs: List.filled_by(66, i => {
       x = F64(i) * 5.0 - 90.0
       y = 85.0 + 9.0 * ((x - 62.0) / 36.0).sin()
-      Segment { from: place(x, y - 0.9), to: place(x, y + 0.9) }
+      Segment { from: map_point(x, y - 0.9), to: map_point(x, y + 0.9) }
     }),
   }
 }

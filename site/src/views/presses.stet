@@ -1,7 +1,7 @@
 // Keeps a tap from going to a control that has come under the finger since it was put down.
 import browser
 
-data Touch { control: Element, place: (F64, F64) }
+data Touch { control: Element, position: (F64, F64) }
 
 // The control that a finger or a pen has just come down on, and where that was.
 var touched: Touch? = none
@@ -25,13 +25,13 @@ fn vet(click: browser.PointerEvent) {
 fn touch_of(press: browser.PointerEvent) -> Touch? {
   if press.pointer_type == "mouse" { return none }
   control = try control_of(press)
-  Touch { control, place: place_of(control) }
+  Touch { control, position: position_of(control) }
 }
 
 // While nothing moves, the browser may still pass a tap to a control that it only just missed.
 fn has_slipped(click: browser.PointerEvent) -> Bool {
-  Touch { control, place } = @touched else return false
-  click.detail > 0 and control_of(click) != control and place_of(control) != place
+  Touch { control, position } = @touched else return false
+  click.detail > 0 and control_of(click) != control and position_of(control) != position
 }
 
 fn control_of(event: browser.PointerEvent) -> Element? {
@@ -40,7 +40,7 @@ fn control_of(event: browser.PointerEvent) -> Element? {
 }
 
 // One that has gone is at (0, 0).
-fn place_of(control: Element) -> (F64, F64) {
+fn position_of(control: Element) -> (F64, F64) {
   box = control.get_bounding_client_rect()
   (box.x, box.y)
 }
