@@ -31,7 +31,7 @@
 .zone-farm { --zone: light-dark(#e5e9c6, #363b23) }
 
 /* A location's number matches its pin on the map. */
-.place-number, .finalist-letter {
+.location-number, .finalist-letter {
   display: grid;
   flex: none;
   place-items: center;

@@ -9,10 +9,10 @@ import ./state/exploring { Screen }
 import ./state/shortlist
 import ./town/town
 import ./views/finalists { Finalists }
+import ./views/location_list { Results }
 import ./views/needs_bar { NeedsBar }
 import ./views/parcel_card { ParcelCard }
 import ./views/parcel_table { ParcelTable }
-import ./views/place_list { Results }
 import ./views/presses
 
 // A finalist can only be removed by the one action, which offers an Undo.

@@ -74,8 +74,8 @@ pub view TownMap() {
 }
 
 view Fills() {
-  for place in results.places key place.parcels[0] {
-    <path class="candidate" d={paths.lots(place.parcels)}/>
+  for location in results.locations key location.parcels[0] {
+    <path class="candidate" d={paths.lots(location.parcels)}/>
   }
   if exploring.site is some(site) { <SiteFill site={site}/> }
 }
@@ -96,25 +96,25 @@ view ParcelTargets() {
 
 view Outlines() {
   <path class="ruled-out" d={paths.lots(criteria.ruled_out)}/>
-  for place in results.places key place.parcels[0] {
-    <path class="border" d={paths.border(place.parcels)}/>
+  for location in results.locations key location.parcels[0] {
+    <path class="border" d={paths.border(location.parcels)}/>
   }
   if exploring.site is some(site) { <SiteOutline ids={site.parcels}/> }
   <path class="pointed" d={paths.border(exploring.pointed)}/>
   if exploring.inspected is some(id) { <path class="inspected" d={paths.lots([id])}/> }
-  if exploring.place is some(place) { <ParcelNumbers ids={place.parcels}/> }
+  if exploring.location is some(location) { <ParcelNumbers ids={location.parcels}/> }
 }
 
 // A pin goes by where it is, so a press on it counts even if its location is reshaped meanwhile.
 view Pins() {
-  for index, place in results.places key town.heart_of(place.parcels) {
-    if exploring.place_index == index { continue }
-    at = town.heart_of(place.parcels)
+  for index, location in results.locations key town.heart_of(location.parcels) {
+    if exploring.location_index == index { continue }
+    at = town.heart_of(location.parcels)
     <g
       class="pin"
       role="presentation"
       transform="translate({at.x} {at.y})"
-      on.click={exploring.open(place.best().parcels)}
+      on.click={exploring.open(location.best().parcels)}
     >
       <circle r="10.5"/>
       <text>"{index + 1}"</text>

@@ -38,7 +38,7 @@ test "the map draws the site that's chosen, and outlines the one that's pointed 
 
 test "the map outlines all of a location and its chosen site, and a row only while it's pointed at" {
   tab = open_tab("/")
-  tab.hover(css(".place", showing: "Orchard St & Dogwood Ave"))
+  tab.hover(css(".location", showing: "Orchard St & Dogwood Ave"))
   expect tab.attribute(css(".pointed"), "d") == paths.border(ids_of("89 + 90 + 91"))
   tab.hover(css("h1"))
   expect tab.attribute(css(".pointed"), "d") == ""

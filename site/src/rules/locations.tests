@@ -1,31 +1,21 @@
-type Id = Int where 0 <= it <= 15
+import ./grid { lot, needing, row }
+import ./groups { Group }
 
-fn gathered(sites: [Group]) -> List<List<Group>> {
-  gather(sites).map(location => location.sites.sorted()).sorted()
+fn listed(measure: Measure) -> List<List<Group>> {
+  town = row([
+    lot(9, buildings: 3, value: 900), lot(0), lot(5, buildings: 2, value: 500),
+    lot(6, buildings: 0, value: 700), lot(6, buildings: 2, value: 100),
+  ])
+  gathered = clusters.gather([[0, 1], [1, 2], [3], [4]])
+  best_first(town, needing(5), gathered, measure)
+    .map(location => location.sites.map(site => site.parcels))
 }
 
-test "sites that share a parcel are gathered, and others stay apart" {
-  expect gathered([[0, 1], [3, 4], [1, 2]]) == [[[0, 1], [1, 2]], [[3, 4]]]
-  expect gathered([]).is_empty()
+// Two locations tie on usable land, and two on buildings.
+test "locations go by their best sites, and the other measures settle a tie" {
+  expect listed(:usable) == [[[0, 1], [1, 2]], [[3]], [[4]]]
+  expect listed(:buildings) == [[[3]], [[4]], [[1, 2], [0, 1]]]
+  expect listed(:value) == [[[4]], [[1, 2], [0, 1]], [[3]]]
 }
 
-test "a later site can bridge two locations" {
-  [location] = gather([[0, 1], [3, 4], [1, 2, 3]]) else panic("there should be one location")
-  expect location.sites.size == 3 and location.parcels.sorted() == [0, 1, 2, 3, 4]
-}
-
-test "a location has just the parcels that a chain of overlaps leads to" (pairs: List<(Id, Id)>) {
-  sites: List<Group> = pairs.map(((a, b)) => Set.of([ParcelId(a), ParcelId(b)]).keys())
-  for location in gather(sites) {
-    var reached = Set.of(location.sites[0])
-    for _ in sites {
-      for site in sites {
-        if site.any(id => reached.has(id)) {
-          for id in site { reached.add(id) }
-        }
-      }
-    }
-
-    expect location.parcels.sorted() == reached.keys().sorted()
-  }
-}
+expect best_first([], needing(5), [], :value).is_empty()

@@ -1,8 +1,8 @@
 // What the planner is looking at.
 import ../land/parcel { ParcelId }
 import ../rules/groups { Group }
-import ../rules/locations { overlaps }
-import ../rules/places { Place }
+import ../rules/clusters { overlaps }
+import ../rules/locations { Location }
 import ../rules/sites { Site }
 import ./results
 
@@ -25,14 +25,14 @@ pub var inspections = 0
 // A parcel that was picked from the table, which the map goes to even if it's in no site.
 var visited: Group = []
 
-pub live place_index = results.places.find_where(it => overlaps(@picked, it.parcels))
-pub live place: Place? = @place_index.map(index => results.places[index])
+pub live location_index = results.locations.find_where(it => overlaps(@picked, it.parcels))
+pub live location: Location? = @location_index.map(index => results.locations[index])
 
 pub live site: Site? =
-  @place.map(it => it.sites.first_where(one => one.parcels == @picked) else it.best())
+  @location.map(it => it.sites.first_where(one => one.parcels == @picked) else it.best())
 
 // The parcels that the map should frame. With none, it shows the whole town.
-pub live subject = @place?.parcels else @visited
+pub live subject = @location?.parcels else @visited
 
 pub fn show(wanted: Screen) { @screen = wanted }
 
@@ -54,7 +54,7 @@ pub fn go_back() {
 
 // A parcel of another location opens the best site that uses it. Any other opens its card.
 pub fn click_parcel(id: ParcelId) {
-  is_here = @place?.parcels.has(id) else false
+  is_here = @location?.parcels.has(id) else false
   match results.best_site_with(id) {
     some(best) if not is_here => open(best.parcels)
     else => inspect(id)

@@ -1,7 +1,7 @@
 // What the search has found for the current needs.
 import ../land/parcel { ParcelId }
+import ../rules/clusters
 import ../rules/locations
-import ../rules/places
 import ../rules/search
 import ../rules/sites { Measure, Site }
 import ./criteria
@@ -10,15 +10,15 @@ import ./ownership
 pub var order = Measure.buildings
 
 pub live groups = search.find_sites(ownership.parcels, criteria.needs)
-live gathered = locations.gather(@groups)
+live gathered = clusters.gather(@groups)
 
-pub live places = places.best_first(ownership.parcels, criteria.needs, @gathered, @order)
+pub live locations = locations.best_first(ownership.parcels, criteria.needs, @gathered, @order)
 
 pub fn set_order(measure: Measure) { @order = measure }
 
 pub fn best_site_with(id: ParcelId) -> Site? {
-  place = try @places.first_where(it => it.parcels.has(id))
-  place.sites.first_where(site => site.parcels.has(id))
+  location = try @locations.first_where(it => it.parcels.has(id))
+  location.sites.first_where(site => site.parcels.has(id))
 }
 
 // What the search made of one parcel.

@@ -16,7 +16,8 @@ import ./results
 // One that isn't a site under the current needs is left out of the comparison.
 pub data Finalist { key letter: Text, name: Text, site: Site, verdict: Verdict }
 
-// `letters` has one for each group. An earlier page saved none, and lettered them by their places.
+// `letters` has one for each group. An earlier page saved none, and lettered them by their
+// locations.
 data Saved { groups: List<Group> = [], letters: List<Letter> = [], highest: Int = 0 }
 Saved is Json
 
@@ -61,8 +62,10 @@ fn finalist(entry: Entry) -> Finalist {
 
 // A finalist goes by its location's name. One that's set aside has no location.
 fn name_of(group: Group) -> Text {
-  for place in results.places {
-    if place.sites.any(site => site.parcels == group) { return crossings.name_of(place.parcels) }
+  for location in results.locations {
+    if location.sites.any(site => site.parcels == group) {
+      return crossings.name_of(location.parcels)
+    }
   }
 
   crossings.name_of(group)

@@ -39,7 +39,7 @@ test "each offer finds a site, and changes only the need that it names" {
   tab.click("At most 1 owner")
   tab.type("Acres slider", "8")
   tab.click(offer)
-  expect tab.count(css(".place")) > 0
+  expect tab.count(css(".location")) > 0
   expect tab.value("Usable acres") == acres and tab.value("Feet of frontage") == "400"
   expect tab.attribute(owners, "aria-pressed") == "true"
   expect tab.is_checked("Farm") == is_farm_allowed and tab.is_checked("Civic")
@@ -49,7 +49,7 @@ test "ruling out a parcel of the only site leads to an offer to allow it" {
   tab = open_tab("/")
   tab.type("Acres slider", "9")
   tab.click("Settle for 8.62 acres")
-  tab.click(css(".place"))
+  tab.click(css(".location"))
   tab.click(css(".members li:first-child button"))
   tab.click("Rule out")
   tab.click("Allow the parcels that are ruled out")

@@ -33,7 +33,7 @@ test "the checkbox drops the sites that are in pieces, and outlasts a school but
   set_time_limit(120s)
   tab = open_tab("/")
   expect not tab.is_checked("In one piece") and headline(tab) == "33 sites in 9 locations"
-  before = tab.texts(css(".place strong"))
+  before = tab.texts(css(".location strong"))
   tab.click("In one piece")
   expect headline(tab) == "26 sites in 7 locations"
   expect before.filter(name => not tab.is_visible(name)).map(name => name.cut(',').0)

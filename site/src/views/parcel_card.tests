@@ -27,7 +27,7 @@ test "a parcel's card has its record, and says what the search made of it" {
 // On the map, 262 runs below 260 and 261, and ends at 264.
 test "the keyboard can find out which parcels adjoin one, and open them" {
   tab = open_tab("/")
-  tab.press_in(css(".place", showing: "Main St & Fir Ave"), "enter")
+  tab.press_in(css(".location", showing: "Main St & Fir Ave"), "enter")
   tab.press_in(css(".members button", showing: "394 Elm Ave"), "enter")
   expect tab.texts(css(".neighbors button")) == ["260", "261", "264"]
   tab.press_in(role(:button, "Parcel 260"), "enter")

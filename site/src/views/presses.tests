@@ -82,7 +82,7 @@ test "a location that loses a parcel, but keeps its name and its row, still open
   pointer = each(Pointer.mouse, Pointer.finger)
   tab = open_for(pointer)
   tab.type("Usable acres", "5.2")
-  hit(tab, css(".place strong", text: "Chapel St & Birch Ave, NW"), pointer)
+  hit(tab, css(".location strong", text: "Chapel St & Birch Ave, NW"), pointer)
   expect headline(tab).ends_with("Chapel St & Birch Ave, NW")
 }
 
@@ -92,7 +92,7 @@ test "a pin that stays where it is still opens its location" {
   tab = open_for(pointer)
   tab.type("Usable acres", "5.2")
   if pointer == :finger { tab.tap(pin) } else { tab.click(pin) }
-  expect stored_needs(tab).area == 5.2 and tab.texts(css("h2 .place-number")) == ["7"]
+  expect stored_needs(tab).area == 5.2 and tab.texts(css("h2 .location-number")) == ["7"]
 }
 
 // A finger's tap goes to whatever is under it as it's lifted.
@@ -134,7 +134,7 @@ const scenes = [
     typed: ["5.5", "9"],
   },
   Scene { acres: 9, owners: 1, in_one_piece: true, controls: :saying(".offers button") },
-  Scene { acres: 4, controls: :saying("li:nth-child(-n + 9) > .place strong") },
+  Scene { acres: 4, controls: :saying("li:nth-child(-n + 9) > .location strong") },
   Scene { acres: 4, shown: :second_location, controls: :saying(".choice strong") },
   // A site's parcels go with it, even if the site that takes its place has some of them too.
   Scene {

@@ -54,16 +54,16 @@ pub fn search_parcels(tab: BrowserTab, words: Str) {
 
 pub fn on_map(number: Int) -> Text { css(".parcel-target:nth-of-type({number})") }
 
-pub fn open_location(tab: BrowserTab, name: Str) { tab.click(css(".place", showing: name)) }
+pub fn open_location(tab: BrowserTab, name: Str) { tab.click(css(".location", showing: name)) }
 
 pub fn open_nth_location(tab: BrowserTab, number: Int) {
-  tab.click(css("li:nth-child({number}) > .place"))
+  tab.click(css("li:nth-child({number}) > .location"))
 }
 
 // Opens the location that has this site, if it's listed, and chooses the site.
 pub fn choose(tab: BrowserTab, parcels: Str) -> Bool {
   if tab.is_visible("All locations") { tab.click("All locations") }
-  for number in 1..=tab.count(css(".place")) {
+  for number in 1..=tab.count(css(".location")) {
     open_nth_location(tab, number)
     if tab.texts(css(".choice strong")).find("Parcels {parcels}") is some(row) {
       tab.click(css(".choice:nth-child({row + 1}) > .plain"))
@@ -97,7 +97,7 @@ pub fn star(tab: BrowserTab, location: Str, parcels: Str) {
 pub fn star_every_site(tab: BrowserTab) -> List<Text> {
   var names = List<Text>()
   lit = css(".star[aria-pressed=true]")
-  for index, name in tab.texts(css(".place strong")) {
+  for index, name in tab.texts(css(".location strong")) {
     open_nth_location(tab, index + 1)
     for row in 1..=tab.count(css(".choice")) {
       (button, before) = (css(".choice:nth-child({row}) .star"), tab.count(lit))

@@ -6,7 +6,7 @@ p { margin: 0 }
 ol { margin: 0; padding: 0; list-style: none }
 li { margin: 0; border-top: 1px solid var(--border) }
 
-.place { display: grid; grid-template-columns: auto 1fr auto; align-items: center; gap: 0 0.7rem; width: 100%; padding: 0.6rem 1rem; border-radius: 0; outline-offset: -2px }
-.place:hover { background: var(--muted) }
-.place-number { grid-row: span 2 }
+.location { display: grid; grid-template-columns: auto 1fr auto; align-items: center; gap: 0 0.7rem; width: 100%; padding: 0.6rem 1rem; border-radius: 0; outline-offset: -2px }
+.location:hover { background: var(--muted) }
+.location-number { grid-row: span 2 }
 .figures { grid-column: span 2; color: var(--muted-foreground) }

@@ -1,7 +1,7 @@
 // One location, with each of the overlapping sites in it.
 import icons { Icon }
 import ../land/parcel
-import ../rules/places { Place }
+import ../rules/locations { Location }
 import ../rules/sites { Site }
 import ../state/exploring
 import ../state/ownership
@@ -11,7 +11,7 @@ import ../town/crossings
 import ./ledger { SiteLedger }
 import ./wording
 
-pub view OpenPlace(number: Int, place: Place) {
+pub view OpenLocation(number: Int, location: Location) {
   <nav>
     <button
       id="back"
@@ -25,17 +25,17 @@ pub view OpenPlace(number: Int, place: Place) {
     </button>
   </nav>
   <header>
-    <h2><span class="place-number">"{number}"</span>{crossings.name_of(place.parcels)}</h2>
+    <h2><span class="location-number">"{number}"</span>{crossings.name_of(location.parcels)}</h2>
     <p class="muted" role="status">
-      if place.sites.size == 1 {
+      if location.sites.size == 1 {
         "There's one site here. Star it to compare it with others."
       } else {
-        "{place.sites.size} overlapping sites. Star any that you'd compare."
+        "{location.sites.size} overlapping sites. Star any that you'd compare."
       }
     </p>
   </header>
   <ol>
-    for site in place.sites key wording.parcel_numbers(site.parcels) {
+    for site in location.sites key wording.parcel_numbers(site.parcels) {
       <Choice site={site} is_chosen={exploring.site == site}/>
     }
   </ol>

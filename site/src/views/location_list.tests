@@ -10,9 +10,9 @@ test "the first screen lists and draws the sites for an elementary school" {
   tab = open_tab("/")
   expect headline(tab) == "33 sites in 9 locations"
   expect tab.is_visible("0 single parcels and 33 groups of neighbors")
-  expect tab.texts(css(".place strong"))[0] == "Orchard St & Dogwood Ave, SE"
-  expect tab.texts(css(".place .count"))[..3] == ["best of 3", "best of 4", "best of 10"]
-  expect tab.texts(css(".place .figures"))[..3] == [
+  expect tab.texts(css(".location strong"))[0] == "Orchard St & Dogwood Ave, SE"
+  expect tab.texts(css(".location .count"))[..3] == ["best of 3", "best of 4", "best of 10"]
+  expect tab.texts(css(".location .figures"))[..3] == [
     "5.52 ac · 0 buildings · $506,000",
     "5.57 ac · 0 buildings · $533,000",
     "5.62 ac · 1 building · $654,000",
@@ -33,13 +33,13 @@ test "single parcels are counted apart from groups, and each pin is on its own l
 test "the order picks each location's best site, and ranks the locations by it" {
   tab = open_tab("/")
   tab.type("Order", "Most usable land first")
-  expect tab.texts(css(".place .figures"))[..2]
+  expect tab.texts(css(".location .figures"))[..2]
     == ["6.38 ac · 1 building · $1,304,000", "6.17 ac · 2 buildings · $1,861,000"]
 }
 
 test "the fewest buildings and the lowest value put different locations fourth" {
   tab = open_tab("/")
-  fourth = css("li:nth-child(4) > .place :is(strong, .figures)")
+  fourth = css("li:nth-child(4) > .location :is(strong, .figures)")
   expect tab.texts(fourth) == ["Main St & Fir Ave, SW", "5.42 ac · 1 building · $1,058,000"]
   tab.type("Order", "Lowest value first")
   expect tab.texts(fourth) == ["Chapel St & Alder Ave, SE", "5.20 ac · 3 buildings · $931,000"]
@@ -66,7 +66,7 @@ test "two locations may share a name, and each row opens its own" {
   enter(tab, "Usable acres", "2.50")
   expect headline(tab) == "37 sites in 21 locations"
   for (number, parcels) in [(2, "Parcels 261 + 262"), (6, "Parcel 260")] {
-    expect tab.texts(css(".place strong"))[number - 1] == "Main St & Elm Ave, SE"
+    expect tab.texts(css(".location strong"))[number - 1] == "Main St & Elm Ave, SE"
     open_nth_location(tab, number)
     expect headline(tab) == "{number} Main St & Elm Ave, SE"
     expect tab.texts(css("#chosen strong")) == [parcels]

@@ -1,5 +1,5 @@
 // The list of locations beside the map.
-import ../rules/places { Place }
+import ../rules/locations { Location }
 import ../rules/sites { Measure }
 import ../state/criteria
 import ../state/exploring
@@ -7,22 +7,26 @@ import ../state/ownership
 import ../state/results
 import ../town/crossings
 import ./no_sites { NoSites }
-import ./open_place { OpenPlace }
+import ./open_location { OpenLocation }
 import ./wording
 
 // A row is keyed by its name, so a press on it counts for as long as it says the same. Only
 // locations that share a name are told apart by a parcel.
-data Listing { key id: Text, name: Text, place: Place }
+data Listing { key id: Text, name: Text, location: Location }
 
-live listings = listings_of(results.places)
+live listings = listings_of(results.locations)
 
-fn listings_of(found: [Place]) -> List<Listing> {
-  names = found.map(place => crossings.name_of(place.parcels))
+fn listings_of(found: [Location]) -> List<Listing> {
+  names = found.map(location => crossings.name_of(location.parcels))
   var uses = Map<Text, Int>()
   for name in names { uses.get_or_insert(name, 0) += 1 }
   List.filled_by(found.size, i => {
-    (name, place) = (names[i], found[i])
-    Listing { id: if uses[name] > 1 { "{name} {place.parcels[0]}" } else { name }, name, place }
+    (name, location) = (names[i], found[i])
+    Listing {
+      id: if uses[name] > 1 { "{name} {location.parcels[0]}" } else { name },
+      name,
+      location,
+    }
   })
 }
 
@@ -33,17 +37,17 @@ pub view Results() {
     id="results"
     aria-label="Results"
     tabindex="-1"
-    key={exploring.place is none}
+    key={exploring.location is none}
   >
-    if exploring.place_index is some(index) {
-      <OpenPlace number={index + 1} place={results.places[index]}/>
-    } else if results.places.is_empty() {
+    if exploring.location_index is some(index) {
+      <OpenLocation number={index + 1} location={results.locations[index]}/>
+    } else if results.locations.is_empty() {
       <NoSites/>
     } else {
       <Summary/>
       <ol>
         for index, listing in @listings {
-          <li><PlaceRow number={index + 1} name={listing.name} place={listing.place}/></li>
+          <li><LocationRow number={index + 1} name={listing.name} location={listing.location}/></li>
         }
       </ol>
     }
@@ -57,7 +61,7 @@ view Summary() {
   <header>
     <div role="status">
       <h2>
-        "{wording.site_count(results.groups.size)} in {results.places.size.with_noun("location", "locations")}"
+        "{wording.site_count(results.groups.size)} in {results.locations.size.with_noun("location", "locations")}"
       </h2>
       <p class="muted">
         "{@singles.with_noun("single parcel", "single parcels")} and {@joined.with_noun("group", "groups")} of neighbors"
@@ -82,21 +86,21 @@ view Summary() {
   </header>
 }
 
-view PlaceRow(number: Int, name: Str, place: Place) {
+view LocationRow(number: Int, name: Str, location: Location) {
   <button
-    class="place plain"
+    class="location plain"
     on.click={
-      exploring.open(place.best().parcels)
+      exploring.open(location.best().parcels)
       Window.focus("back")
     }
-    on.pointerenter={exploring.point_at(place.parcels)}
+    on.pointerenter={exploring.point_at(location.parcels)}
     on.pointerleave={exploring.point_at([])}
   >
-    <span class="place-number">"{number}"</span>
+    <span class="location-number">"{number}"</span>
     <strong>{name}</strong>
     <small class="count muted">
-      if place.sites.size == 1 { "1 site" } else { "best of {place.sites.size}" }
+      if location.sites.size == 1 { "1 site" } else { "best of {location.sites.size}" }
     </small>
-    <span class="figures">{wording.figures(place.best())}</span>
+    <span class="figures">{wording.figures(location.best())}</span>
   </button>
 }
