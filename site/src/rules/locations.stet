@@ -5,7 +5,8 @@ import ./groups { Needs }
 import ./sites { Measure, Site }
 
 // Overlapping sites as the page shows them, with the best one first.
-pub data Location { parcels: List<ParcelId>, sites: List<Site> } where not sites.is_empty()
+pub data Location { name: Text, parcels: List<ParcelId>, sites: List<Site> }
+  where not sites.is_empty()
 
 pub fn Location.best(self) -> Site { @sites[0] }
 
@@ -23,11 +24,13 @@ pub spec fn Location.shows(self, parcels: [Parcel], needs: Needs, cluster: Clust
     }
 }
 
+// `name_of` names a location from its parcels, since the rules know no town's streets.
 pub fn best_first(
   parcels: [Parcel],
   needs: Needs,
   clusters: [Cluster],
   measure: Measure,
+  name_of: pure fn([ParcelId]) -> Text,
 ) -> List<Location> {
   claim result.size == clusters.size
   claim every cluster in clusters {
@@ -49,13 +52,20 @@ pub fn best_first(
   }
 
   clusters
-    .map(cluster => location_of(parcels, needs, cluster, measure))
+    .map(cluster => location_of(parcels, needs, cluster, measure, name_of))
     .sorted_by(location => location.best().rank(measure))
 }
 
-fn location_of(parcels: [Parcel], needs: Needs, cluster: Cluster, measure: Measure) -> Location {
+fn location_of(
+  parcels: [Parcel],
+  needs: Needs,
+  cluster: Cluster,
+  measure: Measure,
+  name_of: pure fn([ParcelId]) -> Text,
+) -> Location {
   claim result.shows(parcels, needs, cluster) and sites.are_in_order(result.sites, measure)
 
   described = cluster.sites.map(group => sites.describe(parcels, needs, group))
-  Location { parcels: cluster.parcels.sorted(), sites: sites.best_first(described, measure) }
+  ids = cluster.parcels.sorted()
+  Location { name: name_of(ids), parcels: ids, sites: sites.best_first(described, measure) }
 }

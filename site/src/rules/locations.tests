@@ -1,14 +1,17 @@
 import ./grid { lot, needing, row }
 import ./groups { Group }
 
-fn listed(measure: Measure) -> List<List<Group>> {
+fn located(measure: Measure) -> List<Location> {
   town = row([
     lot(9, buildings: 3, value: 900), lot(0), lot(5, buildings: 2, value: 500),
     lot(6, buildings: 0, value: 700), lot(6, buildings: 2, value: 100),
   ])
   gathered = clusters.gather([[0, 1], [1, 2], [3], [4]])
-  best_first(town, needing(5), gathered, measure)
-    .map(location => location.sites.map(site => site.parcels))
+  best_first(town, needing(5), gathered, measure, ids => ids.map(id => "{id}").join(" "))
+}
+
+fn listed(measure: Measure) -> List<List<Group>> {
+  located(measure).map(location => location.sites.map(site => site.parcels))
 }
 
 // Two locations tie on usable land, and two on buildings.
@@ -18,4 +21,8 @@ test "locations go by their best sites, and the other measures settle a tie" {
   expect listed(:value) == [[[4]], [[1, 2], [0, 1]], [[3]]]
 }
 
-expect best_first([], needing(5), [], :value).is_empty()
+test "a location is named from all of its parcels" {
+  expect located(:value).map(location => location.name) == ["4", "0 1 2", "3"]
+}
+
+expect best_first([], needing(5), [], :value, _ => "").is_empty()

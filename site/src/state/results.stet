@@ -1,9 +1,11 @@
 // What the search has found for the current needs.
 import ../land/parcel { ParcelId }
 import ../rules/clusters
+import ../rules/groups { Group }
 import ../rules/locations
 import ../rules/search
 import ../rules/sites { Measure, Site }
+import ../town/crossings
 import ./criteria
 import ./ownership
 
@@ -12,9 +14,19 @@ pub var order = Measure.buildings
 pub live groups = search.find_sites(ownership.parcels, criteria.needs)
 live gathered = clusters.gather(@groups)
 
-pub live locations = locations.best_first(ownership.parcels, criteria.needs, @gathered, @order)
+pub live locations =
+  locations.best_first(ownership.parcels, criteria.needs, @gathered, @order, crossings.name_of)
 
 pub fn set_order(measure: Measure) { @order = measure }
+
+// A site goes by its location's name. Any other group has no location, and goes by its own corner.
+pub fn name_of(group: Group) -> Text {
+  for location in @locations {
+    if location.sites.any(site => site.parcels == group) { return location.name }
+  }
+
+  crossings.name_of(group)
+}
 
 pub fn best_site_with(id: ParcelId) -> Site? {
   location = try @locations.first_where(it => it.parcels.has(id))

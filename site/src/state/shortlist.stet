@@ -6,7 +6,6 @@ import ../rules/groups { Group }
 import ../rules/roster { Entry, Letter, Roster }
 import ../rules/sites { Site }
 import ../rules/verdicts { Verdict }
-import ../town/crossings
 import ../town/town
 import ../views/wording
 import ./criteria
@@ -54,21 +53,10 @@ fn finalist(entry: Entry) -> Finalist {
   Entry { letter, group } = entry
   Finalist {
     letter: roster.spelled(letter),
-    name: name_of(group),
+    name: results.name_of(group),
     site: sites.describe(ownership.parcels, criteria.needs, group),
     verdict: verdicts.of(ownership.parcels, criteria.needs, group),
   }
-}
-
-// A finalist goes by its location's name. One that's set aside has no location.
-fn name_of(group: Group) -> Text {
-  for location in results.locations {
-    if location.sites.any(site => site.parcels == group) {
-      return crossings.name_of(location.parcels)
-    }
-  }
-
-  crossings.name_of(group)
 }
 
 pub fn has(group: Group) -> Bool { @starred.has(group) }

@@ -5,29 +5,26 @@ import ../state/criteria
 import ../state/exploring
 import ../state/ownership
 import ../state/results
-import ../town/crossings
 import ./no_sites { NoSites }
 import ./open_location { OpenLocation }
 import ./wording
 
+live shared_names = names_shared_by(results.locations)
+
+fn names_shared_by(found: [Location]) -> Set<Text> {
+  var seen = Set<Text>(), shared = Set<Text>()
+  for location in found {
+    if seen.has(location.name) { shared.add(location.name) } else { seen.add(location.name) }
+  }
+
+  shared
+}
+
 // A row is keyed by its name, so a press on it counts for as long as it says the same. Only
 // locations that share a name are told apart by a parcel.
-data Listing { key id: Text, name: Text, location: Location }
-
-live listings = listings_of(results.locations)
-
-fn listings_of(found: [Location]) -> List<Listing> {
-  names = found.map(location => crossings.name_of(location.parcels))
-  var uses = Map<Text, Int>()
-  for name in names { uses.get_or_insert(name, 0) += 1 }
-  List.filled_by(found.size, i => {
-    (name, location) = (names[i], found[i])
-    Listing {
-      id: if uses[name] > 1 { "{name} {location.parcels[0]}" } else { name },
-      name,
-      location,
-    }
-  })
+fn key_of(location: Location) -> Text {
+  Location { name, parcels, .. } = location
+  if @shared_names.has(name) { "{name} {parcels[0]}" } else { name }
 }
 
 pub view Results() {
@@ -46,8 +43,8 @@ pub view Results() {
     } else {
       <Summary/>
       <ol>
-        for index, listing in @listings {
-          <li><LocationRow number={index + 1} name={listing.name} location={listing.location}/></li>
+        for index, location in results.locations key key_of(location) {
+          <li><LocationRow number={index + 1} location={location}/></li>
         }
       </ol>
     }
@@ -86,7 +83,7 @@ view Summary() {
   </header>
 }
 
-view LocationRow(number: Int, name: Str, location: Location) {
+view LocationRow(number: Int, location: Location) {
   <button
     class="location plain"
     on.click={
@@ -97,7 +94,7 @@ view LocationRow(number: Int, name: Str, location: Location) {
     on.pointerleave={exploring.point_at([])}
   >
     <span class="location-number">"{number}"</span>
-    <strong>{name}</strong>
+    <strong>{location.name}</strong>
     <small class="count muted">
       if location.sites.size == 1 { "1 site" } else { "best of {location.sites.size}" }
     </small>

@@ -7,7 +7,6 @@ import ../state/exploring
 import ../state/ownership
 import ../state/results
 import ../state/shortlist
-import ../town/crossings
 import ./ledger { SiteLedger }
 import ./wording
 
@@ -25,7 +24,7 @@ pub view OpenLocation(number: Int, location: Location) {
     </button>
   </nav>
   <header>
-    <h2><span class="location-number">"{number}"</span>{crossings.name_of(location.parcels)}</h2>
+    <h2><span class="location-number">"{number}"</span>{location.name}</h2>
     <p class="muted" role="status">
       if location.sites.size == 1 {
         "There's one site here. Star it to compare it with others."
