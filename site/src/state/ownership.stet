@@ -29,9 +29,9 @@ pub fn is_corrected(id: ParcelId) -> Bool { @parcels[id].deed.owner != on_the_ro
 
 pub fn correct(id: ParcelId, typed: Str) {
   match corrections.name_from(typed) {
-    some(name) => @saved.change(it => it.revise(made => made.enter(town.parcels, id, name)))
+    some(name) => @saved.change(it => it.revise(newest => newest.enter(town.parcels, id, name)))
     none => toasts.show("Enter a name of 1 to 60 characters.", kind: :error)
   }
 }
 
-pub fn restore(id: ParcelId) { @saved.change(it => it.revise(made => made.restore(id))) }
+pub fn restore(id: ParcelId) { @saved.change(it => it.revise(newest => newest.restore(id))) }

@@ -36,10 +36,13 @@ fn Saved.read(self) -> Roster {
   found
 }
 
-fn Saved.write(edit self, changed: Roster) {
-  @groups = changed.entries.map(entry => entry.group)
-  @letters = changed.entries.map(entry => entry.letter)
-  @highest = changed.highest
+fn Saved.revise<R>(edit self, change: fn(edit Roster) -> R) -> R {
+  var newest = @read()
+  answer = change(edit newest)
+  @groups = newest.entries.map(entry => entry.group)
+  @letters = newest.entries.map(entry => entry.letter)
+  @highest = newest.highest
+  answer
 }
 
 live saved = storage.slot("finalists", Saved {})
@@ -75,18 +78,9 @@ pub action remove_with_undo(group: Group) {
 }
 
 fn add(group: Group, former: Letter? = none) {
-  @saved.change(it => {
-    var newest = it.read()
-    newest.add(group, former: former)
-    it.write(newest)
-  })
+  @saved.change(it => it.revise(newest => newest.add(group, former: former)))
 }
 
 fn remove(group: Group) -> Letter? {
-  @saved.change(it => {
-    var newest = it.read()
-    letter = newest.remove(group)
-    it.write(newest)
-    letter
-  })
+  @saved.change(it => it.revise(newest => newest.remove(group)))
 }

@@ -22,7 +22,7 @@ test "the finalists read back as they were saved" (steps: List<(Few, Few?, Bool)
       _ = kept.remove([id])
     }
 
-    record.write(kept)
+    record.revise(newest => newest = copy kept)
     expect json.decode<Saved>(json.encode(record)).read() == kept
   }
 }
