@@ -95,7 +95,10 @@ view ParcelTargets() {
 }
 
 view Outlines() {
-  <path class="ruled-out" d={paths.lots(criteria.ruled_out)}/>
+  // This is apart so that a change to another need doesn't draw them again.
+  live ruled_out = criteria.needs.ruled_out
+
+  <path class="ruled-out" d={paths.lots(@ruled_out)}/>
   for location in results.locations key location.parcels[0] {
     <path class="border" d={paths.border(location.parcels)}/>
   }
@@ -130,6 +133,6 @@ view Legend() {
     <li class="key-chosen">"Chosen site's usable land"</li>
     if criteria.needs.in_one_piece { <li class="key-cut-off">"Cut-off land"</li> }
     <li class="key-displaced">"Displaced building"</li>
-    if not criteria.ruled_out.is_empty() { <li class="key-ruled-out">"Ruled out"</li> }
+    if not criteria.needs.ruled_out.is_empty() { <li class="key-ruled-out">"Ruled out"</li> }
   </ul>
 }

@@ -24,10 +24,10 @@ pub fn School.needs(self) -> Needs {
 
 live saved = storage.slot("needs", School.elementary.needs())
 
-pub live needs = @saved.value
-
 // What's saved may have been written by hand, and repeat a parcel or name one that isn't there.
-pub live ruled_out = town.ids.filter(id => @needs.ruled_out.has(id))
+// So this has each of the town's ruled-out parcels once, in rising order.
+pub live needs =
+  Needs { ..@saved.value, ruled_out: town.ids.filter(id => @saved.value.ruled_out.has(id)) }
 
 pub fn set_area(area: NeededArea) { @saved.change(it => it.area = area) }
 pub fn set_frontage(feet: NeededFeet) { @saved.change(it => it.frontage = feet) }

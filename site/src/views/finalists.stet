@@ -35,8 +35,8 @@ view PrintedNeeds() {
   <section class="printed-needs">
     <p>"Needs: {wording.needs(criteria.needs)}"</p>
     <p>"Zoning: {if @zones.is_empty() { "none" } else { @zones.join(", ") }}"</p>
-    if not criteria.ruled_out.is_empty() {
-      <p>"Ruled out: {criteria.ruled_out.map(id => "{parcel.number(id)}").join(", ")}"</p>
+    if not criteria.needs.ruled_out.is_empty() {
+      <p>"Ruled out: {criteria.needs.ruled_out.map(id => "{parcel.number(id)}").join(", ")}"</p>
     }
   </section>
 }

@@ -69,9 +69,9 @@ view Summary() {
         <option value={measure.name}>"{measure.best} first"</option>
       }
     </select>
-    if not criteria.ruled_out.is_empty() {
+    if not criteria.needs.ruled_out.is_empty() {
       <p class="muted">
-        "{criteria.ruled_out.size.with_noun("parcel is", "parcels are")} ruled out. "
+        "{criteria.needs.ruled_out.size.with_noun("parcel is", "parcels are")} ruled out. "
         <button class="link" on.click={criteria.concede(:allow_all)}>"Allow all"</button>
       </p>
     }
