@@ -5,6 +5,7 @@ import widgets/tooltips
 import ./map/layers { Patterns }
 import ./map/town_map { TownMap }
 import ./rules/roster { Roster }
+import ./state/criteria
 import ./state/exploring { Screen }
 import ./state/shortlist
 import ./town/town
@@ -14,9 +15,13 @@ import ./views/needs_bar { NeedsBar }
 import ./views/parcel_card { ParcelCard }
 import ./views/parcel_table { ParcelTable }
 import ./views/presses
+import ./views/undo
 
 // A finalist can only be removed by the one action, which offers an Undo.
-claim never uses Roster.remove except [shortlist.remove_with_undo]
+claim never uses Roster.remove except [undo.remove_finalist]
+
+// The same goes for taking an offer, which may allow all the ruled-out parcels.
+claim never uses criteria.concede except [undo.concede]
 
 view Page() {
   <div

@@ -1,11 +1,9 @@
 // What the planner is asking for. It's saved in the browser.
 import storage
-import widgets/toasts
 import ../land/parcel { Acres, ParcelId, Zone }
 import ../rules/concessions { Concession }
 import ../rules/groups { NeededArea, NeededFeet, Needs }
 import ../town/town
-import ../views/wording
 
 // Starting points, with made-up sizes that suit the made-up town.
 pub table School | label: Str {
@@ -26,8 +24,10 @@ live saved = storage.slot("needs", School.elementary.needs())
 
 // What's saved may have been written by hand, and repeat a parcel or name one that isn't there.
 // So this has each of the town's ruled-out parcels once, in rising order.
-pub live needs =
-  Needs { ..@saved.value, ruled_out: town.ids.filter(id => @saved.value.ruled_out.has(id)) }
+pub live needs = Needs {
+  ..@saved.value,
+  ruled_out: town.ids.filter(id => @saved.value.ruled_out.has(id)),
+}
 
 pub fn set_area(area: NeededArea) { @saved.change(it => it.area = area) }
 pub fn set_frontage(feet: NeededFeet) { @saved.change(it => it.frontage = feet) }
@@ -56,18 +56,15 @@ pub fn set_ruled_out(id: ParcelId, is_out: Bool) {
   })
 }
 
-// Parcels are ruled out one at a time, so allowing them all at once can be undone.
-pub action concede(concession: Concession) {
-  overlap if running
-
-  allowed = @saved.change(it => {
+// Returns the parcels that were ruled out, and now aren't.
+pub fn concede(concession: Concession) -> List<ParcelId> {
+  @saved.change(it => {
     before = copy it.ruled_out
     concession.apply(edit it)
     before.filter(id => not it.ruled_out.has(id))
   })
+}
 
-  if allowed.is_empty() { return }
-  if await toasts.show_with_button(wording.allowed(allowed), "Undo") {
-    @saved.change(it => it.ruled_out = Set.of(allowed + it.ruled_out).keys())
-  }
+pub fn rule_out_again(ids: List<ParcelId>) {
+  @saved.change(it => it.ruled_out = Set.of(ids + it.ruled_out).keys())
 }

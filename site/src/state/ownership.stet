@@ -1,9 +1,8 @@
 // Who owns each parcel, by the planner's corrections to the roll. They're saved in the browser.
 import json { Json }
 import storage
-import widgets/toasts
 import ../land/parcel { ParcelId }
-import ../rules/corrections { Corrections }
+import ../rules/corrections { Corrections, Name }
 import ../town/town
 
 // These are plain texts, so that one that isn't a name doesn't make them all unreadable.
@@ -27,11 +26,8 @@ pub live corrected_count = town.ids.count(id => is_corrected(id))
 pub fn on_the_roll(id: ParcelId) -> Text { town.parcels[id].deed.owner }
 pub fn is_corrected(id: ParcelId) -> Bool { @parcels[id].deed.owner != on_the_roll(id) }
 
-pub fn correct(id: ParcelId, typed: Str) {
-  match corrections.name_from(typed) {
-    some(name) => @saved.change(it => it.revise(newest => newest.enter(town.parcels, id, name)))
-    none => toasts.show("Enter a name of 1 to 60 characters.", kind: :error)
-  }
+pub fn correct(id: ParcelId, name: Name) {
+  @saved.change(it => it.revise(newest => newest.enter(town.parcels, id, name)))
 }
 
 pub fn restore(id: ParcelId) { @saved.change(it => it.revise(newest => newest.restore(id))) }

@@ -45,13 +45,3 @@ pub fn standing_of(id: ParcelId) -> Standing {
     found => :in_groups(found.size)
   }
 }
-
-pub fn Standing.label(self) -> Text {
-  match self {
-    :alone => "A site by itself"
-    :in_groups(count) => "Part of {count.with_noun("site", "sites")}"
-    :in_no_site => "Not part of any site"
-    :wrong_zone => "Its zoning isn't allowed"
-    :ruled_out => "Ruled out"
-  }
-}

@@ -1,13 +1,11 @@
 // The sites that the planner has starred. They're saved in the browser.
 import json { Json }
 import storage
-import widgets/toasts
 import ../rules/groups { Group }
 import ../rules/roster { Entry, Letter, Roster }
 import ../rules/sites { Site }
 import ../rules/verdicts { Verdict }
 import ../town/town
-import ../views/wording
 import ./criteria
 import ./ownership
 import ./results
@@ -64,23 +62,11 @@ fn finalist(entry: Entry) -> Finalist {
 
 pub fn has(group: Group) -> Bool { @starred.has(group) }
 
-pub fn toggle(group: Group) {
-  if has(group) { remove_with_undo(group) } else { add(group) }
-}
-
-pub action remove_with_undo(group: Group) {
-  overlap if running
-
-  letter = remove(group) else return
-  if await toasts.show_with_button(wording.removed(letter, group), "Undo") {
-    add(group, former: letter)
-  }
-}
-
-fn add(group: Group, former: Letter? = none) {
+pub fn add(group: Group, former: Letter? = none) {
   @saved.change(it => it.revise(newest => newest.add(group, former: former)))
 }
 
-fn remove(group: Group) -> Letter? {
+// Returns the letter that it had, or none if it wasn't a finalist.
+pub fn remove(group: Group) -> Letter? {
   @saved.change(it => it.revise(newest => newest.remove(group)))
 }

@@ -7,6 +7,7 @@ import ../state/exploring
 import ../state/shortlist { Finalist }
 import ./comparison { Comparison }
 import ./ledger { SiteLedger }
+import ./undo
 import ./wording
 
 pub view Finalists() {
@@ -111,7 +112,7 @@ view Remove(finalist: Finalist) {
   <button
     class="ghost small"
     aria-label="Remove {finalist.letter}"
-    on.click={if event.click_count < 2 { shortlist.remove_with_undo(finalist.site.parcels) }}
+    on.click={if event.click_count < 2 { undo.remove_finalist(finalist.site.parcels) }}
   >
     "Remove"
   </button>

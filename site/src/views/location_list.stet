@@ -7,6 +7,7 @@ import ../state/ownership
 import ../state/results
 import ./no_sites { NoSites }
 import ./open_location { OpenLocation }
+import ./undo
 import ./wording
 
 live shared_names = names_shared_by(results.locations)
@@ -72,7 +73,7 @@ view Summary() {
     if not criteria.needs.ruled_out.is_empty() {
       <p class="muted">
         "{criteria.needs.ruled_out.size.with_noun("parcel is", "parcels are")} ruled out. "
-        <button class="link" on.click={criteria.concede(:allow_all)}>"Allow all"</button>
+        <button class="link" on.click={undo.concede(:allow_all)}>"Allow all"</button>
       </p>
     }
     if ownership.corrected_count > 0 {

@@ -1,10 +1,11 @@
 // What the list shows when nothing qualifies.
 import icons { Icon }
-import ../rules/concessions { Concession }
+import ../rules/concessions
 import ../rules/search
 import ../state/criteria
 import ../state/ownership
 import ../town/town
+import ./undo
 import ./wording
 
 // Who owns a parcel has no bearing on these, so a correction doesn't work them out again.
@@ -23,28 +24,17 @@ pub view NoSites() {
       <p>"Any of these changes would be enough."</p>
       <div class="stack offers" style.--gap="0.5rem">
         // A button that was pressed as one offer must never be let go as another.
-        for offer in @offers key label(offer) {
+        for offer in @offers key wording.offer(offer) {
           <button
             on.click={
-              criteria.concede(offer)
+              undo.concede(offer)
               Window.focus("results")
             }
           >
-            {label(offer)}
+            {wording.offer(offer)}
           </button>
         }
       </div>
     }
   </div>
-}
-
-fn label(offer: Concession) -> Text {
-  match offer {
-    :area(acres) => "Settle for {acres} acres"
-    :frontage(length) => "Settle for {wording.feet(length)} of frontage"
-    :owners(count) => "Deal with {wording.owner_count(count)}"
-    :zones(zones) => "Allow {zones.map(zone => zone.name).join(" and ")} land"
-    :allow_all => "Allow the parcels that are ruled out"
-    :allow_pieces => "Allow land in pieces"
-  }
 }

@@ -1,6 +1,7 @@
 // One location, with each of the overlapping sites in it.
 import icons { Icon }
 import ../land/parcel
+import ../rules/groups { Group }
 import ../rules/locations { Location }
 import ../rules/sites { Site }
 import ../state/exploring
@@ -8,6 +9,7 @@ import ../state/ownership
 import ../state/results
 import ../state/shortlist
 import ./ledger { SiteLedger }
+import ./undo
 import ./wording
 
 pub view OpenLocation(number: Int, location: Location) {
@@ -95,8 +97,12 @@ view Star(site: Site) {
     aria-label="Star {wording.parcel_numbers(site.parcels)}"
     aria-pressed={@is_starred}
     data-tip={if @is_starred { "Remove from the finalists" } else { "Add to the finalists" }}
-    on.click={if event.click_count < 2 { shortlist.toggle(site.parcels) }}
+    on.click={if event.click_count < 2 { toggle_finalist(site.parcels) }}
   >
     <Icon name={icons.star}/>
   </button>
+}
+
+fn toggle_finalist(group: Group) {
+  if shortlist.has(group) { undo.remove_finalist(group) } else { shortlist.add(group) }
 }

@@ -1,6 +1,8 @@
 // The card that a click on a parcel opens.
 import icons { Icon }
+import widgets/toasts
 import ../land/parcel { ParcelId }
+import ../rules/corrections
 import ../state/criteria
 import ../state/exploring
 import ../state/ownership
@@ -33,7 +35,7 @@ pub view ParcelCard(id: ParcelId) {
     </div>
     <Ledger land={@shown.land}/>
     <footer>
-      <strong class="standing" role="status">{results.standing_of(id).label()}</strong>
+      <strong class="standing" role="status">{wording.standing(results.standing_of(id))}</strong>
       <button class="small" on.click={criteria.set_ruled_out(id, not @is_ruled_out)}>
         if @is_ruled_out { "Allow again" } else { "Rule out" }
       </button>
@@ -51,7 +53,7 @@ view Owner(id: ParcelId) {
       key={id}
       autocomplete="off"
       value={ownership.parcels[id].deed.owner}
-      on.change={ownership.correct(id, value)}
+      on.change={enter_owner(id, value)}
     />
     if ownership.is_corrected(id) {
       <p class="roll">
@@ -61,6 +63,13 @@ view Owner(id: ParcelId) {
       </p>
     }
   </div>
+}
+
+fn enter_owner(id: ParcelId, typed: Str) {
+  match corrections.name_from(typed) {
+    some(name) => ownership.correct(id, name)
+    none => toasts.show(wording.refused_name, kind: :error)
+  }
 }
 
 // These take the keyboard where a click on the next lot takes the mouse.

@@ -48,7 +48,11 @@ fn row_of(id: ParcelId) -> Row {
     value: found.deed.value,
     dollars: wording.dollars(found.deed.value),
     // With its count, each of these would be a choice of its own in the filter.
-    standing: if standing is :in_groups(_) { "Part of a group" } else { standing.label() },
+    standing: if standing is :in_groups(_) {
+      "Part of a group"
+    } else {
+      wording.standing(standing)
+    },
   }
 }
 
