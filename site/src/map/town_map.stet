@@ -80,13 +80,15 @@ view Fills() {
   if exploring.site is some(site) { <SiteFill site={site}/> }
 }
 
-// These are for the pointer. The lists reach the same parcels by the keyboard.
+// These are for the pointer. The lists reach the same parcels by the keyboard. They and the pins
+// aren't buttons, so `data-control` tells views/presses.stet to watch a tap on them.
 view ParcelTargets() {
   <g>
     for id in town.ids {
       <path
         class="parcel-target"
         role="presentation"
+        data-control=""
         d={paths.lots([id])}
         on.click={exploring.click_parcel(id)}
       />
@@ -108,7 +110,8 @@ view Outlines() {
   if exploring.location is some(location) { <ParcelNumbers ids={location.parcels}/> }
 }
 
-// A pin goes by where it is, so a press on it counts even if its location is reshaped meanwhile.
+// A pin is keyed by where it is, so a press on it counts even if its location is reshaped meanwhile
+// (views/presses.stet).
 view Pins() {
   for index, location in results.locations key town.heart_of(location.parcels) {
     if exploring.location_index == index { continue }
@@ -116,6 +119,7 @@ view Pins() {
     <g
       class="pin"
       role="presentation"
+      data-control=""
       transform="translate({at.x} {at.y})"
       on.click={exploring.open(location.best().parcels)}
     >

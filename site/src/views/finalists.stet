@@ -7,6 +7,7 @@ import ../state/exploring
 import ../state/shortlist { Finalist }
 import ./comparison { Comparison }
 import ./ledger { SiteLedger }
+import ./presses { OnceButton }
 import ./undo
 import ./wording
 
@@ -109,11 +110,11 @@ view SetAside() {
 
 view Remove(finalist: Finalist) {
   // The next finalist slides under the pointer, so a double click mustn't count twice.
-  <button
+  <OnceButton
     class="ghost small"
     aria-label="Remove {finalist.letter}"
-    on.click={if event.click_count < 2 { undo.remove_finalist(finalist.site.parcels) }}
+    on.press={undo.remove_finalist(finalist.site.parcels)}
   >
     "Remove"
-  </button>
+  </OnceButton>
 }

@@ -21,8 +21,8 @@ fn names_shared_by(found: [Location]) -> Set<Text> {
   shared
 }
 
-// A row is keyed by its name, so a press on it counts for as long as it says the same. Only
-// locations that share a name are told apart by a parcel.
+// A row is keyed by its name, so a press on it counts for as long as it says the same
+// (presses.stet). Only locations that share a name are told apart by a parcel.
 fn key_of(location: Location) -> Text {
   Location { name, parcels, .. } = location
   if @shared_names.has(name) { "{name} {parcels[0]}" } else { name }

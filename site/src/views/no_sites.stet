@@ -23,7 +23,7 @@ pub view NoSites() {
     } else {
       <p>"Any of these changes would be enough."</p>
       <div class="stack offers" style.--gap="0.5rem">
-        // A button that was pressed as one offer must never be let go as another.
+        // The key keeps a press on one offer from being let go as another (presses.stet).
         for offer in @offers key wording.offer(offer) {
           <button
             on.click={

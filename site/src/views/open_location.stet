@@ -9,6 +9,7 @@ import ../state/ownership
 import ../state/results
 import ../state/shortlist
 import ./ledger { SiteLedger }
+import ./presses { OnceButton }
 import ./undo
 import ./wording
 
@@ -36,6 +37,7 @@ pub view OpenLocation(number: Int, location: Location) {
     </p>
   </header>
   <ol>
+    // The key keeps a press on one site from being let go as another (presses.stet).
     for site in location.sites key wording.parcel_numbers(site.parcels) {
       <Choice site={site} is_chosen={exploring.site == site}/>
     }
@@ -92,15 +94,15 @@ view Star(site: Site) {
   live is_starred = shortlist.has(site.parcels)
 
   // A double click would take a finalist's letter away, and give it another.
-  <button
+  <OnceButton
     class="star ghost icon"
     aria-label="Star {wording.parcel_numbers(site.parcels)}"
     aria-pressed={@is_starred}
     data-tip={if @is_starred { "Remove from the finalists" } else { "Add to the finalists" }}
-    on.click={if event.click_count < 2 { toggle_finalist(site.parcels) }}
+    on.press={toggle_finalist(site.parcels)}
   >
     <Icon name={icons.star}/>
-  </button>
+  </OnceButton>
 }
 
 fn toggle_finalist(group: Group) {

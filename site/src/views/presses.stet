@@ -1,4 +1,18 @@
-// Keeps a tap from going to a control that has come under the finger since it was put down.
+// Makes a click or a tap do what its control said when it was pressed, or else nothing.
+//
+// The page can change while a control is held: the press leaves a field, which saves what was
+// typed, or another tab saves something. Three things keep the press on its own control.
+//
+// 1. Keys. A mouse only clicks an element that it both pressed and let go of. So every list of
+//    controls is keyed by what they say, and never by their positions. Then no element takes on
+//    another's meaning, and one that says the same is kept, so its click still counts. The offers,
+//    the locations' rows, their pins and a location's sites have keys for that reason. A finalist's
+//    letter and a parcel's id already serve.
+// 2. `watch`. A tap goes to whatever is under the finger as it's lifted, so keys aren't enough. A
+//    tap is dropped if its control has moved or gone, and it would land on something else. A
+//    control is a button, or any element that's marked `data-control`.
+// 3. `OnceButton`. The first half of a double click may change what's under the pointer, or what
+//    the button does. This button ignores the second half.
 import browser
 
 data Touch { control: Element, position: (F64, F64) }
@@ -20,8 +34,6 @@ fn vet(click: browser.PointerEvent) {
   @touched = none
 }
 
-// A mouse only clicks the element that it pressed, so it's enough that each list is keyed by what
-// its controls say. But a tap goes to whatever is under the finger as it's lifted.
 fn touch_of(press: browser.PointerEvent) -> Touch? {
   if press.pointer_type == "mouse" { return none }
   control = try control_of(press)
@@ -36,11 +48,17 @@ fn has_slipped(click: browser.PointerEvent) -> Bool {
 
 fn control_of(event: browser.PointerEvent) -> Element? {
   element = try event.target?.as<Element>()
-  element.closest("button, .pin, .parcel-target")
+  element.closest("button, [data-control]")
 }
 
 // One that has gone is at (0, 0).
 fn position_of(control: Element) -> (F64, F64) {
   box = control.get_bounding_client_rect()
   (box.x, box.y)
+}
+
+pub view OnceButton(children: view(), on.press, ...button) {
+  <button ... on.click={if event.click_count < 2 { on.press() }}>
+    children()
+  </button>
 }
