@@ -19,9 +19,12 @@ main { flex: 1 0 min(26rem, 100dvh); min-height: 0 }
   .explorer { grid-template: min(20rem, 50%) minmax(0, 1fr) minmax(0, auto) / minmax(0, 1fr) }
 }
 
-/* The finalists run on over as many sheets as they need, with no controls or notices. */
+/* These only gather what's left off the paper, and have no part in the layout. */
+.needs-bar, .pop-ups { display: contents }
+
+/* The Finalists tab runs on over as many sheets as it needs. Its own parts' print styles are in
+   views/finalists.css and views/comparison.css. */
 @media print {
-  .app:has(:global(.finalists)) { display: block; height: auto }
-  .app:has(:global(.finalists)) .panel { display: block; height: auto }
-  .app:has(:global(.finalists)) > :global(:not(header, main, svg)), .app:has(:global(.finalists)) .screens { display: none }
+  .prints-in-full, .prints-in-full .panel { display: block; height: auto }
+  .prints-in-full :is(.screens, .needs-bar, .pop-ups) { display: none }
 }

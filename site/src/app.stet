@@ -26,13 +26,14 @@ claim never uses criteria.concede except [undo.concede]
 view Page() {
   <div
     class="app"
+    class.prints-in-full={exploring.screen == :finalists}
     on.mount={presses.watch()}
     on.keydown.escape={
       if exploring.screen == :map and not event.in_text_field { exploring.go_back() }
     }
   >
     <Masthead/>
-    <NeedsBar/>
+    <div class="needs-bar"><NeedsBar/></div>
     <main>
       <tabs.Panel id="screens" class="panel">
         match exploring.screen {
@@ -43,8 +44,10 @@ view Page() {
       </tabs.Panel>
     </main>
     <Patterns/>
-    <toasts.ToastList/>
-    <tooltips.Tooltips/>
+    <div class="pop-ups">
+      <toasts.ToastList/>
+      <tooltips.Tooltips/>
+    </div>
   </div>
 }
 
