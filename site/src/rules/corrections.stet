@@ -1,37 +1,6 @@
 // The planner's corrections to the owners on the assessor's roll.
-import unicode
 import ../land/parcel { Deed, Parcel, ParcelId }
-
-// Names are the same owner just when they have the same key.
-pub fn key_of(name: Str) -> Text { unicode.name_key(letters_and_digits(name)) }
-
-// Those that can be seen, with their accents.
-fn letters_and_digits(name: Str) -> Text {
-  var kept = "", is_on_letter = false
-  for character in name.chars {
-    if unicode.is_default_ignorable(character) { continue }
-
-    // An accent is kept or dropped with whatever it's on.
-    if unicode.mark_category(character) is none { is_on_letter = is_letter_or_digit(character) }
-    if is_on_letter { kept.push_char(character) }
-  }
-
-  kept
-}
-
-fn is_letter_or_digit(character: Char) -> Bool {
-  // Unicode counts these as letters, but on the page they're apostrophes.
-  if character is '\u{2b9}'..='\u{2bf}' { return false }
-  unicode.is_letter(character)
-    or unicode.category(character) is :decimal_number | :letter_number | :other_number
-}
-
-// A letter and its accents are one character.
-pub type Name = Text
-  where unicode.grapheme_count(it) <= 60 and not letters_and_digits(it).is_empty()
-
-// Spare spaces don't show on the page, so they aren't kept or counted.
-pub fn name_from(typed: Str) -> Name? { Name.of(unicode.words(typed).join(" ")) }
+import ./owner_names { Name, key_of, name_from }
 
 pub type Corrections { pub readonly buyers: Map<ParcelId, Name> = Map() }
 
@@ -75,21 +44,8 @@ pub fn Corrections.restore(edit self, id: ParcelId) {
   _ = @buyers.swap_remove(id)
 }
 
-// Nobody would be counted twice for the way that their name was typed.
-spec fn are_spelled_one_way(roll: [Parcel], buyers: Map<ParcelId, Name>) -> Bool {
-  (every a in roll {
-    every b in roll { spelled_alike(a.deed.owner, b.deed.owner) }
-  })
-    and every _, buyer in buyers {
-      (every listed in roll { spelled_alike(buyer, listed.deed.owner) })
-        and every _, other in buyers { spelled_alike(buyer, other) }
-    }
-}
-
-spec fn spelled_alike(a: Str, b: Str) -> Bool { a == b or key_of(a) != key_of(b) }
-
-// Owners are told apart by their names, so one who's known already keeps that spelling. The
-// parcel's own correction goes first, so that its spelling can be mended.
+// Owners are told apart by their names, so one who's known already keeps that spelling. Any
+// correction that this parcel had is dropped beforehand, so its old spelling can be mended.
 pub fn Corrections.enter(edit self, roll: [Parcel], id: ParcelId, name: Name) {
   require id < roll.size
   claim key_of(@buyers.get(id) else roll[id].deed.owner) == key_of(name)
@@ -110,18 +66,6 @@ pub fn Corrections.enter(edit self, roll: [Parcel], id: ParcelId, name: Name) {
   }
 
   @buyers[id] = spelling
-}
-
-// A saved name is its parcel's owner, in some spelling. A text that isn't a name is passed over.
-spec fn is_read(roll: [Parcel], buyers: Map<ParcelId, Name>, id: ParcelId, text: Str) -> Bool {
-  id >= roll.size or match name_from(text) {
-    some(name) => key_of(buyers.get(id) else roll[id].deed.owner) == key_of(name)
-    none => not buyers.has(id)
-  }
-}
-
-spec fn is_known(spellings: Map<Text, Text>, owner: Str) -> Bool {
-  spellings.get(key_of(owner)) == owner
 }
 
 // What's saved may have been written by hand or by an earlier page. So it may spell one owner in
@@ -165,4 +109,31 @@ pub fn from_saved(roll: [Parcel], saved: Map<ParcelId, Text>) -> Corrections {
   }
 
   Corrections { buyers }
+}
+
+// The rest is what the claims above mean. None of it runs.
+
+// Nobody would be counted twice for the way that their name was typed.
+spec fn are_spelled_one_way(roll: [Parcel], buyers: Map<ParcelId, Name>) -> Bool {
+  (every a in roll {
+    every b in roll { spelled_alike(a.deed.owner, b.deed.owner) }
+  })
+    and every _, buyer in buyers {
+      (every listed in roll { spelled_alike(buyer, listed.deed.owner) })
+        and every _, other in buyers { spelled_alike(buyer, other) }
+    }
+}
+
+spec fn spelled_alike(a: Str, b: Str) -> Bool { a == b or key_of(a) != key_of(b) }
+
+// A saved name is its parcel's owner, in some spelling. A text that isn't a name is passed over.
+spec fn is_read(roll: [Parcel], buyers: Map<ParcelId, Name>, id: ParcelId, text: Str) -> Bool {
+  id >= roll.size or match name_from(text) {
+    some(name) => key_of(buyers.get(id) else roll[id].deed.owner) == key_of(name)
+    none => not buyers.has(id)
+  }
+}
+
+spec fn is_known(spellings: Map<Text, Text>, owner: Str) -> Bool {
+  spellings.get(key_of(owner)) == owner
 }

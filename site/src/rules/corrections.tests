@@ -1,5 +1,6 @@
 import random
 import ./grid { lot, random_needs, random_town, row }
+import ./owner_names { disguised }
 import ./search
 import ./slow_search
 
@@ -12,17 +13,6 @@ fn owners_after(entries: [(ParcelId, Name)]) -> List<Text> {
   made.applied_to(street).map(it => it.deed.owner)
 }
 
-test "a name has 1 to 60 characters, not counting spare spaces" {
-  for blank in ["", "  ", "\t\u{a0}", "\u{200b} \u{200b}"] { expect name_from(blank) is none }
-  for letter in ["x", "é", "e\u{301}", "𠮷"] {
-    expect name_from(letter) == letter
-    expect name_from(" {letter.repeat(60)} ") == letter.repeat(60)
-    expect name_from(letter.repeat(61)) is none
-  }
-
-  expect name_from(" B. \u{a0} Rossi\t") == "B. Rossi"
-}
-
 test "a correction is for one parcel, and the seller keeps the others" {
   expect owners_after([(0, "Cho")]) == ["Cho", "Ames", "Bell"]
   expect owners_after([(0, "Cho"), (0, "Bell"), (2, "Ames")]) == ["Bell", "Ames", "Ames"]
@@ -31,11 +21,6 @@ test "a correction is for one parcel, and the seller keeps the others" {
 test "a buyer who's known already keeps that spelling" {
   expect owners_after([(0, "BELL")]) == ["Bell", "Ames", "Bell"]
   expect owners_after([(0, "Peña"), (1, "pen\u{303}a"), (2, "Pena")]) == ["Peña", "Peña", "Pena"]
-}
-
-test "a word for a sign makes another owner, and a space or a full stop doesn't" {
-  expect key_of("Tanaka and Sons") != key_of("Tanaka & Sons")
-  expect key_of("J. Ames") == key_of("James")
 }
 
 test "the spelling of a stranger's name can be mended, unless two corrections share it" {
@@ -77,59 +62,11 @@ test "the search goes by the latest names, and by the roll once they're restored
   expect made.applied_to(roll) == roll
 }
 
-// Spaces, punctuation and symbols, and then what can't be seen, though Unicode calls some of it
-// letters or accents.
-const clutter = [
-  " ",
-  "\u{a0}",
-  "\u{3000}",
-  ".",
-  ",",
-  "'",
-  "’",
-  "\u{2bc}",
-  "-",
-  "–",
-  "&",
-  "?",
-  "_",
-  "≠",
-  "❤\u{fe0f}",
-  " \u{301}",
-  "\u{1}",
-  "\u{ad}",
-  "\u{200b}",
-  "\u{200d}",
-  "\u{200e}",
-  "\u{202a}",
-  "\u{2060}",
-  "\u{2800}",
-  "\u{feff}",
-  "\u{34f}",
-  "\u{fe0f}",
-  "\u{3164}",
-  "\u{115f}",
-  "\u{e0041}",
-]
-
 // Different people, most of whom are just an accent, a letter or a digit from another.
 const people = [
   "Ames", "Ame", "Bell", "Núñez", "Nunez", "Núnez", "Fund2", "Fund3", "FundⅡ", "FundⅢ", "Lot½",
   "Lot¼", "Οδός", "山田", "山本", "राम", "रमा", "7",
 ]
-
-// The same letters and digits, in any capitals and among any clutter.
-pub fn disguised(name: Str, edit rng: random.Rng) -> Text {
-  var typed = ""
-  for letter in unicode.graphemes(name) {
-    while rng.chance(0.3) { typed.add(clutter[rng.below(clutter.size)]) }
-    cased = if rng.chance(0.5) { unicode.upper(letter) } else { unicode.lower(letter) }
-    typed.add(if rng.chance(0.5) { unicode.nfd(cased) } else { cased })
-  }
-
-  while rng.chance(0.3) { typed.add(clutter[rng.below(clutter.size)]) }
-  typed
-}
 
 test "two parcels have one owner just when one person has both, however that's typed" (seed: u32) {
   var rng = random.new(seed), made = Corrections(), truth: List<Text> = ["Ames", "Ames", "Bell"]
@@ -142,12 +79,6 @@ test "two parcels have one owner just when one person has both, however that's t
       for b in 0..3 { expect (owners[a] == owners[b]) == (truth[a] == truth[b]) }
       if truth[a] is "Ames" | "Bell" { expect owners[a] == truth[a] }
     }
-  }
-}
-
-test "a name with no letter or digit that can be seen is blank" {
-  for first in clutter {
-    for second in clutter { expect name_from("{first}{second}") is none }
   }
 }
 

@@ -2,7 +2,8 @@
 import json { Json }
 import storage
 import ../land/parcel { ParcelId }
-import ../rules/corrections { Corrections, Name }
+import ../rules/corrections { Corrections }
+import ../rules/owner_names { Name }
 import ../town/town
 
 // These are plain texts, so that one that isn't a name doesn't make them all unreadable.

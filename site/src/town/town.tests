@@ -1,7 +1,7 @@
 import ../land/geometry { Point, Segment, sides }
 import ../land/shapes { encloses }
-import ../rules/corrections
 import ../rules/groups { Needs }
+import ../rules/owner_names
 import ../rules/search
 import ../rules/slow_search
 
@@ -11,8 +11,8 @@ test "no two parcels have the same address" {
 
 test "each owner on the roll can be typed as a buyer, and no two are the same owner" {
   names = Set.of(parcels.map(parcel => parcel.deed.owner)).keys()
-  for owner in names { expect corrections.name_from(owner) == owner }
-  expect Set.of(names.map(owner => corrections.key_of(owner))).size == names.size
+  for owner in names { expect owner_names.name_from(owner) == owner }
+  expect Set.of(names.map(owner => owner_names.key_of(owner))).size == names.size
 }
 
 test "every building stands inside its own parcel" {

@@ -2,7 +2,7 @@
 import icons { Icon }
 import widgets/toasts
 import ../land/parcel { ParcelId }
-import ../rules/corrections
+import ../rules/owner_names
 import ../state/criteria
 import ../state/exploring
 import ../state/ownership
@@ -66,7 +66,7 @@ view Owner(id: ParcelId) {
 }
 
 fn enter_owner(id: ParcelId, typed: Str) {
-  match corrections.name_from(typed) {
+  match owner_names.name_from(typed) {
     some(name) => ownership.correct(id, name)
     none => toasts.show(wording.refused_name, kind: :error)
   }

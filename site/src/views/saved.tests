@@ -5,8 +5,8 @@ import random
 import test_tabs { css, open_tab }
 import ../land/parcel { ParcelId }
 import ../map/paths
-import ../rules/corrections
 import ../rules/groups { Needs }
+import ../rules/owner_names
 import ../state/criteria { School }
 import ../town/town
 import ./steps {
@@ -218,7 +218,7 @@ test "however the saved corrections are spelled, each person is one owner" {
   var rng = random.new(each(1..=3))
   people = ["B. Rossi", "Núñez Homes", "Nunez Homes", ""]
   truth = List.filled_by(20, _ => people[rng.below(people.size)])
-  saved = town.ids[..20].map(id => (id, corrections.disguised(truth[id], edit rng) + "?"))
+  saved = town.ids[..20].map(id => (id, owner_names.disguised(truth[id], edit rng) + "?"))
   tab = open_tab("/")
   tab.store(:local, "owners", "\{\"buyers\":{json.encode(saved)}}")
   show(tab, "Parcels")
