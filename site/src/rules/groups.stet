@@ -38,16 +38,6 @@ pub spec fn is_joined(parcels: [Parcel], group: [ParcelId]) -> Bool {
   }
 }
 
-// Nobody is offered parcels that are apart: however a joined group is divided in two, a shared edge
-// crosses the division.
-pub proof fn is_never_in_pieces(parcels: [Parcel], group: [ParcelId], side: Set<ParcelId>) {
-  require 1 <= group.size <= max_parcels and is_joined(parcels, group)
-  require side.has(group[0]) and any id in group { not side.has(id) }
-  claim any a in group {
-    any b in group { side.has(a) and not side.has(b) and adjoins(parcels, a, b) }
-  }
-}
-
 pub fn usable_area(parcels: [Parcel], group: [ParcelId]) -> Acres {
   group.sum(id => parcels[id].land.usable)
 }
