@@ -24,14 +24,15 @@ pub spec fn Location.shows(self, parcels: [Parcel], needs: Needs, cluster: Clust
     }
 }
 
-// `name_of` names a location from its parcels, since the rules know no town's streets.
+// It's given a name for each cluster, since the rules know no town's streets.
 pub fn best_first(
   parcels: [Parcel],
   needs: Needs,
   clusters: [Cluster],
+  names: [Text],
   measure: Measure,
-  name_of: pure fn([ParcelId]) -> Text,
 ) -> List<Location> {
+  require names.size == clusters.size
   claim result.size == clusters.size
   claim every cluster in clusters {
     any location in result { location.shows(parcels, needs, cluster) }
@@ -51,8 +52,8 @@ pub fn best_first(
     }
   }
 
-  clusters
-    .map(cluster => location_of(parcels, needs, cluster, measure, name_of))
+  List
+    .filled_by(clusters.size, i => location_of(parcels, needs, clusters[i], names[i], measure))
     .sorted_by(location => location.best().rank(measure))
 }
 
@@ -60,12 +61,11 @@ fn location_of(
   parcels: [Parcel],
   needs: Needs,
   cluster: Cluster,
+  name: Str,
   measure: Measure,
-  name_of: pure fn([ParcelId]) -> Text,
 ) -> Location {
   claim result.shows(parcels, needs, cluster) and sites.are_in_order(result.sites, measure)
 
   described = cluster.sites.map(group => sites.describe(parcels, needs, group))
-  ids = cluster.parcels.sorted()
-  Location { name: name_of(ids), parcels: ids, sites: sites.best_first(described, measure) }
+  Location { name, parcels: cluster.parcels.sorted(), sites: sites.best_first(described, measure) }
 }

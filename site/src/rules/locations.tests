@@ -7,7 +7,7 @@ fn located(measure: Measure) -> List<Location> {
     lot(6, buildings: 0, value: 700), lot(6, buildings: 2, value: 100),
   ])
   gathered = clusters.gather([[0, 1], [1, 2], [3], [4]])
-  best_first(town, needing(5), gathered, measure, ids => ids.map(id => "{id}").join(" "))
+  best_first(town, needing(5), gathered, ["West", "Middle", "East"], measure)
 }
 
 fn listed(measure: Measure) -> List<List<Group>> {
@@ -21,8 +21,8 @@ test "locations go by their best sites, and the other measures settle a tie" {
   expect listed(:value) == [[[4]], [[1, 2], [0, 1]], [[3]]]
 }
 
-test "a location is named from all of its parcels" {
-  expect located(:value).map(location => location.name) == ["4", "0 1 2", "3"]
+test "a location keeps its name wherever the order puts it" {
+  expect located(:value).map(location => location.name) == ["East", "West", "Middle"]
 }
 
-expect best_first([], needing(5), [], :value, _ => "").is_empty()
+expect best_first([], needing(5), [], [], :value).is_empty()

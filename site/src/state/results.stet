@@ -13,9 +13,10 @@ pub var order = Measure.buildings
 
 pub live groups = search.find_sites(ownership.parcels, criteria.needs)
 live gathered = clusters.gather(@groups)
+live names = @gathered.map(cluster => crossings.name_of(cluster.parcels))
 
 pub live locations =
-  locations.best_first(ownership.parcels, criteria.needs, @gathered, @order, crossings.name_of)
+  locations.best_first(ownership.parcels, criteria.needs, @gathered, @names, @order)
 
 pub fn set_order(measure: Measure) { @order = measure }
 
