@@ -55,7 +55,6 @@ proof fn overlap_has_two_ends(a: Segment, b: Segment, common: Segment) {
       and b.lines_up_with(point) == common.lines_up_with(point)
   } by {
     is_the_same_line(a, common, point)
-    is_the_same_line(b, common, point)
   }
 
   prove a.lines_up_with(a.from)

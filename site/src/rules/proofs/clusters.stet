@@ -26,7 +26,6 @@ proof fn a_site_links_what_it_overlaps(touched: [Cluster], site: Group, all: [Gr
       every kept in cluster.sites { side.has(kept) == side.has(site) }
     } by {
       prove is_clean_cut(cluster.sites, side)
-      prove any link in cluster.sites { overlaps(site, link) }
     }
   }
 }

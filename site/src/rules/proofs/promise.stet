@@ -54,7 +54,6 @@ proof fn joining_can_go_on(plots: [Plot], parcels: [Parcel], group: Group, start
         any joined: Group { is_joined(parcels, joined) and is_permutation(joined, group) }
       }
     } by {
-      prove is_joined(parcels, start + [next])
       joining_can_go_on(plots, parcels, group, start + [next])
     }
   }
@@ -139,9 +138,6 @@ proof fn a_site_is_listed(
     }
   } by {
     prove joined.size == group.size and is_within(joined, group)
-    prove every part: Group {
-      if is_within(part, joined) { is_within(part, group) }
-    }
 
     prove every part: Group {
       if part.size < joined.size and is_within(part, joined) { not qualifies(parcels, needs, part) }
