@@ -4,10 +4,31 @@ import test_tabs { BrowserTab, css, open_tab }
 import ./land/parcel { Acres }
 import ./rules/groups { Needs }
 import ./views/steps {
-  ids_of, on_map, open_with_three_finalists, show, store_finalists, store_needs, stored_needs,
+  compared, enter, headline, ids_of, on_map, open_nth_location, open_with_three_finalists, row_a,
+  row_b, show, store_finalists, store_needs, stored_needs,
 }
 
 with test_tabs
+
+test "the example in README.md runs as it's shown" {
+  set_time_limit(120s)
+  tab = open_tab("/")
+  expect headline(tab) == "33 sites in 9 locations"
+  enter(tab, "Usable acres", "5.50")
+  expect headline(tab) == "23 sites in 6 locations"
+  open_nth_location(tab, 1)
+  expect headline(tab) == "1 Orchard St & Dogwood Ave, SE" and tab.count(css(".choice")) == 3
+  for control in ["Star Parcels 89 + 90", "All locations"] { tab.click(control) }
+  open_nth_location(tab, 2)
+  expect headline(tab) == "2 Willow St & Grove Ave, SW"
+  tab.click("Star Parcels 463 + 466 + 467")
+  expect compared(tab) == [row_a, row_b]
+  expect tab.texts(css("td:not(:first-child)")).join("|")
+    == "5.52 ac|0|$506,000|2|1,704 ft|6.38 ac|1|$1,304,000|1|1,968 ft"
+  expect tab.texts(css(".best")) == ["0", "$506,000", "6.38 ac"]
+  expect tab.texts(css("article:nth-child(2) :is(dd, .in-pieces)"))
+    == ["7.30 ac", "− 0.00 ac", "− 0.92 ac", "6.38 ac", "In 2 pieces, the largest 3.47 ac"]
+}
 
 test "every screen fits a phone, where the needs are behind a button" {
   set_time_limit(120s)
